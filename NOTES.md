@@ -1,0 +1,14 @@
+# Notes
+
+## Open questions
+- **What is the "deck-height limit"?** It could be the deck's height above the water, or the height of the waste on the deck. Both are enforced, each with its own number in `Limits`.
+- **Should a load wait because of a channel later on the route?** The spec speaks of the next channel and leaves the route with the tool, so only the next one counts. A load taken here can leave the barge too deep for a later one.
+
+## Rules that must always hold
+1. No waste appears or vanishes. Shifting heaps and rain leave each kind exactly as it was, to the kilogram.
+2. A load comes aboard whole, or the barge stays exactly as it was.
+3. No load is taken that would break the tilt or deck-height limit, as it lands or as it slumps.
+4. We're never told to cross unless the deepest corner clears the reef at the lowest tide of the whole crossing.
+5. Every minute of a departure window is safe to leave at, and no safe minute is left out.
+6. Every load on the jetty either comes aboard or is listed as waiting, and none is taken that would strand us there.
+7. Waste holds no more rain than it can absorb.
