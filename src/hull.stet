@@ -1,0 +1,147 @@
+// Works out how a box-shaped hull floats under a given weight.
+//
+// This is the metacentric method: along each axis, the slope is the weight's moment divided by the
+// hull's stiffness. While the waterline stays on the hull's four sides, that overstates the tilt a
+// little, which is the safe direction. Beyond that it would understate it, so no depths are given.
+
+import ./units { Distance, Kilograms, Length, Offset, grams_per_kg, microns_per_mm, mm_per_meter }
+
+pub type Span = Int where 1000 <= it <= 200_000
+
+pub data Hull {
+  length_mm: Span,
+  beam_mm: Span,
+  // From the bottom to the deck.
+  side_mm: Length,
+  empty_kg: Kilograms,
+  // How far forward of amidships the empty barge's center of gravity is. It's on the centerline.
+  center_forward_mm: Offset,
+  // How far above the bottom that center is.
+  center_height_mm: Distance,
+}
+
+// How far each corner of the bottom is below the waterline, rounded up.
+pub data Corners {
+  bow_port_mm: Int,
+  bow_starboard_mm: Int,
+  stern_port_mm: Int,
+  stern_starboard_mm: Int,
+}
+
+pub data Flotation {
+  corners: Corners,
+  deepest_mm: Int,
+  // The height of the deck's lowest corner above the water.
+  deck_height_mm: Int,
+  // The deck's steepest slope, from heel and trim together, rounded up.
+  tilt_mm_per_m: Int,
+}
+
+// Why a hull has no depths to report: it's too top-heavy to stay upright, a corner of its deck is
+// under water, or a corner of its bottom is out of the water.
+pub type Upset = unstable | awash | corner_lifted
+
+pub type Balance = afloat(Flotation) | upset(Upset)
+
+// A mass, with its moments about the middle of the hull's bottom, in gram-microns.
+pub data Weight { grams: i128, forward: i128, starboard: i128, up: i128 }
+
+// Warm lagoon water is lighter than the textbook's 1,025, so a barge sits deeper in it.
+const seawater_kg_per_m3 = 1022
+
+// A mass whose center is at the given place, in microns.
+pub fn Weight.at(grams: i128, forward: i128, starboard: i128, up: i128) -> Weight {
+  Weight { grams, forward: grams * forward, starboard: grams * starboard, up: grams * up }
+}
+
+pub fn Weight.plus(self, other: Weight) -> Weight {
+  Weight {
+    grams: @grams + other.grams,
+    forward: @forward + other.forward,
+    starboard: @starboard + other.starboard,
+    up: @up + other.up,
+  }
+}
+
+pub spec fn Corners.all(self) -> [Int] {
+  [@bow_port_mm, @bow_starboard_mm, @stern_port_mm, @stern_starboard_mm]
+}
+
+pub fn Hull.balance(self, cargo: Weight) -> Balance {
+  // The deepest corner is the deepest of all four, and the deck's height is measured there.
+  claim if result is :afloat(float) {
+    float.corners.all().has(float.deepest_mm)
+      and float.corners.all().all(depth => depth <= float.deepest_mm)
+      and float.deck_height_mm == @side_mm - float.deepest_mm
+  }
+
+  weight = @empty_weight().plus(cargo)
+  draft = @mean_draft(weight.grams)
+  bow = dip(weight.forward, @stiffness(@length_mm, weight), @length_mm)
+    else return :upset(:unstable)
+  starboard =
+    dip(weight.starboard, @stiffness(@beam_mm, weight), @beam_mm) else return :upset(:unstable)
+
+  lean = bow.abs() + starboard.abs()
+  if draft + lean > @side_mm * microns_per_mm { return :upset(:awash) }
+  if lean > draft { return :upset(:corner_lifted) }
+
+  deepest_mm = whole_mm(draft + lean)
+  :afloat(Flotation {
+    corners: Corners {
+      bow_port_mm: whole_mm(draft + bow - starboard),
+      bow_starboard_mm: whole_mm(draft + bow + starboard),
+      stern_port_mm: whole_mm(draft - bow - starboard),
+      stern_starboard_mm: whole_mm(draft - bow + starboard),
+    },
+    deepest_mm,
+    deck_height_mm: @side_mm - deepest_mm,
+    tilt_mm_per_m: @tilt(bow, starboard),
+  })
+}
+
+fn Hull.empty_weight(self) -> Weight {
+  forward = @center_forward_mm * microns_per_mm
+  Weight.at(@empty_kg * grams_per_kg, forward, 0, @center_height_mm * microns_per_mm)
+}
+
+// The weight of the water that the hull displaces for each micron that it sinks.
+fn Hull.nanograms_per_micron(self) -> i128 { seawater_kg_per_m3 * @length_mm * @beam_mm }
+
+// The depth amidships in microns, rounded up.
+fn Hull.mean_draft(self, grams: i128) -> i128 {
+  divide_outward(grams * 1_000_000_000, @nanograms_per_micron())
+}
+
+// The mass times the metacentric height along the length or the beam, in gram-microns, rounded
+// down.
+fn Hull.stiffness(self, span_mm: Span, weight: Weight) -> i128 {
+  waterplane = @nanograms_per_micron() * span_mm * span_mm / 12_000
+  buoyancy = weight.grams * (@mean_draft(weight.grams) - 1) / 2
+  waterplane + buoyancy - weight.up
+}
+
+// How many microns a moment pushes one end of a span down, or none if the hull would roll over.
+fn dip(moment: i128, stiffness: i128, span_mm: Span) -> i128? {
+  if stiffness <= 0 { return none }
+  divide_outward(moment * (span_mm * microns_per_mm / 2), stiffness)
+}
+
+// The deck's steepest slope, given how many microns the bow and the starboard side dip.
+fn Hull.tilt(self, bow: i128, starboard: i128) -> Int {
+  trim = divide_outward(2 * bow * mm_per_meter, @length_mm)
+  heel = divide_outward(2 * starboard * mm_per_meter, @beam_mm)
+  square = Int(trim * trim + heel * heel)
+  root = square.isqrt()
+  whole_mm(if root * root < square { root + 1 } else { root })
+}
+
+fn whole_mm(microns: i128) -> Int { Int(microns).ceil_div(microns_per_mm) }
+
+// Divides, and rounds away from zero.
+fn divide_outward(amount: i128, divisor: i128) -> i128 {
+  require divisor > 0
+
+  size = (amount.abs() + divisor - 1) / divisor
+  if amount < 0 { -size } else { size }
+}

@@ -1,0 +1,14 @@
+// The ranges of the numbers that a caller supplies. They're far beyond any real barge, and are here
+// so that all the arithmetic can be done in whole numbers without overflow.
+
+pub type Length = Int where 1 <= it <= 200_000
+pub type Distance = Int where 0 <= it <= 200_000
+pub type Offset = Int where -200_000 <= it <= 200_000
+pub type Kilograms = Int where 1 <= it <= 1_000_000_000
+
+// Millimeters of rise in each meter. One degree is about 17, and 45 degrees is 1,000.
+pub type Slope = Int where 1 <= it <= 100_000
+
+pub const microns_per_mm = 1000
+pub const mm_per_meter = 1000
+pub const grams_per_kg = 1000
