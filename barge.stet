@@ -1,1 +1,95 @@
 // Tracks a waste barge's tilt and depth, for a planning tool that's written in C.
+
+import ./src/bay { Bay }
+import ./src/deck { Deck, Parcel, kg_in }
+import ./src/heap { Waste }
+import ./src/hull { Balance, Hull }
+import ./src/limits { Breach, Limits }
+import ./src/problem { Problem }
+
+// The fields are private, so C gets a handle, and can only add waste by `load`.
+pub type Barge { hull: Hull, limits: Limits, deck: Deck }
+
+// Parcels that come aboard together or not at all.
+pub data Load { parcels: List<Parcel> }
+
+// What's in one bay.
+pub data HeapReport {
+  height_mm: Int,
+  // The kilograms of each kind of waste.
+  kg: List<Size>,
+}
+
+// Makes an empty barge. From here on, a bay or a kind of waste is named by its position in its
+// list.
+export fn Barge.new(hull: Hull, limits: Limits, bays: [Bay], wastes: [Waste]) -> Barge
+    fails Problem {
+  for index, bay in bays {
+    if not bay.fits_on(hull) { fail :bay_off_deck(index) }
+    if bays[..index].any(earlier => earlier.overlaps(bay)) { fail :bay_overlaps(index) }
+  }
+
+  barge = Barge { hull, limits, deck: Deck(bays, wastes) }
+  if barge.breach() is some(breach) { fail :unfit_when_empty(breach) }
+  barge
+}
+
+// How the barge floats now: its corner depths, deck height and tilt.
+export fn Barge.balance(self) -> Balance { @hull.balance(@deck.weight(@hull)) }
+
+// The heap in each bay.
+export fn Barge.heaps(self) -> List<HeapReport> {
+  List.filled_by(@deck.bays.size, bay => HeapReport {
+    height_mm: @deck.height_mm(bay),
+    kg: @deck.heaps[bay].kg,
+  })
+}
+
+spec fn Barge.is_within_limits(self) -> Bool {
+  @balance() is :afloat(float)
+    and float.tilt_mm_per_m <= @limits.max_tilt_mm_per_m
+    and float.corners.all().all(depth => @hull.side_mm - depth >= @limits.min_deck_height_mm)
+    and every bay in 0..@deck.bays.size { @deck.height_mm(bay) <= @limits.max_heap_height_mm }
+}
+
+// The first limit that the barge breaks now, if there is one.
+export fn Barge.breach(self) -> Breach? {
+  claim (result is none) == @is_within_limits()
+
+  if @limits.hull_breach(@balance()) is some(breach) { return breach }
+  for bay in 0..@deck.bays.size {
+    if @deck.height_mm(bay) > @limits.max_heap_height_mm { return :heap_too_high }
+  }
+
+  none
+}
+
+// Takes a load aboard and returns none, or refuses it and returns the limit that it would break.
+export fn Barge.load(edit self, load: Load) -> Breach? fails Problem {
+  // A load comes aboard whole and within the limits, or nothing changes.
+  claim if succeeds and result is none {
+    @is_within_limits() and every kind: Size {
+      @deck.kg_of(kind) == (old @deck).kg_of(kind) + kg_in(load.parcels, kind)
+    }
+  } else {
+    identical(self, old self)
+  }
+
+  @check_parcels(load)
+
+  // This comes first so that no number of parcels can overflow a heap's measurements.
+  if load.parcels.sum(parcel => parcel.kg) > @hull.max_displacement_kg() { return :upset(:awash) }
+
+  var loaded = self
+  loaded.deck.add(load.parcels)
+  if loaded.breach() is some(breach) { return breach }
+  self = loaded
+  none
+}
+
+fn Barge.check_parcels(self, load: Load) fails Problem {
+  for parcel in load.parcels {
+    if parcel.bay >= @deck.bays.size { fail :unknown_bay(parcel.bay) }
+    if parcel.kind >= @deck.wastes.size { fail :unknown_kind(parcel.kind) }
+  }
+}

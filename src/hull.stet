@@ -100,6 +100,11 @@ pub fn Hull.balance(self, cargo: Weight) -> Balance {
   })
 }
 
+// No more than this can float, with the hull's own weight included.
+pub fn Hull.max_displacement_kg(self) -> Int {
+  (seawater_kg_per_m3 * @length_mm * @beam_mm * @side_mm) / 1_000_000_000
+}
+
 fn Hull.empty_weight(self) -> Weight {
   forward = @center_forward_mm * microns_per_mm
   Weight.at(@empty_kg * grams_per_kg, forward, 0, @center_height_mm * microns_per_mm)

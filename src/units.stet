@@ -12,3 +12,4 @@ pub type Slope = Int where 1 <= it <= 100_000
 pub const microns_per_mm = 1000
 pub const mm_per_meter = 1000
 pub const grams_per_kg = 1000
+pub const mm3_per_ml = 1000

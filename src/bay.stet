@@ -1,0 +1,43 @@
+// The geometry of the deck's bays.
+
+import ./hull { Hull }
+import ./units { Distance, Length, microns_per_mm }
+
+// A rectangle of deck that holds one heap. Its place is that of its aft port corner.
+pub data Bay {
+  from_stern_mm: Distance,
+  from_port_mm: Distance,
+  length_mm: Length,
+  width_mm: Length,
+}
+
+// The stretch of one axis that a bay covers.
+type Extent { start: Int, end: Int }
+
+fn Bay.along(self) -> Extent {
+  Extent { start: @from_stern_mm, end: @from_stern_mm + @length_mm }
+}
+
+fn Bay.across(self) -> Extent {
+  Extent { start: @from_port_mm, end: @from_port_mm + @width_mm }
+}
+
+fn Extent.overlaps(self, other: Extent) -> Bool { @start < other.end and other.start < @end }
+fn Extent.middle_microns(self) -> Int { (@start + @end) * microns_per_mm / 2 }
+
+pub fn Bay.area_mm2(self) -> Int { @length_mm * @width_mm }
+
+pub fn Bay.fits_on(self, hull: Hull) -> Bool {
+  @along().end <= hull.length_mm and @across().end <= hull.beam_mm
+}
+
+pub fn Bay.overlaps(self, other: Bay) -> Bool {
+  @along().overlaps(other.along()) and @across().overlaps(other.across())
+}
+
+// How far the bay's center is forward of the deck's center, and to starboard of it.
+pub fn Bay.offset_microns(self, hull: Hull) -> (Int, Int) {
+  forward = @along().middle_microns() - Extent { start: 0, end: hull.length_mm }.middle_microns()
+  starboard = @across().middle_microns() - Extent { start: 0, end: hull.beam_mm }.middle_microns()
+  (forward, starboard)
+}

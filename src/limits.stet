@@ -1,0 +1,36 @@
+// What the operator allows, and the ways that a barge can be outside that.
+
+import ./hull { Balance, Upset }
+import ./units { Distance, Length, Slope }
+
+pub data Limits {
+  max_tilt_mm_per_m: Slope,
+  // The least height above the water for any corner of the deck.
+  min_deck_height_mm: Distance,
+  // The greatest height above the deck for any heap.
+  max_heap_height_mm: Length,
+}
+
+pub type Breach = upset(Upset) | too_tilted | deck_too_low | heap_too_high
+
+pub Breach is Shown {
+  fn text(self) -> Text {
+    match self {
+      :upset(:unstable) => "the barge is top-heavy"
+      :upset(:awash) => "the deck is awash"
+      :upset(:corner_lifted) => "a corner lifts out of the water"
+      :too_tilted => "the barge tilts too far"
+      :deck_too_low => "the deck is too near the water"
+      :heap_too_high => "a heap is too high"
+    }
+  }
+}
+
+pub fn Limits.hull_breach(self, balance: Balance) -> Breach? {
+  match balance {
+    :upset(upset) => :upset(upset)
+    :afloat(float) if float.tilt_mm_per_m > @max_tilt_mm_per_m => :too_tilted
+    :afloat(float) if float.deck_height_mm < @min_deck_height_mm => :deck_too_low
+    :afloat(_) => none
+  }
+}

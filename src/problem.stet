@@ -1,0 +1,23 @@
+// Mistakes in what the caller supplied.
+
+import ./limits { Breach }
+
+// A call that fails with one of these has changed nothing.
+pub type Problem =
+  | bay_off_deck(Size)
+  | bay_overlaps(Size)
+  | unfit_when_empty(Breach)
+  | unknown_bay(Size)
+  | unknown_kind(Size)
+
+pub Problem is Shown {
+  fn text(self) -> Text {
+    match self {
+      :bay_off_deck(bay) => "bay {bay} doesn't fit on the deck"
+      :bay_overlaps(bay) => "bay {bay} overlaps an earlier one"
+      :unfit_when_empty(breach) => "even with no load, {breach}"
+      :unknown_bay(bay) => "there's no bay {bay}"
+      :unknown_kind(kind) => "there's no waste of kind {kind}"
+    }
+  }
+}

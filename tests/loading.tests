@@ -1,0 +1,76 @@
+import /barge { Barge, Load }
+import /src/bay { Bay }
+import /src/deck { Parcel }
+import /src/limits { Limits }
+import ./samples {
+  empty_barge, flotation, heights, in_every_bay, middle, one_parcel, paper, plastic, port_side,
+  rubble, sample_bays, sample_limits, starboard_side,
+}
+
+test "bays have to be on the deck, and apart" {
+  bay = sample_bays[0]
+  _ = empty_barge([Bay { ..bay, from_stern_mm: 10_000, from_port_mm: 7000 }])
+  expect empty_barge([Bay { ..bay, from_stern_mm: 10_001 }]) fails :bay_off_deck(0)
+  expect empty_barge([bay, Bay { ..bay, from_port_mm: 7001 }]) fails :bay_off_deck(1)
+  expect empty_barge([bay, Bay { ..bay, from_port_mm: 3499 }]) fails :bay_overlaps(1)
+}
+
+test "limits that the empty barge breaks are a mistake" {
+  expect empty_barge(limits: Limits {
+    ..sample_limits,
+    min_deck_height_mm: 1751,
+  }) fails :unfit_when_empty(:deck_too_low)
+}
+
+test "a load to port leans the barge to port" {
+  var barge = empty_barge()
+  expect barge.load(one_parcel(port_side, rubble, 12_000)) is none
+  expect heights(barge) == [100, 0, 0]
+
+  // By hand: the draft is 289.1 mm, and 36 tonne-meters over a stiffness of 2,466.6 dip a side
+  // 73.0 mm.
+  corners = flotation(barge).corners
+  expect corners.bow_port_mm == 363 and corners.stern_port_mm == 363
+  expect corners.bow_starboard_mm == 217 and corners.stern_starboard_mm == 217
+}
+
+test "a load at the bow sinks the bow" {
+  var barge = empty_barge([Bay { ..sample_bays[middle], from_stern_mm: 10_000 }])
+  expect barge.load(one_parcel(0, rubble, 12_000)) is none
+  corners = flotation(barge).corners
+  expect corners.bow_port_mm == 329 and corners.stern_port_mm == 250
+}
+
+test "a load that tilts too far is refused, unless its own parcels balance it" {
+  var barge = empty_barge()
+  expect barge.load(one_parcel(starboard_side, rubble, 30_000)) == :too_tilted
+  expect barge.load(in_every_bay(rubble, 30_000)) is none
+}
+
+test "the deck may come down to its limit, and not a kilogram further" {
+  var barge = empty_barge()
+  expect barge.load(in_every_bay(rubble, 127_750)) is none
+  expect flotation(barge).deck_height_mm == 500
+  expect barge.load(one_parcel(middle, rubble, 1)) == :deck_too_low
+}
+
+test "a heap may reach its limit, and not a kilogram more" {
+  var barge = empty_barge()
+  expect barge.load(one_parcel(middle, plastic, 12_001)) == :heap_too_high
+  expect barge.load(one_parcel(middle, plastic, 12_000)) is none
+}
+
+test "one bad parcel keeps the whole load ashore" {
+  var barge = empty_barge()
+  good = Parcel { bay: middle, kind: paper, kg: 100 }
+  expect barge.load(Load { parcels: [good, Parcel { ..good, kg: 48_000 }] }) == :heap_too_high
+  expect barge.load(Load { parcels: [good, Parcel { ..good, bay: 3 }] }) fails :unknown_bay(3)
+  expect barge.load(Load { parcels: [good, Parcel { ..good, kind: 3 }] }) fails :unknown_kind(3)
+  expect heights(barge) == [0, 0, 0]
+}
+
+test "an absurd load is refused like any other" {
+  var barge = empty_barge()
+  parcels = List.filled(1000, Parcel { bay: middle, kind: plastic, kg: 1_000_000_000 })
+  expect barge.load(Load { parcels }) == :upset(:awash)
+}

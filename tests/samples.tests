@@ -1,0 +1,65 @@
+// A barge with round numbers, for the other tests to share.
+
+import /barge { Barge, Load }
+import /src/bay { Bay }
+import /src/deck { Parcel }
+import /src/heap { Waste }
+import /src/hull { Flotation, Hull }
+import /src/limits { Limits }
+import /src/units { Kilograms }
+
+// It displaces 306.6 kg for each millimeter, so it draws 250 mm when it's empty.
+pub const sample_hull = Hull {
+  length_mm: 30_000,
+  beam_mm: 10_000,
+  side_mm: 2000,
+  empty_kg: 76_650,
+  center_forward_mm: 0,
+  center_height_mm: 1000,
+}
+
+pub const sample_limits = Limits {
+  max_tilt_mm_per_m: 35,
+  min_deck_height_mm: 500,
+  max_heap_height_mm: 4000,
+}
+
+pub const rubble = 0
+pub const paper = 1
+pub const plastic = 2
+
+pub const sample_wastes: List<Waste> = [
+  Waste { liters_per_tonne: 500 },
+  Waste { liters_per_tonne: 5000 },
+  Waste { liters_per_tonne: 20_000 },
+]
+
+pub const port_side = 0
+pub const middle = 1
+pub const starboard_side = 2
+
+// Three bays side by side, of 60 square meters each.
+pub const sample_bays: List<Bay> = [
+  Bay { from_stern_mm: 5000, from_port_mm: 500, length_mm: 20_000, width_mm: 3000 },
+  Bay { from_stern_mm: 5000, from_port_mm: 3500, length_mm: 20_000, width_mm: 3000 },
+  Bay { from_stern_mm: 5000, from_port_mm: 6500, length_mm: 20_000, width_mm: 3000 },
+]
+
+pub fn empty_barge(bays: [Bay] = sample_bays, limits: Limits = sample_limits) -> Barge {
+  Barge(sample_hull, limits, bays, sample_wastes)
+}
+
+pub fn one_parcel(bay: Size, kind: Size, kg: Kilograms) -> Load {
+  Load { parcels: [Parcel { bay, kind, kg }] }
+}
+
+pub fn in_every_bay(kind: Size, kg: Kilograms) -> Load {
+  Load { parcels: List.filled_by(3, bay => Parcel { bay, kind, kg }) }
+}
+
+pub fn flotation(barge: Barge) -> Flotation {
+  :afloat(float) = barge.balance() else panic("the barge is upset")
+  float
+}
+
+pub fn heights(barge: Barge) -> List<Int> { barge.heaps().map(heap => heap.height_mm) }
