@@ -34,3 +34,6 @@ pub fn Limits.hull_breach(self, balance: Balance) -> Breach? {
     :afloat(_) => none
   }
 }
+
+// The breach in words, for the operator.
+export fn Breach.message(self) -> Text { @text() }

@@ -21,3 +21,6 @@ pub Problem is Shown {
     }
   }
 }
+
+// The problem in words, for the operator.
+export fn Problem.message(self) -> Text { @text() }

@@ -1,0 +1,118 @@
+// Calls each export from C. The physics has its own tests, so these are about what crosses the
+// boundary: values, failures and who owns the memory.
+
+#include "barge.h"
+
+#include <stdio.h>
+#include <stdlib.h>
+#include <string.h>
+
+#define CHECK(condition) check((condition), #condition, __LINE__)
+
+static void check(bool passed, const char *condition, int line) {
+  if (passed) return;
+  fprintf(stderr, "tests.c:%d: failed: %s\n", line, condition);
+  exit(1);
+}
+
+enum { PORT, MIDDLE, STARBOARD, BAYS };
+enum { RUBBLE, PAPER, KINDS };
+
+// It displaces 306.6 kg for each millimeter, so it draws 250 mm when it's empty.
+static const barge_Hull hull = {
+    .length_mm = 30000, .beam_mm = 10000, .side_mm = 2000,
+    .empty_kg = 76650, .center_height_mm = 1000};
+
+static const barge_Limits limits = {
+    .max_tilt_mm_per_m = 35, .min_deck_height_mm = 500, .max_heap_height_mm = 4000};
+
+static const barge_Bay bays[BAYS] = {
+    {.from_stern_mm = 5000, .from_port_mm = 500, .length_mm = 20000, .width_mm = 3000},
+    {.from_stern_mm = 5000, .from_port_mm = 3500, .length_mm = 20000, .width_mm = 3000},
+    {.from_stern_mm = 5000, .from_port_mm = 6500, .length_mm = 20000, .width_mm = 3000},
+};
+
+static const barge_Waste wastes[KINDS] = {
+    [RUBBLE] = {.liters_per_tonne = 500},
+    [PAPER] = {.liters_per_tonne = 5000},
+};
+
+static barge_BargeOrProblem make_barge(const barge_Hull *shape) {
+  return barge_Barge_new(shape, &limits, (barge_BaySlice){bays, BAYS},
+                         (barge_WasteSlice){wastes, KINDS});
+}
+
+static barge_BreachOrNoneOrProblem load(barge_Barge *barge, int bay, int kind, int64_t kg) {
+  barge_Parcel parcel = {.bay = bay, .kind = kind, .kg = kg};
+  return barge_Barge_load(barge, &(barge_Load){.parcels = {&parcel, 1, 0}});
+}
+
+static bool is_taken(barge_BreachOrNoneOrProblem answer) {
+  return answer.kind == barge_BreachOrNoneOrProblem_ok && !answer.ok.is_some;
+}
+
+static barge_Flotation flotation(const barge_Barge *barge) {
+  barge_Balance balance = barge_Barge_balance(barge);
+  CHECK(balance.kind == barge_Balance_afloat);
+  return balance.afloat;
+}
+
+// Frees the message too.
+static bool says(barge_Text message, const char *expected) {
+  bool same = message.size == strlen(expected) && !memcmp(message.data, expected, message.size);
+  barge_drop_Text(&message);
+  return same;
+}
+
+static void test_load_changes_corners(barge_Barge *barge) {
+  CHECK(flotation(barge).deepest_mm == 250);
+  CHECK(is_taken(load(barge, PORT, RUBBLE, 12000)));
+  CHECK(flotation(barge).corners.bow_port_mm == 363);
+  CHECK(flotation(barge).corners.stern_starboard_mm == 217);
+
+  barge_HeapReportList heaps = barge_Barge_heaps(barge);
+  CHECK(heaps.size == BAYS && heaps.data[PORT].height_mm == 100);
+  CHECK(heaps.data[PORT].kg.data[RUBBLE] == 12000);
+  barge_drop_HeapReportList(&heaps);
+}
+
+static void test_refusal_has_a_reason(barge_Barge *barge) {
+  barge_BreachOrNoneOrProblem answer = load(barge, PORT, RUBBLE, 30000);
+  CHECK(answer.kind == barge_BreachOrNoneOrProblem_ok && answer.ok.is_some);
+  CHECK(says(barge_Breach_message(&answer.ok.value), "the barge tilts too far"));
+  CHECK(flotation(barge).deepest_mm == 250 && !barge_Barge_breach(barge).is_some);
+}
+
+static void test_mistakes_are_problems(barge_Barge *barge) {
+  barge_BreachOrNoneOrProblem answer = load(barge, BAYS, RUBBLE, 1);
+  CHECK(answer.kind == barge_BreachOrNoneOrProblem_failed);
+  CHECK(says(barge_Problem_message(&answer.failed), "there's no bay 3"));
+
+  barge_Hull narrow = hull;
+  narrow.beam_mm = 9000;
+  barge_BargeOrProblem made = make_barge(&narrow);
+  CHECK(made.kind == barge_BargeOrProblem_failed);
+  CHECK(made.failed.kind == barge_Problem_bay_off_deck && made.failed.bay_off_deck == STARBOARD);
+}
+
+static void test_number_out_of_range_stops_the_call(void) {
+  barge_Hull weightless = hull;
+  weightless.empty_kg = 0;
+  CHECK(barge_TRY(NULL, make_barge(&weightless)) == barge_PANICKED);
+  CHECK(strstr(barge_stopped(), "isn't a valid") != NULL);
+}
+
+// Gives a test an empty barge of its own.
+static void run(void (*test)(barge_Barge *)) {
+  barge_BargeOrProblem made = make_barge(&hull);
+  CHECK(made.kind == barge_BargeOrProblem_ok);
+  test(&made.ok);
+  barge_drop_Barge(&made.ok);
+}
+
+int main(void) {
+  run(test_load_changes_corners);
+  run(test_refusal_has_a_reason);
+  run(test_mistakes_are_problems);
+  test_number_out_of_range_stops_the_call();
+}

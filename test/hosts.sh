@@ -1,0 +1,13 @@
+#!/bin/sh
+# Builds the library for C, and runs the C programs with checks for leaks and bad memory use.
+set -eu
+
+stet build --lib c barge.stet -o dist/c
+
+compile() {
+  cc -O1 -Wall -Wextra -Werror -fsanitize=address,undefined -fno-sanitize-recover=all \
+    -iquote dist/c "hosts/c/$1.c" dist/c/barge_rt.c dist/c/libbarge.a -pthread -o "dist/$1"
+}
+
+compile tests
+dist/tests
