@@ -6,9 +6,10 @@ import ./src/heap { Waste }
 import ./src/hull { Balance, Hull }
 import ./src/limits { Breach, Limits }
 import ./src/problem { Problem }
+import ./src/units { Minute }
 
 // The fields are private, so C gets a handle, and can only add waste by `load`.
-pub type Barge { hull: Hull, limits: Limits, deck: Deck }
+pub type Barge { hull: Hull, limits: Limits, deck: Deck, now: Minute }
 
 // Parcels that come aboard together or not at all.
 pub data Load { parcels: List<Parcel> }
@@ -22,14 +23,14 @@ pub data HeapReport {
 
 // Makes an empty barge. From here on, a bay or a kind of waste is named by its position in its
 // list.
-export fn Barge.new(hull: Hull, limits: Limits, bays: [Bay], wastes: [Waste]) -> Barge
+export fn Barge.new(hull: Hull, limits: Limits, bays: [Bay], wastes: [Waste], now: Minute) -> Barge
     fails Problem {
   for index, bay in bays {
     if not bay.fits_on(hull) { fail :bay_off_deck(index) }
     if bays[..index].any(earlier => earlier.overlaps(bay)) { fail :bay_overlaps(index) }
   }
 
-  barge = Barge { hull, limits, deck: Deck(bays, wastes) }
+  barge = Barge { hull, limits, deck: Deck(bays, wastes), now }
   if barge.breach() is some(breach) { fail :unfit_when_empty(breach) }
   barge
 }
@@ -64,7 +65,8 @@ export fn Barge.breach(self) -> Breach? {
   none
 }
 
-// Takes a load aboard and returns none, or refuses it and returns the limit that it would break.
+// Takes a load aboard and returns none, or refuses it and returns the limit that it would break,
+// as it lands or while it slumps.
 export fn Barge.load(edit self, load: Load) -> Breach? fails Problem {
   // A load comes aboard whole and within the limits, or nothing changes.
   claim if succeeds and result is none {
@@ -82,7 +84,7 @@ export fn Barge.load(edit self, load: Load) -> Breach? fails Problem {
 
   var loaded = self
   loaded.deck.add(load.parcels)
-  if loaded.breach() is some(breach) { return breach }
+  if loaded.breach_before_rest() is some(breach) { return breach }
   self = loaded
   none
 }
@@ -92,4 +94,37 @@ fn Barge.check_parcels(self, load: Load) fails Problem {
     if parcel.bay >= @deck.bays.size { fail :unknown_bay(parcel.bay) }
     if parcel.kind >= @deck.wastes.size { fail :unknown_kind(parcel.kind) }
   }
+}
+
+// The first limit that the barge breaks between now and when its heaps stop sliding.
+fn Barge.breach_before_rest(self) -> Breach? {
+  claim if result is none { @is_within_limits() }
+
+  var future = copy self
+  loop {
+    if future.breach() is some(breach) { return breach }
+    if not future.deck.slump() { return none }
+  }
+}
+
+// The minute that the barge has been advanced to.
+export fn Barge.minute(self) -> Minute { @now }
+
+// Runs one tick for each minute until the given one.
+export fn Barge.advance_to(edit self, minute: Minute) fails Problem {
+  // No waste appears or vanishes.
+  claim every kind: Size { @deck.kg_of(kind) == (old @deck).kg_of(kind) }
+  claim if minute < old @now {
+    fails and identical(self, old self)
+  } else {
+    succeeds and @now == minute
+  }
+
+  if minute < @now { fail :in_the_past }
+  while @now < minute { @tick() }
+}
+
+fn Barge.tick(edit self) {
+  _ = @deck.slump()
+  @now += 1
 }

@@ -9,6 +9,8 @@ pub data Bay {
   from_port_mm: Distance,
   length_mm: Length,
   width_mm: Length,
+  // The height of the wall around it, or 0. Waste only slides out over the top.
+  wall_mm: Distance = 0,
 }
 
 // The stretch of one axis that a bay covers.
@@ -40,4 +42,36 @@ pub fn Bay.offset_microns(self, hull: Hull) -> (Int, Int) {
   forward = @along().middle_microns() - Extent { start: 0, end: hull.length_mm }.middle_microns()
   starboard = @across().middle_microns() - Extent { start: 0, end: hull.beam_mm }.middle_microns()
   (forward, starboard)
+}
+
+// Where a bay meets one of its neighbors.
+pub data Border {
+  neighbor: Size,
+  // The distance between the two bays' centers, square to the border.
+  run_microns: Int,
+  // The higher of their two walls.
+  wall_mm: Distance,
+}
+
+// Two bays are neighbors if they share some of a side. Meeting at a corner isn't enough.
+pub fn Bay.borders(self, bays: [Bay]) -> List<Border> {
+  var borders = List<Border>()
+  for neighbor, other in bays {
+    run_microns = @run_to(other) else continue
+    borders.push(Border { neighbor, run_microns, wall_mm: max(@wall_mm, other.wall_mm) })
+  }
+
+  borders
+}
+
+fn Bay.run_to(self, other: Bay) -> Int? {
+  if @along().overlaps(other.along()) { return @across().run_to(other.across()) }
+  if @across().overlaps(other.across()) { return @along().run_to(other.along()) }
+  none
+}
+
+// The microns between the middles of two extents, if one ends where the other starts.
+fn Extent.run_to(self, other: Extent) -> Int? {
+  if @end != other.start and other.end != @start { return none }
+  (@middle_microns() - other.middle_microns()).abs()
 }

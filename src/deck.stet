@@ -1,9 +1,9 @@
 // The bays, and the heap that's in each.
 
-import ./bay { Bay }
+import ./bay { Bay, Border }
 import ./heap { Heap, Waste }
 import ./hull { Hull, Weight }
-import ./units { Kilograms, microns_per_mm, mm3_per_ml }
+import ./units { Kilograms, microns_per_mm, mm3_per_ml, mm_per_meter }
 
 // Some waste of one kind, for one bay. Both are positions in the lists that the barge was made
 // with.
@@ -13,10 +13,19 @@ pub type Deck {
   pub readonly wastes: List<Waste>,
   pub readonly bays: List<Bay>,
   pub readonly heaps: List<Heap>,
+  borders: List<List<Border>>,
 }
 
+// The kilograms of each kind that slide over one border in one tick.
+type Slide { from: Size, to: Size, portion: List<Size> }
+
 pub fn Deck.new(bays: [Bay], wastes: [Waste]) -> Deck {
-  Deck { wastes, bays, heaps: List.filled(bays.size, Heap.empty(wastes.size)) }
+  Deck {
+    wastes,
+    bays,
+    heaps: List.filled(bays.size, Heap.empty(wastes.size)),
+    borders: bays.map(bay => bay.borders(bays)),
+  }
 }
 
 pub spec fn Deck.kg_of(self, kind: Int) -> Int { @heaps.sum(heap => heap.kg_of(kind)) }
@@ -47,4 +56,50 @@ pub fn Deck.weight(self, hull: Hull) -> Weight {
   }
 
   total
+}
+
+// Lets the heaps that are too steep slide for one tick. Returns false if they're all at rest.
+pub fn Deck.slump(edit self) -> Bool {
+  claim every kind: Size { @kg_of(kind) == (old self).kg_of(kind) }
+  claim result or identical(self, old self)
+
+  // All the slides are worked out before any is made. Otherwise the neighbor that's listed first
+  // would get the most, and a heap on the centerline would give the barge a list.
+  slides = @slides()
+  for slide in slides {
+    @heaps.edit_two(slide.from, slide.to, (from, to) => from.pour(edit to, slide.portion))
+  }
+
+  not slides.is_empty()
+}
+
+fn Deck.slides(self) -> List<Slide> {
+  heights = List.filled_by(@bays.size, bay => @height_mm(bay))
+  var slides = List<Slide>()
+  for from, heap in @heaps {
+    repose = heap.repose_mm_per_m(@wastes) else continue
+    for border in @borders[from] {
+      steepest_drop = (repose * border.run_microns).ceil_div(mm_per_meter * microns_per_mm)
+      excess_mm = heights[from] - heights[border.neighbor] - steepest_drop
+      if excess_mm <= 0 or heights[from] <= border.wall_mm { continue }
+
+      portion = heap.portion(@wastes, @sliding_ml(from, border, excess_mm))
+      if portion.any(kg => kg > 0) { slides.push(Slide { from, to: border.neighbor, portion }) }
+    }
+  }
+
+  slides
+}
+
+// The volume that would take the excess out of a border's drop, or as much of it as tops the wall.
+//
+// Each border works with only its share of a bay's area, so that slides over all of them at once
+// can't overshoot. That makes every tick lower the waste as a whole, so slumping always ends.
+fn Deck.sliding_ml(self, from: Size, border: Border, excess_mm: Int) -> Int {
+  (area, shares) = (@bays[from].area_mm2(), @borders[from].size)
+  (other_area, other_shares) = (@bays[border.neighbor].area_mm2(), @borders[border.neighbor].size)
+
+  to_rest = i128(excess_mm) * area * other_area / (shares * other_area + other_shares * area)
+  over_wall = (@heaps[from].milliliters(@wastes) * mm3_per_ml - border.wall_mm * area) / shares
+  Int(min(to_rest, over_wall)) / mm3_per_ml
 }

@@ -1,6 +1,6 @@
 // The waste in one bay. It's evenly mixed, and its top is level.
 
-import ./units { Kilograms, grams_per_kg }
+import ./units { Kilograms, Slope, grams_per_kg }
 
 pub type Bulk = Int where 1 <= it <= 100_000
 
@@ -8,6 +8,8 @@ pub type Bulk = Int where 1 <= it <= 100_000
 pub data Waste {
   // The room that it takes, which is also its milliliters per kilogram.
   liters_per_tonne: Bulk,
+  // The steepest slope that it stands at without sliding.
+  repose_mm_per_m: Slope,
 }
 
 // It has the kilograms of each kind, in the order of the barge's list of wastes.
@@ -25,6 +27,35 @@ pub fn Heap.add(edit self, kind: Size, kg: Kilograms) {
   }
 
   @kg[kind] += kg
+}
+
+// Moves the given kilograms of each kind to another heap.
+pub fn Heap.pour(edit self, edit other: Heap, portion: [Size]) {
+  claim every kind: Size {
+    @kg_of(kind) + other.kg_of(kind) == (old self).kg_of(kind) + (old other).kg_of(kind)
+  }
+
+  for kind, kg in portion {
+    @kg[kind] -= kg
+    other.kg[kind] += kg
+  }
+}
+
+// The whole kilograms of each kind that are in some of the heap's volume.
+pub fn Heap.portion(self, wastes: [Waste], milliliters: Int) -> List<Size> {
+  whole = @milliliters(wastes)
+  @kg.map(kg => Size(i128(kg) * milliliters / whole))
+}
+
+// The steepest slope of the mixture, which is the mean of its kinds' by volume. An empty heap has
+// none.
+pub fn Heap.repose_mm_per_m(self, wastes: [Waste]) -> Int? {
+  var weighted = i128(0)
+  for kind, kg in @kg {
+    weighted += i128(kg * wastes[kind].liters_per_tonne) * wastes[kind].repose_mm_per_m
+  }
+
+  if weighted == 0 { none } else { Int(weighted / @milliliters(wastes)) }
 }
 
 pub fn Heap.grams(self) -> Int { @kg.sum() * grams_per_kg }

@@ -9,6 +9,7 @@ pub type Problem =
   | unfit_when_empty(Breach)
   | unknown_bay(Size)
   | unknown_kind(Size)
+  | in_the_past
 
 pub Problem is Shown {
   fn text(self) -> Text {
@@ -18,6 +19,7 @@ pub Problem is Shown {
       :unfit_when_empty(breach) => "even with no load, {breach}"
       :unknown_bay(bay) => "there's no bay {bay}"
       :unknown_kind(kind) => "there's no waste of kind {kind}"
+      :in_the_past => "that minute has already passed"
     }
   }
 }

@@ -9,6 +9,9 @@ pub type Kilograms = Int where 1 <= it <= 1_000_000_000
 // Millimeters of rise in each meter. One degree is about 17, and 45 degrees is 1,000.
 pub type Slope = Int where 1 <= it <= 100_000
 
+// A time on the caller's clock. It may count from midnight, or from 1970.
+pub type Minute = Int where 0 <= it <= 1_000_000_000
+
 pub const microns_per_mm = 1000
 pub const mm_per_meter = 1000
 pub const grams_per_kg = 1000

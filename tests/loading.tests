@@ -65,7 +65,7 @@ test "one bad parcel keeps the whole load ashore" {
   good = Parcel { bay: middle, kind: paper, kg: 100 }
   expect barge.load(Load { parcels: [good, Parcel { ..good, kg: 48_000 }] }) == :heap_too_high
   expect barge.load(Load { parcels: [good, Parcel { ..good, bay: 3 }] }) fails :unknown_bay(3)
-  expect barge.load(Load { parcels: [good, Parcel { ..good, kind: 3 }] }) fails :unknown_kind(3)
+  expect barge.load(Load { parcels: [good, Parcel { ..good, kind: 4 }] }) fails :unknown_kind(4)
   expect heights(barge) == [0, 0, 0]
 }
 

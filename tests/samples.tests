@@ -27,11 +27,13 @@ pub const sample_limits = Limits {
 pub const rubble = 0
 pub const paper = 1
 pub const plastic = 2
+pub const sludge = 3
 
 pub const sample_wastes: List<Waste> = [
-  Waste { liters_per_tonne: 500 },
-  Waste { liters_per_tonne: 5000 },
-  Waste { liters_per_tonne: 20_000 },
+  Waste { liters_per_tonne: 500, repose_mm_per_m: 700 },
+  Waste { liters_per_tonne: 5000, repose_mm_per_m: 500 },
+  Waste { liters_per_tonne: 20_000, repose_mm_per_m: 300 },
+  Waste { liters_per_tonne: 1000, repose_mm_per_m: 10 },
 ]
 
 pub const port_side = 0
@@ -46,7 +48,7 @@ pub const sample_bays: List<Bay> = [
 ]
 
 pub fn empty_barge(bays: [Bay] = sample_bays, limits: Limits = sample_limits) -> Barge {
-  Barge(sample_hull, limits, bays, sample_wastes)
+  Barge(sample_hull, limits, bays, sample_wastes, 0)
 }
 
 pub fn one_parcel(bay: Size, kind: Size, kg: Kilograms) -> Load {

@@ -33,13 +33,13 @@ static const barge_Bay bays[BAYS] = {
 };
 
 static const barge_Waste wastes[KINDS] = {
-    [RUBBLE] = {.liters_per_tonne = 500},
-    [PAPER] = {.liters_per_tonne = 5000},
+    [RUBBLE] = {.liters_per_tonne = 500, .repose_mm_per_m = 700},
+    [PAPER] = {.liters_per_tonne = 5000, .repose_mm_per_m = 500},
 };
 
 static barge_BargeOrProblem make_barge(const barge_Hull *shape) {
   return barge_Barge_new(shape, &limits, (barge_BaySlice){bays, BAYS},
-                         (barge_WasteSlice){wastes, KINDS});
+                         (barge_WasteSlice){wastes, KINDS}, 0);
 }
 
 static barge_BreachOrNoneOrProblem load(barge_Barge *barge, int bay, int kind, int64_t kg) {
@@ -102,6 +102,16 @@ static void test_number_out_of_range_stops_the_call(void) {
   CHECK(strstr(barge_stopped(), "isn't a valid") != NULL);
 }
 
+static void test_heaps_slump_as_time_passes(barge_Barge *barge) {
+  CHECK(is_taken(load(barge, MIDDLE, PAPER, 36000)));
+  CHECK(barge_Barge_advance_to(barge, 10).kind == barge_NothingOrProblem_ok);
+  CHECK(barge_Barge_minute(barge) == 10);
+
+  barge_HeapReportList heaps = barge_Barge_heaps(barge);
+  CHECK(heaps.data[PORT].kg.data[PAPER] == 6000 && heaps.data[MIDDLE].kg.data[PAPER] == 24000);
+  barge_drop_HeapReportList(&heaps);
+}
+
 // Gives a test an empty barge of its own.
 static void run(void (*test)(barge_Barge *)) {
   barge_BargeOrProblem made = make_barge(&hull);
@@ -115,4 +125,5 @@ int main(void) {
   run(test_refusal_has_a_reason);
   run(test_mistakes_are_problems);
   test_number_out_of_range_stops_the_call();
+  run(test_heaps_slump_as_time_passes);
 }

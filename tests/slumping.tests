@@ -1,0 +1,126 @@
+import /src/bay { Bay }
+import /src/deck { Deck, Parcel }
+import /src/limits { Limits }
+import ./samples {
+  empty_barge, flotation, heights, middle, one_parcel, paper, plastic, sample_bays, sample_limits,
+  sample_wastes, sludge,
+}
+
+// The heights an hour after some paper lands in the first bay.
+fn slumped(bays: [Bay], kg: Int = 36_000) -> List<Int> {
+  var barge = empty_barge(bays)
+  expect barge.load(one_parcel(0, paper, kg)) is none
+  barge.advance_to(60)
+  heights(barge)
+}
+
+const center = sample_bays[1]
+const side = sample_bays[2]
+
+// Paper stands at 500 mm/m, and the bays' centers are 3 m apart.
+test "a heap slumps to its angle of repose, and no further" {
+  expect slumped([center, side], 18_000) == [1500, 0]
+  expect slumped([center, side], 36_000) == [2250, 750]
+}
+
+test "a heap slumps fore and aft too" {
+  bay = Bay { from_stern_mm: 12_000, from_port_mm: 0, length_mm: 6000, width_mm: 10_000 }
+  expect slumped([bay, Bay { ..bay, from_stern_mm: 18_000, length_mm: 2000 }]) == [2750, 750]
+}
+
+test "only what tops the higher wall slides over it" {
+  expect slumped([center, Bay { ..side, wall_mm: 2800 }]) == [2800, 200]
+  expect slumped([Bay { ..center, wall_mm: 3000 }, side]) == [3000, 0]
+}
+
+test "nothing slides across a gap, or through a corner" {
+  expect slumped([center, Bay { ..side, from_port_mm: 6501 }]) == [3000, 0]
+  expect slumped([center, Bay { ..side, from_stern_mm: 25_000, length_mm: 1000 }]) == [3000, 0]
+}
+
+test "a mixed heap on the centerline spreads evenly, and keeps its mix" {
+  var barge = empty_barge()
+  expect barge.load(one_parcel(middle, paper, 18_000)) is none
+  expect barge.load(one_parcel(middle, plastic, 4500)) is none
+  barge.advance_to(1)
+  expect heights(barge) == [600, 1800, 600]
+  expect barge.heaps()[0].kg == [0, 3600, 900, 0]
+  expect flotation(barge).tilt_mm_per_m == 0
+}
+
+test "a load that lands level is refused if it would slump to one side" {
+  load = one_parcel(0, sludge, 70_000)
+  var open = empty_barge([center, side])
+  var walled = empty_barge([center, Bay { ..side, wall_mm: 2000 }])
+  expect open.load(load) == :too_tilted
+  expect walled.load(load) is none
+}
+
+// The starboard side is cut into strips, so the sludge takes longer to spread that way.
+test "a load is refused if it would tilt too far on its way to a safe rest" {
+  strips =
+    List.filled_by(6, strip => Bay { ..side, from_port_mm: 6500 + 500 * strip, width_mm: 500 })
+  bays = [center, sample_bays[0]] + strips
+  load = one_parcel(0, sludge, 150_000)
+
+  var lenient = empty_barge(bays, Limits { ..sample_limits, max_tilt_mm_per_m: 100 })
+  expect lenient.load(load) is none and flotation(lenient).tilt_mm_per_m == 0
+  lenient.advance_to(600)
+
+  // The port bay fills first, and only drains back until it's 30 mm above the center.
+  expect flotation(lenient).tilt_mm_per_m == 6
+
+  var strict = empty_barge(bays)
+  expect strict.load(load) == :too_tilted
+}
+
+test "the clock doesn't go back" {
+  var barge = empty_barge()
+  barge.advance_to(5)
+  barge.advance_to(5)
+  expect barge.advance_to(4) fails :in_the_past
+  expect barge.minute() == 5
+}
+
+type GridBay = Int where 0 <= it < 9
+type Kind = Int where 0 <= it < 4
+type Amount = Int where 1 <= it <= 20_000
+
+// Three rows of three bays, of unlike sizes.
+fn grid() -> List<Bay> {
+  cuts = [0, 500, 2500, 6000]
+  List.filled_by(9, bay => Bay {
+    from_stern_mm: cuts[bay / 3],
+    from_port_mm: cuts[bay % 3],
+    length_mm: cuts[bay / 3 + 1] - cuts[bay / 3],
+    width_mm: cuts[bay % 3 + 1] - cuts[bay % 3],
+  })
+}
+
+// Each heap's volume times its height, which falls as the waste settles.
+fn potential(deck: Deck) -> i128 {
+  var total = i128(0)
+  for bay, heap in deck.heaps {
+    volume = i128(heap.milliliters(deck.wastes))
+    total += volume * volume * 1_000_000 / deck.bays[bay].area_mm2()
+  }
+
+  total
+}
+
+test "any heaps come to rest, in the same way whatever order the bays are in" (
+  drops: [(GridBay, Kind, Amount)],
+) {
+  var deck = Deck(grid(), sample_wastes), reordered = Deck(grid().reversed(), sample_wastes)
+  deck.add(drops.map(((bay, kind, kg)) => Parcel { bay, kind, kg }))
+  reordered.add(drops.map(((bay, kind, kg)) => Parcel { bay: 8 - bay, kind, kg }))
+
+  var before = potential(deck)
+  while deck.slump() {
+    expect potential(deck) < before
+    before = potential(deck)
+    expect reordered.slump()
+  }
+
+  expect deck.heaps.map(heap => heap.kg) == reordered.heaps.map(heap => heap.kg).reversed()
+}
