@@ -6,6 +6,7 @@ import ./src/heap { Waste }
 import ./src/hull { Balance, Hull }
 import ./src/limits { Breach, Limits }
 import ./src/problem { Problem }
+import ./src/rain { Shower, check_showers, rain_during }
 import ./src/units { Minute }
 
 // The fields are private, so C gets a handle, and can only add waste by `load`.
@@ -17,8 +18,9 @@ pub data Load { parcels: List<Parcel> }
 // What's in one bay.
 pub data HeapReport {
   height_mm: Int,
-  // The kilograms of each kind of waste.
+  // The kilograms of each kind of waste, not counting the rain that they've soaked up.
   kg: List<Size>,
+  water_g: Size,
 }
 
 // Makes an empty barge. From here on, a bay or a kind of waste is named by its position in its
@@ -43,6 +45,7 @@ export fn Barge.heaps(self) -> List<HeapReport> {
   List.filled_by(@deck.bays.size, bay => HeapReport {
     height_mm: @deck.height_mm(bay),
     kg: @deck.heaps[bay].kg,
+    water_g: @deck.heaps[bay].water_g,
   })
 }
 
@@ -110,21 +113,22 @@ fn Barge.breach_before_rest(self) -> Breach? {
 // The minute that the barge has been advanced to.
 export fn Barge.minute(self) -> Minute { @now }
 
-// Runs one tick for each minute until the given one.
-export fn Barge.advance_to(edit self, minute: Minute) fails Problem {
+// Runs one tick for each minute until the given one. Rain can't be refused, so it may leave the
+// barge outside its limits, and `breach` then says so.
+export fn Barge.advance_to(edit self, minute: Minute, showers: [Shower]) fails Problem {
   // No waste appears or vanishes.
   claim every kind: Size { @deck.kg_of(kind) == (old @deck).kg_of(kind) }
-  claim if minute < old @now {
-    fails and identical(self, old self)
-  } else {
-    succeeds and @now == minute
-  }
+  claim fails == (minute < old @now or showers.any(shower => shower.until < shower.from))
+  claim if fails { identical(self, old self) } else { @now == minute }
 
   if minute < @now { fail :in_the_past }
-  while @now < minute { @tick() }
+  check_showers(showers)
+  while @now < minute { @tick(showers) }
 }
 
-fn Barge.tick(edit self) {
+// The hull needs no step of its own, since its balance is always worked out from the deck.
+fn Barge.tick(edit self, showers: [Shower]) {
   _ = @deck.slump()
+  @deck.soak(rain_during(showers, @now))
   @now += 1
 }

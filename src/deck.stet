@@ -3,6 +3,7 @@
 import ./bay { Bay, Border }
 import ./heap { Heap, Waste }
 import ./hull { Hull, Weight }
+import ./rain { grams_per_minute }
 import ./units { Kilograms, microns_per_mm, mm3_per_ml, mm_per_meter }
 
 // Some waste of one kind, for one bay. Both are positions in the lists that the barge was made
@@ -58,6 +59,16 @@ pub fn Deck.weight(self, hull: Hull) -> Weight {
   total
 }
 
+// Lets one minute's rain fall on each bay.
+pub fn Deck.soak(edit self, microns_per_hour: Size) {
+  claim every kind: Size { @kg_of(kind) == (old self).kg_of(kind) }
+
+  if microns_per_hour == 0 { return }
+  for index, bay in @bays {
+    @heaps[index].soak(grams_per_minute(microns_per_hour, bay.area_mm2()), @wastes)
+  }
+}
+
 // Lets the heaps that are too steep slide for one tick. Returns false if they're all at rest.
 pub fn Deck.slump(edit self) -> Bool {
   claim every kind: Size { @kg_of(kind) == (old self).kg_of(kind) }
@@ -67,7 +78,7 @@ pub fn Deck.slump(edit self) -> Bool {
   // would get the most, and a heap on the centerline would give the barge a list.
   slides = @slides()
   for slide in slides {
-    @heaps.edit_two(slide.from, slide.to, (from, to) => from.pour(edit to, slide.portion))
+    @heaps.edit_two(slide.from, slide.to, (from, to) => from.pour(edit to, slide.portion, @wastes))
   }
 
   not slides.is_empty()

@@ -3,6 +3,7 @@
 import ./units { Kilograms, Slope, grams_per_kg }
 
 pub type Bulk = Int where 1 <= it <= 100_000
+pub type Absorbency = Int where 0 <= it <= 10_000
 
 // One kind of waste.
 pub data Waste {
@@ -10,10 +11,13 @@ pub data Waste {
   liters_per_tonne: Bulk,
   // The steepest slope that it stands at without sliding.
   repose_mm_per_m: Slope,
+  // The grams of rain that each kilogram of it can soak up.
+  absorbs_g_per_kg: Absorbency,
 }
 
-// It has the kilograms of each kind, in the order of the barge's list of wastes.
-pub type Heap { pub readonly kg: List<Size> }
+// It has the kilograms of each kind, in the order of the barge's list of wastes. The rain that it
+// has soaked up is counted apart from those.
+pub type Heap { pub readonly kg: List<Size>, pub readonly water_g: Size = 0 }
 
 pub fn Heap.empty(kinds: Size) -> Heap { Heap { kg: List.filled(kinds, 0) } }
 
@@ -29,16 +33,27 @@ pub fn Heap.add(edit self, kind: Size, kg: Kilograms) {
   @kg[kind] += kg
 }
 
-// Moves the given kilograms of each kind to another heap.
-pub fn Heap.pour(edit self, edit other: Heap, portion: [Size]) {
+// Moves the given kilograms of each kind to another heap, with their share of the water.
+pub fn Heap.pour(edit self, edit other: Heap, portion: [Size], wastes: [Waste]) {
   claim every kind: Size {
     @kg_of(kind) + other.kg_of(kind) == (old self).kg_of(kind) + (old other).kg_of(kind)
+  }
+
+  if @water_g > 0 {
+    water_g = Int(i128(@water_g) * capacity_g(portion, wastes) / capacity_g(@kg, wastes))
+    @water_g -= water_g
+    other.water_g += water_g
   }
 
   for kind, kg in portion {
     @kg[kind] -= kg
     other.kg[kind] += kg
   }
+}
+
+// Takes up as much of the rain as there's room for. The rest drains overboard.
+pub fn Heap.soak(edit self, rain_g: Size, wastes: [Waste]) {
+  @water_g = min(@water_g + rain_g, capacity_g(@kg, wastes))
 }
 
 // The whole kilograms of each kind that are in some of the heap's volume.
@@ -58,15 +73,19 @@ pub fn Heap.repose_mm_per_m(self, wastes: [Waste]) -> Int? {
   if weighted == 0 { none } else { Int(weighted / @milliliters(wastes)) }
 }
 
-pub fn Heap.grams(self) -> Int { @kg.sum() * grams_per_kg }
+pub fn Heap.grams(self) -> Int { @kg.sum() * grams_per_kg + @water_g }
 
 pub fn Heap.milliliters(self, wastes: [Waste]) -> Int {
-  @total(wastes, waste => waste.liters_per_tonne)
+  total(@kg, wastes, waste => waste.liters_per_tonne)
 }
 
-// Adds up a quantity over all of the heap's kilograms.
-fn Heap.total(self, wastes: [Waste], per_kg: fn(Waste) -> Int) -> Int {
-  var total = 0
-  for kind, kg in @kg { total += kg * per_kg(wastes[kind]) }
-  total
+fn capacity_g(kg_by_kind: [Size], wastes: [Waste]) -> Int {
+  total(kg_by_kind, wastes, waste => waste.absorbs_g_per_kg)
+}
+
+// Adds up a quantity that each kilogram has.
+fn total(kg_by_kind: [Size], wastes: [Waste], per_kg: fn(Waste) -> Int) -> Int {
+  var sum = 0
+  for kind, kg in kg_by_kind { sum += kg * per_kg(wastes[kind]) }
+  sum
 }

@@ -4,7 +4,9 @@
 // hull's stiffness. While the waterline stays on the hull's four sides, that overstates the tilt a
 // little, which is the safe direction. Beyond that it would understate it, so no depths are given.
 
-import ./units { Distance, Kilograms, Length, Offset, grams_per_kg, microns_per_mm, mm_per_meter }
+import ./units {
+  Distance, Kilograms, Length, Offset, divide_outward, grams_per_kg, microns_per_mm, mm_per_meter,
+}
 
 pub type Span = Int where 1000 <= it <= 200_000
 
@@ -142,11 +144,3 @@ fn Hull.tilt(self, bow: i128, starboard: i128) -> Int {
 }
 
 fn whole_mm(microns: i128) -> Int { Int(microns).ceil_div(microns_per_mm) }
-
-// Divides, and rounds away from zero.
-fn divide_outward(amount: i128, divisor: i128) -> i128 {
-  require divisor > 0
-
-  size = (amount.abs() + divisor - 1) / divisor
-  if amount < 0 { -size } else { size }
-}

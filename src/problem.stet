@@ -10,6 +10,7 @@ pub type Problem =
   | unknown_bay(Size)
   | unknown_kind(Size)
   | in_the_past
+  | shower_backward(Size)
 
 pub Problem is Shown {
   fn text(self) -> Text {
@@ -20,6 +21,7 @@ pub Problem is Shown {
       :unknown_bay(bay) => "there's no bay {bay}"
       :unknown_kind(kind) => "there's no waste of kind {kind}"
       :in_the_past => "that minute has already passed"
+      :shower_backward(shower) => "shower {shower} ends before it starts"
     }
   }
 }

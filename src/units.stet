@@ -16,3 +16,11 @@ pub const microns_per_mm = 1000
 pub const mm_per_meter = 1000
 pub const grams_per_kg = 1000
 pub const mm3_per_ml = 1000
+
+// Divides, and rounds away from zero.
+pub fn divide_outward(amount: i128, divisor: i128) -> i128 {
+  require divisor > 0
+
+  size = (amount.abs() + divisor - 1) / divisor
+  if amount < 0 { -size } else { size }
+}

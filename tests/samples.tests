@@ -30,10 +30,10 @@ pub const plastic = 2
 pub const sludge = 3
 
 pub const sample_wastes: List<Waste> = [
-  Waste { liters_per_tonne: 500, repose_mm_per_m: 700 },
-  Waste { liters_per_tonne: 5000, repose_mm_per_m: 500 },
-  Waste { liters_per_tonne: 20_000, repose_mm_per_m: 300 },
-  Waste { liters_per_tonne: 1000, repose_mm_per_m: 10 },
+  Waste { liters_per_tonne: 500, repose_mm_per_m: 700, absorbs_g_per_kg: 0 },
+  Waste { liters_per_tonne: 5000, repose_mm_per_m: 500, absorbs_g_per_kg: 1500 },
+  Waste { liters_per_tonne: 20_000, repose_mm_per_m: 300, absorbs_g_per_kg: 0 },
+  Waste { liters_per_tonne: 1000, repose_mm_per_m: 10, absorbs_g_per_kg: 100 },
 ]
 
 pub const port_side = 0

@@ -10,7 +10,7 @@ import ./samples {
 fn slumped(bays: [Bay], kg: Int = 36_000) -> List<Int> {
   var barge = empty_barge(bays)
   expect barge.load(one_parcel(0, paper, kg)) is none
-  barge.advance_to(60)
+  barge.advance_to(60, [])
   heights(barge)
 }
 
@@ -42,7 +42,7 @@ test "a mixed heap on the centerline spreads evenly, and keeps its mix" {
   var barge = empty_barge()
   expect barge.load(one_parcel(middle, paper, 18_000)) is none
   expect barge.load(one_parcel(middle, plastic, 4500)) is none
-  barge.advance_to(1)
+  barge.advance_to(1, [])
   expect heights(barge) == [600, 1800, 600]
   expect barge.heaps()[0].kg == [0, 3600, 900, 0]
   expect flotation(barge).tilt_mm_per_m == 0
@@ -65,7 +65,7 @@ test "a load is refused if it would tilt too far on its way to a safe rest" {
 
   var lenient = empty_barge(bays, Limits { ..sample_limits, max_tilt_mm_per_m: 100 })
   expect lenient.load(load) is none and flotation(lenient).tilt_mm_per_m == 0
-  lenient.advance_to(600)
+  lenient.advance_to(600, [])
 
   // The port bay fills first, and only drains back until it's 30 mm above the center.
   expect flotation(lenient).tilt_mm_per_m == 6
@@ -76,9 +76,9 @@ test "a load is refused if it would tilt too far on its way to a safe rest" {
 
 test "the clock doesn't go back" {
   var barge = empty_barge()
-  barge.advance_to(5)
-  barge.advance_to(5)
-  expect barge.advance_to(4) fails :in_the_past
+  barge.advance_to(5, [])
+  barge.advance_to(5, [])
+  expect barge.advance_to(4, []) fails :in_the_past
   expect barge.minute() == 5
 }
 

@@ -34,7 +34,7 @@ static const barge_Bay bays[BAYS] = {
 
 static const barge_Waste wastes[KINDS] = {
     [RUBBLE] = {.liters_per_tonne = 500, .repose_mm_per_m = 700},
-    [PAPER] = {.liters_per_tonne = 5000, .repose_mm_per_m = 500},
+    [PAPER] = {.liters_per_tonne = 5000, .repose_mm_per_m = 500, .absorbs_g_per_kg = 1500},
 };
 
 static barge_BargeOrProblem make_barge(const barge_Hull *shape) {
@@ -102,13 +102,16 @@ static void test_number_out_of_range_stops_the_call(void) {
   CHECK(strstr(barge_stopped(), "isn't a valid") != NULL);
 }
 
-static void test_heaps_slump_as_time_passes(barge_Barge *barge) {
+static void test_heaps_slump_and_soak_as_time_passes(barge_Barge *barge) {
   CHECK(is_taken(load(barge, MIDDLE, PAPER, 36000)));
-  CHECK(barge_Barge_advance_to(barge, 10).kind == barge_NothingOrProblem_ok);
+  barge_Shower shower = {.from = 5, .until = 6, .microns_per_hour = 60000};
+  barge_ShowerSlice showers = {&shower, 1};
+  CHECK(barge_Barge_advance_to(barge, 10, showers).kind == barge_NothingOrProblem_ok);
   CHECK(barge_Barge_minute(barge) == 10);
 
   barge_HeapReportList heaps = barge_Barge_heaps(barge);
   CHECK(heaps.data[PORT].kg.data[PAPER] == 6000 && heaps.data[MIDDLE].kg.data[PAPER] == 24000);
+  CHECK(heaps.data[MIDDLE].water_g == 60000);
   barge_drop_HeapReportList(&heaps);
 }
 
@@ -125,5 +128,5 @@ int main(void) {
   run(test_refusal_has_a_reason);
   run(test_mistakes_are_problems);
   test_number_out_of_range_stops_the_call();
-  run(test_heaps_slump_as_time_passes);
+  run(test_heaps_slump_and_soak_as_time_passes);
 }

@@ -1,0 +1,85 @@
+import /barge { Barge }
+import /src/rain { RainRate, Shower }
+import ./samples {
+  empty_barge, flotation, in_every_bay, middle, one_parcel, paper, plastic, port_side, sludge,
+  starboard_side,
+}
+
+// One millimeter a minute, which is 60 kg on each of the sample's bays.
+fn downpour(from: Int, until: Int) -> Shower { Shower { from, until, microns_per_hour: 60_000 } }
+
+fn water_g(barge: Barge) -> List<Int> { barge.heaps().map(heap => heap.water_g) }
+
+test "rain stays in absorbent waste, and runs off plastic and bare deck" {
+  var barge = empty_barge()
+  expect barge.load(one_parcel(port_side, plastic, 1000)) is none
+  expect barge.load(one_parcel(middle, paper, 1000)) is none
+  barge.advance_to(30, [downpour(10, 20)])
+  expect water_g(barge) == [0, 600_000, 0]
+}
+
+test "waste that's soaked through takes no more, and the barge sits deeper" {
+  var barge = empty_barge()
+  expect barge.load(in_every_bay(paper, 2044)) is none
+  expect flotation(barge).deepest_mm == 270
+  barge.advance_to(600, [downpour(0, 600)])
+  expect water_g(barge) == [3_066_000, 3_066_000, 3_066_000]
+  expect flotation(barge).deepest_mm == 300
+}
+
+test "showers add up, in any order" {
+  var barge = empty_barge()
+  expect barge.load(one_parcel(middle, paper, 1000)) is none
+  barge.advance_to(4, [downpour(2, 9), downpour(1, 1), downpour(0, 3)])
+  expect water_g(barge) == [0, 300_000, 0]
+  expect barge.advance_to(9, [downpour(0, 3), downpour(8, 7)]) fails :shower_backward(1)
+}
+
+test "waste that slides takes its water along" {
+  var barge = empty_barge()
+  expect barge.load(one_parcel(middle, paper, 18_000)) is none
+  barge.advance_to(10, [downpour(0, 10)])
+  expect barge.load(one_parcel(middle, paper, 18_000)) is none
+  barge.advance_to(11, [])
+  expect water_g(barge) == [100_000, 400_000, 100_000]
+}
+
+test "rain can tilt the barge past its limit, and a load can put that right" {
+  var barge = empty_barge()
+  expect barge.load(one_parcel(port_side, paper, 15_000)) is none
+  barge.advance_to(600, [downpour(0, 600)])
+  expect barge.breach() == :too_tilted
+  expect barge.load(one_parcel(middle, paper, 1)) == :too_tilted
+  expect barge.load(one_parcel(starboard_side, paper, 15_000)) is none
+}
+
+type BayIndex = Int where 0 <= it < 3
+type Kind = Int where 0 <= it < 4
+type Amount = Int where 1 <= it <= 40_000
+type Wait = Int where 0 <= it <= 20
+type Step = load(BayIndex, Kind, Amount) | rain(Wait, RainRate) | dry(Wait)
+
+test "a voyage keeps its waste and its water, and no heap holds more than it can" (steps: [Step]) {
+  var barge = empty_barge(), manifest = [0; 4]
+  for step in steps {
+    now = barge.minute()
+    match step {
+      :load(bay, kind, kg) => if barge.load(one_parcel(bay, kind, kg)) is none {
+        manifest[kind] += kg
+      }
+      :rain(wait, microns_per_hour) =>
+        barge.advance_to(now + wait, [Shower { from: now, until: now + wait, microns_per_hour }])
+      :dry(wait) => {
+        before = water_g(barge).sum()
+        barge.advance_to(now + wait, [])
+        expect water_g(barge).sum() == before
+      }
+    }
+
+    heaps = barge.heaps()
+    for kind, kg in manifest { expect heaps.sum(heap => heap.kg[kind]) == kg }
+    for heap in heaps {
+      expect heap.water_g <= heap.kg[paper] * 1500 + heap.kg[sludge] * 100
+    }
+  }
+}
