@@ -1,6 +1,7 @@
 // Mistakes in what the caller supplied.
 
 import ./limits { Breach }
+import ./units { max_wait_minutes }
 
 // A call that fails with one of these has changed nothing.
 pub type Problem =
@@ -11,6 +12,9 @@ pub type Problem =
   | unknown_kind(Size)
   | in_the_past
   | shower_backward(Size)
+  | tide_out_of_order(Size)
+  | no_tide_for(Int)
+  | too_far_ahead
 
 pub Problem is Shown {
   fn text(self) -> Text {
@@ -22,6 +26,9 @@ pub Problem is Shown {
       :unknown_kind(kind) => "there's no waste of kind {kind}"
       :in_the_past => "that minute has already passed"
       :shower_backward(shower) => "shower {shower} ends before it starts"
+      :tide_out_of_order(reading) => "tide reading {reading} isn't later than the one before it"
+      :no_tide_for(minute) => "the tide table doesn't cover minute {minute}"
+      :too_far_ahead => "a departure can't be more than {max_wait_minutes} minutes ahead"
     }
   }
 }

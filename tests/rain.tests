@@ -1,12 +1,9 @@
 import /barge { Barge }
 import /src/rain { RainRate, Shower }
 import ./samples {
-  empty_barge, flotation, in_every_bay, middle, one_parcel, paper, plastic, port_side, sludge,
-  starboard_side,
+  downpour, empty_barge, flotation, in_every_bay, middle, one_parcel, paper, plastic, port_side,
+  sludge, starboard_side,
 }
-
-// One millimeter a minute, which is 60 kg on each of the sample's bays.
-fn downpour(from: Int, until: Int) -> Shower { Shower { from, until, microns_per_hour: 60_000 } }
 
 fn water_g(barge: Barge) -> List<Int> { barge.heaps().map(heap => heap.water_g) }
 

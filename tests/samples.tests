@@ -2,10 +2,13 @@
 
 import /barge { Barge, Load }
 import /src/bay { Bay }
+import /src/channel { Channel }
 import /src/deck { Parcel }
 import /src/heap { Waste }
 import /src/hull { Flotation, Hull }
 import /src/limits { Limits }
+import /src/rain { Shower }
+import /src/tide { Tide }
 import /src/units { Kilograms }
 
 // It displaces 306.6 kg for each millimeter, so it draws 250 mm when it's empty.
@@ -65,3 +68,15 @@ pub fn flotation(barge: Barge) -> Flotation {
 }
 
 pub fn heights(barge: Barge) -> List<Int> { barge.heaps().map(heap => heap.height_mm) }
+
+// One millimeter a minute, which is 60 kg on each of the sample's bays.
+pub fn downpour(from: Int, until: Int) -> Shower {
+  Shower { from, until, microns_per_hour: 60_000 }
+}
+
+// It moves 10 mm a minute, from low water at 0, 200 and 400 to high water at 100 and 300.
+pub const sample_tides: List<Tide> =
+  List.filled_by(5, at => Tide { minute: at * 100, height_mm: at % 2 * 1000 })
+
+// The empty barge needs 200 mm of tide to cross it.
+pub const sample_channel = Channel { depth_mm: 150, margin_mm: 100, minutes: 20 }

@@ -37,6 +37,11 @@ static const barge_Waste wastes[KINDS] = {
     [PAPER] = {.liters_per_tonne = 5000, .repose_mm_per_m = 500, .absorbs_g_per_kg = 1500},
 };
 
+// The empty barge needs 200 mm of tide to cross, and the tide moves 10 mm a minute.
+static const barge_Channel channel = {.depth_mm = 150, .margin_mm = 100, .minutes = 20};
+static const barge_Tide tides[] = {{.minute = 0}, {.minute = 100, .height_mm = 1000}, {.minute = 200}};
+static const barge_Forecast forecast = {.tides = {tides, 3}};
+
 static barge_BargeOrProblem make_barge(const barge_Hull *shape) {
   return barge_Barge_new(shape, &limits, (barge_BaySlice){bays, BAYS},
                          (barge_WasteSlice){wastes, KINDS}, 0);
@@ -115,6 +120,16 @@ static void test_heaps_slump_and_soak_as_time_passes(barge_Barge *barge) {
   barge_drop_HeapReportList(&heaps);
 }
 
+static void test_crossing_has_its_clearance(barge_Barge *barge) {
+  barge_CrossingOrProblem early = barge_Barge_crossing(barge, &channel, &forecast, 19);
+  CHECK(early.kind == barge_CrossingOrProblem_ok && early.ok.kind == barge_Crossing_too_shallow);
+  CHECK(early.ok.too_shallow.spare_mm == -10);
+
+  barge_CrossingOrProblem late = barge_Barge_crossing(barge, &channel, &forecast, 181);
+  CHECK(late.kind == barge_CrossingOrProblem_failed);
+  CHECK(says(barge_Problem_message(&late.failed), "the tide table doesn't cover minute 201"));
+}
+
 // Gives a test an empty barge of its own.
 static void run(void (*test)(barge_Barge *)) {
   barge_BargeOrProblem made = make_barge(&hull);
@@ -129,4 +144,5 @@ int main(void) {
   run(test_mistakes_are_problems);
   test_number_out_of_range_stops_the_call();
   run(test_heaps_slump_and_soak_as_time_passes);
+  run(test_crossing_has_its_clearance);
 }

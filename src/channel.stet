@@ -1,0 +1,61 @@
+// Decides whether a reef channel can be crossed, from the depths and tides that are expected.
+
+import ./units { Distance, Offset }
+
+pub type CrossingTime = Int where 1 <= it <= 1440
+
+pub data Channel {
+  // The depth below chart datum at its shallowest. It's negative if the channel dries.
+  depth_mm: Offset,
+  // The water that has to be left under the deepest corner, for swell and for errors in the chart.
+  margin_mm: Distance,
+  // The time from leaving the jetty to being clear of the reef.
+  minutes: CrossingTime,
+}
+
+// The worst of a crossing. Its deepest corner and lowest tide needn't come at the same minute.
+pub data Clearance {
+  deepest_mm: Int,
+  lowest_tide_mm: Int,
+  // The water that's left over after the margin. It's negative if there's too little.
+  spare_mm: Int,
+}
+
+// The barge's deepest corner, and the tide, at one minute. A list of these starts at the present.
+pub data Sounding { deepest_mm: Int, tide_mm: Int }
+
+// No depth in the crossing is too much for any tide in it.
+pub spec fn Channel.is_safe(self, soundings: [Sounding], wait: Int) -> Bool {
+  0 <= wait and wait + @minutes < soundings.size and every deep in wait..=wait + @minutes {
+    every low in wait..=wait + @minutes {
+      soundings[deep].deepest_mm + @margin_mm <= @depth_mm + soundings[low].tide_mm
+    }
+  }
+}
+
+pub fn Clearance.is_enough(self) -> Bool { @spare_mm >= 0 }
+
+// The clearance of a crossing that starts after a wait, or none if the soundings end too soon.
+pub fn Channel.clearance(self, soundings: [Sounding], wait: Size) -> Clearance? {
+  claim (result is some(clearance) and clearance.is_enough()) == @is_safe(soundings, wait)
+
+  end = wait + @minutes + 1
+  if end > soundings.size { return none }
+
+  var deepest_mm = soundings[wait].deepest_mm, lowest_tide_mm = soundings[wait].tide_mm
+  for at in wait + 1..end {
+    invariant every seen in wait..at { soundings[seen].deepest_mm <= deepest_mm }
+    invariant every seen in wait..at { soundings[seen].tide_mm >= lowest_tide_mm }
+    invariant any seen in wait..at { soundings[seen].deepest_mm == deepest_mm }
+    invariant any seen in wait..at { soundings[seen].tide_mm == lowest_tide_mm }
+
+    deepest_mm = max(deepest_mm, soundings[at].deepest_mm)
+    lowest_tide_mm = min(lowest_tide_mm, soundings[at].tide_mm)
+  }
+
+  Clearance {
+    deepest_mm,
+    lowest_tide_mm,
+    spare_mm: @depth_mm + lowest_tide_mm - deepest_mm - @margin_mm,
+  }
+}
