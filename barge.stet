@@ -1,7 +1,7 @@
 // Tracks a waste barge's tilt and depth, for a planning tool that's written in C.
 
 import ./src/bay { Bay }
-import ./src/channel { Channel, Clearance, Sounding }
+import ./src/channel { Channel, Clearance, Sounding, Window, covers }
 import ./src/deck { Deck, Parcel, kg_in }
 import ./src/heap { Waste }
 import ./src/hull { Balance, Hull }
@@ -162,6 +162,21 @@ export fn Barge.crossing(self, channel: Channel, forecast: Forecast, departure: 
   clearance = channel.clearance(outlook.soundings, departure - @now)
     else panic("an outlook with no breach is complete")
   if clearance.is_enough() { :clear(clearance) } else { :too_shallow(clearance) }
+}
+
+// The times when the barge can leave, from now until the latest departure, in order.
+export fn Barge.windows(self, channel: Channel, forecast: Forecast, latest: Minute) -> List<Window>
+    fails Problem {
+  // The windows have every safe minute, and no other.
+  claim if succeeds {
+    every minute: Int {
+      covers(result, minute)
+        == channel.is_safe(@outlook(forecast, latest + channel.minutes).soundings, minute - @now)
+    }
+  }
+
+  @check_departure(channel, forecast, latest)
+  channel.windows(@outlook(forecast, latest + channel.minutes).soundings, @now)
 }
 
 fn Barge.check_departure(self, channel: Channel, forecast: Forecast, departure: Minute)

@@ -1,6 +1,6 @@
 // Decides whether a reef channel can be crossed, from the depths and tides that are expected.
 
-import ./units { Distance, Offset }
+import ./units { Distance, Minute, Offset }
 
 pub type CrossingTime = Int where 1 <= it <= 1440
 
@@ -57,5 +57,47 @@ pub fn Channel.clearance(self, soundings: [Sounding], wait: Size) -> Clearance? 
     deepest_mm,
     lowest_tide_mm,
     spare_mm: @depth_mm + lowest_tide_mm - deepest_mm - @margin_mm,
+  }
+}
+
+// The first and last of a run of minutes that are all safe to leave at.
+pub data Window { first: Int, last: Int }
+
+pub spec fn covers(windows: [Window], minute: Int) -> Bool {
+  any window in windows { window.first <= minute <= window.last }
+}
+
+// The safe departures, for soundings that start at `now`.
+pub fn Channel.windows(self, soundings: [Sounding], now: Minute) -> List<Window> {
+  claim every minute: Int { covers(result, minute) == @is_safe(soundings, minute - now) }
+  claim every window in result { window.first <= window.last }
+
+  var windows = List<Window>()
+  for wait in 0..soundings.size {
+    invariant every minute: Int {
+      covers(windows, minute) == (minute < now + wait and @is_safe(soundings, minute - now))
+    }
+
+    invariant every window in windows { window.first <= window.last }
+
+    if @clearance(soundings, wait) is some(clearance) and clearance.is_enough() {
+      add_departure(edit windows, now + wait)
+    }
+  }
+
+  windows
+}
+
+fn add_departure(edit windows: List<Window>, departure: Int) {
+  proved require every window in windows { window.first <= window.last }
+  claim every window in windows { window.first <= window.last }
+  claim every minute: Int {
+    covers(windows, minute) == (minute == departure or covers(old windows, minute))
+  }
+
+  if edit windows.last() is some(window) and window.last + 1 == departure {
+    window.last = departure
+  } else {
+    windows.push(Window { first: departure, last: departure })
   }
 }

@@ -1,9 +1,9 @@
 import /barge { Forecast }
-import /src/channel { Channel, Clearance }
+import /src/channel { Channel, Clearance, Window }
 import /src/tide { Tide }
 import ./samples {
-  downpour, empty_barge, in_every_bay, middle, one_parcel, paper, port_side, rubble, sample_channel,
-  sample_tides,
+  downpour, empty_barge, flotation, in_every_bay, middle, one_parcel, paper, port_side, rubble,
+  sample_channel, sample_tides,
 }
 
 fn dry() -> Forecast { Forecast { tides: sample_tides, showers: [] } }
@@ -61,4 +61,65 @@ test "a departure has to be within the coming month, and within the tide table" 
   tides = [Tide { minute: 0, height_mm: 500 }, Tide { minute: 1_000_000_000, height_mm: 500 }]
   expect barge.crossing(sample_channel, Forecast { ..dry(), tides }, 44_650) is :clear(_)
   expect barge.crossing(sample_channel, Forecast { ..dry(), tides }, 44_651) fails :too_far_ahead
+}
+
+test "each high water has a window, which a load narrows" {
+  var barge = empty_barge()
+  expect barge.windows(sample_channel, dry(), 380)
+    == [Window { first: 20, last: 160 }, Window { first: 220, last: 360 }]
+  expect barge.load(in_every_bay(rubble, 71_540)) is none
+  expect barge.windows(sample_channel, dry(), 380)
+    == [Window { first: 90, last: 90 }, Window { first: 290, last: 290 }]
+  expect barge.load(one_parcel(middle, rubble, 1)) is none
+  expect barge.windows(sample_channel, dry(), 380) == []
+}
+
+test "a window is cut to the time from now until the latest departure" {
+  var barge = empty_barge()
+  barge.advance_to(50, [])
+  expect barge.windows(sample_channel, dry(), 70) == [Window { first: 50, last: 70 }]
+  expect barge.windows(sample_channel, dry(), 50) == [Window { first: 50, last: 50 }]
+  expect barge.windows(sample_channel, dry(), 49) fails :in_the_past
+}
+
+type BayIndex = Int where 0 <= it < 3
+type Kind = Int where 0 <= it < 4
+type Tonnes = Int where 1 <= it <= 40
+type Soon = Int where 1 <= it <= 30
+type Decimeters = Int where 0 <= it <= 9
+
+test "the windows are the departures that turn out safe when the time is lived through" (
+  drops: [(BayIndex, Kind, Tonnes)],
+  levels: [Decimeters; 10],
+  rain_from: Soon,
+  minutes: Soon,
+) {
+  var barge = empty_barge()
+  for (bay, kind, tonnes) in drops { _ = barge.load(one_parcel(bay, kind, tonnes * 1000)) }
+
+  tides = List.filled_by(10, at => Tide { minute: at * 10, height_mm: levels[at] * 100 })
+  showers = [downpour(rain_from, 90)]
+  channel = Channel { ..sample_channel, minutes }
+  forecast = Forecast { tides, showers }
+  windows = barge.windows(channel, forecast, 59)
+
+  var sailed = copy barge, depths = List<Int>(), waters = List<Int>()
+  for minute in 0..90 {
+    sailed.advance_to(minute, showers)
+    if sailed.breach() is not none { break }
+
+    corners = flotation(sailed).corners
+    bow = max(corners.bow_port_mm, corners.bow_starboard_mm)
+    depths.push(max(bow, max(corners.stern_port_mm, corners.stern_starboard_mm)))
+    (reading, past) = (minute / 10, minute % 10)
+    waters.push(150 + 10 * (levels[reading] * (10 - past) + levels[reading + 1] * past))
+  }
+
+  for start in 0..60 {
+    end = start + minutes + 1
+    is_safe = end <= depths.size
+      and depths[start..end].all(depth => waters[start..end].all(water => water - depth >= 100))
+    expect windows.any(window => window.first <= start <= window.last) == is_safe
+    expect (barge.crossing(channel, forecast, start) is :clear(_)) == is_safe
+  }
 }

@@ -130,6 +130,13 @@ static void test_crossing_has_its_clearance(barge_Barge *barge) {
   CHECK(says(barge_Problem_message(&late.failed), "the tide table doesn't cover minute 201"));
 }
 
+static void test_windows_are_a_list(barge_Barge *barge) {
+  barge_WindowListOrProblem windows = barge_Barge_windows(barge, &channel, &forecast, 180);
+  CHECK(windows.kind == barge_WindowListOrProblem_ok && windows.ok.size == 1);
+  CHECK(windows.ok.data[0].first == 20 && windows.ok.data[0].last == 160);
+  barge_drop_WindowList(&windows.ok);
+}
+
 // Gives a test an empty barge of its own.
 static void run(void (*test)(barge_Barge *)) {
   barge_BargeOrProblem made = make_barge(&hull);
@@ -145,4 +152,5 @@ int main(void) {
   test_number_out_of_range_stops_the_call();
   run(test_heaps_slump_and_soak_as_time_passes);
   run(test_crossing_has_its_clearance);
+  run(test_windows_are_a_list);
 }
