@@ -1,5 +1,7 @@
 // Tracks a waste barge's tilt and depth, for a planning tool that's written in C.
 
+part passage
+
 import ./src/bay { Bay }
 import ./src/channel { Channel, Clearance, Sounding, Window, covers }
 import ./src/deck { Deck, Parcel, kg_in }
@@ -133,102 +135,4 @@ fn Barge.tick(edit self, showers: [Shower]) {
   _ = @deck.slump()
   @deck.soak(rain_during(showers, @now))
   @now += 1
-}
-
-// The tides have to be in order, and to run from the present to the end of the last crossing.
-pub data Forecast { tides: [Tide], showers: [Shower] }
-
-// A barge is `unfit` if it's expected to break a limit at any time before it would be across.
-pub type Crossing = clear(Clearance) | too_shallow(Clearance) | unfit(Breach)
-
-// A sounding for each minute to come. They stop early at a breach.
-type Outlook { soundings: List<Sounding>, breach: Breach? }
-
-// Says whether the barge can cross if it leaves at the given minute, allowing for the slumping and
-// the rain until it's across.
-export fn Barge.crossing(self, channel: Channel, forecast: Forecast, departure: Minute) -> Crossing
-    fails Problem {
-  claim if succeeds {
-    (result is :clear(_)) == channel.is_safe(
-      @outlook(forecast, departure + channel.minutes).soundings,
-      departure - @now,
-    )
-  }
-
-  @check_departure(channel, forecast, departure)
-  outlook = @outlook(forecast, departure + channel.minutes)
-  if outlook.breach is some(breach) { return :unfit(breach) }
-
-  clearance = channel.clearance(outlook.soundings, departure - @now)
-    else panic("an outlook with no breach is complete")
-  if clearance.is_enough() { :clear(clearance) } else { :too_shallow(clearance) }
-}
-
-// The times when the barge can leave, from now until the latest departure, in order.
-export fn Barge.windows(self, channel: Channel, forecast: Forecast, latest: Minute) -> List<Window>
-    fails Problem {
-  // The windows have every safe minute, and no other.
-  claim if succeeds {
-    every minute: Int {
-      covers(result, minute)
-        == channel.is_safe(@outlook(forecast, latest + channel.minutes).soundings, minute - @now)
-    }
-  }
-
-  @check_departure(channel, forecast, latest)
-  channel.windows(@outlook(forecast, latest + channel.minutes).soundings, @now)
-}
-
-fn Barge.check_departure(self, channel: Channel, forecast: Forecast, departure: Minute)
-    fails Problem {
-  if departure < @now { fail :in_the_past }
-  if departure - @now > max_wait_minutes { fail :too_far_ahead }
-  check_showers(forecast.showers)
-  check_tides(forecast.tides, @now, departure + channel.minutes)
-}
-
-// Runs a copy of the barge forward, by the same ticks as `advance_to`.
-fn Barge.outlook(self, forecast: Forecast, until: Int) -> Outlook {
-  require @now <= until
-  claim result.soundings.size <= until - @now + 1
-  claim (result.breach is none) == (result.soundings.size == until - @now + 1)
-  claim every wait, sounding in result.soundings {
-    sounding.tide_mm == tide_mm(forecast.tides, @now + wait)
-  }
-
-  claim every wait, sounding in result.soundings {
-    @after(wait, forecast.showers) is some(future)
-      and future.breach() is none
-      and future.balance() is :afloat(float)
-      and sounding.deepest_mm == float.deepest_mm
-  }
-
-  var future = copy self, soundings = List<Sounding>()
-  loop {
-    invariant future.now == @now + soundings.size and future.now <= until
-    invariant identical(@after(soundings.size, forecast.showers), some(future))
-
-    if future.breach() is some(breach) { return Outlook { soundings, breach } }
-    :afloat(float) = future.balance() else panic("a barge with no breach is afloat")
-    soundings.push(Sounding {
-      deepest_mm: float.deepest_mm,
-      tide_mm: tide_mm(forecast.tides, future.now),
-    })
-
-    if future.now == until { return Outlook { soundings, breach: none } }
-    future.tick(forecast.showers)
-  }
-}
-
-// This is only for `after`, since a claim can't call a method that edits.
-fn Barge.ticked(self, showers: [Shower]) -> Barge? {
-  var next = self
-  next.tick(showers)
-  next
-}
-
-// The barge as it will be after some ticks.
-spec fn Barge.after(self, ticks: Int, showers: [Shower]) -> Barge? {
-  if ticks <= 0 { return self }
-  (try @after(ticks - 1, showers)).ticked(showers)
 }
