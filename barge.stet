@@ -1,6 +1,6 @@
 // Tracks a waste barge's tilt and depth, for a planning tool that's written in C.
 
-part passage
+part island, passage
 
 import ./src/bay { Bay }
 import ./src/channel { Channel, Clearance, Sounding, Window, covers }

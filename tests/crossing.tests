@@ -2,8 +2,8 @@ import /barge { Forecast }
 import /src/channel { Channel, Clearance, Window }
 import /src/tide { Tide }
 import ./samples {
-  downpour, empty_barge, flotation, in_every_bay, middle, one_parcel, paper, port_side, rubble,
-  sample_channel, sample_tides,
+  BayIndex, Kind, downpour, empty_barge, flotation, in_every_bay, middle, one_parcel, paper,
+  port_side, rubble, sample_channel, sample_tides,
 }
 
 fn dry() -> Forecast { Forecast { tides: sample_tides, showers: [] } }
@@ -82,8 +82,6 @@ test "a window is cut to the time from now until the latest departure" {
   expect barge.windows(sample_channel, dry(), 49) fails :in_the_past
 }
 
-type BayIndex = Int where 0 <= it < 3
-type Kind = Int where 0 <= it < 4
 type Tonnes = Int where 1 <= it <= 40
 type Soon = Int where 1 <= it <= 30
 type Decimeters = Int where 0 <= it <= 9

@@ -1,8 +1,8 @@
 import /barge { Barge }
 import /src/rain { RainRate, Shower }
 import ./samples {
-  downpour, empty_barge, flotation, in_every_bay, middle, one_parcel, paper, plastic, port_side,
-  sludge, starboard_side,
+  BayIndex, Kind, downpour, empty_barge, flotation, in_every_bay, middle, one_parcel, paper,
+  plastic, port_side, sludge, starboard_side,
 }
 
 fn water_g(barge: Barge) -> List<Int> { barge.heaps().map(heap => heap.water_g) }
@@ -50,8 +50,6 @@ test "rain can tilt the barge past its limit, and a load can put that right" {
   expect barge.load(one_parcel(starboard_side, paper, 15_000)) is none
 }
 
-type BayIndex = Int where 0 <= it < 3
-type Kind = Int where 0 <= it < 4
 type Amount = Int where 1 <= it <= 40_000
 type Wait = Int where 0 <= it <= 20
 type Step = load(BayIndex, Kind, Amount) | rain(Wait, RainRate) | dry(Wait)

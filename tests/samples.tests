@@ -27,6 +27,8 @@ pub const sample_limits = Limits {
   max_heap_height_mm: 4000,
 }
 
+pub type Kind = Int where 0 <= it < 4
+
 pub const rubble = 0
 pub const paper = 1
 pub const plastic = 2
@@ -38,6 +40,8 @@ pub const sample_wastes: List<Waste> = [
   Waste { liters_per_tonne: 20_000, repose_mm_per_m: 300, absorbs_g_per_kg: 0 },
   Waste { liters_per_tonne: 1000, repose_mm_per_m: 10, absorbs_g_per_kg: 100 },
 ]
+
+pub type BayIndex = Int where 0 <= it < 3
 
 pub const port_side = 0
 pub const middle = 1

@@ -2,8 +2,8 @@ import /src/bay { Bay }
 import /src/deck { Deck, Parcel }
 import /src/limits { Limits }
 import ./samples {
-  empty_barge, flotation, heights, middle, one_parcel, paper, plastic, sample_bays, sample_limits,
-  sample_wastes, sludge,
+  Kind, empty_barge, flotation, heights, middle, one_parcel, paper, plastic, sample_bays,
+  sample_limits, sample_wastes, sludge,
 }
 
 // The heights an hour after some paper lands in the first bay.
@@ -83,7 +83,6 @@ test "the clock doesn't go back" {
 }
 
 type GridBay = Int where 0 <= it < 9
-type Kind = Int where 0 <= it < 4
 type Amount = Int where 1 <= it <= 20_000
 
 // Three rows of three bays, of unlike sizes.

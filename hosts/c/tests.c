@@ -137,6 +137,24 @@ static void test_windows_are_a_list(barge_Barge *barge) {
   barge_drop_WindowList(&windows.ok);
 }
 
+static void test_visit_lists_what_waits(barge_Barge *barge) {
+  barge_Parcel heavy = {.bay = MIDDLE, .kind = RUBBLE, .kg = 220000};
+  barge_Parcel light = {.bay = MIDDLE, .kind = RUBBLE, .kg = 30660};
+  barge_Load loads[] = {{.parcels = {&heavy, 1, 0}}, {.parcels = {&light, 1, 0}}};
+  barge_VisitOrProblem answer =
+      barge_Barge_collect(barge, (barge_LoadSlice){loads, 2}, &channel, &forecast, 180);
+  CHECK(answer.kind == barge_VisitOrProblem_ok);
+
+  barge_Visit *visit = &answer.ok;
+  CHECK(visit->boarded.size == 1 && visit->boarded.data[0] == 1);
+  CHECK(visit->waiting.size == 1 && visit->waiting.data[0].load == 0);
+  CHECK(says(barge_Refusal_message(&visit->waiting.data[0].reason),
+             "with it, the channel is too shallow at every departure"));
+  CHECK(visit->balance.afloat.deepest_mm == 350);
+  CHECK(visit->windows.size == 1 && visit->windows.data[0].first == 30);
+  barge_drop_Visit(visit);
+}
+
 // Gives a test an empty barge of its own.
 static void run(void (*test)(barge_Barge *)) {
   barge_BargeOrProblem made = make_barge(&hull);
@@ -153,4 +171,5 @@ int main(void) {
   run(test_heaps_slump_and_soak_as_time_passes);
   run(test_crossing_has_its_clearance);
   run(test_windows_are_a_list);
+  run(test_visit_lists_what_waits);
 }

@@ -1,0 +1,129 @@
+// Decides which of an island's loads come aboard, and which wait for another trip.
+
+part of barge
+
+// Why a load waits. It would break a limit as it lands or slumps, or break one in the forecast's
+// rain before the latest crossing ends, or leave no time at which the channel can be crossed.
+pub type Refusal = over_limit(Breach) | over_limit_when_wet(Breach) | no_window
+
+// A load that stays ashore, by its position in the list that was offered.
+pub data Waiting { load: Size, reason: Refusal }
+
+pub data Visit {
+  // The positions of the loads that were taken. Put them aboard in this order, since another order
+  // may break a limit halfway.
+  boarded: List<Size>,
+  waiting: List<Waiting>,
+  balance: Balance,
+  // This is only empty if no load was taken.
+  windows: List<Window>,
+}
+
+// Takes each of an island's loads that keeps the barge within its limits, and leaves it a window to
+// cross the next channel by the latest departure. Earlier loads in the list get the first chance.
+export fn Barge.collect(
+  edit self,
+  loads: [Load],
+  channel: Channel,
+  forecast: Forecast,
+  latest: Minute,
+) -> Visit fails Problem {
+  claim if fails or result.boarded.is_empty() { identical(self, old self) }
+
+  // Each load is either aboard or waiting, and the deck gains just what's said to be aboard.
+  claim if succeeds {
+    every load in 0..loads.size {
+      result.boarded.count_of(load) + result.waiting.count(each => each.load == load) == 1
+    }
+  }
+
+  claim if succeeds {
+    every kind: Size {
+      @deck.kg_of(kind) == (old @deck).kg_of(kind) + kg_boarded(loads, result.boarded, kind)
+    }
+  }
+
+  // No load strands the barge.
+  claim if succeeds and not result.boarded.is_empty() {
+    @is_within_limits() and @can_leave(channel, forecast, latest) and not result.windows.is_empty()
+  }
+
+  claim if succeeds {
+    result.balance == @balance() and result.windows == @windows(channel, forecast, latest)
+  }
+
+  @check_departure(channel, forecast, latest)
+  for load in loads { @check_parcels(load) }
+
+  var loaded = self, boarded = List<Size>(), ashore = List.filled_by(loads.size, load => Size(load))
+
+  // A load that tilts the barge may fit once another balances it, so those that are refused are
+  // offered again, until a whole round takes none.
+  loop {
+    invariant every each in 0..loads.size { boarded.count_of(each) + ashore.count_of(each) == 1 }
+    invariant boarded.is_empty() or loaded.can_leave(channel, forecast, latest)
+
+    var waiting = List<Waiting>()
+    for turn, load in ashore {
+      invariant every each in 0..loads.size {
+        boarded.count_of(each)
+            + waiting.count(left => left.load == each)
+            + ashore[turn..].count_of(each)
+          == 1
+      }
+
+      invariant boarded.is_empty() or loaded.can_leave(channel, forecast, latest)
+
+      match loaded.offer(loads[load], channel, forecast, latest) {
+        some(reason) => waiting.push(Waiting { load, reason })
+        none => boarded.push(load)
+      }
+    }
+
+    if waiting.size == ashore.size {
+      windows = loaded.windows(channel, forecast, latest)
+      self = loaded
+      return Visit { boarded, waiting, balance: @balance(), windows }
+    }
+
+    ashore = waiting.map(each => each.load)
+  }
+}
+
+spec fn kg_boarded(loads: [Load], boarded: [Size], kind: Int) -> Int {
+  boarded.sum(load => if load < loads.size { kg_in(loads[load].parcels, kind) } else { 0 })
+}
+
+// It has a window, and stays within its limits until the latest crossing would end.
+spec fn Barge.can_leave(self, channel: Channel, forecast: Forecast, latest: Minute) -> Bool {
+  outlook = @outlook(forecast, latest + channel.minutes)
+  outlook.breach is none and not channel.windows(outlook.soundings, @now).is_empty()
+}
+
+// Takes the load aboard and returns none, or returns why it has to wait.
+fn Barge.offer(
+  edit self,
+  load: Load,
+  channel: Channel,
+  forecast: Forecast,
+  latest: Minute,
+) -> Refusal? fails Problem {
+  var loaded = self
+  if loaded.load(load) is some(breach) { return :over_limit(breach) }
+
+  outlook = loaded.outlook(forecast, latest + channel.minutes)
+  if outlook.breach is some(breach) { return :over_limit_when_wet(breach) }
+  if channel.windows(outlook.soundings, loaded.now).is_empty() { return :no_window }
+
+  self = loaded
+  none
+}
+
+// The refusal in words, for the operator.
+export fn Refusal.message(self) -> Text {
+  match self {
+    :over_limit(breach) => "with it, {breach}"
+    :over_limit_when_wet(breach) => "with it and the rain, {breach}"
+    :no_window => "with it, the channel is too shallow at every departure"
+  }
+}
