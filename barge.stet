@@ -84,16 +84,28 @@ export fn Barge.load(edit self, load: Load) -> Breach? fails Problem {
     identical(self, old self)
   }
 
+  // It's taken exactly when the barge would stay within them for as long as it slumps.
+  claim if succeeds and load.parcels.sum(parcel => parcel.kg) <= @hull.max_displacement_kg() {
+    (result is none) == (old self).carrying(load).stays_within_limits()
+  }
+
+  claim if succeeds and result is none { @stays_within_limits() }
+
   @check_parcels(load)
 
   // This comes first so that no number of parcels can overflow a heap's measurements.
   if load.parcels.sum(parcel => parcel.kg) > @hull.max_displacement_kg() { return :upset(:awash) }
 
-  var loaded = self
-  loaded.deck.add(load.parcels)
+  loaded = @carrying(load)
   if loaded.breach_before_rest() is some(breach) { return breach }
   self = loaded
   none
+}
+
+fn Barge.carrying(self, load: Load) -> Barge {
+  var loaded = self
+  loaded.deck.add(load.parcels)
+  loaded
 }
 
 fn Barge.check_parcels(self, load: Load) fails Problem {
@@ -106,12 +118,63 @@ fn Barge.check_parcels(self, load: Load) fails Problem {
 // The first limit that the barge breaks between now and when its heaps stop sliding.
 fn Barge.breach_before_rest(self) -> Breach? {
   claim if result is none { @is_within_limits() }
+  claim (result is none) == @stays_within_limits()
 
   var future = copy self
+  spec var slumps = 0
   loop {
-    if future.breach() is some(breach) { return breach }
-    if not future.deck.slump() { return none }
+    invariant slumps >= 0 and identical(@after_slumps(slumps), some(future))
+    invariant every earlier in 0..slumps { @is_fit_after_slumps(earlier) }
+
+    if future.breach() is some(breach) {
+      prove not @is_fit_after_slumps(Slumps { count: slumps }.count)
+      return breach
+    }
+
+    prove @is_fit_after_slumps(slumps)
+    if not future.deck.slump() {
+      prove every later: Slumps {
+        later.count < slumps or identical(@after_slumps(later.count), @after_slumps(slumps))
+      } by {
+        rest_lasts(self, slumps, later.count)
+      }
+
+      return none
+    }
+
+    spec slumps += 1
   }
+}
+
+// This is only for `after_slumps`, since a claim can't call a method that edits.
+fn Barge.slumped(self) -> Barge? {
+  var next = self
+  _ = next.deck.slump()
+  next
+}
+
+spec fn Barge.after_slumps(self, slumps: Int) -> Barge? {
+  if slumps <= 0 { return self }
+  (try @after_slumps(slumps - 1)).slumped()
+}
+
+spec fn Barge.is_fit_after_slumps(self, slumps: Int) -> Bool {
+  @after_slumps(slumps) is some(future) and future.breach() is none
+}
+
+// A number of slumps, with no upper limit.
+spec data Slumps { count: Int }
+
+spec fn Barge.stays_within_limits(self) -> Bool {
+  every slumps: Slumps { slumps.count < 0 or @is_fit_after_slumps(slumps.count) }
+}
+
+// Once a slump moves nothing, no later one does.
+proof fn rest_lasts(barge: Barge, rest: Int, later: Int) {
+  require rest >= 0 and identical(barge.after_slumps(rest + 1), barge.after_slumps(rest))
+  claim later < rest or identical(barge.after_slumps(later), barge.after_slumps(rest))
+
+  if later > rest { rest_lasts(barge, rest, later - 1) }
 }
 
 // The minute that the barge has been advanced to.

@@ -45,7 +45,9 @@ export fn Barge.collect(
 
   // No load strands the barge.
   claim if succeeds and not result.boarded.is_empty() {
-    @is_within_limits() and @can_leave(channel, forecast, latest) and not result.windows.is_empty()
+    @stays_within_limits()
+      and @can_leave(channel, forecast, latest)
+      and not result.windows.is_empty()
   }
 
   claim if succeeds {

@@ -77,6 +77,13 @@ pub fn Hull.balance(self, cargo: Weight) -> Balance {
       and float.deck_height_mm == @side_mm - float.deepest_mm
   }
 
+  // The barge never seems lighter than it is: at its deepest corner's depth, it would displace at
+  // least its own weight.
+  claim if result is :afloat(float) {
+    float.deepest_mm * @length_mm * @beam_mm * seawater_kg_per_m3
+      >= (@empty_kg * 1000 + cargo.grams) * 1_000_000
+  }
+
   weight = @empty_weight().plus(cargo)
   draft = @mean_draft(weight.grams)
   bow = dip(weight.forward, @stiffness(@length_mm, weight), @length_mm)
@@ -89,6 +96,10 @@ pub fn Hull.balance(self, cargo: Weight) -> Balance {
   if lean > draft { return :upset(:corner_lifted) }
 
   deepest_mm = whole_mm(draft + lean)
+  prove deepest_mm * 1000 >= draft
+  prove draft * @nanograms_per_micron() >= weight.grams * 1_000_000_000
+  prove deepest_mm * 1000 * @nanograms_per_micron() >= draft * @nanograms_per_micron()
+
   :afloat(Flotation {
     corners: Corners {
       bow_port_mm: whole_mm(draft + bow - starboard),
