@@ -1,0 +1,111 @@
+// Takes one load aboard, if the barge can carry it.
+
+part of barge
+
+// Parcels that come aboard together or not at all.
+pub data Load { parcels: List<Parcel> }
+
+// Takes a load aboard and returns none, or refuses it and returns the limit that it would break,
+// as it lands or while it slumps.
+export fn Barge.load(edit self, load: Load) -> Breach? fails Problem {
+  // A load comes aboard whole and within the limits, or nothing changes.
+  claim if succeeds and result is none {
+    @is_within_limits() and every kind: Size {
+      @deck.kg_of(kind) == (old @deck).kg_of(kind) + kg_in(load.parcels, kind)
+    }
+  } else {
+    identical(self, old self)
+  }
+
+  // It's taken exactly when the barge would stay within them for as long as it slumps.
+  claim if succeeds and load.parcels.sum(parcel => parcel.kg) <= @hull.max_displacement_kg() {
+    (result is none) == (old self).carrying(load).stays_within_limits()
+  }
+
+  claim if succeeds and result is none { @stays_within_limits() }
+
+  @check_parcels(load)
+
+  // This comes first so that no number of parcels can overflow a heap's measurements.
+  if load.parcels.sum(parcel => parcel.kg) > @hull.max_displacement_kg() { return :upset(:awash) }
+
+  loaded = @carrying(load)
+  if loaded.breach_before_rest() is some(breach) { return breach }
+  self = loaded
+  none
+}
+
+fn Barge.carrying(self, load: Load) -> Barge {
+  var loaded = self
+  loaded.deck.add(load.parcels)
+  loaded
+}
+
+fn Barge.check_parcels(self, load: Load) fails Problem {
+  for parcel in load.parcels {
+    if parcel.bay >= @deck.bays.size { fail :unknown_bay(parcel.bay) }
+    if parcel.kind >= @deck.wastes.size { fail :unknown_kind(parcel.kind) }
+  }
+}
+
+// The first limit that the barge breaks between now and when its heaps stop sliding.
+fn Barge.breach_before_rest(self) -> Breach? {
+  claim if result is none { @is_within_limits() }
+  claim (result is none) == @stays_within_limits()
+
+  var future = copy self
+  spec var slumps = 0
+  loop {
+    invariant slumps >= 0 and identical(@after_slumps(slumps), some(future))
+    invariant every earlier in 0..slumps { @is_fit_after_slumps(earlier) }
+
+    if future.breach() is some(breach) {
+      prove not @is_fit_after_slumps(Slumps { count: slumps }.count)
+      return breach
+    }
+
+    prove @is_fit_after_slumps(slumps)
+    if not future.deck.slump() {
+      prove every later: Slumps {
+        later.count < slumps or identical(@after_slumps(later.count), @after_slumps(slumps))
+      } by {
+        rest_lasts(self, slumps, later.count)
+      }
+
+      return none
+    }
+
+    spec slumps += 1
+  }
+}
+
+// This is only for `after_slumps`, since a claim can't call a method that edits.
+fn Barge.slumped(self) -> Barge? {
+  var next = self
+  _ = next.deck.slump()
+  next
+}
+
+spec fn Barge.after_slumps(self, slumps: Int) -> Barge? {
+  if slumps <= 0 { return self }
+  (try @after_slumps(slumps - 1)).slumped()
+}
+
+spec fn Barge.is_fit_after_slumps(self, slumps: Int) -> Bool {
+  @after_slumps(slumps) is some(future) and future.breach() is none
+}
+
+// A number of slumps, with no upper limit.
+spec data Slumps { count: Int }
+
+spec fn Barge.stays_within_limits(self) -> Bool {
+  every slumps: Slumps { slumps.count < 0 or @is_fit_after_slumps(slumps.count) }
+}
+
+// Once a slump moves nothing, no later one does.
+proof fn rest_lasts(barge: Barge, rest: Int, later: Int) {
+  require rest >= 0 and identical(barge.after_slumps(rest + 1), barge.after_slumps(rest))
+  claim later < rest or identical(barge.after_slumps(later), barge.after_slumps(rest))
+
+  if later > rest { rest_lasts(barge, rest, later - 1) }
+}
