@@ -4,7 +4,7 @@
 pub type Length = Int where 1 <= it <= 200_000
 pub type Distance = Int where 0 <= it <= 200_000
 pub type Offset = Int where -200_000 <= it <= 200_000
-pub type Kilograms = Int where 1 <= it <= 1_000_000_000
+pub type Kilograms = Int where 0 <= it <= 1_000_000_000
 
 // Millimeters of rise in each meter. One degree is about 17, and 45 degrees is 1,000.
 pub type Slope = Int where 1 <= it <= 100_000

@@ -74,3 +74,10 @@ test "an absurd load is refused like any other" {
   parcels = List.filled(1000, Parcel { bay: middle, kind: plastic, kg: 1_000_000_000 })
   expect barge.load(Load { parcels }) == :upset(:awash)
 }
+
+test "a manifest may list nothing, or none of some kind" {
+  var barge = empty_barge()
+  expect barge.load(Load { parcels: [] }) is none
+  expect barge.load(one_parcel(middle, paper, 0)) is none
+  expect heights(barge) == [0, 0, 0]
+}
