@@ -6,8 +6,12 @@ stet build --lib c barge.stet -o dist/c
 
 compile() {
   cc -O1 -Wall -Wextra -Werror -fsanitize=address,undefined -fno-sanitize-recover=all \
-    -iquote dist/c "hosts/c/$1.c" dist/c/barge_rt.c dist/c/libbarge.a -pthread -o "dist/$1"
+    -iquote dist/c "hosts/c/$1.c" dist/c/barge_rt.c dist/c/libbarge.a -pthread -lm -o "dist/$1"
 }
 
 compile tests
 dist/tests
+
+compile planner
+dist/planner > dist/planner.txt
+diff hosts/c/planner.expected dist/planner.txt
