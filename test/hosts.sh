@@ -15,3 +15,6 @@ dist/tests
 compile planner
 dist/planner > dist/planner.txt
 diff hosts/c/planner.expected dist/planner.txt
+
+compile large
+dist/large
