@@ -70,6 +70,12 @@ fn Barge.outlook(self, forecast: Forecast, until: Int) -> Outlook {
       and sounding.deepest_mm == float.deepest_mm
   }
 
+  // It only stops early at a breach that would really happen.
+  claim if result.breach is not none {
+    @after(result.soundings.size, forecast.showers) is some(future)
+      and future.breach() == result.breach
+  }
+
   var future = copy self, soundings = List<Sounding>()
   loop {
     invariant future.now == @now + soundings.size and future.now <= until
