@@ -12,3 +12,14 @@
 5. Every minute of a departure window is safe to leave at, and no safe minute is left out.
 6. Every load on the jetty either comes aboard or is listed as waiting, and none is taken that would strand us there.
 7. Waste holds no more rain than it can absorb.
+
+## Other rules
+- Tilt is the deck's steepest slope, with heel and trim together. A value that's exactly at a limit is allowed, and so is a crossing with exactly the margin.
+- A barge that's top-heavy, has its deck awash or lifts a bottom corner out of the water breaks its limits whatever they are, and has no depths to report.
+- A heap's height is judged as it lands too, so a load is refused even if it would slump to an allowed height.
+- `collect` gives earlier loads the first chance, and offers refused ones again after it takes others. It doesn't look for the heaviest combination or move a load to another bay. Two loads that only balance together have to be offered as one.
+- Rain can take a barge past its limits. There's then no window for any crossing that ends at or after that minute, even if the barge would recover.
+- A crossing includes both its minute of departure and its minute of arrival.
+- Waste never dries out or slides overboard, and the deck's own tilt doesn't make it slide. It moves in whole kilograms.
+- Rain that isn't absorbed drains at once, even from a walled bay.
+- Seawater weighs 1,022 kg a cubic meter, as in a warm lagoon.
