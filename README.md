@@ -78,7 +78,7 @@ Each bay holds one level, evenly mixed heap. Waste slides to a touching bay when
 
 ## What's proved
 
-These hold for every call that returns.
+These hold for every call that gives an answer. Which inputs give a `Problem` instead is only tested, except for `advance_to`.
 
 - Slumping and rain never change the kilograms of any kind of waste on deck. A load that's taken adds exactly its own, and one that's refused changes nothing.
 - `load` takes a load exactly when the computed tilt, deck height and heap heights stay within the limits, as it lands and at every step of its slump, with no more rain. A load that outweighs all that the hull can displace is refused outright, which is only tested.

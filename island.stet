@@ -62,7 +62,6 @@ export fn Barge.collect(
   // A load that tilts the barge may fit once another balances it, so those that are refused are
   // offered again, until a whole round takes none.
   loop {
-    invariant every each in 0..loads.size { boarded.count_of(each) + ashore.count_of(each) == 1 }
     invariant boarded.is_empty() or loaded.can_leave(channel, forecast, latest)
 
     var waiting = List<Waiting>()

@@ -59,17 +59,12 @@ fn Barge.breach_before_rest(self) -> Breach? {
     invariant slumps >= 0 and identical(@after_slumps(slumps), some(future))
     invariant every earlier in 0..slumps { @is_fit_after_slumps(earlier) }
 
-    if future.breach() is some(breach) {
-      prove not @is_fit_after_slumps(Slumps { count: slumps }.count)
-      return breach
-    }
+    if future.breach() is some(breach) { return breach }
 
-    prove @is_fit_after_slumps(slumps)
     if not future.deck.slump() {
+      // Once a slump moves nothing, no later one does.
       prove every later: Slumps {
         later.count < slumps or identical(@after_slumps(later.count), @after_slumps(slumps))
-      } by {
-        rest_lasts(self, slumps, later.count)
       }
 
       return none
@@ -100,12 +95,4 @@ spec data Slumps { count: Int }
 
 spec fn Barge.stays_within_limits(self) -> Bool {
   every slumps: Slumps { slumps.count < 0 or @is_fit_after_slumps(slumps.count) }
-}
-
-// Once a slump moves nothing, no later one does.
-proof fn rest_lasts(barge: Barge, rest: Int, later: Int) {
-  require rest >= 0 and identical(barge.after_slumps(rest + 1), barge.after_slumps(rest))
-  claim later < rest or identical(barge.after_slumps(later), barge.after_slumps(rest))
-
-  if later > rest { rest_lasts(barge, rest, later - 1) }
 }

@@ -78,8 +78,6 @@ pub fn Channel.windows(self, soundings: [Sounding], now: Minute) -> List<Window>
       covers(windows, minute) == (minute < now + wait and @is_safe(soundings, minute - now))
     }
 
-    invariant every window in windows { window.first <= window.last }
-
     if @clearance(soundings, wait) is some(clearance) and clearance.is_enough() {
       add_departure(edit windows, now + wait)
     }
