@@ -9,8 +9,8 @@ import ./src/heap { Waste }
 import ./src/hull { Balance, Hull }
 import ./src/limits { Breach, Limits }
 import ./src/problem { Problem }
-import ./src/rain { Shower, check_showers, rain_during }
-import ./src/tide { Tide, check_tides, tide_mm }
+import ./src/rain { Shower, all_run_forward, check_showers, rain_during }
+import ./src/tide { Tide, check_tides, is_table_for, tide_mm }
 import ./src/units { Minute, max_wait_minutes }
 
 // The fields are private, so C gets a handle, and can only add waste by `load` or `collect`.
@@ -36,6 +36,11 @@ export fn Barge.new(hull: Hull, limits: Limits, bays: [Bay], wastes: [Waste], no
   barge = Barge { hull, limits, deck: Deck(bays, wastes), now }
   if barge.breach() is some(breach) { fail :unfit_when_empty(breach) }
   barge
+}
+
+// They were made alike, and differ at most in their heaps and their clocks.
+spec fn Barge.is_same_vessel(self, other: Barge) -> Bool {
+  @hull == other.hull and @limits == other.limits and @deck.has_layout_of(other.deck)
 }
 
 // How the barge floats now: its corner depths, deck height and tilt.
@@ -79,6 +84,7 @@ export fn Barge.advance_to(edit self, minute: Minute, showers: [Shower]) fails P
   claim every kind: Size { @deck.kg_of(kind) == (old @deck).kg_of(kind) }
   claim fails == (minute < old @now or showers.any(shower => shower.until < shower.from))
   claim if fails { identical(self, old self) } else { @now == minute }
+  claim @is_same_vessel(old self)
 
   if minute < @now { fail :in_the_past }
   check_showers(showers)

@@ -28,6 +28,8 @@ export fn Barge.collect(
   forecast: Forecast,
   latest: Minute,
 ) -> Visit fails Problem {
+  claim succeeds == (@can_plan(channel, forecast, latest) and every load in loads { @knows(load) })
+  claim @is_same_vessel(old self) and @now == old @now
   claim if fails or result.boarded.is_empty() { identical(self, old self) }
 
   // Each load is either aboard or waiting, and the deck gains just what's said to be aboard.
@@ -109,6 +111,10 @@ fn Barge.offer(
   forecast: Forecast,
   latest: Minute,
 ) -> Refusal? fails Problem {
+  proved require @can_plan(channel, forecast, latest)
+  claim succeeds == (old self).knows(load)
+  claim @is_same_vessel(old self) and @now == old @now
+
   var loaded = self
   if loaded.load(load) is some(breach) { return :over_limit(breach) }
 

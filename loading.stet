@@ -8,6 +8,9 @@ pub data Load { parcels: List<Parcel> }
 // Takes a load aboard and returns none, or refuses it and returns the limit that it would break,
 // as it lands or while it slumps.
 export fn Barge.load(edit self, load: Load) -> Breach? fails Problem {
+  claim succeeds == @knows(load)
+  claim @is_same_vessel(old self) and @now == old @now
+
   // A load comes aboard whole and within the limits, or nothing changes.
   claim if succeeds and result is none {
     @is_within_limits() and every kind: Size {
@@ -41,7 +44,16 @@ fn Barge.carrying(self, load: Load) -> Barge {
   loaded
 }
 
+// Each parcel names a bay and a kind of waste that the barge was made with.
+spec fn Barge.knows(self, load: Load) -> Bool {
+  every parcel in load.parcels {
+    parcel.bay < @deck.bays.size and parcel.kind < @deck.wastes.size
+  }
+}
+
 fn Barge.check_parcels(self, load: Load) fails Problem {
+  claim succeeds == @knows(load)
+
   for parcel in load.parcels {
     if parcel.bay >= @deck.bays.size { fail :unknown_bay(parcel.bay) }
     if parcel.kind >= @deck.wastes.size { fail :unknown_kind(parcel.kind) }

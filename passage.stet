@@ -15,6 +15,7 @@ type Outlook { soundings: List<Sounding>, breach: Breach? }
 // the rain until it's across.
 export fn Barge.crossing(self, channel: Channel, forecast: Forecast, departure: Minute) -> Crossing
     fails Problem {
+  claim succeeds == @can_plan(channel, forecast, departure)
   claim if succeeds {
     (result is :clear(_)) == channel.is_safe(
       @outlook(forecast, departure + channel.minutes).soundings,
@@ -34,6 +35,8 @@ export fn Barge.crossing(self, channel: Channel, forecast: Forecast, departure: 
 // The times when the barge can leave, from now until the latest departure, in order.
 export fn Barge.windows(self, channel: Channel, forecast: Forecast, latest: Minute) -> List<Window>
     fails Problem {
+  claim succeeds == @can_plan(channel, forecast, latest)
+
   // The windows have every safe minute, and no other.
   claim if succeeds {
     every minute: Int {
@@ -46,8 +49,17 @@ export fn Barge.windows(self, channel: Channel, forecast: Forecast, latest: Minu
   channel.windows(@outlook(forecast, latest + channel.minutes).soundings, @now)
 }
 
+// The departure is in the coming month, and the forecast is sound until its crossing ends.
+spec fn Barge.can_plan(self, channel: Channel, forecast: Forecast, departure: Minute) -> Bool {
+  @now <= departure <= @now + 31 * 24 * 60
+    and all_run_forward(forecast.showers)
+    and is_table_for(forecast.tides, @now, departure + channel.minutes)
+}
+
 fn Barge.check_departure(self, channel: Channel, forecast: Forecast, departure: Minute)
     fails Problem {
+  claim succeeds == @can_plan(channel, forecast, departure)
+
   if departure < @now { fail :in_the_past }
   if departure - @now > max_wait_minutes { fail :too_far_ahead }
   check_showers(forecast.showers)

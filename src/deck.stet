@@ -29,6 +29,11 @@ pub fn Deck.new(bays: [Bay], wastes: [Waste]) -> Deck {
   }
 }
 
+// They differ at most in what their heaps hold.
+pub spec fn Deck.has_layout_of(self, other: Deck) -> Bool {
+  @wastes == other.wastes and @bays == other.bays and @borders == other.borders
+}
+
 pub spec fn Deck.kg_of(self, kind: Int) -> Int { @heaps.sum(heap => heap.kg_of(kind)) }
 
 pub spec fn kg_in(parcels: [Parcel], kind: Int) -> Int {

@@ -9,8 +9,14 @@ pub type RainRate = Int where 0 <= it <= 10_000_000
 // Steady rain from the start of one minute to the start of another. Showers that overlap add up.
 pub data Shower { from: Minute, until: Minute, microns_per_hour: RainRate }
 
+pub spec fn all_run_forward(showers: [Shower]) -> Bool {
+  every shower in showers { shower.from <= shower.until }
+}
+
 // A shower with its times swapped would never fall, and would make the barge seem too light.
 pub fn check_showers(showers: [Shower]) fails Problem {
+  claim succeeds == all_run_forward(showers)
+
   if showers.find_where(shower => shower.until < shower.from) is some(index) {
     fail :shower_backward(index)
   }

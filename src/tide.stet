@@ -6,8 +6,18 @@ import ./units { Minute, Offset }
 // The sea's height above chart datum. Between two readings it follows a straight line.
 pub data Tide { minute: Minute, height_mm: Offset }
 
+// The readings are in order, and run from one minute to the other, or further.
+pub spec fn is_table_for(tides: [Tide], from: Int, until: Int) -> Bool {
+  tides.size > 0
+    and tides[0].minute <= from
+    and until <= tides[tides.size - 1].minute
+    and every index in 1..tides.size { tides[index - 1].minute < tides[index].minute }
+}
+
 // The tide is never guessed at, so the table has to cover every minute that's asked about.
 pub fn check_tides(tides: [Tide], from: Int, until: Int) fails Problem {
+  claim succeeds == is_table_for(tides, from, until)
+
   for index in 1..tides.size {
     if tides[index].minute <= tides[index - 1].minute { fail :tide_out_of_order(index) }
   }

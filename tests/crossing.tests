@@ -63,6 +63,15 @@ test "a departure has to be within the coming month, and within the tide table" 
   expect barge.crossing(sample_channel, Forecast { ..dry(), tides }, 44_651) fails :too_far_ahead
 }
 
+test "a shower with its times swapped is a mistake, and isn't taken for dry weather" {
+  var barge = empty_barge()
+  forecast = Forecast { ..dry(), showers: [downpour(5, 5), downpour(400, 0)] }
+  loads = [one_parcel(port_side, paper, 15_000)]
+  expect barge.crossing(sample_channel, forecast, 290) fails :shower_backward(1)
+  expect barge.windows(sample_channel, forecast, 290) fails :shower_backward(1)
+  expect barge.collect(loads, sample_channel, forecast, 290) fails :shower_backward(1)
+}
+
 test "each high water has a window, which a load narrows" {
   var barge = empty_barge()
   expect barge.windows(sample_channel, dry(), 380)
