@@ -3,7 +3,7 @@
 part island, loading, passage
 
 import ./src/bay { Bay }
-import ./src/channel { Channel, Clearance, Sounding, Window, covers }
+import ./src/channel { Channel, Clearance, Sounding, Window, are_in_order, covers }
 import ./src/deck { Deck, Parcel, kg_in }
 import ./src/heap { Waste }
 import ./src/hull { Balance, Hull }

@@ -23,6 +23,17 @@ export fn Barge.crossing(self, channel: Channel, forecast: Forecast, departure: 
     )
   }
 
+  // It's unfit just when a breach lies ahead. Otherwise it goes by the water that's left over.
+  claim if succeeds {
+    ahead = @outlook(forecast, departure + channel.minutes)
+    match result {
+      :unfit(breach) => ahead.breach == some(breach)
+      :clear(clearance) | :too_shallow(clearance) => ahead.breach is none
+        and channel.is_worst_of(clearance, ahead.soundings, departure - @now)
+        and (result is :too_shallow(_)) == (clearance.spare_mm < 0)
+    }
+  }
+
   @check_departure(channel, forecast, departure)
   outlook = @outlook(forecast, departure + channel.minutes)
   if outlook.breach is some(breach) { return :unfit(breach) }
@@ -36,6 +47,7 @@ export fn Barge.crossing(self, channel: Channel, forecast: Forecast, departure: 
 export fn Barge.windows(self, channel: Channel, forecast: Forecast, latest: Minute) -> List<Window>
     fails Problem {
   claim succeeds == @can_plan(channel, forecast, latest)
+  claim if succeeds { are_in_order(result) }
 
   // The windows have every safe minute, and no other.
   claim if succeeds {

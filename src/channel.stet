@@ -33,11 +33,31 @@ pub spec fn Channel.is_safe(self, soundings: [Sounding], wait: Int) -> Bool {
   }
 }
 
+// The clearance has the crossing's greatest depth, its least tide, and the water that those leave.
+pub spec fn Channel.is_worst_of(
+  self,
+  clearance: Clearance,
+  soundings: [Sounding],
+  wait: Int,
+) -> Bool {
+  arrival = wait + @minutes
+  0 <= wait
+    and arrival < soundings.size
+    and (every at in wait..=arrival { soundings[at].deepest_mm <= clearance.deepest_mm })
+    and (any at in wait..=arrival { soundings[at].deepest_mm == clearance.deepest_mm })
+    and (every at in wait..=arrival { soundings[at].tide_mm >= clearance.lowest_tide_mm })
+    and (any at in wait..=arrival { soundings[at].tide_mm == clearance.lowest_tide_mm })
+    and clearance.deepest_mm + @margin_mm + clearance.spare_mm
+      == @depth_mm + clearance.lowest_tide_mm
+}
+
 pub fn Clearance.is_enough(self) -> Bool { @spare_mm >= 0 }
 
 // The clearance of a crossing that starts after a wait, or none if the soundings end too soon.
 pub fn Channel.clearance(self, soundings: [Sounding], wait: Size) -> Clearance? {
   claim (result is some(clearance) and clearance.is_enough()) == @is_safe(soundings, wait)
+  claim (result is none) == (wait + @minutes >= soundings.size)
+  claim if result is some(clearance) { @is_worst_of(clearance, soundings, wait) }
 
   end = wait + @minutes + 1
   if end > soundings.size { return none }
@@ -67,13 +87,20 @@ pub spec fn covers(windows: [Window], minute: Int) -> Bool {
   any window in windows { window.first <= minute <= window.last }
 }
 
+// No window is empty, and there's at least a minute between each and the next.
+pub spec fn are_in_order(windows: [Window]) -> Bool {
+  (every window in windows { window.first <= window.last })
+    and every at in 1..windows.size { windows[at - 1].last + 1 < windows[at].first }
+}
+
 // The safe departures, for soundings that start at `now`.
 pub fn Channel.windows(self, soundings: [Sounding], now: Minute) -> List<Window> {
   claim every minute: Int { covers(result, minute) == @is_safe(soundings, minute - now) }
-  claim every window in result { window.first <= window.last }
+  claim are_in_order(result)
 
   var windows = List<Window>()
   for wait in 0..soundings.size {
+    invariant are_in_order(windows) and every window in windows { window.last < now + wait }
     invariant every minute: Int {
       covers(windows, minute) == (minute < now + wait and @is_safe(soundings, minute - now))
     }
@@ -87,8 +114,8 @@ pub fn Channel.windows(self, soundings: [Sounding], now: Minute) -> List<Window>
 }
 
 fn add_departure(edit windows: List<Window>, departure: Int) {
-  proved require every window in windows { window.first <= window.last }
-  claim every window in windows { window.first <= window.last }
+  proved require are_in_order(windows) and every window in windows { window.last < departure }
+  claim are_in_order(windows) and every window in windows { window.last <= departure }
   claim every minute: Int {
     covers(windows, minute) == (minute == departure or covers(old windows, minute))
   }
