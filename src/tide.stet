@@ -26,8 +26,37 @@ pub fn check_tides(tides: [Tide], from: Int, until: Int) fails Problem {
   if until > tides[tides.size - 1].minute { fail :no_tide_for(until) }
 }
 
-// The table has to have passed `check_tides` for this minute.
+// The height never promises more water than the straight line between two readings has, and is less
+// than a millimeter short.
+spec fn is_on_line(before: Tide, after: Tide, minute: Int, height_mm: Int) -> Bool {
+  line = before.height_mm * (after.minute - minute) + after.height_mm * (minute - before.minute)
+  height_mm * (after.minute - before.minute)
+    <= line
+    < (height_mm + 1) * (after.minute - before.minute)
+}
+
 pub fn tide_mm(tides: [Tide], minute: Int) -> Int {
+  spec is_covered = is_table_for(tides, minute, minute)
+  claim if is_covered {
+    every tide in tides {
+      if tide.minute == minute { result == tide.height_mm }
+    }
+  }
+
+  claim if is_covered {
+    every at in 1..tides.size {
+      if tides[at - 1].minute < minute < tides[at].minute {
+        is_on_line(tides[at - 1], tides[at], minute, result)
+      }
+    }
+  }
+
+  prove if is_covered {
+    every later in 0..tides.size {
+      every earlier in 0..later { tides[earlier].minute < tides[later].minute }
+    }
+  }
+
   next = tides.partition_point(tide => tide.minute < minute)
   if tides[next].minute == minute { return tides[next].height_mm }
   interpolate(tides[next - 1], tides[next], minute)
@@ -35,13 +64,7 @@ pub fn tide_mm(tides: [Tide], minute: Int) -> Int {
 
 fn interpolate(before: Tide, after: Tide, minute: Int) -> Int {
   require before.minute < minute < after.minute
-
-  // It never promises more water than the straight line has, and is less than a millimeter short.
-  spec line =
-    before.height_mm * (after.minute - minute) + after.height_mm * (minute - before.minute)
-  claim result * (after.minute - before.minute)
-    <= line
-    < (result + 1) * (after.minute - before.minute)
+  claim is_on_line(before, after, minute, result)
 
   rise = (after.height_mm - before.height_mm) * (minute - before.minute)
   before.height_mm + rise.floor_div(after.minute - before.minute)
