@@ -16,6 +16,10 @@ pub type Deck {
   pub readonly heaps: List<Heap>,
   borders: List<List<Border>>,
 }
+  claim @heaps.size == @bays.size and @borders.size == @bays.size
+  claim every heap in @heaps { heap.kg.size == @wastes.size }
+  // Waste holds no more rain than it can absorb.
+  claim every heap in @heaps { heap.can_hold_its_water(@wastes) }
 
 // The kilograms of each kind that slide over one border in one tick.
 type Slide { from: Size, to: Size, portion: List<Size> }
@@ -35,6 +39,7 @@ pub spec fn Deck.has_layout_of(self, other: Deck) -> Bool {
 }
 
 pub spec fn Deck.kg_of(self, kind: Int) -> Int { @heaps.sum(heap => heap.kg_of(kind)) }
+pub spec fn Deck.water_g(self) -> Int { @heaps.sum(heap => heap.water_g) }
 
 pub spec fn kg_in(parcels: [Parcel], kind: Int) -> Int {
   parcels.sum(parcel => if parcel.kind == kind { parcel.kg } else { 0 })
@@ -77,6 +82,7 @@ pub fn Deck.soak(edit self, microns_per_hour: Size) {
 // Lets the heaps that are too steep slide for one tick. Returns false if they're all at rest.
 pub fn Deck.slump(edit self) -> Bool {
   claim every kind: Size { @kg_of(kind) == (old self).kg_of(kind) }
+  claim @water_g() == (old self).water_g()
   claim result or identical(self, old self)
 
   // All the slides are worked out before any is made. Otherwise the neighbor that's listed first
@@ -90,6 +96,8 @@ pub fn Deck.slump(edit self) -> Bool {
 }
 
 fn Deck.slides(self) -> List<Slide> {
+  claim every slide in result { slide.portion.size == @wastes.size }
+
   heights = List.filled_by(@bays.size, bay => @height_mm(bay))
   var slides = List<Slide>()
   for from, heap in @heaps {

@@ -25,6 +25,18 @@ pub spec fn Heap.kg_of(self, kind: Int) -> Int {
   if 0 <= kind < @kg.size { @kg[kind] } else { 0 }
 }
 
+// The grams of rain that some kilograms of each kind can soak up.
+pub spec fn absorbable_g(kg: [Size], wastes: [Waste]) -> Int {
+  claim result >= 0
+
+  range_list(0, kg.size)
+    .sum(kind => (kg.get(kind) else 0) * (wastes.get(kind)?.absorbs_g_per_kg else 0))
+}
+
+pub spec fn Heap.can_hold_its_water(self, wastes: [Waste]) -> Bool {
+  @water_g <= absorbable_g(@kg, wastes)
+}
+
 pub fn Heap.add(edit self, kind: Size, kg: Kilograms) {
   claim every each: Size {
     @kg_of(each) == (old self).kg_of(each) + if each == kind { kg } else { 0 }
@@ -35,8 +47,15 @@ pub fn Heap.add(edit self, kind: Size, kg: Kilograms) {
 
 // Moves the given kilograms of each kind to another heap, with their share of the water.
 pub fn Heap.pour(edit self, edit other: Heap, portion: [Size], wastes: [Waste]) {
+  proved require @kg.size == portion.size and other.kg.size == portion.size
+  claim every kind, kg in portion { other.kg_of(kind) == (old other).kg_of(kind) + kg }
   claim every kind: Size {
     @kg_of(kind) + other.kg_of(kind) == (old self).kg_of(kind) + (old other).kg_of(kind)
+  }
+
+  claim @water_g + other.water_g == old @water_g + old other.water_g
+  claim if (old self).can_hold_its_water(wastes) and (old other).can_hold_its_water(wastes) {
+    @can_hold_its_water(wastes) and other.can_hold_its_water(wastes)
   }
 
   if @water_g > 0 {
@@ -49,6 +68,11 @@ pub fn Heap.pour(edit self, edit other: Heap, portion: [Size], wastes: [Waste]) 
     @kg[kind] -= kg
     other.kg[kind] += kg
   }
+
+  prove every kind, kg in portion { @kg[kind] == (old @kg)[kind] - kg }
+  prove every kind, kg in portion { other.kg[kind] == (old other.kg)[kind] + kg }
+  proof absorbable_adds_up(@kg, portion, old @kg, wastes)
+  proof absorbable_adds_up(old other.kg, portion, other.kg, wastes)
 }
 
 // Takes up as much of the rain as there's room for. The rest drains overboard.
@@ -80,6 +104,8 @@ pub fn Heap.milliliters(self, wastes: [Waste]) -> Int {
 }
 
 fn capacity_g(kg_by_kind: [Size], wastes: [Waste]) -> Int {
+  claim result == absorbable_g(kg_by_kind, wastes)
+
   total(kg_by_kind, wastes, waste => waste.absorbs_g_per_kg)
 }
 
@@ -88,4 +114,10 @@ fn total(kg_by_kind: [Size], wastes: [Waste], per_kg: fn(Waste) -> Int) -> Int {
   var sum = 0
   for kind, kg in kg_by_kind { sum += kg * per_kg(wastes[kind]) }
   sum
+}
+
+proof fn absorbable_adds_up(part: [Size], rest: [Size], whole: [Size], wastes: [Waste]) {
+  require part.size == whole.size and rest.size == whole.size
+  require every kind, kg in whole { kg == part[kind] + rest[kind] }
+  claim absorbable_g(whole, wastes) == absorbable_g(part, wastes) + absorbable_g(rest, wastes)
 }
