@@ -1,9 +1,9 @@
 // The bays, and the heap that's in each.
 
 import ./bay { Bay, Border }
-import ./heap { Heap, Waste }
+import ./heap { Heap, Waste, absorbable_g }
 import ./hull { Hull, Weight }
-import ./rain { grams_per_minute }
+import ./rain { fallen_g, grams_per_minute }
 import ./units { Kilograms, microns_per_mm, mm3_per_ml, mm_per_meter }
 
 // Some waste of one kind, for one bay. Both are positions in the lists that the barge was made
@@ -69,9 +69,21 @@ pub fn Deck.weight(self, hull: Hull) -> Weight {
   total
 }
 
+// Each heap has the waste that it had before, and has kept as much of a minute's rain on its bay as
+// it had room for.
+pub spec fn Deck.is_soaked_from(self, before: Deck, microns_per_hour: Int) -> Bool {
+  @has_layout_of(before) and every index, bay in @bays {
+    rain_g = fallen_g(microns_per_hour, bay.length_mm * bay.width_mm)
+    @heaps[index].kg == before.heaps[index].kg
+      and @heaps[index].water_g
+        == min(before.heaps[index].water_g + rain_g, absorbable_g(before.heaps[index].kg, @wastes))
+  }
+}
+
 // Lets one minute's rain fall on each bay.
 pub fn Deck.soak(edit self, microns_per_hour: Size) {
   claim every kind: Size { @kg_of(kind) == (old self).kg_of(kind) }
+  claim @is_soaked_from(old self, microns_per_hour)
 
   if microns_per_hour == 0 { return }
   for index, bay in @bays {

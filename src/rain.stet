@@ -22,8 +22,24 @@ pub fn check_showers(showers: [Shower]) fails Problem {
   }
 }
 
+pub spec fn rate_at(showers: [Shower], minute: Int) -> Int {
+  showers
+    .filter(shower => shower.from <= minute and minute + 1 <= shower.until)
+    .sum(shower => shower.microns_per_hour)
+}
+
+// A minute's rain in whole grams. It's never less than really falls, or the barge would seem too
+// light.
+pub spec fn fallen_g(microns_per_hour: Int, area_mm2: Int) -> Int {
+  claim (result - 1) * 60_000_000 < microns_per_hour * area_mm2 <= result * 60_000_000
+
+  (microns_per_hour * area_mm2).ceil_div(60_000_000)
+}
+
 // The microns an hour that fall during a minute.
 pub fn rain_during(showers: [Shower], minute: Int) -> Size {
+  claim result == rate_at(showers, minute)
+
   showers.sum(shower => if shower.from <= minute < shower.until {
     shower.microns_per_hour
   } else {
@@ -33,5 +49,7 @@ pub fn rain_during(showers: [Shower], minute: Int) -> Size {
 
 // The grams that fall on an area in one minute, rounded up. A gram is a micron on a square meter.
 pub fn grams_per_minute(microns_per_hour: Size, area_mm2: Int) -> Size {
+  claim if area_mm2 >= 0 { result == fallen_g(microns_per_hour, area_mm2) }
+
   Size(divide_outward(i128(microns_per_hour) * area_mm2, 60 * 1_000_000))
 }

@@ -1,8 +1,9 @@
 import /barge { Barge }
+import /src/bay { Bay }
 import /src/rain { RainRate, Shower }
 import ./samples {
   BayIndex, Kind, downpour, empty_barge, flotation, in_every_bay, middle, one_parcel, paper,
-  plastic, port_side, sludge, starboard_side,
+  plastic, port_side, sample_bays, sludge, starboard_side,
 }
 
 fn water_g(barge: Barge) -> List<Int> { barge.heaps().map(heap => heap.water_g) }
@@ -30,6 +31,22 @@ test "showers add up, in any order" {
   barge.advance_to(4, [downpour(2, 9), downpour(1, 1), downpour(0, 3)])
   expect water_g(barge) == [0, 300_000, 0]
   expect barge.advance_to(9, [downpour(0, 3), downpour(8, 7)]) fails :shower_backward(1)
+}
+
+// A micron an hour is exactly a gram a minute on 60 square meters.
+test "a minute's rain is rounded up to a whole gram" {
+  (length_mm, grams) = each((1000, 1), (20_000, 1), (20_001, 2))
+  var barge = empty_barge([Bay { ..sample_bays[middle], length_mm }])
+  expect barge.load(one_parcel(0, paper, 100)) is none
+  barge.advance_to(1, [Shower { from: 0, until: 1, microns_per_hour: 1 }])
+  expect water_g(barge) == [grams]
+}
+
+test "waste that slides into a bare bay catches that minute's rain there" {
+  var barge = empty_barge()
+  expect barge.load(one_parcel(middle, paper, 36_000)) is none
+  barge.advance_to(1, [downpour(0, 1)])
+  expect water_g(barge) == [60_000, 60_000, 60_000]
 }
 
 test "waste that slides takes its water along" {
