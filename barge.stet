@@ -48,6 +48,12 @@ export fn Barge.balance(self) -> Balance { @hull.balance(@deck.weight(@hull)) }
 
 // The heap in each bay.
 export fn Barge.heaps(self) -> List<HeapReport> {
+  claim result.size == @deck.bays.size and every bay, report in result {
+    report.height_mm == @deck.level_mm(bay)
+      and report.kg == @deck.heaps[bay].kg
+      and report.water_g == @deck.heaps[bay].water_g
+  }
+
   List.filled_by(@deck.bays.size, bay => HeapReport {
     height_mm: @deck.height_mm(bay),
     kg: @deck.heaps[bay].kg,
@@ -59,7 +65,7 @@ spec fn Barge.is_within_limits(self) -> Bool {
   @balance() is :afloat(float)
     and float.tilt_mm_per_m <= @limits.max_tilt_mm_per_m
     and float.corners.all().all(depth => @hull.side_mm - depth >= @limits.min_deck_height_mm)
-    and every bay in 0..@deck.bays.size { @deck.height_mm(bay) <= @limits.max_heap_height_mm }
+    and every bay in 0..@deck.bays.size { @deck.level_mm(bay) <= @limits.max_heap_height_mm }
 }
 
 // The first limit that the barge breaks now, if there is one.

@@ -53,14 +53,53 @@ pub fn Deck.add(edit self, parcels: [Parcel]) {
   for parcel in parcels { @heaps[parcel.bay].add(parcel.kind, parcel.kg) }
 }
 
+// The fewest whole millimeters that hold a heap's volume, when it's spread level over its bay.
+pub spec fn Deck.level_mm(self, index: Int) -> Int {
+  if not (0 <= index < @bays.size) { return 0 }
+  (1000 * @heaps[index].volume_ml(@wastes)).ceil_div(@bays[index].length_mm * @bays[index].width_mm)
+}
+
 // The height of a bay's heap, rounded up.
 pub fn Deck.height_mm(self, bay: Size) -> Int {
+  claim result == @level_mm(bay)
+
   (@heaps[bay].milliliters(@wastes) * mm3_per_ml).ceil_div(@bays[bay].area_mm2())
 }
 
+// A place, in microns from the middle of the hull's bottom.
+spec data Point { forward: Int, starboard: Int, up: Int }
+
+// A heap is an even box that stands on the deck, so its center of gravity is that box's middle.
+spec fn Deck.center_of(self, index: Int, hull: Hull) -> Point {
+  bay = @bays.get(index) else return Point { forward: 0, starboard: 0, up: 0 }
+  Point {
+    forward: 1000 * bay.from_stern_mm + 500 * bay.length_mm - 500 * hull.length_mm,
+    starboard: 1000 * bay.from_port_mm + 500 * bay.width_mm - 500 * hull.beam_mm,
+    up: 1000 * hull.side_mm + 500 * @level_mm(index),
+  }
+}
+
+spec fn Deck.grams_in(self, index: Int) -> Int {
+  heap = @heaps.get(index) else return 0
+  heap.wet_g()
+}
+
+// The weight has the mass and the moments of the heaps in the first few bays.
+pub spec fn Deck.weighs(self, weight: Weight, hull: Hull, bays: Int) -> Bool {
+  indexes = range_list(0, bays)
+  weight.grams == indexes.sum(bay => @grams_in(bay))
+    and weight.forward == indexes.sum(bay => @grams_in(bay) * @center_of(bay, hull).forward)
+    and weight.starboard == indexes.sum(bay => @grams_in(bay) * @center_of(bay, hull).starboard)
+    and weight.up == indexes.sum(bay => @grams_in(bay) * @center_of(bay, hull).up)
+}
+
 pub fn Deck.weight(self, hull: Hull) -> Weight {
+  claim @weighs(result, hull, @bays.size)
+
   var total = Weight.at(0, 0, 0, 0)
   for index, bay in @bays {
+    invariant @weighs(total, hull, index)
+
     (forward, starboard) = bay.offset_microns(hull)
     up = hull.side_mm * microns_per_mm + i128(@height_mm(index)) * microns_per_mm / 2
     total = total.plus(Weight.at(@heaps[index].grams(), forward, starboard, up))

@@ -25,6 +25,13 @@ pub spec fn Heap.kg_of(self, kind: Int) -> Int {
   if 0 <= kind < @kg.size { @kg[kind] } else { 0 }
 }
 
+pub spec fn Heap.wet_g(self) -> Int { 1000 * @kg.sum() + @water_g }
+
+// Rain doesn't swell it.
+pub spec fn Heap.volume_ml(self, wastes: [Waste]) -> Int {
+  range_list(0, @kg.size).sum(kind => @kg_of(kind) * (wastes.get(kind)?.liters_per_tonne else 0))
+}
+
 // The grams of rain that some kilograms of each kind can soak up.
 pub spec fn absorbable_g(kg: [Size], wastes: [Waste]) -> Int {
   claim result >= 0
@@ -100,6 +107,8 @@ pub fn Heap.repose_mm_per_m(self, wastes: [Waste]) -> Int? {
 pub fn Heap.grams(self) -> Int { @kg.sum() * grams_per_kg + @water_g }
 
 pub fn Heap.milliliters(self, wastes: [Waste]) -> Int {
+  claim result == @volume_ml(wastes)
+
   total(@kg, wastes, waste => waste.liters_per_tonne)
 }
 

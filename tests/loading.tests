@@ -34,6 +34,15 @@ test "a load to port leans the barge to port" {
   expect corners.bow_starboard_mm == 217 and corners.stern_starboard_mm == 217
 }
 
+// By hand: 114 tonnes stand 38 m high, and the center of gravity is then 12.96 m up, under a
+// metacenter at 13.71 m. With 120 tonnes it's 13.81 m up, over one at 13.31 m.
+test "a heap that lifts the center of gravity above the metacenter is refused" {
+  limits = Limits { ..sample_limits, max_heap_height_mm: 50_000 }
+  var barge = empty_barge([sample_bays[middle]], limits)
+  expect barge.load(one_parcel(0, plastic, 120_000)) == :upset(:unstable)
+  expect barge.load(one_parcel(0, plastic, 114_000)) is none
+}
+
 test "a load at the bow sinks the bow" {
   var barge = empty_barge([Bay { ..sample_bays[middle], from_stern_mm: 10_000 }])
   expect barge.load(one_parcel(0, rubble, 12_000)) is none
