@@ -70,6 +70,19 @@ pub spec fn Corners.all(self) -> [Int] {
   [@bow_port_mm, @bow_starboard_mm, @stern_port_mm, @stern_starboard_mm]
 }
 
+// The mean of two depths is at least the level draft for that weight, and under a millimeter more.
+spec fn Hull.displaces(self, grams: Int, one_mm: Int, other_mm: Int) -> Bool {
+  mean_microns = 500 * (one_mm + other_mm)
+  nanograms_per_micron = 1022 * @length_mm * @beam_mm
+  (mean_microns - 1000) * nanograms_per_micron
+    < grams * 1_000_000_000
+    <= mean_microns * nanograms_per_micron
+}
+
+spec fn leans_with(moment: Int, dip_mm: Int) -> Bool {
+  if moment > 0 { dip_mm >= 0 } else if moment < 0 { dip_mm <= 0 } else { dip_mm == 0 }
+}
+
 pub fn Hull.balance(self, cargo: Weight) -> Balance {
   // The deepest corner is the deepest of all four, and the deck's height is measured there.
   claim if result is :afloat(float) {
@@ -84,6 +97,30 @@ pub fn Hull.balance(self, cargo: Weight) -> Balance {
     float.deepest_mm * @length_mm * @beam_mm * seawater_kg_per_m3
       >= (@empty_kg * 1000 + cargo.grams) * 1_000_000
   }
+
+  // Both diagonals agree with Archimedes. Halfway along each, the depth is the one that displaces
+  // the barge's weight, but for rounding up.
+  claim if result is :afloat(float) {
+    grams = @empty_kg * 1000 + cargo.grams
+    @displaces(grams, float.corners.bow_port_mm, float.corners.stern_starboard_mm)
+      and @displaces(grams, float.corners.bow_starboard_mm, float.corners.stern_port_mm)
+  }
+
+  // It never leans away from the weight, and is only called level if that's exactly centered.
+  claim if result is :afloat(float) {
+    forward = @empty_kg * @center_forward_mm * 1_000_000 + cargo.forward
+    leans_with(forward, float.corners.bow_port_mm - float.corners.stern_port_mm)
+      and leans_with(forward, float.corners.bow_starboard_mm - float.corners.stern_starboard_mm)
+      and leans_with(cargo.starboard, float.corners.bow_starboard_mm - float.corners.bow_port_mm)
+      and leans_with(
+        cargo.starboard,
+        float.corners.stern_starboard_mm - float.corners.stern_port_mm,
+      )
+      and (float.tilt_mm_per_m == 0) == (forward == 0 and cargo.starboard == 0)
+  }
+
+  // Depths are only given while the waterline is on the hull's sides.
+  claim if result is :afloat(float) { float.corners.all().all(depth => 0 <= depth <= @side_mm) }
 
   weight = @empty_weight().plus(cargo)
   draft = @mean_draft(weight.grams)
@@ -101,13 +138,18 @@ pub fn Hull.balance(self, cargo: Weight) -> Balance {
   prove draft * @nanograms_per_micron() >= weight.grams * 1_000_000_000
   prove deepest_mm * 1000 * @nanograms_per_micron() >= draft * @nanograms_per_micron()
 
+  corners = Corners {
+    bow_port_mm: whole_mm(draft + bow - starboard),
+    bow_starboard_mm: whole_mm(draft + bow + starboard),
+    stern_port_mm: whole_mm(draft - bow - starboard),
+    stern_starboard_mm: whole_mm(draft - bow + starboard),
+  }
+
+  proof near_the_draft(self, weight.grams, draft, corners.bow_port_mm, corners.stern_starboard_mm)
+  proof near_the_draft(self, weight.grams, draft, corners.bow_starboard_mm, corners.stern_port_mm)
+
   :afloat(Flotation {
-    corners: Corners {
-      bow_port_mm: whole_mm(draft + bow - starboard),
-      bow_starboard_mm: whole_mm(draft + bow + starboard),
-      stern_port_mm: whole_mm(draft - bow - starboard),
-      stern_starboard_mm: whole_mm(draft - bow + starboard),
-    },
+    corners,
     deepest_mm,
     deck_height_mm: @side_mm - deepest_mm,
     tilt_mm_per_m: @tilt(bow, starboard),
@@ -142,17 +184,62 @@ fn Hull.stiffness(self, span_mm: Span, weight: Weight) -> i128 {
 
 // How many microns a moment pushes one end of a span down, or none if the hull would roll over.
 fn dip(moment: i128, stiffness: i128, span_mm: Span) -> i128? {
+  claim (result is not none) == (stiffness > 0)
+  claim if result is some(microns) {
+    (microns > 0) == (moment > 0)
+      and (microns < 0) == (moment < 0)
+      and (microns.abs() - 1) * stiffness
+        < moment.abs() * span_mm * 500
+        <= microns.abs() * stiffness
+  }
+
   if stiffness <= 0 { return none }
   divide_outward(moment * (span_mm * microns_per_mm / 2), stiffness)
 }
 
+// The slope of a span whose end dips by so much from its middle, rounded up.
+spec fn microns_per_meter(dip_microns: Int, span_mm: Span) -> Int {
+  (2000 * dip_microns.abs()).ceil_div(span_mm)
+}
+
 // The deck's steepest slope, given how many microns the bow and the starboard side dip.
 fn Hull.tilt(self, bow: i128, starboard: i128) -> Int {
+  claim (result == 0) == (bow == 0 and starboard == 0)
+
+  // It's the least whole number that covers both slopes together.
+  spec along = microns_per_meter(bow, @length_mm)
+  spec across = microns_per_meter(starboard, @beam_mm)
+  claim along * along + across * across <= (1000 * result) * (1000 * result)
+  claim result == 0
+    or (1000 * result - 1000) * (1000 * result - 1000) < along * along + across * across
+
   trim = divide_outward(2 * bow * mm_per_meter, @length_mm)
   heel = divide_outward(2 * starboard * mm_per_meter, @beam_mm)
   square = Int(trim * trim + heel * heel)
   root = square.isqrt()
-  whole_mm(if root * root < square { root + 1 } else { root })
+  steepest = if root * root < square { root + 1 } else { root }
+
+  prove trim.abs() == along and heel.abs() == across
+  prove square == along * along + across * across
+  proof squares_keep_order(steepest, 1000 * whole_mm(steepest))
+  proof squares_keep_order(1000 * whole_mm(steepest) - 1000, steepest - 1)
+  whole_mm(steepest)
 }
 
 fn whole_mm(microns: i128) -> Int { Int(microns).ceil_div(microns_per_mm) }
+
+proof fn near_the_draft(hull: Hull, grams: Int, draft: Int, one_mm: Int, other_mm: Int) {
+  spec per_micron = 1022 * hull.length_mm * hull.beam_mm
+
+  require (draft - 1) * per_micron < grams * 1_000_000_000 <= draft * per_micron
+  require draft <= 500 * (one_mm + other_mm) < draft + 1000
+
+  claim hull.displaces(grams, one_mm, other_mm)
+
+  mul_monotonic(draft, 500 * (one_mm + other_mm), per_micron)
+  mul_monotonic(500 * (one_mm + other_mm) - 1000, draft - 1, per_micron)
+}
+
+proof fn squares_keep_order(small: Int, large: Int) {
+  claim if 0 <= small <= large { small * small <= large * large }
+}

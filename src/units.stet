@@ -23,6 +23,11 @@ pub const mm3_per_ml = 1000
 // Divides, and rounds away from zero.
 pub fn divide_outward(amount: i128, divisor: i128) -> i128 {
   require divisor > 0
+  claim if amount >= 0 {
+    result >= 0 and (result - 1) * divisor < amount <= result * divisor
+  } else {
+    result < 0 and result * divisor <= amount < (result + 1) * divisor
+  }
 
   size = (amount.abs() + divisor - 1) / divisor
   if amount < 0 { -size } else { size }
