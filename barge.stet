@@ -68,9 +68,22 @@ spec fn Barge.is_within_limits(self) -> Bool {
     and every bay in 0..@deck.bays.size { @deck.level_mm(bay) <= @limits.max_heap_height_mm }
 }
 
+spec fn Barge.is_in_breach(self, breach: Breach) -> Bool {
+  match breach {
+    :upset(upset) => @balance() == :upset(upset)
+    :too_tilted => @balance() is :afloat(float) and float.tilt_mm_per_m > @limits.max_tilt_mm_per_m
+    :deck_too_low =>
+      @balance() is :afloat(float) and @hull.side_mm - float.deepest_mm < @limits.min_deck_height_mm
+    :heap_too_high => any bay in 0..@deck.bays.size {
+      @deck.level_mm(bay) > @limits.max_heap_height_mm
+    }
+  }
+}
+
 // The first limit that the barge breaks now, if there is one.
 export fn Barge.breach(self) -> Breach? {
   claim (result is none) == @is_within_limits()
+  claim if result is some(breach) { @is_in_breach(breach) }
 
   if @limits.hull_breach(@balance()) is some(breach) { return breach }
   for bay in 0..@deck.bays.size {

@@ -8,6 +8,8 @@ pub data Load { parcels: List<Parcel> }
 // Takes a load aboard and returns none, or refuses it and returns the limit that it would break,
 // as it lands or while it slumps.
 export fn Barge.load(edit self, load: Load) -> Breach? fails Problem {
+  spec is_overweight = (old @hull).is_sunk_by(load.parcels.sum(parcel => parcel.kg))
+
   claim succeeds == @knows(load)
   claim @is_same_vessel(old self) and @now == old @now
 
@@ -21,11 +23,18 @@ export fn Barge.load(edit self, load: Load) -> Breach? fails Problem {
   }
 
   // It's taken exactly when the barge would stay within them for as long as it slumps.
-  claim if succeeds and load.parcels.sum(parcel => parcel.kg) <= @hull.max_displacement_kg() {
-    (result is none) == (old self).carrying(load).stays_within_limits()
+  claim if succeeds {
+    (result is none) == (not is_overweight and (old self).carrying(load).stays_within_limits())
   }
 
   claim if succeeds and result is none { @stays_within_limits() }
+  claim if succeeds and result is none { identical(self, (old self).carrying(load)) }
+
+  // A refusal names a limit that the load would really break, or else it outweighs all the water
+  // that the hull can displace.
+  claim if succeeds and result is some(breach) {
+    if is_overweight { breach == :upset(:awash) } else { @carrying(load).comes_to(breach) }
+  }
 
   @check_parcels(load)
 
@@ -39,6 +48,8 @@ export fn Barge.load(edit self, load: Load) -> Breach? fails Problem {
 }
 
 fn Barge.carrying(self, load: Load) -> Barge {
+  claim result.deck.is_loaded_from(@deck, load.parcels)
+
   var loaded = self
   loaded.deck.add(load.parcels)
   loaded
@@ -64,6 +75,7 @@ fn Barge.check_parcels(self, load: Load) fails Problem {
 fn Barge.breach_before_rest(self) -> Breach? {
   claim if result is none { @is_within_limits() }
   claim (result is none) == @stays_within_limits()
+  claim if result is some(breach) { @comes_to(breach) }
 
   var future = copy self
   spec var slumps = 0
@@ -107,4 +119,11 @@ spec data Slumps { count: Int }
 
 spec fn Barge.stays_within_limits(self) -> Bool {
   every slumps: Slumps { slumps.count < 0 or @is_fit_after_slumps(slumps.count) }
+}
+
+// That's its breach at some step of its slump.
+spec fn Barge.comes_to(self, breach: Breach) -> Bool {
+  any slumps: Slumps {
+    @after_slumps(slumps.count) is some(future) and future.breach() == some(breach)
+  }
 }

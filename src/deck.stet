@@ -45,10 +45,25 @@ pub spec fn kg_in(parcels: [Parcel], kind: Int) -> Int {
   parcels.sum(parcel => if parcel.kind == kind { parcel.kg } else { 0 })
 }
 
+spec fn kg_for_bay(parcels: [Parcel], bay: Int, kind: Int) -> Int {
+  parcels.sum(parcel => if parcel.bay == bay and parcel.kind == kind { parcel.kg } else { 0 })
+}
+
+// Each heap has gained just the parcels that name its bay, and they came dry.
+pub spec fn Deck.is_loaded_from(self, before: Deck, parcels: [Parcel]) -> Bool {
+  @has_layout_of(before) and every bay, heap in @heaps {
+    heap.water_g == before.heaps[bay].water_g and every kind: Size {
+      heap.kg_of(kind) == before.heaps[bay].kg_of(kind) + kg_for_bay(parcels, bay, kind)
+    }
+  }
+}
+
 pub fn Deck.add(edit self, parcels: [Parcel]) {
   claim every kind: Size {
     @kg_of(kind) == (old self).kg_of(kind) + kg_in(parcels, kind)
   }
+
+  claim @is_loaded_from(old self, parcels)
 
   for parcel in parcels { @heaps[parcel.bay].add(parcel.kind, parcel.kg) }
 }

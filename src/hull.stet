@@ -119,6 +119,8 @@ pub fn Hull.balance(self, cargo: Weight) -> Balance {
       and (float.tilt_mm_per_m == 0) == (forward == 0 and cargo.starboard == 0)
   }
 
+  claim if @is_sunk_by(@empty_kg + cargo.grams / 1000) and cargo.grams >= 0 { result is :upset(_) }
+
   // Depths are only given while the waterline is on the hull's sides.
   claim if result is :afloat(float) { float.corners.all().all(depth => 0 <= depth <= @side_mm) }
 
@@ -156,8 +158,15 @@ pub fn Hull.balance(self, cargo: Weight) -> Balance {
   })
 }
 
+// That's more than the weight of the water that the whole hull would displace.
+pub spec fn Hull.is_sunk_by(self, kg: Int) -> Bool {
+  kg * 1_000_000_000 > 1022 * @length_mm * @beam_mm * @side_mm
+}
+
 // No more than this can float, with the hull's own weight included.
 pub fn Hull.max_displacement_kg(self) -> Int {
+  claim not @is_sunk_by(result) and @is_sunk_by(result + 1)
+
   (seawater_kg_per_m3 * @length_mm * @beam_mm * @side_mm) / 1_000_000_000
 }
 
