@@ -52,6 +52,14 @@ export fn Barge.collect(
       and not result.windows.is_empty()
   }
 
+  // No load waits that could still be taken: `offer` would refuse each, for the reason given.
+  claim if succeeds {
+    every left in result.waiting {
+      left.load < loads.size
+        and @refusal_of(loads[left.load], channel, forecast, latest) == some(left.reason)
+    }
+  }
+
   claim if succeeds {
     result.balance == @balance() and result.windows == @windows(channel, forecast, latest)
   }
@@ -76,6 +84,11 @@ export fn Barge.collect(
       }
 
       invariant boarded.is_empty() or loaded.can_leave(channel, forecast, latest)
+      invariant waiting.size <= turn
+      invariant waiting.size < turn or every left in waiting {
+        left.load < loads.size
+          and loaded.refusal_of(loads[left.load], channel, forecast, latest) == some(left.reason)
+      }
 
       match loaded.offer(loads[load], channel, forecast, latest) {
         some(reason) => waiting.push(Waiting { load, reason })
@@ -103,6 +116,36 @@ spec fn Barge.can_leave(self, channel: Channel, forecast: Forecast, latest: Minu
   outlook.breach is none and not channel.windows(outlook.soundings, @now).is_empty()
 }
 
+spec fn Barge.can_take(
+  self,
+  load: Load,
+  channel: Channel,
+  forecast: Forecast,
+  latest: Minute,
+) -> Bool {
+  opaque
+  @can_carry(load) and @carrying(load).can_leave(channel, forecast, latest)
+}
+
+spec fn Barge.is_reason(
+  self,
+  reason: Refusal,
+  load: Load,
+  channel: Channel,
+  forecast: Forecast,
+  latest: Minute,
+) -> Bool {
+  opaque
+  match reason {
+    :over_limit(breach) => @would_break(breach, load)
+    :over_limit_when_wet(breach) => @can_carry(load)
+      and @carrying(load).outlook(forecast, latest + channel.minutes).breach == some(breach)
+    :no_window => @can_carry(load)
+      and @carrying(load).outlook(forecast, latest + channel.minutes).breach is none
+      and not @carrying(load).can_leave(channel, forecast, latest)
+  }
+}
+
 // Takes the load aboard and returns none, or returns why it has to wait.
 fn Barge.offer(
   edit self,
@@ -111,9 +154,21 @@ fn Barge.offer(
   forecast: Forecast,
   latest: Minute,
 ) -> Refusal? fails Problem {
-  proved require @can_plan(channel, forecast, latest)
   claim succeeds == (old self).knows(load)
   claim @is_same_vessel(old self) and @now == old @now
+  claim if succeeds {
+    (result is none) == (old self).can_take(load, channel, forecast, latest)
+  }
+
+  claim if succeeds and result is none {
+    identical(self, (old self).carrying(load))
+  } else {
+    identical(self, old self)
+  }
+
+  claim if succeeds and result is some(reason) {
+    @is_reason(reason, load, channel, forecast, latest)
+  }
 
   var loaded = self
   if loaded.load(load) is some(breach) { return :over_limit(breach) }
@@ -124,6 +179,18 @@ fn Barge.offer(
 
   self = loaded
   none
+}
+
+// This is only for the claims of `collect`, since a claim can't call a method that edits.
+fn Barge.refusal_of(
+  self,
+  load: Load,
+  channel: Channel,
+  forecast: Forecast,
+  latest: Minute,
+) -> Refusal? {
+  var next = copy self
+  next.offer(load, channel, forecast, latest) catch _ { none }
 }
 
 // The refusal in words, for the operator.

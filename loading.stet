@@ -8,8 +8,6 @@ pub data Load { parcels: List<Parcel> }
 // Takes a load aboard and returns none, or refuses it and returns the limit that it would break,
 // as it lands or while it slumps.
 export fn Barge.load(edit self, load: Load) -> Breach? fails Problem {
-  spec is_overweight = (old @hull).is_sunk_by(load.parcels.sum(parcel => parcel.kg))
-
   claim succeeds == @knows(load)
   claim @is_same_vessel(old self) and @now == old @now
 
@@ -23,18 +21,10 @@ export fn Barge.load(edit self, load: Load) -> Breach? fails Problem {
   }
 
   // It's taken exactly when the barge would stay within them for as long as it slumps.
-  claim if succeeds {
-    (result is none) == (not is_overweight and (old self).carrying(load).stays_within_limits())
-  }
-
+  claim if succeeds { (result is none) == (old self).can_carry(load) }
   claim if succeeds and result is none { @stays_within_limits() }
   claim if succeeds and result is none { identical(self, (old self).carrying(load)) }
-
-  // A refusal names a limit that the load would really break, or else it outweighs all the water
-  // that the hull can displace.
-  claim if succeeds and result is some(breach) {
-    if is_overweight { breach == :upset(:awash) } else { @carrying(load).comes_to(breach) }
-  }
+  claim if succeeds and result is some(breach) { @would_break(breach, load) }
 
   @check_parcels(load)
 
@@ -45,6 +35,18 @@ export fn Barge.load(edit self, load: Load) -> Breach? fails Problem {
   if loaded.breach_before_rest() is some(breach) { return breach }
   self = loaded
   none
+}
+
+spec fn Barge.is_sunk_by(self, load: Load) -> Bool {
+  @hull.is_sunk_by(load.parcels.sum(parcel => parcel.kg))
+}
+
+spec fn Barge.can_carry(self, load: Load) -> Bool {
+  not @is_sunk_by(load) and @carrying(load).stays_within_limits()
+}
+
+spec fn Barge.would_break(self, breach: Breach, load: Load) -> Bool {
+  if @is_sunk_by(load) { breach == :upset(:awash) } else { @carrying(load).comes_to(breach) }
 }
 
 fn Barge.carrying(self, load: Load) -> Barge {
