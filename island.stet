@@ -52,6 +52,11 @@ export fn Barge.collect(
       and not result.windows.is_empty()
   }
 
+  // The order can be followed: `offer` takes each load in turn, and ends with this very barge.
+  claim if succeeds {
+    identical((old self).after_taking(loads, result.boarded, channel, forecast, latest), some(self))
+  }
+
   // No load waits that could still be taken: `offer` would refuse each, for the reason given.
   claim if succeeds {
     every left in result.waiting {
@@ -73,6 +78,7 @@ export fn Barge.collect(
   // offered again, until a whole round takes none.
   loop {
     invariant boarded.is_empty() or loaded.can_leave(channel, forecast, latest)
+    invariant identical(@after_taking(loads, boarded, channel, forecast, latest), some(loaded))
 
     var waiting = List<Waiting>()
     for turn, load in ashore {
@@ -84,6 +90,7 @@ export fn Barge.collect(
       }
 
       invariant boarded.is_empty() or loaded.can_leave(channel, forecast, latest)
+      invariant identical(@after_taking(loads, boarded, channel, forecast, latest), some(loaded))
       invariant waiting.size <= turn
       invariant waiting.size < turn or every left in waiting {
         left.load < loads.size
@@ -191,6 +198,26 @@ fn Barge.refusal_of(
 ) -> Refusal? {
   var next = copy self
   next.offer(load, channel, forecast, latest) catch _ { none }
+}
+
+// So is this. It's the barge with the load aboard, if `offer` takes it.
+fn Barge.taking(self, load: Load, channel: Channel, forecast: Forecast, latest: Minute) -> Barge? {
+  var next = self
+  refusal = next.offer(load, channel, forecast, latest) catch _ { return none }
+  if refusal is none { next } else { none }
+}
+
+spec fn Barge.after_taking(
+  self,
+  loads: [Load],
+  order: [Size],
+  channel: Channel,
+  forecast: Forecast,
+  latest: Minute,
+) -> Barge? {
+  last = order.last() else return self
+  before = try @after_taking(loads, order[..order.size - 1], channel, forecast, latest)
+  before.taking(try loads.get(last), channel, forecast, latest)
 }
 
 // The refusal in words, for the operator.

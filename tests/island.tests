@@ -31,6 +31,20 @@ test "a load that tilts too far goes after one that balances it" {
   expect collect(edit barge, [heavy, one_parcel(starboard_side, rubble, 20_000)]).boarded == [1, 0]
 }
 
+// Only one of the two heavy loads fits, and neither does until the light one balances it.
+test "refused loads are offered again in the order of the list, after the rest have had a turn" {
+  heavy = one_parcel(port_side, rubble, 40_000)
+  var barge = empty_barge()
+  visit = collect(edit barge, [
+    heavy,
+    heavy,
+    one_parcel(starboard_side, rubble, 20_000),
+    one_parcel(middle, rubble, 1),
+  ])
+  expect visit.boarded == [2, 3, 0]
+  expect visit.waiting == [Waiting { load: 1, reason: :over_limit(:too_tilted) }]
+}
+
 test "a load that's fine while it's dry waits if rain is coming" {
   loads = [one_parcel(port_side, paper, 15_000)]
   var barge = empty_barge()
