@@ -2,11 +2,11 @@
 
 part island, loading, passage
 
-import ./src/bay { Bay }
+import ./src/bay { Bay, are_laid_out }
 import ./src/channel { Channel, Clearance, Sounding, Window, are_in_order, covers }
 import ./src/deck { Deck, Parcel, kg_in }
 import ./src/heap { Waste }
-import ./src/hull { Balance, Hull }
+import ./src/hull { Balance, Hull, Weight }
 import ./src/limits { Breach, Limits }
 import ./src/problem { Problem }
 import ./src/rain { Shower, all_run_forward, check_showers, rain_during, rate_at }
@@ -28,7 +28,23 @@ pub data HeapReport {
 // list.
 export fn Barge.new(hull: Hull, limits: Limits, bays: [Bay], wastes: [Waste], now: Minute) -> Barge
     fails Problem {
+  // It only fails if the bays are badly laid out, or the hull is outside the limits with no load.
+  claim succeeds
+    == (are_laid_out(bays, hull)
+      and limits.hull_breach(hull.balance(Weight.at(0, 0, 0, 0))) is none)
+  claim if succeeds {
+    result.hull == hull
+      and result.limits == limits
+      and result.now == now
+      and result.deck.bays == bays
+      and result.deck.wastes == wastes
+      and result.deck.is_bare()
+      and result.is_within_limits()
+  }
+
   for index, bay in bays {
+    invariant are_laid_out(bays[..index], hull)
+
     if not bay.fits_on(hull) { fail :bay_off_deck(index) }
     if bays[..index].any(earlier => earlier.overlaps(bay)) { fail :bay_overlaps(index) }
   }

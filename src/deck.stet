@@ -33,6 +33,12 @@ pub fn Deck.new(bays: [Bay], wastes: [Waste]) -> Deck {
   }
 }
 
+pub spec fn Deck.is_bare(self) -> Bool {
+  every heap in @heaps {
+    heap.water_g == 0 and every kg in heap.kg { kg == 0 }
+  }
+}
+
 // They differ at most in what their heaps hold.
 pub spec fn Deck.has_layout_of(self, other: Deck) -> Bool {
   @wastes == other.wastes and @bays == other.bays and @borders == other.borders
@@ -77,6 +83,7 @@ pub spec fn Deck.level_mm(self, index: Int) -> Int {
 // The height of a bay's heap, rounded up.
 pub fn Deck.height_mm(self, bay: Size) -> Int {
   claim result == @level_mm(bay)
+  claim if @is_bare() { result == 0 }
 
   (@heaps[bay].milliliters(@wastes) * mm3_per_ml).ceil_div(@bays[bay].area_mm2())
 }
@@ -110,6 +117,7 @@ pub spec fn Deck.weighs(self, weight: Weight, hull: Hull, bays: Int) -> Bool {
 
 pub fn Deck.weight(self, hull: Hull) -> Weight {
   claim @weighs(result, hull, @bays.size)
+  claim if @is_bare() { result == Weight.at(0, 0, 0, 0) }
 
   var total = Weight.at(0, 0, 0, 0)
   for index, bay in @bays {
