@@ -186,6 +186,9 @@ fn Deck.slides(self) -> List<Slide> {
     }
   }
 
+  // The lowest heaps go first, so that each has given up its own water before any arrives from
+  // above.
+  slides.sort_by_int(slide => heights[slide.from])
   slides
 }
 

@@ -58,6 +58,24 @@ test "waste that slides takes its water along" {
   expect water_g(barge) == [100_000, 400_000, 100_000]
 }
 
+// Wet paper slides from the middle strip to the two beside it, as dry paper slides out of those.
+test "wet waste on the centerline slumps without giving the barge a list" {
+  strips =
+    List.filled_by(5, strip => Bay { ..sample_bays[0], from_port_mm: 2000 * strip, width_mm: 2000 })
+  var barge = empty_barge(strips)
+  expect barge.load(one_parcel(2, paper, 8000)) is none
+  barge.advance_to(300, [downpour(0, 300)])
+  expect water_g(barge) == [0, 0, 12_000_000, 0, 0]
+
+  for (bay, kg) in [(1, 16_000), (3, 16_000), (2, 24_000)] {
+    expect barge.load(one_parcel(bay, paper, kg)) is none
+  }
+
+  barge.advance_to(301, [])
+  expect water_g(barge) == [0, 750_000, 10_500_000, 750_000, 0]
+  expect flotation(barge).tilt_mm_per_m == 0
+}
+
 test "rain can tilt the barge past its limit, and a load can put that right" {
   var barge = empty_barge()
   expect barge.load(one_parcel(port_side, paper, 15_000)) is none

@@ -123,3 +123,44 @@ test "any heaps come to rest, in the same way whatever order the bays are in" (
 
   expect deck.heaps.map(heap => heap.kg) == reordered.heaps.map(heap => heap.kg).reversed()
 }
+
+// Each of a bay's four borders can round its share of the water by a gram or two.
+test "water slides in the same way whatever order the bays are in" (
+  wet: [(GridBay, Kind, Amount); 6],
+  dry: [(GridBay, Kind, Amount); 6],
+) {
+  var deck = Deck(grid(), sample_wastes), reordered = Deck(grid().reversed(), sample_wastes)
+  for (drops, microns_per_hour) in [(wet, 10_000_000), (dry, 0)] {
+    deck.add(drops.map(((bay, kind, kg)) => Parcel { bay, kind, kg }))
+    reordered.add(drops.map(((bay, kind, kg)) => Parcel { bay: 8 - bay, kind, kg }))
+    deck.soak(microns_per_hour)
+    reordered.soak(microns_per_hour)
+  }
+
+  expect deck.slump() == reordered.slump()
+  for bay, heap in deck.heaps {
+    expect (heap.water_g - reordered.heaps[8 - bay].water_g).abs() <= 8
+  }
+}
+
+test "no heap comes to rest steeper than it can stand" (kind: Kind, drops: [(GridBay, Amount)]) {
+  var deck = Deck(grid(), sample_wastes)
+  deck.add(drops.map(((bay, kg)) => Parcel { bay, kind, kg }))
+  while deck.slump() {}
+
+  waste = sample_wastes[kind]
+  for high, from in deck.bays {
+    for low, to in deck.bays {
+      run_mm = match ((high / 3 - low / 3).abs(), (high % 3 - low % 3).abs()) {
+        (1, 0) => (from.length_mm + to.length_mm) / 2
+        (0, 1) => (from.width_mm + to.width_mm) / 2
+        else => continue
+      }
+
+      // Waste moves in whole kilograms, so a bay can be out by one for each of its four borders.
+      slack_mm = [from, to].sum(bay => (4 * waste.liters_per_tonne * 1000).ceil_div(bay.area_mm2()))
+      expect deck.height_mm(high) - deck.height_mm(low)
+        <= (waste.repose_mm_per_m * run_mm).ceil_div(1000) + slack_mm
+    }
+  }
+}
