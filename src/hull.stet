@@ -186,8 +186,26 @@ fn Hull.mean_draft(self, grams: i128) -> i128 {
 // The mass times the metacentric height along the length or the beam, in gram-microns, rounded
 // down.
 fn Hull.stiffness(self, span_mm: Span, weight: Weight) -> i128 {
+  // The hull never seems stiffer than it is. Both sides are scaled up to be whole numbers.
+  spec per_micron = 1022 * @length_mm * @beam_mm
+  claim if weight.grams >= 0 {
+    (result + weight.up) * 12_000 * per_micron
+      <= per_micron * per_micron * span_mm * span_mm
+        + 6000 * weight.grams * weight.grams * 1_000_000_000
+  }
+
   waterplane = @nanograms_per_micron() * span_mm * span_mm / 12_000
   buoyancy = weight.grams * (@mean_draft(weight.grams) - 1) / 2
+
+  prove per_micron == @nanograms_per_micron()
+  proof rounds_stiffness_down(
+    per_micron,
+    span_mm,
+    weight.grams,
+    @mean_draft(weight.grams),
+    waterplane,
+    buoyancy,
+  )
   waterplane + buoyancy - weight.up
 }
 
@@ -251,4 +269,27 @@ proof fn near_the_draft(hull: Hull, grams: Int, draft: Int, one_mm: Int, other_m
 
 proof fn squares_keep_order(small: Int, large: Int) {
   claim if 0 <= small <= large { small * small <= large * large }
+}
+
+proof fn rounds_stiffness_down(
+  per_micron: Int,
+  span: Int,
+  grams: Int,
+  draft: Int,
+  waterplane: Int,
+  buoyancy: Int,
+) {
+  require per_micron > 0 and 12_000 * waterplane <= per_micron * span * span
+  require grams < 0
+    or (2 * buoyancy <= grams * (draft - 1) and (draft - 1) * per_micron <= grams * 1_000_000_000)
+  claim if grams >= 0 {
+    (waterplane + buoyancy) * 12_000 * per_micron
+      <= per_micron * per_micron * span * span + 6000 * grams * grams * 1_000_000_000
+  }
+
+  if grams >= 0 {
+    mul_monotonic(12_000 * waterplane, per_micron * span * span, per_micron)
+    mul_monotonic(2 * buoyancy, grams * (draft - 1), per_micron)
+    mul_monotonic((draft - 1) * per_micron, grams * 1_000_000_000, grams)
+  }
 }

@@ -60,6 +60,82 @@ test "an upset hull has no depths" {
   expect hull.balance(cargo(30_000, 14_000, 4000)) == :upset(:corner_lifted)
 }
 
+// By hand: the draft is 300 mm and the stiffness 2,453.822 tonne-meters, so it takes 147.22932
+// tonne-meters to dip a side by as much.
+test "a corner may rise to the surface, and no further" {
+  limit = Weight { ..cargo(15_330), starboard: 147_229_000_000_000 }
+  expect floated(limit).corners.bow_port_mm == 0
+  expect hull.balance(Weight { ..limit, starboard: 147_230_000_000_000 }) == :upset(:corner_lifted)
+}
+
+// The textbook's sums, in floating point and in millimeters. Returns the level draft, and how far
+// the bow and the starboard side dip, or none if a metacentric height isn't positive.
+fn by_textbook(shape: Hull, kg: Int, forward: Int, starboard: Int, up: Int) -> (F64, F64, F64)? {
+  (length, beam, total) = (F64(shape.length_mm), F64(shape.beam_mm), F64(shape.empty_kg + kg))
+  draft = total / 1022.0 * 1e9 / length / beam
+  gravity = F64(shape.empty_kg * shape.center_height_mm + kg * up) / total
+  along = draft / 2.0 + length * length / (12.0 * draft) - gravity
+  across = draft / 2.0 + beam * beam / (12.0 * draft) - gravity
+  if along <= 0.0 or across <= 0.0 { return none }
+
+  trim = F64(shape.empty_kg * shape.center_forward_mm + kg * forward) / total / along
+  heel = F64(kg * starboard) / total / across
+  (draft, trim * length / 2.0, heel * beam / 2.0)
+}
+
+// The library works in microns, so it can be a few of those either side before it rounds up.
+fn is_rounded_from(whole: Int, exact: F64) -> Bool { exact - 0.01 <= F64(whole) < exact + 1.01 }
+
+fn expect_textbook_balance(shape: Hull, kg: Int, forward: Int, starboard: Int, up: Int) {
+  balance = shape.balance(cargo(kg, forward, starboard, up))
+  (draft, bow, side) = by_textbook(shape, kg, forward, starboard, up) else {
+    expect balance == :upset(:unstable)
+    return
+  }
+
+  if draft + bow.abs() + side.abs() > F64(shape.side_mm) {
+    expect balance == :upset(:awash)
+  } else if bow.abs() + side.abs() > draft {
+    expect balance == :upset(:corner_lifted)
+  } else {
+    (trim, heel) = (2000.0 * bow / F64(shape.length_mm), 2000.0 * side / F64(shape.beam_mm))
+    expect balance is :afloat(float)
+      and is_rounded_from(float.corners.bow_port_mm, draft + bow - side)
+      and is_rounded_from(float.corners.bow_starboard_mm, draft + bow + side)
+      and is_rounded_from(float.corners.stern_port_mm, draft - bow - side)
+      and is_rounded_from(float.corners.stern_starboard_mm, draft - bow + side)
+      and is_rounded_from(float.tilt_mm_per_m, (trim * trim + heel * heel).sqrt())
+  }
+}
+
+test "hulls of many shapes float, or are upset, as the textbook says" {
+  (length_mm, beam_mm) = (each(6000, 23_000, 90_000), each(3100, 8000, 27_000))
+  side_mm = each(900, 4500)
+  percent_kg = length_mm * beam_mm * side_mm / 100_000_000
+  shape = Hull {
+    length_mm,
+    beam_mm,
+    side_mm,
+    empty_kg: 12 * percent_kg,
+    center_forward_mm: -length_mm / 50,
+    center_height_mm: side_mm * 2 / 5,
+  }
+
+  for percent in [1, 9, 30, 55, 80] {
+    for forward in -4..=4 {
+      for starboard in -4..=4 {
+        expect_textbook_balance(
+          shape,
+          percent * percent_kg,
+          forward * length_mm / 25,
+          starboard * beam_mm / 25,
+          side_mm + 700,
+        )
+      }
+    }
+  }
+}
+
 // Finds the true waterline with no formula for stability. It adds up the buoyancy of columns of
 // water, and leans the hull until their center is plumb under the center of gravity. Returns the
 // deepest corner in millimeters and the tilt in millimeters per meter.
