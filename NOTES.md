@@ -16,6 +16,7 @@
 ## Other rules
 - Tilt is the deck's steepest slope, with heel and trim together. A value that's exactly at a limit is allowed, and so is a crossing with exactly the margin.
 - A barge that's top-heavy, has its deck awash or lifts a bottom corner out of the water breaks its limits whatever they are, and has no depths to report.
+- If several limits are broken at once, the tilt is named first, then the deck's height, then a heap's.
 - A heap's height is judged as it lands too, so a load is refused even if it would slump to an allowed height.
 - `collect` gives earlier loads the first chance, and offers refused ones again after it takes others. It doesn't look for the heaviest combination or move a load to another bay. Two loads that only balance together have to be offered as one.
 - Rain can take a barge past its limits. There's then no window for any crossing that ends at or after that minute, even if the barge would recover.

@@ -1,10 +1,10 @@
 import /barge { Barge, Load }
 import /src/bay { Bay }
 import /src/deck { Parcel }
-import /src/limits { Limits }
+import /src/limits { Breach, Limits }
 import ./samples {
-  empty_barge, flotation, heights, in_every_bay, middle, one_parcel, paper, plastic, port_side,
-  rubble, sample_bays, sample_limits, starboard_side,
+  downpour, empty_barge, flotation, heights, in_every_bay, middle, one_parcel, paper, plastic,
+  port_side, rubble, sample_bays, sample_limits, starboard_side,
 }
 
 test "bays have to be on the deck, and apart" {
@@ -13,6 +13,19 @@ test "bays have to be on the deck, and apart" {
   expect empty_barge([Bay { ..bay, from_stern_mm: 10_001 }]) fails :bay_off_deck(0)
   expect empty_barge([bay, Bay { ..bay, from_port_mm: 7001 }]) fails :bay_off_deck(1)
   expect empty_barge([bay, Bay { ..bay, from_port_mm: 3499 }]) fails :bay_overlaps(1)
+}
+
+test "a problem names the first item that's at fault" {
+  (good, other) = (sample_bays[0], sample_bays[1])
+  off_deck = Bay { ..good, from_port_mm: 7001 }
+  expect empty_barge([good, off_deck, off_deck, other]) fails :bay_off_deck(1)
+  expect empty_barge([good, other, good, other]) fails :bay_overlaps(2)
+
+  var barge = empty_barge()
+  parcels = [Parcel { bay: 0, kind: 9, kg: 1 }, Parcel { bay: 0, kind: 8, kg: 1 }]
+  expect barge.load(Load { parcels }) fails :unknown_kind(9)
+  showers = [downpour(0, 3), downpour(0, 3), downpour(8, 7), downpour(6, 5)]
+  expect barge.advance_to(9, showers) fails :shower_backward(2)
 }
 
 test "limits that the empty barge breaks are a mistake" {
@@ -67,6 +80,23 @@ test "a heap may reach its limit, and not a kilogram more" {
   var barge = empty_barge()
   expect barge.load(one_parcel(middle, plastic, 12_001)) == :heap_too_high
   expect barge.load(one_parcel(middle, plastic, 12_000)) is none
+}
+
+fn refusal(load: Load, limits: Limits) -> Breach? {
+  var barge = empty_barge(limits: limits)
+  barge.load(load)
+}
+
+test "of several broken limits, tilt is named first, then the deck's height, then a heap's" {
+  load = one_parcel(port_side, rubble, 12_000)
+  var limits = Limits { max_tilt_mm_per_m: 14, min_deck_height_mm: 1638, max_heap_height_mm: 99 }
+  expect refusal(load, limits) == :too_tilted
+  limits.max_tilt_mm_per_m = 15
+  expect refusal(load, limits) == :deck_too_low
+  limits.min_deck_height_mm = 1637
+  expect refusal(load, limits) == :heap_too_high
+  limits.max_heap_height_mm = 100
+  expect refusal(load, limits) is none
 }
 
 test "one bad parcel keeps the whole load ashore" {
