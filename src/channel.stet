@@ -64,7 +64,10 @@ pub fn Channel.clearance(self, soundings: [Sounding], wait: Size) -> Clearance? 
 
   var deepest_mm = soundings[wait].deepest_mm, lowest_tide_mm = soundings[wait].tide_mm
   for at in wait + 1..end {
+    // No minute so far is deeper,
     invariant every seen in wait..at { soundings[seen].deepest_mm <= deepest_mm }
+
+    // and none has a lower tide.
     invariant every seen in wait..at { soundings[seen].tide_mm >= lowest_tide_mm }
     invariant any seen in wait..at { soundings[seen].deepest_mm == deepest_mm }
     invariant any seen in wait..at { soundings[seen].tide_mm == lowest_tide_mm }
@@ -100,7 +103,6 @@ pub fn Channel.windows(self, soundings: [Sounding], now: Minute) -> List<Window>
 
   var windows = List<Window>()
   for wait in 0..soundings.size {
-    invariant are_in_order(windows) and every window in windows { window.last < now + wait }
     invariant every minute: Int {
       covers(windows, minute) == (minute < now + wait and @is_safe(soundings, minute - now))
     }

@@ -76,8 +76,6 @@ pub fn Heap.pour(edit self, edit other: Heap, portion: [Size], wastes: [Waste]) 
     other.kg[kind] += kg
   }
 
-  prove every kind, kg in portion { @kg[kind] == (old @kg)[kind] - kg }
-  prove every kind, kg in portion { other.kg[kind] == (old other.kg)[kind] + kg }
   proof absorbable_adds_up(@kg, portion, old @kg, wastes)
   proof absorbable_adds_up(old other.kg, portion, other.kg, wastes)
 }
@@ -125,6 +123,7 @@ fn total(kg_by_kind: [Size], wastes: [Waste], per_kg: fn(Waste) -> Int) -> Int {
   sum
 }
 
+// Two lots of waste absorb as much together as they do apart.
 proof fn absorbable_adds_up(part: [Size], rest: [Size], whole: [Size], wastes: [Waste]) {
   require part.size == whole.size and rest.size == whole.size
   require every kind, kg in whole { kg == part[kind] + rest[kind] }

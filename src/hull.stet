@@ -119,6 +119,7 @@ pub fn Hull.balance(self, cargo: Weight) -> Balance {
       and (float.tilt_mm_per_m == 0) == (forward == 0 and cargo.starboard == 0)
   }
 
+  // This is why `Barge.load` can refuse such a weight without working out its balance.
   claim if @is_sunk_by(@empty_kg + cargo.grams / 1000) and cargo.grams >= 0 { result is :upset(_) }
 
   // Depths are only given while the waterline is on the hull's sides.
@@ -136,8 +137,6 @@ pub fn Hull.balance(self, cargo: Weight) -> Balance {
   if lean > draft { return :upset(:corner_lifted) }
 
   deepest_mm = whole_mm(draft + lean)
-  prove deepest_mm * 1000 >= draft
-  prove draft * @nanograms_per_micron() >= weight.grams * 1_000_000_000
   prove deepest_mm * 1000 * @nanograms_per_micron() >= draft * @nanograms_per_micron()
 
   corners = Corners {
@@ -197,7 +196,6 @@ fn Hull.stiffness(self, span_mm: Span, weight: Weight) -> i128 {
   waterplane = @nanograms_per_micron() * span_mm * span_mm / 12_000
   buoyancy = weight.grams * (@mean_draft(weight.grams) - 1) / 2
 
-  prove per_micron == @nanograms_per_micron()
   proof rounds_stiffness_down(
     per_micron,
     span_mm,
@@ -255,6 +253,7 @@ fn Hull.tilt(self, bow: i128, starboard: i128) -> Int {
 
 fn whole_mm(microns: i128) -> Int { Int(microns).ceil_div(microns_per_mm) }
 
+// Carries the rounding of the draft, in microns, over to the mean of two corners.
 proof fn near_the_draft(hull: Hull, grams: Int, draft: Int, one_mm: Int, other_mm: Int) {
   spec per_micron = 1022 * hull.length_mm * hull.beam_mm
 
@@ -262,15 +261,13 @@ proof fn near_the_draft(hull: Hull, grams: Int, draft: Int, one_mm: Int, other_m
   require draft <= 500 * (one_mm + other_mm) < draft + 1000
 
   claim hull.displaces(grams, one_mm, other_mm)
-
-  mul_monotonic(draft, 500 * (one_mm + other_mm), per_micron)
-  mul_monotonic(500 * (one_mm + other_mm) - 1000, draft - 1, per_micron)
 }
 
 proof fn squares_keep_order(small: Int, large: Int) {
   claim if 0 <= small <= large { small * small <= large * large }
 }
 
+// Both terms of the stiffness are rounded down, so their sum is too.
 proof fn rounds_stiffness_down(
   per_micron: Int,
   span: Int,
@@ -287,9 +284,5 @@ proof fn rounds_stiffness_down(
       <= per_micron * per_micron * span * span + 6000 * grams * grams * 1_000_000_000
   }
 
-  if grams >= 0 {
-    mul_monotonic(12_000 * waterplane, per_micron * span * span, per_micron)
-    mul_monotonic(2 * buoyancy, grams * (draft - 1), per_micron)
-    mul_monotonic((draft - 1) * per_micron, grams * 1_000_000_000, grams)
-  }
+  if grams >= 0 { mul_monotonic(2 * buoyancy, grams * (draft - 1), per_micron) }
 }
