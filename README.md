@@ -74,24 +74,45 @@ int main(void) {
 
 Each bay holds one level, evenly mixed heap. Waste slides to a touching bay when it tops the wall between them, and the drop from center to center is steeper than it can stand. Absorbent waste keeps the rain that falls on its bay until it's soaked through. The hull is balanced by the metacentric method, in whole numbers, with depths rounded up and tides rounded down. Swell, wind, current and squat are left to each channel's `margin_mm`.
 
-`collect` looks ahead to the latest departure for every load that it tries. With 200 loads, 100 bays and a day to look at, that took about 4 seconds.
+`collect` looks ahead to the latest departure for every load that it tries. With 200 loads, 100 bays and a day to look at, that took 4 to 8 seconds, depending on the machine.
 
 ## What's proved
 
-These hold for every call that gives an answer. Which inputs give a `Problem` instead is only tested, except for `advance_to`.
+These hold for every call that returns, with an answer or a `Problem`. The numbers are those of the rules in NOTES.md.
 
-- Slumping and rain never change the kilograms of any kind of waste on deck. A load that's taken adds exactly its own, and one that's refused changes nothing.
-- `load` takes a load exactly when the computed tilt, deck height and heap heights stay within the limits, as it lands and at every step of its slump, with no more rain. A load that outweighs all that the hull can displace is refused outright, which is only tested.
-- A crossing is called clear exactly when the barge stays within its limits until it's across, and its deepest corner at every minute of the crossing leaves the margin at every minute's tide. The windows hold every such minute and no other.
-- `collect` lists each load once, as aboard or as waiting. If it takes any, the barge has a window, and stays within its limits in the forecast's rain until the latest crossing would end.
-- The deepest depth is the greatest of the four corners, and is never less than the barge would draw if it were level.
+**Mistakes**
+- A call fails exactly when its input is bad, and then changes nothing. Bad input is bays that overlap or overhang, limits that the empty barge breaks, an unknown bay or kind, a minute in the past, a departure over 31 days ahead, a shower with its times swapped, or a tide table that's out of order or too short. Which `Problem` it gives is only tested.
+- A new barge is empty and within its limits. No call changes its hull, limits, bays or kinds of waste.
+
+**Waste and rain**
+- Slumping and rain never change the kilograms of any kind of waste on deck (1), and slumping neither gains nor loses water.
+- No heap ever holds more rain than its waste can absorb (7).
+- In each tick the heaps slump first. Each then keeps that minute's rain on its bay, rounded up to a gram, as far as it has room. `advance_to` runs the same ticks as looking ahead does. What slides where is only tested.
+- `heaps` reports what each bay holds. A heap's height is its volume over its bay's area, rounded up.
+
+**Floating**
+- The cargo's weight includes its water, and each heap's weight acts at the middle of its bay, halfway up the heap.
+- For any weight that a hull floats under, the middle of each diagonal is at the depth that displaces the two of them, or under a millimeter deeper. The hull never leans away from the weight, and the deepest depth is the greatest of the four corners. How far it leans is only tested, though the steps for stiffness, dip and tilt are each proved to round to the safe side.
+
+**Loads**
+- A load that's taken adds exactly its parcels, each to its own bay, and one that's refused changes nothing (2).
+- `load` takes a load exactly when the computed tilt, deck height and heap heights stay within the limits, as it lands and at every step of its slump, with no more rain (3). A refusal names a limit that would be broken. The one exception is a load that outweighs all that the hull can displace, which is always refused as awash.
+- `collect` lists each load once, as aboard or as waiting. If it takes any, the barge has a window, and stays within its limits in the forecast's rain until the latest crossing would end (6). That also holds after each load, in the order given.
+- No waiting load could be added to the barge as `collect` leaves it, and the reason given for each is true of that barge. That earlier loads get the first chance is only tested.
+
+**Crossings**
+- A crossing is `unfit` exactly when the barge would break a limit before it's across, and it names the first such breach. Otherwise it's `clear` if the deepest corner at every minute of the crossing leaves the margin at every minute's tide, and `too_shallow` if not (4).
+- A `Clearance` has the crossing's greatest depth, its lowest tide, and exactly the water that those leave after the margin.
+- The windows hold every clear minute up to the latest departure, and no other (5). They're in order, and never touch.
+- The tide at a reading is that reading. Between two, it's on the straight line that joins them, rounded down.
 
 ## What's only tested
 
-- The physics that those rules are fed with: the cargo's weight and moments, each corner's depth, the tilt, how much slides and how much rain is held. Depth and tilt are compared with sums by hand, and with a separate model that adds up buoyancy.
-- That slumping comes to rest, moves water without losing any, and leaves no heap with more than it can absorb.
-- Finding the right readings in the tide table. The line between two readings is proved.
-- That no waiting load could have been added, that the reasons given are right, and that the order of loading can be followed.
-- The heap reports, and the C interface, which is run with checks for leaks and bad memory use.
+- How far the hull leans, when it counts as upset, and that `balance` floats it under the cargo's weight. The proofs about limits and crossings take those depths and tilts as given. They're compared with sums by hand, with the textbook's formulas on 18 hulls, and on one hull with a separate model that adds up buoyancy.
+- Which bays are neighbors, and how much waste and water slides between them. Each tick's kilograms are compared with a plain model, on staggered and walled bays.
+- That slumping comes to rest, no steeper than the waste can stand, whatever order the bays are listed in. No call is proved to end.
+- The words of each message, `minute`, and the C interface, which is run with checks for leaks and bad memory use.
 
-Overflow and indexes are checked at run time, and tested at the ends of the ranges.
+## What's checked at run time
+
+The ranges of a caller's numbers, overflow and indexes. A failed check stops the call, and the proofs don't rule that out. They're tested at the ends of the ranges.
