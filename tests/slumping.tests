@@ -1,9 +1,11 @@
+import /barge { Barge, Load }
 import /src/bay { Bay }
 import /src/deck { Deck, Parcel }
+import /src/heap { Waste }
 import /src/limits { Limits }
 import ./samples {
   Kind, empty_barge, flotation, heights, middle, one_parcel, paper, plastic, sample_bays,
-  sample_limits, sample_wastes, sludge,
+  sample_hull, sample_limits, sample_wastes, sludge,
 }
 
 // The heights an hour after some paper lands in the first bay.
@@ -163,4 +165,25 @@ test "no heap comes to rest steeper than it can stand" (kind: Kind, drops: [(Gri
         <= (waste.repose_mm_per_m * run_mm).ceil_div(1000) + slack_mm
     }
   }
+}
+
+// The heights in nine bays of a square meter, a day after 96 kg of bottles land in the middle one.
+fn slumped_bottles(kinds: Size) -> List<Int> {
+  bays = List.filled_by(9, bay => Bay {
+    from_stern_mm: 1000 * (bay / 3),
+    from_port_mm: 1000 * (bay % 3),
+    length_mm: 1000,
+    width_mm: 1000,
+  })
+
+  bottles = Waste { liters_per_tonne: 25_000, repose_mm_per_m: 350, absorbs_g_per_kg: 0 }
+  var barge = Barge(sample_hull, sample_limits, bays, List.filled(kinds, bottles), 0)
+  parcels = List.filled_by(kinds, kind => Parcel { bay: 4, kind, kg: 96 / kinds })
+  expect barge.load(Load { parcels }) is none
+  barge.advance_to(1440, [])
+  heights(barge)
+}
+
+test "bottles slump as far when they're counted as many kinds as when they're one" {
+  expect slumped_bottles(each(1, 2, 8, 16)) == [0, 400, 0, 400, 800, 400, 0, 400, 0]
 }
