@@ -145,26 +145,55 @@ test "water slides in the same way whatever order the bays are in" (
   }
 }
 
-test "no heap comes to rest steeper than it can stand" (kind: Kind, drops: [(GridBay, Amount)]) {
-  var deck = Deck(grid(), sample_wastes)
-  deck.add(drops.map(((bay, kg)) => Parcel { bay, kind, kg }))
+// Slumps the heaps on the grid, and checks each drop between two bays once they're at rest.
+fn expect_gentle_rest(wastes: [Waste], parcels: [Parcel]) {
+  var deck = Deck(grid(), wastes)
+  deck.add(parcels)
   while deck.slump() {}
 
-  waste = sample_wastes[kind]
   for high, from in deck.bays {
+    var neighbors = List<(Size, Int)>()
     for low, to in deck.bays {
-      run_mm = match ((high / 3 - low / 3).abs(), (high % 3 - low % 3).abs()) {
-        (1, 0) => (from.length_mm + to.length_mm) / 2
-        (0, 1) => (from.width_mm + to.width_mm) / 2
-        else => continue
+      match ((high / 3 - low / 3).abs(), (high % 3 - low % 3).abs()) {
+        (1, 0) => neighbors.push((low, (from.length_mm + to.length_mm) / 2))
+        (0, 1) => neighbors.push((low, (from.width_mm + to.width_mm) / 2))
+        else => {}
       }
+    }
 
-      // Waste moves in whole kilograms, so a bay can be out by one for each of its four borders.
-      slack_mm = [from, to].sum(bay => (4 * waste.liters_per_tonne * 1000).ceil_div(bay.area_mm2()))
+    // Waste moves in whole kilograms, and no neighbor is favored. So a heap can stay where it is if
+    // it has no kind with a kilogram for each of them.
+    heap = deck.heaps[high]
+    if heap.kg.all(kg => kg < neighbors.size) { continue }
+
+    // Otherwise a bay can be out by one kilogram for each of its four borders.
+    var bulkiest = 0
+    for kind, kg in heap.kg {
+      if kg > 0 { bulkiest = max(bulkiest, wastes[kind].liters_per_tonne) }
+    }
+
+    repose = heap.repose_mm_per_m(wastes) else panic("the heap isn't empty")
+    for (low, run_mm) in neighbors {
+      slack_mm = [from, deck.bays[low]].sum(bay => (4 * bulkiest * 1000).ceil_div(bay.area_mm2()))
       expect deck.height_mm(high) - deck.height_mm(low)
-        <= (waste.repose_mm_per_m * run_mm).ceil_div(1000) + slack_mm
+        <= (repose * run_mm).ceil_div(1000) + slack_mm
     }
   }
+}
+
+test "no heap comes to rest steeper than it can stand" (kind: Kind, drops: [(GridBay, Amount)]) {
+  expect_gentle_rest(sample_wastes, drops.map(((bay, kg)) => Parcel { bay, kind, kg }))
+}
+
+type Helping = Int where 0 <= it <= 2000
+
+test "no mixture comes to rest steeper than it can stand" (
+  wastes: [Waste; 8],
+  mixtures: [(GridBay, [Helping; 8]); 3],
+) {
+  expect_gentle_rest(wastes, mixtures.flat_map(((bay, helpings)) => {
+    List.filled_by(8, kind => Parcel { bay, kind, kg: helpings[kind] })
+  }))
 }
 
 // The heights in nine bays of a square meter, a day after 96 kg of bottles land in the middle one.
