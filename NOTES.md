@@ -21,7 +21,8 @@
 - `collect` gives earlier loads the first chance, and offers refused ones again after it takes others. It doesn't look for the heaviest combination or move a load to another bay. Two loads that only balance together have to be offered as one.
 - Rain can take a barge past its limits. There's then no window for any crossing that ends at or after that minute, even if the barge would recover.
 - A crossing includes both its minute of departure and its minute of arrival.
-- Waste never dries out or slides overboard, and the deck's own tilt doesn't make it slide. It moves in whole kilograms.
+- Waste never dries out or slides overboard, and the deck's own tilt doesn't make it slide.
+- Waste moves in whole kilograms, so a heap can rest too steep by a few kilograms of its bulkiest kind. One stays put if it has no kind with a kilogram for each neighboring bay.
 - Waste that slides takes its share of its heap's water along. The order in which the bays are listed only changes how that's rounded, by a few grams a slide.
 - In each minute the heaps slump first, and then the rain falls. Each bay's rain is rounded up to a whole gram a minute.
 - Rain that isn't absorbed drains at once, even from a walled bay.

@@ -181,7 +181,7 @@ fn Deck.slides(self) -> List<Slide> {
       excess_mm = heights[from] - heights[border.neighbor] - steepest_drop
       if excess_mm <= 0 or heights[from] <= border.wall_mm { continue }
 
-      portion = heap.portion(@wastes, @sliding_ml(from, border, excess_mm))
+      portion = heap.portion(@wastes, @sliding_ml(from, border, excess_mm), @borders[from].size)
       if portion.any(kg => kg > 0) { slides.push(Slide { from, to: border.neighbor, portion }) }
     }
   }

@@ -85,10 +85,22 @@ pub fn Heap.soak(edit self, rain_g: Size, wastes: [Waste]) {
   @water_g = min(@water_g + rain_g, capacity_g(@kg, wastes))
 }
 
-// The whole kilograms of each kind that are in some of the heap's volume.
-pub fn Heap.portion(self, wastes: [Waste], milliliters: Int) -> List<Size> {
+// The whole kilograms of each kind that are in some of the heap's volume. As many portions as
+// `shares` may be taken at once.
+pub fn Heap.portion(self, wastes: [Waste], milliliters: Int, shares: Size) -> List<Size> {
   whole = @milliliters(wastes)
-  @kg.map(kg => Size(i128(kg) * milliliters / whole))
+  var portion = @kg.map(kg => Size(i128(kg) * milliliters / whole))
+
+  // In a mixture, every kind can round down to nothing though there's room for several kilograms.
+  // One of the most plentiful kind then goes, or the heap would stay too steep for good.
+  if portion.all(kg => kg == 0)
+      and @kg.find_max_by(kg => kg) is some(kind)
+      and @kg[kind] >= shares
+      and wastes[kind].liters_per_tonne <= milliliters {
+    portion[kind] = 1
+  }
+
+  portion
 }
 
 // The steepest slope of the mixture, which is the mean of its kinds' by volume. An empty heap has

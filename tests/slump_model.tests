@@ -24,6 +24,10 @@ fn double_run_mm(one: Bay, other: Bay) -> Int? {
   none
 }
 
+fn count_neighbors(bays: [Bay], bay: Bay) -> Int {
+  bays.count(other => double_run_mm(bay, other) is not none)
+}
+
 // The whole milliliters that slide from one bay to another in a tick.
 fn sliding_ml(bays: [Bay], heaps: [List<Int>], from: Size, to: Size) -> Int {
   (high, low) = (bays[from], bays[to])
@@ -39,11 +43,25 @@ fn sliding_ml(bays: [Bay], heaps: [List<Int>], from: Size, to: Size) -> Int {
 
   // A bay gives an equal part of its area to each neighbor. The volume that slides lowers one such
   // part and raises the other, by the excess between them.
-  high_parts = bays.count(bay => double_run_mm(high, bay) is not none)
-  low_parts = bays.count(bay => double_run_mm(low, bay) is not none)
+  (high_parts, low_parts) = (count_neighbors(bays, high), count_neighbors(bays, low))
   to_rest =
     i128(excess) * area(high) * area(low) / (high_parts * area(low) + low_parts * area(high))
   min(Int(to_rest), over_wall / high_parts) / 1000
+}
+
+// Each kind slides in proportion, rounded down. If that's nothing, the first of the most plentiful
+// kinds gives one kilogram, provided that it fits and that each neighbor could have one.
+fn sliding_kg(heap: [Int], milliliters: Int, neighbors: Int) -> List<Int> {
+  moved = heap.map(kg => kg * milliliters * 1000 / volume_mm3(heap))
+  if moved.sum() > 0 { return moved }
+
+  var most = 0
+  for kind, kg in heap {
+    if kg > heap[most] { most = kind }
+  }
+
+  one_kg = List.filled_by(4, kind => if kind == most { 1 } else { 0 })
+  if heap[most] >= neighbors and volume_mm3(one_kg) <= milliliters * 1000 { one_kg } else { moved }
 }
 
 fn slumped(bays: [Bay], heaps: [List<Int>]) -> List<List<Int>> {
@@ -52,8 +70,7 @@ fn slumped(bays: [Bay], heaps: [List<Int>]) -> List<List<Int>> {
     for to in 0..bays.size {
       milliliters = sliding_ml(bays, heaps, from, to)
       if milliliters == 0 { continue }
-      for kind, kg in heap {
-        moved = kg * milliliters * 1000 / volume_mm3(heap)
+      for kind, moved in sliding_kg(heap, milliliters, count_neighbors(bays, bays[from])) {
         next[from][kind] -= moved
         next[to][kind] += moved
       }

@@ -185,6 +185,15 @@ test "no heap comes to rest steeper than it can stand" (kind: Kind, drops: [(Gri
   expect_gentle_rest(sample_wastes, drops.map(((bay, kg)) => Parcel { bay, kind, kg }))
 }
 
+test "a kind with too few kilograms to go round stays where it is" {
+  var deck = Deck(grid(), List.filled(8, Waste { ..sample_wastes[plastic], repose_mm_per_m: 1 }))
+  deck.add(List.filled_by(8, kind => Parcel { bay: 4, kind, kg: 3 }))
+  expect not deck.slump()
+  deck.add([Parcel { bay: 4, kind: 5, kg: 1 }])
+  expect deck.slump()
+  expect [1, 3, 5, 7].map(bay => deck.heaps[bay].kg[5]) == [1, 1, 1, 1]
+}
+
 type Helping = Int where 0 <= it <= 2000
 
 test "no mixture comes to rest steeper than it can stand" (
