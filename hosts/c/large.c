@@ -1,4 +1,4 @@
-// Runs a busy island and the longest look ahead, and prints how long each takes.
+// Runs a busy island and the longest look ahead, and checks that time isn't wasted on them.
 
 #include "barge.h"
 
@@ -7,11 +7,12 @@
 #include <time.h>
 
 enum { ROWS = 20, COLUMNS = 5, BAYS = ROWS * COLUMNS, KINDS = 8, LOADS = 200, DAY = 1440 };
-enum { HOURS = (barge_max_wait_minutes + DAY) / 60 + 1 };
+enum { MONTH = barge_max_wait_minutes, HOURS = (MONTH + DAY) / 60 + 1 };
 
 static barge_Tide tides[HOURS];
 static barge_Shower showers[HOURS];
-static const barge_Forecast forecast = {.tides = {tides, HOURS}, .showers = {showers, HOURS}};
+static const barge_Forecast drizzly = {.tides = {tides, HOURS}, .showers = {showers, HOURS}};
+static const barge_Forecast dry = {.tides = {tides, HOURS}};
 
 // A tide from 0 to 1,200 mm every 12 hours, and a drizzle that never stops.
 static void fill_forecast(void) {
@@ -22,39 +23,7 @@ static void fill_forecast(void) {
   }
 }
 
-static void busy_island(barge_Barge *barge) {
-  barge_Parcel parcels[LOADS];
-  barge_Load loads[LOADS];
-  for (int i = 0; i < LOADS; i++) {
-    parcels[i] = (barge_Parcel){.bay = i * 37 % BAYS, .kind = i % KINDS, .kg = 4000};
-    loads[i] = (barge_Load){.parcels = {.data = &parcels[i], .size = 1}};
-  }
-
-  barge_Channel channel = {.depth_mm = 0, .margin_mm = 300, .minutes = 30};
-  barge_VisitOrProblem visit =
-      barge_Barge_collect(barge, (barge_LoadSlice){loads, LOADS}, &channel, &forecast, DAY);
-  assert(visit.kind == barge_VisitOrProblem_ok);
-  assert(visit.ok.boarded.size > 0 && visit.ok.waiting.size > 0 && visit.ok.windows.size > 0);
-  assert(visit.ok.boarded.size + visit.ok.waiting.size == LOADS);
-  barge_drop_Visit(&visit.ok);
-}
-
-static void longest_look_ahead(barge_Barge *barge) {
-  barge_Channel channel = {.depth_mm = 5000, .minutes = DAY};
-  barge_WindowListOrProblem windows =
-      barge_Barge_windows(barge, &channel, &forecast, barge_max_wait_minutes);
-  assert(windows.kind == barge_WindowListOrProblem_ok && windows.ok.size == 1);
-  assert(windows.ok.data[0].first == 0 && windows.ok.data[0].last == barge_max_wait_minutes);
-  barge_drop_WindowList(&windows.ok);
-}
-
-static void timed(const char *name, void (*job)(barge_Barge *), barge_Barge *barge) {
-  clock_t start = clock();
-  job(barge);
-  printf("%s: %.2f s\n", name, (double)(clock() - start) / CLOCKS_PER_SEC);
-}
-
-int main(void) {
+static barge_Barge empty_barge(void) {
   barge_Hull hull = {.length_mm = 60000, .beam_mm = 15000, .side_mm = 3000,
                      .empty_kg = 250000, .center_height_mm = 1500};
   barge_Limits limits = {.max_tilt_mm_per_m = 35, .min_deck_height_mm = 500, .max_heap_height_mm = 6000};
@@ -74,9 +43,56 @@ int main(void) {
   barge_BargeOrProblem made = barge_Barge_new(&hull, &limits, (barge_BaySlice){bays, BAYS},
                                               (barge_WasteSlice){wastes, KINDS}, 0);
   assert(made.kind == barge_BargeOrProblem_ok);
+  return made.ok;
+}
 
+typedef void Job(barge_Barge *barge, const barge_Forecast *forecast, int latest);
+
+static void busy_island(barge_Barge *barge, const barge_Forecast *forecast, int latest) {
+  barge_Parcel parcels[LOADS];
+  barge_Load loads[LOADS];
+  for (int i = 0; i < LOADS; i++) {
+    parcels[i] = (barge_Parcel){.bay = i * 37 % BAYS, .kind = i % KINDS, .kg = 4000};
+    loads[i] = (barge_Load){.parcels = {.data = &parcels[i], .size = 1}};
+  }
+
+  barge_Channel channel = {.depth_mm = 0, .margin_mm = 300, .minutes = 30};
+  barge_VisitOrProblem visit =
+      barge_Barge_collect(barge, (barge_LoadSlice){loads, LOADS}, &channel, forecast, latest);
+  assert(visit.kind == barge_VisitOrProblem_ok);
+  assert(visit.ok.boarded.size > 0 && visit.ok.waiting.size > 0 && visit.ok.windows.size > 0);
+  assert(visit.ok.boarded.size + visit.ok.waiting.size == LOADS);
+  barge_drop_Visit(&visit.ok);
+}
+
+static void longest_crossing(barge_Barge *barge, const barge_Forecast *forecast, int latest) {
+  barge_Channel channel = {.depth_mm = 5000, .minutes = DAY};
+  barge_WindowListOrProblem windows = barge_Barge_windows(barge, &channel, forecast, latest);
+  assert(windows.kind == barge_WindowListOrProblem_ok && windows.ok.size == 1);
+  assert(windows.ok.data[0].first == 0 && windows.ok.data[0].last == latest);
+  barge_drop_WindowList(&windows.ok);
+}
+
+// Returns the seconds of CPU time. Only their ratios are checked, since machines differ.
+static double timed(const char *name, Job *job, barge_Barge *barge, const barge_Forecast *forecast,
+                    int latest) {
+  clock_t start = clock();
+  job(barge, forecast, latest);
+  double seconds = (double)(clock() - start) / CLOCKS_PER_SEC;
+  printf("%s: %.2f s\n", name, seconds);
+  fflush(stdout);
+  return seconds;
+}
+
+int main(void) {
   fill_forecast();
-  timed("200 loads on 100 bays, a day ahead", busy_island, &made.ok);
-  timed("windows for a day-long crossing, a month ahead", longest_look_ahead, &made.ok);
-  barge_drop_Barge(&made.ok);
+  barge_Barge barge = empty_barge();
+  double wet_day = timed("200 loads on 100 bays, a wet day ahead", busy_island, &barge, &drizzly, DAY);
+  timed("windows for a day-long crossing, a month ahead", longest_crossing, &barge, &drizzly, MONTH);
+  barge_drop_Barge(&barge);
+
+  barge = empty_barge();
+  double dry_month = timed("200 loads on 100 bays, a dry month ahead", busy_island, &barge, &dry, MONTH);
+  assert(dry_month < 4 * wet_day);
+  barge_drop_Barge(&barge);
 }
