@@ -10,16 +10,19 @@ enum { ROWS = 20, COLUMNS = 5, BAYS = ROWS * COLUMNS, KINDS = 8, LOADS = 200, DA
 enum { MONTH = barge_max_wait_minutes, HOURS = (MONTH + DAY) / 60 + 1 };
 
 static barge_Tide tides[HOURS];
-static barge_Shower showers[HOURS];
+static barge_Shower showers[HOURS], noon_showers[HOURS];
 static const barge_Forecast drizzly = {.tides = {tides, HOURS}, .showers = {showers, HOURS}};
+static const barge_Forecast showery = {.tides = {tides, HOURS}, .showers = {noon_showers, HOURS}};
 static const barge_Forecast dry = {.tides = {tides, HOURS}};
 
-// A tide from 0 to 1,200 mm every 12 hours, and a drizzle that never stops.
+// A tide from 0 to 1,200 mm every 12 hours, and a drizzle that never stops, or only falls at noon.
 static void fill_forecast(void) {
   for (int hour = 0; hour < HOURS; hour++) {
     int from_low = hour % 12 <= 6 ? hour % 12 : 12 - hour % 12;
     tides[hour] = (barge_Tide){.minute = hour * 60, .height_mm = from_low * 200};
     showers[hour] = (barge_Shower){.from = hour * 60, .until = hour * 60 + 60, .microns_per_hour = 900};
+    noon_showers[hour] = showers[hour];
+    if (hour % 24 != 12) noon_showers[hour].microns_per_hour = 0;
   }
 }
 
@@ -73,6 +76,27 @@ static void longest_crossing(barge_Barge *barge, const barge_Forecast *forecast,
   barge_drop_WindowList(&windows.ok);
 }
 
+static const barge_Channel deep_channel = {.depth_mm = 5000, .minutes = 30};
+
+static void one_crossing(barge_Barge *barge, const barge_Forecast *forecast, int latest) {
+  barge_CrossingOrProblem crossing = barge_Barge_crossing(barge, &deep_channel, forecast, latest);
+  assert(crossing.kind == barge_CrossingOrProblem_ok && crossing.ok.kind == barge_Crossing_clear);
+}
+
+static void all_windows(barge_Barge *barge, const barge_Forecast *forecast, int latest) {
+  barge_WindowListOrProblem windows = barge_Barge_windows(barge, &deep_channel, forecast, latest);
+  assert(windows.kind == barge_WindowListOrProblem_ok && windows.ok.size == 1);
+  barge_drop_WindowList(&windows.ok);
+}
+
+static void one_load(barge_Barge *barge, const barge_Forecast *forecast, int latest) {
+  barge_Load load = {.parcels = {.data = &(barge_Parcel){.kg = 1}, .size = 1}};
+  barge_VisitOrProblem visit =
+      barge_Barge_collect(barge, (barge_LoadSlice){&load, 1}, &deep_channel, forecast, latest);
+  assert(visit.kind == barge_VisitOrProblem_ok && visit.ok.boarded.size == 1);
+  barge_drop_Visit(&visit.ok);
+}
+
 // Returns the seconds of CPU time. Only their ratios are checked, since machines differ.
 static double timed(const char *name, Job *job, barge_Barge *barge, const barge_Forecast *forecast,
                     int latest) {
@@ -84,11 +108,22 @@ static double timed(const char *name, Job *job, barge_Barge *barge, const barge_
   return seconds;
 }
 
+// Looking ahead should only be costly for the minutes in which something happens on deck.
+static bool spares_quiet_minutes(const char *call, Job *job, barge_Barge *barge) {
+  puts(call);
+  double busy = timed("  a month that's always wet", job, barge, &drizzly, MONTH);
+  double quiet = timed("  a month that's wet for an hour a day", job, barge, &showery, MONTH);
+  return quiet < busy / 2;
+}
+
 int main(void) {
   fill_forecast();
   barge_Barge barge = empty_barge();
   double wet_day = timed("200 loads on 100 bays, a wet day ahead", busy_island, &barge, &drizzly, DAY);
   timed("windows for a day-long crossing, a month ahead", longest_crossing, &barge, &drizzly, MONTH);
+  assert(spares_quiet_minutes("crossing", one_crossing, &barge));
+  assert(spares_quiet_minutes("windows", all_windows, &barge));
+  assert(spares_quiet_minutes("collect", one_load, &barge));
   barge_drop_Barge(&barge);
 
   barge = empty_barge();
