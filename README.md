@@ -74,7 +74,7 @@ int main(void) {
 
 Each bay holds one level, evenly mixed heap. Waste slides to a touching bay when it tops the wall between them, and the drop from center to center is steeper than it can stand. Absorbent waste keeps the rain that falls on its bay until it's soaked through. The hull is balanced by the metacentric method, in whole numbers, with depths rounded up and tides rounded down. Swell, wind, current and squat are left to each channel's `margin_mm`.
 
-`collect` looks ahead to the latest departure for every load that it tries. With 200 loads, 100 bays and a day to look at, that took 4 to 8 seconds, depending on the machine.
+`collect` looks ahead to the latest departure for every load that it tries, and most of its time goes on the minutes when it rains or waste slides. With 200 loads and 100 bays, a dry month takes about a second. Each whole day of rain takes 4 to 8 seconds, or twice that if refused loads have to be offered several times.
 
 ## What's proved
 

@@ -9,7 +9,7 @@ import ./src/heap { Waste }
 import ./src/hull { Balance, Hull, Weight }
 import ./src/limits { Breach, Limits }
 import ./src/problem { Problem }
-import ./src/rain { Shower, all_run_forward, check_showers, rain_during, rate_at }
+import ./src/rain { Shower, all_run_forward, check_showers, rain_during }
 import ./src/tide { Tide, check_tides, is_table_for, tide_mm }
 import ./src/units { Minute, max_wait_minutes }
 
@@ -123,26 +123,18 @@ export fn Barge.advance_to(edit self, minute: Minute, showers: [Shower]) fails P
 
   // It lives through just the ticks that looking ahead foresees.
   claim if succeeds {
-    identical((old self).after(minute - old @now, showers), some(self))
+    identical((old @deck).after(old @now, minute - old @now, showers), some(@deck))
   }
 
   if minute < @now { fail :in_the_past }
   check_showers(showers)
+
+  // The hull needs no step of its own, since its balance is always worked out from the deck.
   while @now < minute {
-    invariant @now >= old @now and identical((old self).after(@now - old @now, showers), some(self))
+    invariant @now >= old @now
+      and identical((old @deck).after(old @now, @now - old @now, showers), some(@deck))
 
-    @tick(showers)
+    _ = @deck.tick(rain_during(showers, @now))
+    @now += 1
   }
-}
-
-// The hull needs no step of its own, since its balance is always worked out from the deck.
-fn Barge.tick(edit self, showers: [Shower]) {
-  // The heaps slump first, so the minute's rain falls on the waste where it has slid to.
-  claim (old self).slumped() is some(slumped)
-    and @deck.is_soaked_from(slumped.deck, rate_at(showers, old @now))
-  claim @now == old @now + 1 and @is_same_vessel(old self)
-
-  _ = @deck.slump()
-  @deck.soak(rain_during(showers, @now))
-  @now += 1
 }

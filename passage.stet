@@ -78,7 +78,7 @@ fn Barge.check_departure(self, channel: Channel, forecast: Forecast, departure: 
   check_tides(forecast.tides, @now, departure + channel.minutes)
 }
 
-// Runs a copy of the barge forward, by the same ticks as `advance_to`.
+// Runs a copy of the barge's deck forward, by the same ticks as `advance_to`.
 fn Barge.outlook(self, forecast: Forecast, until: Int) -> Outlook {
   require @now <= until
   claim result.soundings.size <= until - @now + 1
@@ -100,32 +100,37 @@ fn Barge.outlook(self, forecast: Forecast, until: Int) -> Outlook {
       and future.breach() == result.breach
   }
 
-  var future = copy self, soundings = List<Sounding>()
+  var future = copy self, soundings = List<Sounding>(), deepest_mm = 0
+
+  // Once a tick has left the deck alone, it stays as it is until the next rain. That's most of a
+  // long wait, and for those minutes only the tide has to be worked out.
+  var is_still = false
   loop {
-    invariant future.now == @now + soundings.size and future.now <= until
+    invariant @now + soundings.size <= until
     invariant identical(@after(soundings.size, forecast.showers), some(future))
+    invariant if is_still {
+      identical(future.deck.ticked(0), some(future.deck))
+        and future.breach() is none
+        and future.balance() is :afloat(float)
+        and float.deepest_mm == deepest_mm
+    }
 
-    if future.breach() is some(breach) { return Outlook { soundings, breach } }
-    :afloat(float) = future.balance() else panic("a barge with no breach is afloat")
-    soundings.push(Sounding {
-      deepest_mm: float.deepest_mm,
-      tide_mm: tide_mm(forecast.tides, future.now),
-    })
+    if not is_still {
+      if future.breach() is some(breach) { return Outlook { soundings, breach } }
+      :afloat(float) = future.balance() else panic("a barge with no breach is afloat")
+      deepest_mm = float.deepest_mm
+    }
 
-    if future.now == until { return Outlook { soundings, breach: none } }
-    future.tick(forecast.showers)
+    minute = @now + soundings.size
+    soundings.push(Sounding { deepest_mm, tide_mm: tide_mm(forecast.tides, minute) })
+    if minute == until { return Outlook { soundings, breach: none } }
+
+    rain = rain_during(forecast.showers, minute)
+    if rain > 0 or not is_still { is_still = not future.deck.tick(rain) }
   }
 }
 
-// This is only for `after`, since a claim can't call a method that edits.
-fn Barge.ticked(self, showers: [Shower]) -> Barge? {
-  var next = self
-  next.tick(showers)
-  next
-}
-
-// The barge as it will be after some ticks.
+// The barge, with its deck as it will be after some ticks.
 spec fn Barge.after(self, ticks: Int, showers: [Shower]) -> Barge? {
-  if ticks <= 0 { return self }
-  (try @after(ticks - 1, showers)).ticked(showers)
+  Barge { ..self, deck: try @deck.after(@now, ticks, showers) }
 }

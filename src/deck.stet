@@ -3,7 +3,7 @@
 import ./bay { Bay, Border }
 import ./heap { Heap, Waste, absorbable_g }
 import ./hull { Hull, Weight }
-import ./rain { fallen_g, grams_per_minute }
+import ./rain { Shower, fallen_g, grams_per_minute, rate_at }
 import ./units { Kilograms, microns_per_mm, mm3_per_ml, mm_per_meter }
 
 // Some waste of one kind, for one bay. Both are positions in the lists that the barge was made
@@ -131,6 +131,37 @@ pub fn Deck.weight(self, hull: Hull) -> Weight {
   total
 }
 
+// Lives through one minute. Returns false if nothing slid and no rain fell.
+pub fn Deck.tick(edit self, microns_per_hour: Size) -> Bool {
+  // The heaps slump first, so the minute's rain falls on the waste where it has slid to.
+  claim (old self).slumped() is some(slumped) and @is_soaked_from(slumped, microns_per_hour)
+  claim result or (microns_per_hour == 0 and identical(self, old self))
+
+  has_slid = @slump()
+  @soak(microns_per_hour)
+  has_slid or microns_per_hour > 0
+}
+
+// This is only for claims, since they can't call a method that edits.
+fn Deck.slumped(self) -> Deck? {
+  var next = self
+  _ = next.slump()
+  next
+}
+
+// So is this.
+pub fn Deck.ticked(self, microns_per_hour: Size) -> Deck? {
+  var next = self
+  _ = next.tick(microns_per_hour)
+  next
+}
+
+// The deck as it will be after some ticks, the first of which is at the given minute.
+pub spec fn Deck.after(self, now: Int, ticks: Int, showers: [Shower]) -> Deck? {
+  if ticks <= 0 { return self }
+  (try @after(now, ticks - 1, showers)).ticked(try Size.of(rate_at(showers, now + ticks - 1)))
+}
+
 // Each heap has the waste that it had before, and has kept as much of a minute's rain on its bay as
 // it had room for.
 pub spec fn Deck.is_soaked_from(self, before: Deck, microns_per_hour: Int) -> Bool {
@@ -146,6 +177,7 @@ pub spec fn Deck.is_soaked_from(self, before: Deck, microns_per_hour: Int) -> Bo
 pub fn Deck.soak(edit self, microns_per_hour: Size) {
   claim every kind: Size { @kg_of(kind) == (old self).kg_of(kind) }
   claim @is_soaked_from(old self, microns_per_hour)
+  claim if microns_per_hour == 0 { identical(self, old self) }
 
   if microns_per_hour == 0 { return }
   for index, bay in @bays {
