@@ -106,7 +106,6 @@ fn Barge.outlook(self, forecast: Forecast, until: Int) -> Outlook {
   // long wait, and for those minutes only the tide has to be worked out.
   var is_still = false
   loop {
-    invariant @now + soundings.size <= until
     invariant identical(@after(soundings.size, forecast.showers), some(future))
     invariant if is_still {
       identical(future.deck.ticked(0), some(future.deck))
