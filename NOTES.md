@@ -3,6 +3,13 @@
 ## Open questions
 - **What is the "deck-height limit"?** It could be the deck's height above the water, or the height of the waste on the deck. Both are enforced, each with its own number in `Limits`.
 - **Should a load wait because of a channel later on the route?** The spec speaks of the next channel and leaves the route with the tool, so only the next one counts. A load taken here can leave the barge too deep for a later one.
+- **Should a sparse tide table be refused, or read as a curve?** Any gap is bridged by a straight line, with no warning. Given only the highs and lows of a 1 m tide, a window opened with about 100 mm less water than it needed. A table that leaves out a low water looks safe right through it.
+- **Should runny waste slide with the deck's tilt, and walled bays hold rain?** Neither happens, and both make the barge seem safer. Sludge that stands at 10 mm/m stays level on a deck that's tilted 25. Three hours' downpour in a walled bay is 9 tonnes that aren't counted. A heap at an open edge never spills either.
+- **Which rain should keep a load ashore?** It's all the rain until the latest crossing would end, and none after. So a load can wait for a storm that the barge could have left ahead of, and with an earlier deadline the same load is taken, though that storm will tilt it too far at sea.
+- **Should a number outside its range come back as a `Problem`?** It aborts the tool, unless the call is in `barge_TRY`. That includes bay -1, and last night's tide reading at minute -10 on a clock that counts from midnight.
+- **Should a lifted corner refuse a load that's within the limits?** It does, because the depths can't be worked out there. A light 60 m barge refuses a load at the bow at a tilt of 15 mm/m, when 35 is allowed.
+- **Should a visit's corner depths be those at departure?** They're the ones as the loads land. A load of sludge was reported at 397 mm, and drew 532 mm an hour later. The windows do allow for that.
+- **Should `collect` try loads in pairs?** Two of 30 tonnes for opposite sides both wait, though together they'd be taken.
 
 ## Rules that must always hold
 1. No waste appears or vanishes. Shifting heaps and rain leave each kind exactly as it was, to the kilogram.

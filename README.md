@@ -57,7 +57,7 @@ int main(void) {
 | `barge_Barge_…` | What it does |
 |-|-|
 | `new` | Makes an empty barge for one trip, at a minute on your clock. |
-| `collect` | Takes what it can of an island's loads. Returns the order to load them in, those that wait and why, the corner depths and the departure windows. |
+| `collect` | Takes what it can of an island's loads. Returns the order to load them in, those that wait and why, the corner depths as they land, and the departure windows. |
 | `load` | Takes or refuses one load, by the barge's limits alone. |
 | `advance_to` | Runs one tick a minute, in which heaps slump and soak up rain. |
 | `crossing`, `windows` | Judge one departure, or list all the safe ones, without changing the barge. |
@@ -68,7 +68,7 @@ int main(void) {
 - **A number outside its range aborts the process,** unless the call is inside `barge_TRY`. Even then, don't use a barge that the call was to edit. So check what an operator types first.
 - Free a barge, a visit, a list or a message with its `barge_drop_` function. Use a barge from one thread at a time.
 - Give a tide reading every 10 minutes or so. The tide follows a straight line between readings, so with only highs and lows it would be too generous near low water.
-- Loading takes no time on the barge's clock. To allow for it, advance to when loading will end, and then collect.
+- Loading takes no time on the barge's clock. To allow for it, advance to when loading will end, and then collect. The order of loading isn't checked for heaps that slump between one load and the next.
 
 ## The model
 
@@ -96,8 +96,8 @@ These hold for every call that returns, with an answer or a `Problem`. The numbe
 
 **Loads**
 - A load that's taken adds exactly its parcels, each to its own bay, and one that's refused changes nothing (2).
-- `load` takes a load exactly when the computed tilt, deck height and heap heights stay within the limits, as it lands and at every step of its slump, with no more rain (3). A refusal names a limit that would be broken. The one exception is a load that outweighs all that the hull can displace, which is always refused as awash.
-- `collect` lists each load once, as aboard or as waiting. If it takes any, the barge has a window, and stays within its limits in the forecast's rain until the latest crossing would end (6). That also holds after each load, in the order given.
+- `load` takes a load exactly when the computed tilt, deck height and heap heights stay within the limits, as it lands and at every step of its slump, with no more rain (3). A barge that's top-heavy, awash or has a corner out of the water is outside them, whatever they are. A refusal names a limit that would be broken. The one exception is a load that outweighs all that the hull can displace, which is always refused as awash.
+- `collect` lists each load once, as aboard or as waiting. If it takes any, the barge has a window, and stays within its limits in the forecast's rain until the latest crossing would end (6). That also holds after each load, in the order given, if no time passes between them.
 - No waiting load could be added to the barge as `collect` leaves it, and the reason given for each is true of that barge. That earlier loads get the first chance is only tested.
 
 **Crossings**
@@ -110,7 +110,8 @@ These hold for every call that returns, with an answer or a `Problem`. The numbe
 
 - How far the hull leans, when it counts as upset, and that `balance` floats it under the cargo's weight. The proofs about limits and crossings take those depths and tilts as given. They're compared with sums by hand, with the textbook's formulas on 18 hulls, and on one hull with a separate model that adds up buoyancy.
 - Which bays are neighbors, and how much waste and water slides between them. Each tick's kilograms are compared with a plain model, on staggered and walled bays.
-- That slumping comes to rest, no steeper than the waste can stand, whatever order the bays are listed in. No call is proved to end.
+- That slumping comes to rest, whatever order the bays are listed in, and no steeper than any mixture can stand, but for a few kilograms. No call is proved to end.
+- That looking ahead spends little time on minutes when nothing happens on deck.
 - The words of each message, `minute`, and the C interface, which is run with checks for leaks and bad memory use.
 
 ## What's checked at run time

@@ -14,6 +14,7 @@ pub data Visit {
   // may break a limit halfway.
   boarded: List<Size>,
   waiting: List<Waiting>,
+  // How the barge floats as the loads land. Slumping and rain can take it deeper before it leaves.
   balance: Balance,
   // This is only empty if no load was taken.
   windows: List<Window>,
