@@ -1,15 +1,10 @@
 # Notes
 
 ## Open questions
-- **What is the "deck-height limit"?** It could be the deck's height above the water, or the height of the waste on the deck. Both are enforced, each with its own number in `Limits`.
-- **Should a load wait because of a channel later on the route?** The spec speaks of the next channel and leaves the route with the tool, so only the next one counts. A load taken here can leave the barge too deep for a later one.
 - **Should a sparse tide table be refused, or read as a curve?** Any gap is bridged by a straight line, with no warning. Given only the highs and lows of a 1 m tide, a window opened with about 100 mm less water than it needed. A table that leaves out a low water looks safe right through it.
 - **Should runny waste slide with the deck's tilt, and walled bays hold rain?** Neither happens, and both make the barge seem safer. Sludge that stands at 10 mm/m stays level on a deck that's tilted 25. Three hours' downpour in a walled bay is 9 tonnes that aren't counted. A heap at an open edge never spills either.
 - **Which rain should keep a load ashore?** It's all the rain until the latest crossing would end, and none after. So a load can wait for a storm that the barge could have left ahead of, and with an earlier deadline the same load is taken, though that storm will tilt it too far at sea.
 - **Should a number outside its range come back as a `Problem`?** It aborts the tool, unless the call is in `barge_TRY`. That includes bay -1, and last night's tide reading at minute -10 on a clock that counts from midnight.
-- **Should a lifted corner refuse a load that's within the limits?** It does, because the depths can't be worked out there. A light 60 m barge refuses a load at the bow at a tilt of 15 mm/m, when 35 is allowed.
-- **Should a visit's corner depths be those at departure?** They're the ones as the loads land. A load of sludge was reported at 397 mm, and drew 532 mm an hour later. The windows do allow for that.
-- **Should `collect` try loads in pairs?** Two of 30 tonnes for opposite sides both wait, though together they'd be taken.
 
 ## Rules that must always hold
 1. No waste appears or vanishes. Shifting heaps and rain leave each kind exactly as it was, to the kilogram.
@@ -21,11 +16,14 @@
 7. Waste holds no more rain than it can absorb.
 
 ## Other rules
+- The deck-height limit is two limits, each with its own number in `Limits`: the deck's height above the water, and a heap's height above the deck.
 - Tilt is the deck's steepest slope, with heel and trim together. A value that's exactly at a limit is allowed, and so is a crossing with exactly the margin.
-- A barge that's top-heavy, has its deck awash or lifts a bottom corner out of the water breaks its limits whatever they are, and has no depths to report.
+- A barge that's top-heavy, has its deck awash or lifts a bottom corner out of the water breaks its limits whatever they are, and has no depths to report. So a load that lifts a corner is refused, even at an allowed tilt.
 - If several limits are broken at once, the tilt is named first, then the deck's height, then a heap's.
 - A heap's height is judged as it lands too, so a load is refused even if it would slump to an allowed height.
-- `collect` gives earlier loads the first chance, and offers refused ones again after it takes others. It doesn't look for the heaviest combination or move a load to another bay. Two loads that only balance together have to be offered as one.
+- `collect` gives earlier loads the first chance, and offers refused ones again after it takes others. It doesn't try loads in pairs, look for the heaviest combination or move a load to another bay. Two loads that only balance together have to be offered as one.
+- `collect` judges only the next channel, so a load that it takes can leave the barge too deep for a later one.
+- A visit's depths are those as the loads land. Its windows allow for the slumping and the rain that follow.
 - Rain can take a barge past its limits. There's then no window for any crossing that ends at or after that minute, even if the barge would recover.
 - A crossing includes both its minute of departure and its minute of arrival.
 - Waste never dries out or slides overboard, and the deck's own tilt doesn't make it slide.

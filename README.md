@@ -66,6 +66,7 @@ int main(void) {
 - dist/c/barge.h documents each field, with its unit and range. Slopes are in millimeters per meter, so 35 is about 2°.
 - A mistake such as an unknown bay or a short tide table comes back as a `Problem`, and changes nothing. A `Problem`, a `Breach` and a `Refusal` each have a `_message` function.
 - **A number outside its range aborts the process,** unless the call is inside `barge_TRY`. Even then, don't use a barge that the call was to edit. So check what an operator types first.
+- **The answers only hold for bays with open drains.** Rain that the waste doesn't absorb is taken to run overboard at once, even from a walled bay. Water that pools there isn't counted, and can weigh tonnes.
 - Free a barge, a visit, a list or a message with its `barge_drop_` function. Use a barge from one thread at a time.
 - Give a tide reading every 10 minutes or so. The tide follows a straight line between readings, so with only highs and lows it would be too generous near low water.
 - Loading takes no time on the barge's clock. To allow for it, advance to when loading will end, and then collect. The order of loading isn't checked for heaps that slump between one load and the next.
