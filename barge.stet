@@ -10,7 +10,7 @@ import ./src/hull { Balance, Hull, Weight }
 import ./src/limits { Breach, Limits }
 import ./src/problem { Problem }
 import ./src/rain { Shower, all_run_forward, check_showers, rain_during }
-import ./src/tide { Tide, check_tides, is_table_for, tide_mm }
+import ./src/tide { Tide, check_tides, is_hourly, is_table_for, tide_mm }
 import ./src/units { Minute, max_wait_minutes }
 
 // The fields are private, so C gets a handle, and can only add waste by `load` or `collect`.

@@ -66,6 +66,7 @@ spec fn Barge.can_plan(self, channel: Channel, forecast: Forecast, departure: Mi
   @now <= departure <= @now + 31 * 24 * 60
     and all_run_forward(forecast.showers)
     and is_table_for(forecast.tides, @now, departure + channel.minutes)
+    and is_hourly(forecast.tides, @now, departure + channel.minutes)
 }
 
 fn Barge.check_departure(self, channel: Channel, forecast: Forecast, departure: Minute)

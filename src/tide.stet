@@ -1,7 +1,7 @@
 // The height of the tide at any minute, from the caller's table.
 
 import ./problem { Problem }
-import ./units { Minute, Offset }
+import ./units { Minute, Offset, max_tide_gap_minutes }
 
 // The sea's height above chart datum. Between two readings it follows a straight line.
 pub data Tide { minute: Minute, height_mm: Offset }
@@ -14,9 +14,19 @@ pub spec fn is_table_for(tides: [Tide], from: Int, until: Int) -> Bool {
     and every index in 1..tides.size { tides[index - 1].minute < tides[index].minute }
 }
 
+// No minute from one to the other has its tide guessed across more than an hour.
+pub spec fn is_hourly(tides: [Tide], from: Int, until: Int) -> Bool {
+  every minute in from..=until, at in 1..tides.size {
+    if tides[at - 1].minute < minute < tides[at].minute {
+      tides[at].minute - tides[at - 1].minute <= 60
+    }
+  }
+}
+
 // The tide is never guessed at, so the table has to cover every minute that's asked about.
 pub fn check_tides(tides: [Tide], from: Int, until: Int) fails Problem {
-  claim succeeds == is_table_for(tides, from, until)
+  require from <= until
+  claim succeeds == (is_table_for(tides, from, until) and is_hourly(tides, from, until))
 
   for index in 1..tides.size {
     if tides[index].minute <= tides[index - 1].minute { fail :tide_out_of_order(index) }
@@ -63,7 +73,7 @@ pub fn tide_mm(tides: [Tide], minute: Int) -> Int {
 }
 
 fn interpolate(before: Tide, after: Tide, minute: Int) -> Int {
-  require before.minute < minute < after.minute
+  require before.minute < minute < after.minute <= before.minute + max_tide_gap_minutes
   claim is_on_line(before, after, minute, result)
 
   rise = (after.height_mm - before.height_mm) * (minute - before.minute)

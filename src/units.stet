@@ -15,6 +15,9 @@ pub type Minute = Int where 0 <= it <= 1_000_000_000
 // How far ahead a departure can be planned, which is a month. Each minute of it is held in memory.
 export const max_wait_minutes = 44_640
 
+// The longest time between two readings of the tide that a straight line is drawn across.
+export const max_tide_gap_minutes = 60
+
 pub const microns_per_mm = 1000
 pub const mm_per_meter = 1000
 pub const grams_per_kg = 1000

@@ -58,7 +58,8 @@ test "a departure has to be within the coming month, and within the tide table" 
   expect barge.crossing(sample_channel, dry(), 9) fails :in_the_past
   expect barge.crossing(sample_channel, dry(), 381) fails :no_tide_for(401)
 
-  tides = [Tide { minute: 0, height_mm: 500 }, Tide { minute: 1_000_000_000, height_mm: 500 }]
+  tides = List.filled_by(750, hour => Tide { minute: hour * 60, height_mm: 500 })
+    + [Tide { minute: 1_000_000_000, height_mm: 500 }]
   expect barge.crossing(sample_channel, Forecast { ..dry(), tides }, 44_650) is :clear(_)
   expect barge.crossing(sample_channel, Forecast { ..dry(), tides }, 44_651) fails :too_far_ahead
 }

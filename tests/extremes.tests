@@ -54,7 +54,11 @@ test "the heaviest rain upsets the largest hull" {
 test "a crossing can end at the clock's last minute" {
   last = 1_000_000_000
   barge = Barge(largest_hull, loosest_limits, [], [], last - 2)
-  tides = [Tide { minute: 0, height_mm: -200_000 }, Tide { minute: last, height_mm: 200_000 }]
+  tides = [
+    Tide { minute: 0, height_mm: -200_000 },
+    Tide { minute: last - 60, height_mm: -200_000 },
+    Tide { minute: last, height_mm: 200_000 },
+  ]
   forecast = Forecast { tides, showers: [] }
   channel = Channel { depth_mm: 200_000, margin_mm: 200_000, minutes: 1 }
   expect barge.windows(channel, forecast, last - 1) == [Window { first: last - 2, last: last - 1 }]

@@ -80,7 +80,7 @@ pub fn downpour(from: Int, until: Int) -> Shower {
 
 // It moves 10 mm a minute, from low water at 0, 200 and 400 to high water at 100 and 300.
 pub const sample_tides: List<Tide> =
-  List.filled_by(5, at => Tide { minute: at * 100, height_mm: at % 2 * 1000 })
+  List.filled_by(9, at => Tide { minute: at * 50, height_mm: [0, 500, 1000, 500][at % 4] })
 
 // The empty barge needs 200 mm of tide to cross it.
 pub const sample_channel = Channel { depth_mm: 150, margin_mm: 100, minutes: 20 }

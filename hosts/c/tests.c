@@ -39,8 +39,10 @@ static const barge_Waste wastes[KINDS] = {
 
 // The empty barge needs 200 mm of tide to cross, and the tide moves 10 mm a minute.
 static const barge_Channel channel = {.depth_mm = 150, .margin_mm = 100, .minutes = 20};
-static const barge_Tide tides[] = {{.minute = 0}, {.minute = 100, .height_mm = 1000}, {.minute = 200}};
-static const barge_Forecast forecast = {.tides = {tides, 3}};
+static const barge_Tide tides[] = {
+    {.minute = 0}, {.minute = 50, .height_mm = 500}, {.minute = 100, .height_mm = 1000},
+    {.minute = 150, .height_mm = 500}, {.minute = 200}};
+static const barge_Forecast forecast = {.tides = {tides, 5}};
 
 static barge_BargeOrProblem make_barge(const barge_Hull *shape) {
   return barge_Barge_new(shape, &limits, (barge_BaySlice){bays, BAYS},
