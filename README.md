@@ -38,8 +38,9 @@ int main(void) {
   barge_Parcel parcel = {.bay = 0, .kind = 0, .kg = 92000};
   barge_Load load = {.parcels = {.data = &parcel, .size = 1}};
   barge_Channel channel = {.depth_mm = 400, .margin_mm = 300, .minutes = 20};
-  barge_Tide tides[] = {{.minute = 0, .height_mm = 0}, {.minute = 360, .height_mm = 900}};
-  barge_Forecast forecast = {.tides = {tides, 2}};
+  barge_Tide tides[7];
+  for (int hour = 0; hour < 7; hour++) tides[hour] = (barge_Tide){.minute = hour * 60, .height_mm = hour * 150};
+  barge_Forecast forecast = {.tides = {tides, 7}};
   barge_VisitOrProblem visit =
       barge_Barge_collect(&barge.ok, (barge_LoadSlice){&load, 1}, &channel, &forecast, 340);
   if (visit.kind != barge_VisitOrProblem_ok) return 1;
@@ -68,7 +69,7 @@ int main(void) {
 - **A number outside its range aborts the process,** unless the call is inside `barge_TRY`. Even then, don't use a barge that the call was to edit. So check what an operator types first.
 - **The answers only hold for bays with open drains.** Rain that the waste doesn't absorb is taken to run overboard at once, even from a walled bay. Water that pools there isn't counted, and can weigh tonnes.
 - Free a barge, a visit, a list or a message with its `barge_drop_` function. Use a barge from one thread at a time.
-- Give a tide reading every 10 minutes or so. The tide follows a straight line between readings, so with only highs and lows it would be too generous near low water.
+- Tide readings can be at most 60 minutes apart, from the present to the end of the last crossing that you ask about. A longer gap is a `tide_gap`, which names the reading after it. The tide follows a straight line between readings, so hourly readings of a 1 m tide can be about 16 mm too generous. Give them more often, or allow for that in `margin_mm`.
 - Loading takes no time on the barge's clock. To allow for it, advance to when loading will end, and then collect. The order of loading isn't checked for heaps that slump between one load and the next.
 
 ## The model
@@ -82,7 +83,7 @@ Each bay holds one level, evenly mixed heap. Waste slides to a touching bay when
 These hold for every call that returns, with an answer or a `Problem`. The numbers are those of the rules in NOTES.md.
 
 **Mistakes**
-- A call fails exactly when its input is bad, and then changes nothing. Bad input is bays that overlap or overhang, limits that the empty barge breaks, an unknown bay or kind, a minute in the past, a departure over 31 days ahead, a shower with its times swapped, or a tide table that's out of order or too short. Which `Problem` it gives is only tested.
+- A call fails exactly when its input is bad, and then changes nothing. Bad input is bays that overlap or overhang, limits that the empty barge breaks, an unknown bay or kind, a minute in the past, a departure over 31 days ahead, a shower with its times swapped, or a tide table that's out of order, too short, or has a gap of over an hour at a minute that's asked about (8). Which `Problem` it gives is only tested.
 - A new barge is empty and within its limits. No call changes its hull, limits, bays or kinds of waste.
 
 **Waste and rain**

@@ -2,7 +2,8 @@
 
 part of barge
 
-// The tides have to be in order, and to run from the present to the end of the last crossing.
+// The tides have to be in order, and to run from the present to the end of the last crossing, with
+// at most 60 minutes between readings in that time.
 pub data Forecast { tides: [Tide], showers: [Shower] }
 
 // A barge is `unfit` if it's expected to break a limit at any time before it would be across.

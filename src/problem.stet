@@ -1,7 +1,7 @@
 // Mistakes in what the caller supplied.
 
 import ./limits { Breach }
-import ./units { max_wait_minutes }
+import ./units { max_tide_gap_minutes, max_wait_minutes }
 
 // A call that fails with one of these has changed nothing.
 pub type Problem =
@@ -15,6 +15,7 @@ pub type Problem =
   | tide_out_of_order(Size)
   | no_tide_for(Int)
   | too_far_ahead
+  | tide_gap(Size)
 
 pub Problem is Shown {
   fn text(self) -> Text {
@@ -29,6 +30,8 @@ pub Problem is Shown {
       :tide_out_of_order(reading) => "tide reading {reading} isn't later than the one before it"
       :no_tide_for(minute) => "the tide table doesn't cover minute {minute}"
       :too_far_ahead => "a departure can't be more than {max_wait_minutes} minutes ahead"
+      :tide_gap(reading) =>
+        "tide reading {reading} is over {max_tide_gap_minutes} minutes after the one before it"
     }
   }
 }

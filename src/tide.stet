@@ -14,16 +14,19 @@ pub spec fn is_table_for(tides: [Tide], from: Int, until: Int) -> Bool {
     and every index in 1..tides.size { tides[index - 1].minute < tides[index].minute }
 }
 
-// No minute from one to the other has its tide guessed across more than an hour.
-pub spec fn is_hourly(tides: [Tide], from: Int, until: Int) -> Bool {
-  every minute in from..=until, at in 1..tides.size {
-    if tides[at - 1].minute < minute < tides[at].minute {
-      tides[at].minute - tides[at - 1].minute <= 60
-    }
+// The minute lies between two neighboring readings that are more than an hour apart.
+spec fn is_guessed(tides: [Tide], minute: Int) -> Bool {
+  any at in 1..tides.size {
+    tides[at - 1].minute < minute < tides[at].minute
+      and tides[at].minute - tides[at - 1].minute > 60
   }
 }
 
-// The tide is never guessed at, so the table has to cover every minute that's asked about.
+pub spec fn is_hourly(tides: [Tide], from: Int, until: Int) -> Bool {
+  every minute in from..=until { not is_guessed(tides, minute) }
+}
+
+// The table has to cover every minute that's asked about, with no gap that could hide a low water.
 pub fn check_tides(tides: [Tide], from: Int, until: Int) fails Problem {
   require from <= until
   claim succeeds == (is_table_for(tides, from, until) and is_hourly(tides, from, until))
@@ -34,6 +37,14 @@ pub fn check_tides(tides: [Tide], from: Int, until: Int) fails Problem {
 
   if tides.is_empty() or from < tides[0].minute { fail :no_tide_for(from) }
   if until > tides[tides.size - 1].minute { fail :no_tide_for(until) }
+
+  for index in 1..tides.size {
+    (before, after) = (tides[index - 1].minute, tides[index].minute)
+    if after - before > max_tide_gap_minutes and before < until and from < after {
+      prove is_guessed(tides, max(before + 1, from))
+      fail :tide_gap(index)
+    }
+  }
 }
 
 // The height never promises more water than the straight line between two readings has, and is less
