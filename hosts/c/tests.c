@@ -102,11 +102,38 @@ static void test_mistakes_are_problems(barge_Barge *barge) {
   CHECK(made.failed.kind == barge_Problem_bay_off_deck && made.failed.bay_off_deck == STARBOARD);
 }
 
-static void test_number_out_of_range_stops_the_call(void) {
-  barge_Hull weightless = hull;
-  weightless.empty_kg = 0;
-  CHECK(barge_TRY(NULL, make_barge(&weightless)) == barge_PANICKED);
-  CHECK(strstr(barge_stopped(), "isn't a valid") != NULL);
+static void test_mistyped_number_is_a_problem(barge_Barge *barge) {
+  barge_BreachOrNoneOrProblem answer = load(barge, MIDDLE, RUBBLE, -5);
+  CHECK(answer.kind == barge_BreachOrNoneOrProblem_failed);
+  CHECK(says(barge_Problem_message(&answer.failed), "kg of parcel 0 is out of range: -5"));
+
+  answer = load(barge, -1, RUBBLE, 5);
+  CHECK(answer.kind == barge_BreachOrNoneOrProblem_failed);
+  CHECK(says(barge_Problem_message(&answer.failed), "bay of parcel 0 is out of range: -1"));
+
+  barge_Channel instant = channel;
+  instant.minutes = 0;
+  barge_WindowListOrProblem windows = barge_Barge_windows(barge, &instant, &forecast, 180);
+  CHECK(windows.kind == barge_WindowListOrProblem_failed);
+  CHECK(says(barge_Problem_message(&windows.failed), "minutes of the channel is out of range: 0"));
+
+  barge_Hull flat = hull;
+  flat.beam_mm = 0;
+  barge_BargeOrProblem made = make_barge(&flat);
+  CHECK(made.kind == barge_BargeOrProblem_failed);
+  CHECK(says(barge_Problem_message(&made.failed), "beam_mm of the hull is out of range: 0"));
+
+  barge_Parcel good = {.bay = MIDDLE, .kind = RUBBLE, .kg = 1000};
+  barge_Parcel bad = {.bay = MIDDLE, .kind = RUBBLE, .kg = -5};
+  barge_Load loads[] = {{.parcels = {&good, 1, 0}}, {.parcels = {&bad, 1, 0}}};
+  barge_VisitOrProblem visit =
+      barge_Barge_collect(barge, (barge_LoadSlice){loads, 2}, &channel, &forecast, 180);
+  CHECK(visit.kind == barge_VisitOrProblem_failed);
+  CHECK(says(barge_Problem_message(&visit.failed), "kg of parcel 0 in load 1 is out of range: -5"));
+
+  CHECK(flotation(barge).deepest_mm == 250);
+  CHECK(is_taken(load(barge, MIDDLE, RUBBLE, 30660)));
+  CHECK(flotation(barge).deepest_mm == 350);
 }
 
 static void test_heaps_slump_and_soak_as_time_passes(barge_Barge *barge) {
@@ -169,7 +196,7 @@ int main(void) {
   run(test_load_changes_corners);
   run(test_refusal_has_a_reason);
   run(test_mistakes_are_problems);
-  test_number_out_of_range_stops_the_call();
+  run(test_mistyped_number_is_a_problem);
   run(test_heaps_slump_and_soak_as_time_passes);
   run(test_crossing_has_its_clearance);
   run(test_windows_are_a_list);
