@@ -9,6 +9,9 @@ compile() {
     -iquote dist/c "hosts/c/$1.c" dist/c/barge_rt.c dist/c/libbarge.a -pthread -lm -o "dist/$1"
 }
 
+compile ranges
+dist/ranges
+
 compile tests
 dist/tests
 
