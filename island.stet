@@ -29,7 +29,9 @@ export fn Barge.collect(
   forecast: Forecast,
   latest: Minute,
 ) -> Visit fails Problem {
-  claim succeeds == (@can_plan(channel, forecast, latest) and every load in loads { @knows(load) })
+  spec asked = Plan(channel, forecast, latest)
+
+  claim succeeds == (@can_plan(asked) and every load in loads { @knows(load) })
   claim @is_same_vessel(old self) and @now == old @now
   claim if fails or result.boarded.is_empty() { identical(self, old self) }
 
@@ -48,21 +50,18 @@ export fn Barge.collect(
 
   // No load strands the barge.
   claim if succeeds and not result.boarded.is_empty() {
-    @stays_within_limits()
-      and @can_leave(channel, forecast, latest)
-      and not result.windows.is_empty()
+    @stays_within_limits() and @can_leave(asked) and not result.windows.is_empty()
   }
 
   // The order can be followed: `offer` takes each load in turn, and ends with this very barge.
   claim if succeeds {
-    identical((old self).after_taking(loads, result.boarded, channel, forecast, latest), some(self))
+    identical((old self).after_taking(loads, result.boarded, asked), some(self))
   }
 
   // No load waits that could still be taken: `offer` would refuse each, for the reason given.
   claim if succeeds {
     every left in result.waiting {
-      left.load < loads.size
-        and @refusal_of(loads[left.load], channel, forecast, latest) == some(left.reason)
+      left.load < loads.size and @refusal_of(loads[left.load], asked) == some(left.reason)
     }
   }
 
@@ -70,7 +69,8 @@ export fn Barge.collect(
     result.balance == @balance() and result.windows == @windows(channel, forecast, latest)
   }
 
-  @check_departure(channel, forecast, latest)
+  plan = Plan(channel, forecast, latest)
+  @check_departure(plan)
   for load in loads { @check_parcels(load) }
 
   var loaded = self, boarded = List<Size>(), ashore = List.filled_by(loads.size, load => Size(load))
@@ -78,8 +78,8 @@ export fn Barge.collect(
   // A load that tilts the barge may fit once another balances it, so those that are refused are
   // offered again, until a whole round takes none.
   loop {
-    invariant boarded.is_empty() or loaded.can_leave(channel, forecast, latest)
-    invariant identical(@after_taking(loads, boarded, channel, forecast, latest), some(loaded))
+    invariant boarded.is_empty() or loaded.can_leave(plan)
+    invariant identical(@after_taking(loads, boarded, plan), some(loaded))
 
     var waiting = List<Waiting>()
     for turn, load in ashore {
@@ -90,15 +90,14 @@ export fn Barge.collect(
           == 1
       }
 
-      invariant boarded.is_empty() or loaded.can_leave(channel, forecast, latest)
-      invariant identical(@after_taking(loads, boarded, channel, forecast, latest), some(loaded))
+      invariant boarded.is_empty() or loaded.can_leave(plan)
+      invariant identical(@after_taking(loads, boarded, plan), some(loaded))
       invariant waiting.size <= turn
       invariant waiting.size < turn or every left in waiting {
-        left.load < loads.size
-          and loaded.refusal_of(loads[left.load], channel, forecast, latest) == some(left.reason)
+        left.load < loads.size and loaded.refusal_of(loads[left.load], plan) == some(left.reason)
       }
 
-      match loaded.offer(loads[load], channel, forecast, latest) {
+      match loaded.offer(loads[load], plan) {
         some(reason) => waiting.push(Waiting { load, reason })
         none => boarded.push(load)
       }
@@ -119,54 +118,33 @@ spec fn kg_boarded(loads: [Load], boarded: [Size], kind: Int) -> Int {
 }
 
 // It has a window, and stays within its limits until the latest crossing would end.
-spec fn Barge.can_leave(self, channel: Channel, forecast: Forecast, latest: Minute) -> Bool {
-  outlook = @outlook(forecast, latest + channel.minutes)
-  outlook.breach is none and not channel.windows(outlook.soundings, @now).is_empty()
+spec fn Barge.can_leave(self, plan: Plan) -> Bool {
+  outlook = @outlook(plan)
+  outlook.breach is none and not plan.channel.windows(outlook.soundings, @now).is_empty()
 }
 
-spec fn Barge.can_take(
-  self,
-  load: Load,
-  channel: Channel,
-  forecast: Forecast,
-  latest: Minute,
-) -> Bool {
+spec fn Barge.can_take(self, load: Load, plan: Plan) -> Bool {
   opaque
-  @can_carry(load) and @carrying(load).can_leave(channel, forecast, latest)
+  @can_carry(load) and @carrying(load).can_leave(plan)
 }
 
-spec fn Barge.is_reason(
-  self,
-  reason: Refusal,
-  load: Load,
-  channel: Channel,
-  forecast: Forecast,
-  latest: Minute,
-) -> Bool {
+spec fn Barge.is_reason(self, reason: Refusal, load: Load, plan: Plan) -> Bool {
   opaque
   match reason {
     :over_limit(breach) => @would_break(breach, load)
-    :over_limit_when_wet(breach) => @can_carry(load)
-      and @carrying(load).outlook(forecast, latest + channel.minutes).breach == some(breach)
+    :over_limit_when_wet(breach) =>
+      @can_carry(load) and @carrying(load).outlook(plan).breach == some(breach)
     :no_window => @can_carry(load)
-      and @carrying(load).outlook(forecast, latest + channel.minutes).breach is none
-      and not @carrying(load).can_leave(channel, forecast, latest)
+      and @carrying(load).outlook(plan).breach is none
+      and not @carrying(load).can_leave(plan)
   }
 }
 
 // Takes the load aboard and returns none, or returns why it has to wait.
-fn Barge.offer(
-  edit self,
-  load: Load,
-  channel: Channel,
-  forecast: Forecast,
-  latest: Minute,
-) -> Refusal? fails Problem {
+fn Barge.offer(edit self, load: Load, plan: Plan) -> Refusal? fails Problem {
   claim succeeds == (old self).knows(load)
   claim @is_same_vessel(old self) and @now == old @now
-  claim if succeeds {
-    (result is none) == (old self).can_take(load, channel, forecast, latest)
-  }
+  claim if succeeds { (result is none) == (old self).can_take(load, plan) }
 
   claim if succeeds and result is none {
     identical(self, (old self).carrying(load))
@@ -174,51 +152,36 @@ fn Barge.offer(
     identical(self, old self)
   }
 
-  claim if succeeds and result is some(reason) {
-    @is_reason(reason, load, channel, forecast, latest)
-  }
+  claim if succeeds and result is some(reason) { @is_reason(reason, load, plan) }
 
   var loaded = self
   if loaded.load(load) is some(breach) { return :over_limit(breach) }
 
-  outlook = loaded.outlook(forecast, latest + channel.minutes)
+  outlook = loaded.outlook(plan)
   if outlook.breach is some(breach) { return :over_limit_when_wet(breach) }
-  if channel.windows(outlook.soundings, loaded.now).is_empty() { return :no_window }
+  if plan.channel.windows(outlook.soundings, loaded.now).is_empty() { return :no_window }
 
   self = loaded
   none
 }
 
 // This is only for the claims of `collect`, since a claim can't call a method that edits.
-fn Barge.refusal_of(
-  self,
-  load: Load,
-  channel: Channel,
-  forecast: Forecast,
-  latest: Minute,
-) -> Refusal? {
+fn Barge.refusal_of(self, load: Load, plan: Plan) -> Refusal? {
   var next = copy self
-  next.offer(load, channel, forecast, latest) catch _ { none }
+  next.offer(load, plan) catch _ { none }
 }
 
 // So is this. It's the barge with the load aboard, if `offer` takes it.
-fn Barge.taking(self, load: Load, channel: Channel, forecast: Forecast, latest: Minute) -> Barge? {
+fn Barge.taking(self, load: Load, plan: Plan) -> Barge? {
   var next = self
-  refusal = next.offer(load, channel, forecast, latest) catch _ { return none }
+  refusal = next.offer(load, plan) catch _ { return none }
   if refusal is none { next } else { none }
 }
 
-spec fn Barge.after_taking(
-  self,
-  loads: [Load],
-  order: [Size],
-  channel: Channel,
-  forecast: Forecast,
-  latest: Minute,
-) -> Barge? {
+spec fn Barge.after_taking(self, loads: [Load], order: [Size], plan: Plan) -> Barge? {
   last = order.last() else return self
-  before = try @after_taking(loads, order[..order.size - 1], channel, forecast, latest)
-  before.taking(try loads.get(last), channel, forecast, latest)
+  before = try @after_taking(loads, order[..order.size - 1], plan)
+  before.taking(try loads.get(last), plan)
 }
 
 // The refusal in words, for the operator.

@@ -9,6 +9,16 @@ pub data Forecast { tides: [Tide], showers: [Shower] }
 // A barge is `unfit` if it's expected to break a limit at any time before it would be across.
 pub type Crossing = clear(Clearance) | too_shallow(Clearance) | unfit(Breach)
 
+// What a call that looks ahead asks about: crossing a channel, at any minute up to the latest.
+type Plan { channel: Channel, tides: List<Tide>, showers: List<Shower>, latest: Minute }
+
+fn Plan.new(channel: Channel, forecast: Forecast, latest: Minute) -> Plan {
+  Plan { channel, tides: forecast.tides, showers: forecast.showers, latest }
+}
+
+// The minute when the latest crossing ends.
+fn Plan.end(self) -> Int { @latest + @channel.minutes }
+
 // A sounding for each minute to come. They stop early at a breach.
 type Outlook { soundings: List<Sounding>, breach: Breach? }
 
@@ -16,30 +26,30 @@ type Outlook { soundings: List<Sounding>, breach: Breach? }
 // the rain until it's across.
 export fn Barge.crossing(self, channel: Channel, forecast: Forecast, departure: Minute) -> Crossing
     fails Problem {
-  claim succeeds == @can_plan(channel, forecast, departure)
+  spec asked = Plan(channel, forecast, departure)
+
+  claim succeeds == @can_plan(asked)
   claim if succeeds {
-    (result is :clear(_)) == channel.is_safe(
-      @outlook(forecast, departure + channel.minutes).soundings,
-      departure - @now,
-    )
+    (result is :clear(_)) == asked.channel.is_safe(@outlook(asked).soundings, departure - @now)
   }
 
   // It's unfit just when a breach lies ahead. Otherwise it goes by the water that's left over.
   claim if succeeds {
-    ahead = @outlook(forecast, departure + channel.minutes)
+    ahead = @outlook(asked)
     match result {
       :unfit(breach) => ahead.breach == some(breach)
       :clear(clearance) | :too_shallow(clearance) => ahead.breach is none
-        and channel.is_worst_of(clearance, ahead.soundings, departure - @now)
+        and asked.channel.is_worst_of(clearance, ahead.soundings, departure - @now)
         and (result is :too_shallow(_)) == (clearance.spare_mm < 0)
     }
   }
 
-  @check_departure(channel, forecast, departure)
-  outlook = @outlook(forecast, departure + channel.minutes)
+  plan = Plan(channel, forecast, departure)
+  @check_departure(plan)
+  outlook = @outlook(plan)
   if outlook.breach is some(breach) { return :unfit(breach) }
 
-  clearance = channel.clearance(outlook.soundings, departure - @now)
+  clearance = plan.channel.clearance(outlook.soundings, departure - @now)
     else panic("an outlook with no breach is complete")
   if clearance.is_enough() { :clear(clearance) } else { :too_shallow(clearance) }
 }
@@ -47,50 +57,53 @@ export fn Barge.crossing(self, channel: Channel, forecast: Forecast, departure: 
 // The times when the barge can leave, from now until the latest departure, in order.
 export fn Barge.windows(self, channel: Channel, forecast: Forecast, latest: Minute) -> List<Window>
     fails Problem {
-  claim succeeds == @can_plan(channel, forecast, latest)
+  spec asked = Plan(channel, forecast, latest)
+
+  claim succeeds == @can_plan(asked)
   claim if succeeds { are_in_order(result) }
 
   // The windows have every safe minute, and no other.
   claim if succeeds {
     every minute: Int {
-      covers(result, minute)
-        == channel.is_safe(@outlook(forecast, latest + channel.minutes).soundings, minute - @now)
+      covers(result, minute) == asked.channel.is_safe(@outlook(asked).soundings, minute - @now)
     }
   }
 
-  @check_departure(channel, forecast, latest)
-  channel.windows(@outlook(forecast, latest + channel.minutes).soundings, @now)
+  plan = Plan(channel, forecast, latest)
+  @check_departure(plan)
+  plan.channel.windows(@outlook(plan).soundings, @now)
 }
 
 // The departure is in the coming month, and the forecast is sound until its crossing ends.
-spec fn Barge.can_plan(self, channel: Channel, forecast: Forecast, departure: Minute) -> Bool {
-  @now <= departure <= @now + 31 * 24 * 60
-    and all_run_forward(forecast.showers)
-    and is_table_for(forecast.tides, @now, departure + channel.minutes)
-    and is_hourly(forecast.tides, @now, departure + channel.minutes)
+spec fn Barge.can_plan(self, plan: Plan) -> Bool {
+  @now <= plan.latest <= @now + 31 * 24 * 60
+    and all_run_forward(plan.showers)
+    and is_table_for(plan.tides, @now, plan.latest + plan.channel.minutes)
+    and is_hourly(plan.tides, @now, plan.latest + plan.channel.minutes)
 }
 
-fn Barge.check_departure(self, channel: Channel, forecast: Forecast, departure: Minute)
-    fails Problem {
-  claim succeeds == @can_plan(channel, forecast, departure)
+fn Barge.check_departure(self, plan: Plan) fails Problem {
+  claim succeeds == @can_plan(plan)
 
-  if departure < @now { fail :in_the_past }
-  if departure - @now > max_wait_minutes { fail :too_far_ahead }
-  check_showers(forecast.showers)
-  check_tides(forecast.tides, @now, departure + channel.minutes)
+  if plan.latest < @now { fail :in_the_past }
+  if plan.latest - @now > max_wait_minutes { fail :too_far_ahead }
+  check_showers(plan.showers)
+  check_tides(plan.tides, @now, plan.end())
 }
 
 // Runs a copy of the barge's deck forward, by the same ticks as `advance_to`.
-fn Barge.outlook(self, forecast: Forecast, until: Int) -> Outlook {
-  require @now <= until
-  claim result.soundings.size <= until - @now + 1
-  claim (result.breach is none) == (result.soundings.size == until - @now + 1)
+fn Barge.outlook(self, plan: Plan) -> Outlook {
+  spec minutes = plan.latest + plan.channel.minutes - @now + 1
+
+  require @now <= plan.latest
+  claim result.soundings.size <= minutes
+  claim (result.breach is none) == (result.soundings.size == minutes)
   claim every wait, sounding in result.soundings {
-    sounding.tide_mm == tide_mm(forecast.tides, @now + wait)
+    sounding.tide_mm == tide_mm(plan.tides, @now + wait)
   }
 
   claim every wait, sounding in result.soundings {
-    @after(wait, forecast.showers) is some(future)
+    @after(wait, plan.showers) is some(future)
       and future.breach() is none
       and future.balance() is :afloat(float)
       and sounding.deepest_mm == float.deepest_mm
@@ -98,8 +111,7 @@ fn Barge.outlook(self, forecast: Forecast, until: Int) -> Outlook {
 
   // It only stops early at a breach that would really happen.
   claim if result.breach is not none {
-    @after(result.soundings.size, forecast.showers) is some(future)
-      and future.breach() == result.breach
+    @after(result.soundings.size, plan.showers) is some(future) and future.breach() == result.breach
   }
 
   var future = copy self, soundings = List<Sounding>(), deepest_mm = 0
@@ -108,7 +120,7 @@ fn Barge.outlook(self, forecast: Forecast, until: Int) -> Outlook {
   // long wait, and for those minutes only the tide has to be worked out.
   var is_still = false
   loop {
-    invariant identical(@after(soundings.size, forecast.showers), some(future))
+    invariant identical(@after(soundings.size, plan.showers), some(future))
     invariant if is_still {
       identical(future.deck.ticked(0), some(future.deck))
         and future.breach() is none
@@ -123,10 +135,10 @@ fn Barge.outlook(self, forecast: Forecast, until: Int) -> Outlook {
     }
 
     minute = @now + soundings.size
-    soundings.push(Sounding { deepest_mm, tide_mm: tide_mm(forecast.tides, minute) })
-    if minute == until { return Outlook { soundings, breach: none } }
+    soundings.push(Sounding { deepest_mm, tide_mm: tide_mm(plan.tides, minute) })
+    if minute == plan.end() { return Outlook { soundings, breach: none } }
 
-    rain = rain_during(forecast.showers, minute)
+    rain = rain_during(plan.showers, minute)
     if rain > 0 or not is_still { is_still = not future.deck.tick(rain) }
   }
 }
