@@ -3,7 +3,6 @@
 ## Open questions
 - **Should runny waste slide with the deck's tilt, and walled bays hold rain?** Neither happens, and both make the barge seem safer. Sludge that stands at 10 mm/m stays level on a deck that's tilted 25. Three hours' downpour in a walled bay is 9 tonnes that aren't counted. A heap at an open edge never spills either.
 - **Which rain should keep a load ashore?** It's all the rain until the latest crossing would end, and none after. So a load can wait for a storm that the barge could have left ahead of, and with an earlier deadline the same load is taken, though that storm will tilt it too far at sea.
-- **Should a number outside its range come back as a `Problem`?** It aborts the tool, unless the call is in `barge_TRY`. That includes bay -1, and last night's tide reading at minute -10 on a clock that counts from midnight.
 
 ## Rules that must always hold
 1. No waste appears or vanishes. Shifting heaps and rain leave each kind exactly as it was, to the kilogram.
@@ -14,6 +13,7 @@
 6. Every load on the jetty either comes aboard or is listed as waiting, and none is taken that would strand us there.
 7. Waste holds no more rain than it can absorb.
 8. No crossing is judged on a tide guessed across more than an hour.
+9. No number that the operator types stops the tool, and a call that fails changes nothing.
 
 ## Other rules
 - The deck-height limit is two limits, each with its own number in `Limits`: the deck's height above the water, and a heap's height above the deck.

@@ -66,7 +66,8 @@ int main(void) {
 
 - dist/c/barge.h documents each field, with its unit and range. Slopes are in millimeters per meter, so 35 is about 2°.
 - A mistake such as an unknown bay or a short tide table comes back as a `Problem`, and changes nothing. A `Problem`, a `Breach` and a `Refusal` each have a `_message` function.
-- **A number outside its range aborts the process,** unless the call is inside `barge_TRY`. Even then, don't use a barge that the call was to edit. So check what an operator types first.
+- So does a number outside its range, as `out_of_range`, which comes before any other `Problem`. Its message reads like "kg of parcel 0 in load 1 is out of range: -5". Positions count from 0.
+- The minutes of tide readings and showers may be negative, as last night's are on a clock that counts from midnight.
 - **The answers only hold for bays with open drains.** Rain that the waste doesn't absorb is taken to run overboard at once, even from a walled bay. Water that pools there isn't counted, and can weigh tonnes.
 - Free a barge, a visit, a list or a message with its `barge_drop_` function. Use a barge from one thread at a time.
 - Tide readings can be at most 60 minutes apart, from the present to the end of the last crossing that you ask about. A longer gap is a `tide_gap`, which names the reading after it. The tide follows a straight line between readings, so hourly readings of a 1 m tide can be about 16 mm too generous. Give them more often, or allow for that in `margin_mm`.
@@ -83,7 +84,7 @@ Each bay holds one level, evenly mixed heap. Waste slides to a touching bay when
 These hold for every call that returns, with an answer or a `Problem`. The numbers are those of the rules in NOTES.md.
 
 **Mistakes**
-- A call fails exactly when its input is bad, and then changes nothing. Bad input is bays that overlap or overhang, limits that the empty barge breaks, an unknown bay or kind, a minute in the past, a departure over 31 days ahead, a shower with its times swapped, or a tide table that's out of order, too short, or has a gap of over an hour at a minute that's asked about (8). Which `Problem` it gives is only tested.
+- A call fails exactly when its input is bad, and then changes nothing (9). Bad input is a number out of range, bays that overlap or overhang, limits that the empty barge breaks, an unknown bay or kind, a minute in the past, a departure over 31 days ahead, a shower with its times swapped, or a tide table that's out of order, too short, or has a gap of over an hour at a minute that's asked about (8). Which `Problem` it gives is only tested.
 - A new barge is empty and within its limits. No call changes its hull, limits, bays or kinds of waste.
 
 **Waste and rain**
@@ -114,8 +115,9 @@ These hold for every call that returns, with an answer or a `Problem`. The numbe
 - Which bays are neighbors, and how much waste and water slides between them. Each tick's kilograms are compared with a plain model, on staggered and walled bays.
 - That slumping comes to rest, whatever order the bays are listed in, and no steeper than any mixture can stand, but for a few kilograms. No call is proved to end.
 - That looking ahead spends little time on minutes when nothing happens on deck.
+- That a number out of range comes back to C as a `Problem`, before any other, and that the header gives its true range. Every number of every call is tried at each end of its range, and beyond.
 - The words of each message, `minute`, and the C interface, which is run with checks for leaks and bad memory use.
 
 ## What's checked at run time
 
-The ranges of a caller's numbers, overflow and indexes. A failed check stops the call, and the proofs don't rule that out. They're tested at the ends of the ranges.
+Overflow, indexes and a few of the library's own assumptions. A failed check would abort the process, unless the call is inside `barge_TRY`. The ranges are chosen so that no input makes one fail, but that's only tested, at their ends.

@@ -4,11 +4,14 @@ part island, loading, passage
 
 import ./src/bay { Bay, are_laid_out }
 import ./src/channel { Channel, Clearance, Sounding, Window, are_in_order, covers }
-import ./src/deck { Deck, Parcel, kg_in }
+import ./src/deck { Deck, Load, kg_in }
 import ./src/heap { Waste }
 import ./src/hull { Balance, Hull, Weight }
+import ./src/input {
+  checked_bays, checked_loads, checked_minute, checked_showers, checked_tides, checked_wastes,
+}
 import ./src/limits { Breach, Limits }
-import ./src/problem { Problem }
+import ./src/problem { Field, Problem }
 import ./src/rain { Shower, all_run_forward, check_showers, rain_during }
 import ./src/tide { Tide, check_tides, is_hourly, is_table_for, tide_mm }
 import ./src/units { Minute, max_wait_minutes }
@@ -25,23 +28,45 @@ pub data HeapReport {
 }
 
 // Makes an empty barge. From here on, a bay or a kind of waste is named by its position in its
-// list.
-export fn Barge.new(hull: Hull, limits: Limits, bays: [Bay], wastes: [Waste], now: Minute) -> Barge
-    fails Problem {
-  // It only fails if the bays are badly laid out, or the hull is outside the limits with no load.
+// list. `now` is from 0 to 1,000,000,000.
+export fn Barge.new(
+  hull: input.Hull,
+  limits: input.Limits,
+  bays: [input.Bay],
+  wastes: [input.Waste],
+  now: Int,
+) -> Barge fails Problem {
+  // It only fails if a number is out of range, the bays are badly laid out, or the hull is outside
+  // the limits with no load.
   claim succeeds
-    == (are_laid_out(bays, hull)
-      and limits.hull_breach(hull.balance(Weight.at(0, 0, 0, 0))) is none)
+    == (hull.checked() returns shape
+      and limits.checked() returns allowed
+      and checked_bays(bays) returns layout
+      and checked_wastes(wastes) succeeds
+      and checked_minute(:now, now) succeeds
+      and are_laid_out(layout, shape)
+      and allowed.hull_breach(shape.balance(Weight.at(0, 0, 0, 0))) is none)
   claim if succeeds {
-    result.hull == hull
-      and result.limits == limits
+    result.hull == hull.checked()
+      and result.limits == limits.checked()
       and result.now == now
-      and result.deck.bays == bays
-      and result.deck.wastes == wastes
+      and result.deck.bays == checked_bays(bays)
+      and result.deck.wastes == checked_wastes(wastes)
       and result.deck.is_bare()
       and result.is_within_limits()
   }
 
+  Barge.empty(
+    hull.checked(),
+    limits.checked(),
+    checked_bays(bays),
+    checked_wastes(wastes),
+    checked_minute(:now, now),
+  )
+}
+
+fn Barge.empty(hull: Hull, limits: Limits, bays: [Bay], wastes: [Waste], now: Minute) -> Barge
+    fails Problem {
   for index, bay in bays {
     invariant are_laid_out(bays[..index], hull)
 
@@ -113,28 +138,34 @@ export fn Barge.breach(self) -> Breach? {
 export fn Barge.minute(self) -> Minute { @now }
 
 // Runs one tick for each minute until the given one. Rain can't be refused, so it may leave the
-// barge outside its limits, and `breach` then says so.
-export fn Barge.advance_to(edit self, minute: Minute, showers: [Shower]) fails Problem {
+// barge outside its limits, and `breach` then says so. `minute` is from 0 to 1,000,000,000.
+export fn Barge.advance_to(edit self, minute: Int, showers: [input.Shower]) fails Problem {
   // No waste appears or vanishes.
   claim every kind: Size { @deck.kg_of(kind) == (old @deck).kg_of(kind) }
-  claim fails == (minute < old @now or showers.any(shower => shower.until < shower.from))
+  claim fails
+    == (checked_minute(:minute, minute) fails
+      or checked_showers(showers) fails
+      or minute < old @now
+      or showers.any(shower => shower.until < shower.from))
   claim if fails { identical(self, old self) } else { @now == minute }
   claim @is_same_vessel(old self)
 
   // It lives through just the ticks that looking ahead foresees.
   claim if succeeds {
-    identical((old @deck).after(old @now, minute - old @now, showers), some(@deck))
+    identical((old @deck).after(old @now, minute - old @now, checked_showers(showers)), some(@deck))
   }
 
-  if minute < @now { fail :in_the_past }
-  check_showers(showers)
+  until = checked_minute(:minute, minute)
+  rain = checked_showers(showers)
+  if until < @now { fail :in_the_past }
+  check_showers(rain)
 
   // The hull needs no step of its own, since its balance is always worked out from the deck.
-  while @now < minute {
+  while @now < until {
     invariant @now >= old @now
-      and identical((old @deck).after(old @now, @now - old @now, showers), some(@deck))
+      and identical((old @deck).after(old @now, @now - old @now, rain), some(@deck))
 
-    _ = @deck.tick(rain_during(showers, @now))
+    _ = @deck.tick(rain_during(rain, @now))
     @now += 1
   }
 }

@@ -22,29 +22,35 @@ pub data Visit {
 
 // Takes each of an island's loads that keeps the barge within its limits, and leaves it a window to
 // cross the next channel by the latest departure. Earlier loads in the list get the first chance.
+// `latest` is from 0 to 1,000,000,000.
 export fn Barge.collect(
   edit self,
-  loads: [Load],
-  channel: Channel,
-  forecast: Forecast,
-  latest: Minute,
+  loads: [input.Load],
+  channel: input.Channel,
+  forecast: input.Forecast,
+  latest: Int,
 ) -> Visit fails Problem {
-  spec asked = Plan(channel, forecast, latest)
+  spec jetty = checked_loads(loads)
+  spec asked = Plan(channel, forecast, :latest, latest)
 
-  claim succeeds == (@can_plan(asked) and every load in loads { @knows(load) })
+  claim succeeds
+    == (checked_loads(loads) succeeds
+      and Plan(channel, forecast, :latest, latest) succeeds
+      and @can_plan(asked)
+      and every load in jetty { @knows(load) })
   claim @is_same_vessel(old self) and @now == old @now
   claim if fails or result.boarded.is_empty() { identical(self, old self) }
 
   // Each load is either aboard or waiting, and the deck gains just what's said to be aboard.
   claim if succeeds {
-    every load in 0..loads.size {
+    every load in 0..jetty.size {
       result.boarded.count_of(load) + result.waiting.count(each => each.load == load) == 1
     }
   }
 
   claim if succeeds {
     every kind: Size {
-      @deck.kg_of(kind) == (old @deck).kg_of(kind) + kg_boarded(loads, result.boarded, kind)
+      @deck.kg_of(kind) == (old @deck).kg_of(kind) + kg_boarded(jetty, result.boarded, kind)
     }
   }
 
@@ -55,13 +61,13 @@ export fn Barge.collect(
 
   // The order can be followed: `offer` takes each load in turn, and ends with this very barge.
   claim if succeeds {
-    identical((old self).after_taking(loads, result.boarded, asked), some(self))
+    identical((old self).after_taking(jetty, result.boarded, asked), some(self))
   }
 
   // No load waits that could still be taken: `offer` would refuse each, for the reason given.
   claim if succeeds {
     every left in result.waiting {
-      left.load < loads.size and @refusal_of(loads[left.load], asked) == some(left.reason)
+      left.load < jetty.size and @refusal_of(jetty[left.load], asked) == some(left.reason)
     }
   }
 
@@ -69,21 +75,24 @@ export fn Barge.collect(
     result.balance == @balance() and result.windows == @windows(channel, forecast, latest)
   }
 
-  plan = Plan(channel, forecast, latest)
+  offered = checked_loads(loads)
+  plan = Plan(channel, forecast, :latest, latest)
   @check_departure(plan)
-  for load in loads { @check_parcels(load) }
+  for load in offered { @check_parcels(load) }
 
-  var loaded = self, boarded = List<Size>(), ashore = List.filled_by(loads.size, load => Size(load))
+  var loaded = self
+  var boarded = List<Size>()
+  var ashore = List.filled_by(offered.size, load => Size(load))
 
   // A load that tilts the barge may fit once another balances it, so those that are refused are
   // offered again, until a whole round takes none.
   loop {
     invariant boarded.is_empty() or loaded.can_leave(plan)
-    invariant identical(@after_taking(loads, boarded, plan), some(loaded))
+    invariant identical(@after_taking(offered, boarded, plan), some(loaded))
 
     var waiting = List<Waiting>()
     for turn, load in ashore {
-      invariant every each in 0..loads.size {
+      invariant every each in 0..offered.size {
         boarded.count_of(each)
             + waiting.count(left => left.load == each)
             + ashore[turn..].count_of(each)
@@ -91,13 +100,14 @@ export fn Barge.collect(
       }
 
       invariant boarded.is_empty() or loaded.can_leave(plan)
-      invariant identical(@after_taking(loads, boarded, plan), some(loaded))
+      invariant identical(@after_taking(offered, boarded, plan), some(loaded))
       invariant waiting.size <= turn
       invariant waiting.size < turn or every left in waiting {
-        left.load < loads.size and loaded.refusal_of(loads[left.load], plan) == some(left.reason)
+        left.load < offered.size
+          and loaded.refusal_of(offered[left.load], plan) == some(left.reason)
       }
 
-      match loaded.offer(loads[load], plan) {
+      match loaded.offer(offered[load], plan) {
         some(reason) => waiting.push(Waiting { load, reason })
         none => boarded.push(load)
       }
@@ -155,7 +165,7 @@ fn Barge.offer(edit self, load: Load, plan: Plan) -> Refusal? fails Problem {
   claim if succeeds and result is some(reason) { @is_reason(reason, load, plan) }
 
   var loaded = self
-  if loaded.load(load) is some(breach) { return :over_limit(breach) }
+  if loaded.board(load) is some(breach) { return :over_limit(breach) }
 
   outlook = loaded.outlook(plan)
   if outlook.breach is some(breach) { return :over_limit_when_wet(breach) }

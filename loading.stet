@@ -2,30 +2,33 @@
 
 part of barge
 
-// Parcels that come aboard together or not at all.
-pub data Load { parcels: List<Parcel> }
-
 // Takes a load aboard and returns none, or refuses it and returns the limit that it would break,
 // as it lands or while it slumps.
-export fn Barge.load(edit self, load: Load) -> Breach? fails Problem {
-  claim succeeds == @knows(load)
+export fn Barge.load(edit self, load: input.Load) -> Breach? fails Problem {
+  spec offered = load.checked(none)
+
+  claim succeeds == (load.checked(none) succeeds and @knows(offered))
   claim @is_same_vessel(old self) and @now == old @now
 
   // A load comes aboard whole and within the limits, or nothing changes.
   claim if succeeds and result is none {
     @is_within_limits() and every kind: Size {
-      @deck.kg_of(kind) == (old @deck).kg_of(kind) + kg_in(load.parcels, kind)
+      @deck.kg_of(kind) == (old @deck).kg_of(kind) + kg_in(offered.parcels, kind)
     }
   } else {
     identical(self, old self)
   }
 
   // It's taken exactly when the barge would stay within them for as long as it slumps.
-  claim if succeeds { (result is none) == (old self).can_carry(load) }
+  claim if succeeds { (result is none) == (old self).can_carry(offered) }
   claim if succeeds and result is none { @stays_within_limits() }
-  claim if succeeds and result is none { identical(self, (old self).carrying(load)) }
-  claim if succeeds and result is some(breach) { @would_break(breach, load) }
+  claim if succeeds and result is none { identical(self, (old self).carrying(offered)) }
+  claim if succeeds and result is some(breach) { @would_break(breach, offered) }
 
+  @board(load.checked(none))
+}
+
+fn Barge.board(edit self, load: Load) -> Breach? fails Problem {
   @check_parcels(load)
 
   // This comes first so that no number of parcels can overflow a heap's measurements.

@@ -2,18 +2,21 @@
 
 part of barge
 
-// The tides have to be in order, and to run from the present to the end of the last crossing, with
-// at most 60 minutes between readings in that time.
-pub data Forecast { tides: [Tide], showers: [Shower] }
-
 // A barge is `unfit` if it's expected to break a limit at any time before it would be across.
 pub type Crossing = clear(Clearance) | too_shallow(Clearance) | unfit(Breach)
 
 // What a call that looks ahead asks about: crossing a channel, at any minute up to the latest.
 type Plan { channel: Channel, tides: List<Tide>, showers: List<Shower>, latest: Minute }
 
-fn Plan.new(channel: Channel, forecast: Forecast, latest: Minute) -> Plan {
-  Plan { channel, tides: forecast.tides, showers: forecast.showers, latest }
+// `name` is what the caller knows the minute as.
+fn Plan.new(channel: input.Channel, forecast: input.Forecast, name: Field, latest: Int) -> Plan
+    fails Problem {
+  Plan {
+    channel: channel.checked(),
+    tides: checked_tides(forecast.tides),
+    showers: checked_showers(forecast.showers),
+    latest: checked_minute(name, latest),
+  }
 }
 
 // The minute when the latest crossing ends.
@@ -23,12 +26,16 @@ fn Plan.end(self) -> Int { @latest + @channel.minutes }
 type Outlook { soundings: List<Sounding>, breach: Breach? }
 
 // Says whether the barge can cross if it leaves at the given minute, allowing for the slumping and
-// the rain until it's across.
-export fn Barge.crossing(self, channel: Channel, forecast: Forecast, departure: Minute) -> Crossing
-    fails Problem {
-  spec asked = Plan(channel, forecast, departure)
+// the rain until it's across. `departure` is from 0 to 1,000,000,000.
+export fn Barge.crossing(
+  self,
+  channel: input.Channel,
+  forecast: input.Forecast,
+  departure: Int,
+) -> Crossing fails Problem {
+  spec asked = Plan(channel, forecast, :departure, departure)
 
-  claim succeeds == @can_plan(asked)
+  claim succeeds == (Plan(channel, forecast, :departure, departure) succeeds and @can_plan(asked))
   claim if succeeds {
     (result is :clear(_)) == asked.channel.is_safe(@outlook(asked).soundings, departure - @now)
   }
@@ -44,7 +51,7 @@ export fn Barge.crossing(self, channel: Channel, forecast: Forecast, departure: 
     }
   }
 
-  plan = Plan(channel, forecast, departure)
+  plan = Plan(channel, forecast, :departure, departure)
   @check_departure(plan)
   outlook = @outlook(plan)
   if outlook.breach is some(breach) { return :unfit(breach) }
@@ -55,11 +62,16 @@ export fn Barge.crossing(self, channel: Channel, forecast: Forecast, departure: 
 }
 
 // The times when the barge can leave, from now until the latest departure, in order.
-export fn Barge.windows(self, channel: Channel, forecast: Forecast, latest: Minute) -> List<Window>
-    fails Problem {
-  spec asked = Plan(channel, forecast, latest)
+// `latest` is from 0 to 1,000,000,000.
+export fn Barge.windows(
+  self,
+  channel: input.Channel,
+  forecast: input.Forecast,
+  latest: Int,
+) -> List<Window> fails Problem {
+  spec asked = Plan(channel, forecast, :latest, latest)
 
-  claim succeeds == @can_plan(asked)
+  claim succeeds == (Plan(channel, forecast, :latest, latest) succeeds and @can_plan(asked))
   claim if succeeds { are_in_order(result) }
 
   // The windows have every safe minute, and no other.
@@ -69,7 +81,7 @@ export fn Barge.windows(self, channel: Channel, forecast: Forecast, latest: Minu
     }
   }
 
-  plan = Plan(channel, forecast, latest)
+  plan = Plan(channel, forecast, :latest, latest)
   @check_departure(plan)
   plan.channel.windows(@outlook(plan).soundings, @now)
 }

@@ -3,14 +3,13 @@
 import ./hull { Hull }
 import ./units { Distance, Length, microns_per_mm }
 
-// A rectangle of deck that holds one heap. Its place is that of its aft port corner.
+// An `input.Bay` whose numbers are in range.
 pub data Bay {
   from_stern_mm: Distance,
   from_port_mm: Distance,
   length_mm: Length,
   width_mm: Length,
-  // The height of the wall around it, or 0. Waste only slides out over the top.
-  wall_mm: Distance = 0,
+  wall_mm: Distance,
 }
 
 // Every bay is on the deck, and is wholly aft, forward, to port or to starboard of each other one.

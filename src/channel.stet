@@ -4,14 +4,8 @@ import ./units { Distance, Minute, Offset }
 
 pub type CrossingTime = Int where 1 <= it <= 1440
 
-pub data Channel {
-  // The depth below chart datum at its shallowest. It's negative if the channel dries.
-  depth_mm: Offset,
-  // The water that has to be left under the deepest corner, for swell and for errors in the chart.
-  margin_mm: Distance,
-  // The time from leaving the jetty to being clear of the reef.
-  minutes: CrossingTime,
-}
+// An `input.Channel` whose numbers are in range.
+pub data Channel { depth_mm: Offset, margin_mm: Distance, minutes: CrossingTime }
 
 // The worst of a crossing. Its deepest corner and lowest tide needn't come at the same minute.
 pub data Clearance {

@@ -6,9 +6,10 @@ import ./hull { Hull, Weight }
 import ./rain { Shower, fallen_g, grams_per_minute, rate_at }
 import ./units { Kilograms, microns_per_mm, mm3_per_ml, mm_per_meter }
 
-// Some waste of one kind, for one bay. Both are positions in the lists that the barge was made
-// with.
+// An `input.Parcel` whose numbers are in range.
 pub data Parcel { bay: Size, kind: Size, kg: Kilograms }
+
+pub data Load { parcels: List<Parcel> }
 
 pub type Deck {
   pub readonly wastes: List<Waste>,

@@ -5,15 +5,8 @@ import ./units { Kilograms, Slope, grams_per_kg }
 pub type Bulk = Int where 1 <= it <= 100_000
 pub type Absorbency = Int where 0 <= it <= 10_000
 
-// One kind of waste.
-pub data Waste {
-  // The room that it takes, which is also its milliliters per kilogram.
-  liters_per_tonne: Bulk,
-  // The steepest slope that it stands at without sliding.
-  repose_mm_per_m: Slope,
-  // The grams of rain that each kilogram of it can soak up.
-  absorbs_g_per_kg: Absorbency,
-}
+// An `input.Waste` whose numbers are in range.
+pub data Waste { liters_per_tonne: Bulk, repose_mm_per_m: Slope, absorbs_g_per_kg: Absorbency }
 
 // It has the kilograms of each kind, in the order of the barge's list of wastes. The rain that it
 // has soaked up is counted apart from those.

@@ -11,15 +11,13 @@ import ./units {
 pub type Span = Int where 1000 <= it <= 200_000
 pub type HullWeight = Kilograms where it >= 1
 
+// An `input.Hull` whose numbers are in range.
 pub data Hull {
   length_mm: Span,
   beam_mm: Span,
-  // From the bottom to the deck.
   side_mm: Length,
   empty_kg: HullWeight,
-  // How far forward of amidships the empty barge's center of gravity is. It's on the centerline.
   center_forward_mm: Offset,
-  // How far above the bottom that center is.
   center_height_mm: Distance,
 }
 

@@ -3,11 +3,10 @@
 import ./hull { Balance, Upset }
 import ./units { Distance, Length, Slope }
 
+// An `input.Limits` whose numbers are in range.
 pub data Limits {
   max_tilt_mm_per_m: Slope,
-  // The least height above the water for any corner of the deck.
   min_deck_height_mm: Distance,
-  // The greatest height above the deck for any heap.
   max_heap_height_mm: Length,
 }
 

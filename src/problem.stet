@@ -16,6 +16,76 @@ pub type Problem =
   | no_tide_for(Int)
   | too_far_ahead
   | tide_gap(Size)
+  | out_of_range(BadNumber)
+
+pub data BadNumber { field: Field, place: Place, value: Int }
+
+// The name of a field, or of a call's own argument. It isn't a Text, so that C never has to free a
+// `Problem`.
+pub type Field =
+  | length_mm
+  | beam_mm
+  | side_mm
+  | empty_kg
+  | center_forward_mm
+  | center_height_mm
+  | max_tilt_mm_per_m
+  | min_deck_height_mm
+  | max_heap_height_mm
+  | from_stern_mm
+  | from_port_mm
+  | width_mm
+  | wall_mm
+  | liters_per_tonne
+  | repose_mm_per_m
+  | absorbs_g_per_kg
+  | bay
+  | kind
+  | kg
+  | depth_mm
+  | margin_mm
+  | minutes
+  | minute
+  | height_mm
+  | from
+  | until
+  | microns_per_hour
+  | now
+  | departure
+  | latest
+
+// What a number is part of, with its position if that's in a list. A parcel's second position is
+// that of its load, if the call took a list of loads.
+pub type Place =
+  | argument
+  | hull
+  | limits
+  | bay(Size)
+  | waste(Size)
+  | parcel(Size, Size?)
+  | channel
+  | tide(Size)
+  | shower(Size)
+
+pub fn Place.bad(self, field: Field, value: Int) -> Problem {
+  :out_of_range(BadNumber { field, place: self, value })
+}
+
+fn BadNumber.label(self) -> Text {
+  field = @field.name
+  match @place {
+    :argument => field
+    :hull => "{field} of the hull"
+    :limits => "{field} of the limits"
+    :bay(bay) => "{field} of bay {bay}"
+    :waste(kind) => "{field} of waste {kind}"
+    :parcel(parcel, none) => "{field} of parcel {parcel}"
+    :parcel(parcel, some(load)) => "{field} of parcel {parcel} in load {load}"
+    :channel => "{field} of the channel"
+    :tide(reading) => "{field} of tide reading {reading}"
+    :shower(shower) => "{field} of shower {shower}"
+  }
+}
 
 pub Problem is Shown {
   fn text(self) -> Text {
@@ -32,6 +102,7 @@ pub Problem is Shown {
       :too_far_ahead => "a departure can't be more than {max_wait_minutes} minutes ahead"
       :tide_gap(reading) =>
         "tide reading {reading} is over {max_tide_gap_minutes} minutes after the one before it"
+      :out_of_range(number) => "{number.label()} is out of range: {number.value}"
     }
   }
 }

@@ -1,13 +1,13 @@
 // The rain that the caller expects, or has seen.
 
 import ./problem { Problem }
-import ./units { Minute, divide_outward }
+import ./units { ForecastMinute, divide_outward }
 
 // A tropical downpour of 50 mm an hour is 50,000.
 pub type RainRate = Int where 0 <= it <= 10_000_000
 
-// Steady rain from the start of one minute to the start of another. Showers that overlap add up.
-pub data Shower { from: Minute, until: Minute, microns_per_hour: RainRate }
+// An `input.Shower` whose numbers are in range.
+pub data Shower { from: ForecastMinute, until: ForecastMinute, microns_per_hour: RainRate }
 
 pub spec fn all_run_forward(showers: [Shower]) -> Bool {
   every shower in showers { shower.from <= shower.until }

@@ -1,10 +1,10 @@
 // The height of the tide at any minute, from the caller's table.
 
 import ./problem { Problem }
-import ./units { Minute, Offset, max_tide_gap_minutes }
+import ./units { ForecastMinute, Offset, max_tide_gap_minutes }
 
-// The sea's height above chart datum. Between two readings it follows a straight line.
-pub data Tide { minute: Minute, height_mm: Offset }
+// An `input.Tide` whose numbers are in range.
+pub data Tide { minute: ForecastMinute, height_mm: Offset }
 
 // The readings are in order, and run from one minute to the other, or further.
 pub spec fn is_table_for(tides: [Tide], from: Int, until: Int) -> Bool {

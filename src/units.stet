@@ -12,6 +12,9 @@ pub type Slope = Int where 1 <= it <= 100_000
 // A time on the caller's clock. It may count from midnight, or from 1970.
 pub type Minute = Int where 0 <= it <= 1_000_000_000
 
+// The time of a tide reading or a shower. Last night's are negative, counting from midnight.
+pub type ForecastMinute = Int where -1_000_000_000 <= it <= 1_000_000_000
+
 // How far ahead a departure can be planned, which is a month. Each minute of it is held in memory.
 export const max_wait_minutes = 44_640
 

@@ -10,7 +10,7 @@ compile() {
 }
 
 compile ranges
-dist/ranges
+tr -d , < dist/c/barge.h | dist/ranges
 
 compile tests
 dist/tests

@@ -1,6 +1,5 @@
-import /barge { Forecast }
-import /src/channel { Channel, Clearance, Window }
-import /src/tide { Tide }
+import /src/channel { Clearance, Window }
+import /src/input { Channel, Forecast, Tide }
 import ./samples {
   BayIndex, Kind, downpour, empty_barge, flotation, in_every_bay, middle, one_parcel, paper,
   port_side, rubble, sample_channel, sample_tides,

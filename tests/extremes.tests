@@ -1,15 +1,11 @@
 // The ends of the ranges, where the arithmetic is nearest to overflow.
 
-import /barge { Barge, Forecast, Load }
-import /src/bay { Bay }
-import /src/channel { Channel, Window }
-import /src/deck { Parcel }
-import /src/heap { Waste }
-import /src/hull { Hull }
-import /src/limits { Limits }
-import /src/rain { RainRate, Shower }
-import /src/tide { Tide }
-import /src/units { Kilograms }
+import /barge { Barge }
+import /src/channel { Window }
+import /src/heap { Absorbency, Bulk }
+import /src/input { Bay, Channel, Forecast, Hull, Limits, Load, Parcel, Shower, Tide, Waste }
+import /src/rain { RainRate }
+import /src/units { Kilograms, Slope }
 import ./samples { empty_barge, heights, one_parcel, sample_bays, sludge }
 
 const largest_hull = Hull {
@@ -76,10 +72,14 @@ test "sludge that seeps through a bay of one square millimeter is judged in good
 }
 
 test "any wastes, loads and rain can be worked out" (
-  wastes: [Waste; 2],
+  kinds: [(Bulk, Slope, Absorbency); 2],
   kg: [Kilograms; 2],
   microns_per_hour: RainRate,
 ) {
+  wastes = kinds.map(((liters_per_tonne, repose_mm_per_m, absorbs_g_per_kg)) => {
+    Waste { liters_per_tonne, repose_mm_per_m, absorbs_g_per_kg }
+  })
+
   half = Bay { ..whole_deck, length_mm: 100_000 }
   var barge =
     Barge(largest_hull, loosest_limits, [half, Bay { ..half, from_stern_mm: 100_000 }], wastes, 0)

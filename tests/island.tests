@@ -1,6 +1,6 @@
-import /barge { Barge, Forecast, Load, Visit, Waiting }
-import /src/channel { Channel, Window }
-import /src/rain { Shower }
+import /barge { Barge, Visit, Waiting }
+import /src/channel { Window }
+import /src/input { Channel, Forecast, Load, Shower }
 import ./samples {
   BayIndex, Kind, downpour, empty_barge, heights, in_every_bay, middle, one_parcel, paper,
   port_side, rubble, sample_channel, sample_tides, starboard_side,

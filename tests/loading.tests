@@ -1,7 +1,6 @@
-import /barge { Barge, Load }
-import /src/bay { Bay }
-import /src/deck { Parcel }
-import /src/limits { Breach, Limits }
+import /barge { Barge }
+import /src/input { Bay, Limits, Load, Parcel }
+import /src/limits { Breach }
 import ./samples {
   downpour, empty_barge, flotation, heights, in_every_bay, middle, one_parcel, paper, plastic,
   port_side, rubble, sample_bays, sample_limits, starboard_side,

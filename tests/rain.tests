@@ -1,6 +1,6 @@
 import /barge { Barge }
-import /src/bay { Bay }
-import /src/rain { RainRate, Shower }
+import /src/input { Bay, Shower }
+import /src/rain { RainRate }
 import ./samples {
   BayIndex, Kind, downpour, empty_barge, flotation, in_every_bay, middle, one_parcel, paper,
   plastic, port_side, sample_bays, sludge, starboard_side,

@@ -1,14 +1,8 @@
 // A barge with round numbers, for the other tests to share.
 
-import /barge { Barge, Load }
-import /src/bay { Bay }
-import /src/channel { Channel }
-import /src/deck { Parcel }
-import /src/heap { Waste }
-import /src/hull { Flotation, Hull }
-import /src/limits { Limits }
-import /src/rain { Shower }
-import /src/tide { Tide }
+import /barge { Barge }
+import /src/hull { Flotation }
+import /src/input { Bay, Channel, Hull, Limits, Load, Parcel, Shower, Tide, Waste }
 import /src/units { Kilograms }
 
 // It displaces 306.6 kg for each millimeter, so it draws 250 mm when it's empty.

@@ -3,6 +3,7 @@
 
 import /src/bay { Bay }
 import /src/deck { Deck, Parcel }
+import /src/input { checked_wastes }
 import ./samples { Kind, sample_wastes }
 
 fn area(bay: Bay) -> Int { bay.length_mm * bay.width_mm }
@@ -126,7 +127,7 @@ test "each tick of a slump matches the model, and drains no heap below its own w
   drops: [(BrickBay, Kind, Tonnes); 4],
 ) {
   bays = bricks(shapes, is_turned)
-  var deck = Deck(bays, sample_wastes)
+  var deck = Deck(bays, checked_wastes(sample_wastes))
   deck.add(drops.map(((bay, kind, tonnes)) => Parcel { bay, kind, kg: tonnes * 1000 }))
 
   loop {

@@ -1,8 +1,7 @@
-import /barge { Barge, Load }
-import /src/bay { Bay }
+import /barge { Barge }
 import /src/deck { Deck, Parcel }
 import /src/heap { Waste }
-import /src/limits { Limits }
+import /src/input { Bay, Limits, Load, checked_bays, checked_wastes }
 import ./samples {
   Kind, empty_barge, flotation, heights, middle, one_parcel, paper, plastic, sample_bays,
   sample_hull, sample_limits, sample_wastes, sludge,
@@ -98,6 +97,10 @@ fn grid() -> List<Bay> {
   })
 }
 
+fn bare_deck(bays: [Bay], wastes: [input.Waste] = sample_wastes) -> Deck {
+  Deck(checked_bays(bays), checked_wastes(wastes))
+}
+
 // Each heap's volume times its height, which falls as the waste settles.
 fn potential(deck: Deck) -> i128 {
   var total = i128(0)
@@ -112,7 +115,7 @@ fn potential(deck: Deck) -> i128 {
 test "any heaps come to rest, in the same way whatever order the bays are in" (
   drops: [(GridBay, Kind, Amount)],
 ) {
-  var deck = Deck(grid(), sample_wastes), reordered = Deck(grid().reversed(), sample_wastes)
+  var deck = bare_deck(grid()), reordered = bare_deck(grid().reversed())
   deck.add(drops.map(((bay, kind, kg)) => Parcel { bay, kind, kg }))
   reordered.add(drops.map(((bay, kind, kg)) => Parcel { bay: 8 - bay, kind, kg }))
 
@@ -131,7 +134,7 @@ test "water slides in the same way whatever order the bays are in" (
   wet: [(GridBay, Kind, Amount); 6],
   dry: [(GridBay, Kind, Amount); 6],
 ) {
-  var deck = Deck(grid(), sample_wastes), reordered = Deck(grid().reversed(), sample_wastes)
+  var deck = bare_deck(grid()), reordered = bare_deck(grid().reversed())
   for (drops, microns_per_hour) in [(wet, 10_000_000), (dry, 0)] {
     deck.add(drops.map(((bay, kind, kg)) => Parcel { bay, kind, kg }))
     reordered.add(drops.map(((bay, kind, kg)) => Parcel { bay: 8 - bay, kind, kg }))
@@ -147,7 +150,7 @@ test "water slides in the same way whatever order the bays are in" (
 
 // Slumps the heaps on the grid, and checks each drop between two bays once they're at rest.
 fn expect_gentle_rest(wastes: [Waste], parcels: [Parcel]) {
-  var deck = Deck(grid(), wastes)
+  var deck = Deck(checked_bays(grid()), wastes)
   deck.add(parcels)
   while deck.slump() {}
 
@@ -182,11 +185,15 @@ fn expect_gentle_rest(wastes: [Waste], parcels: [Parcel]) {
 }
 
 test "no heap comes to rest steeper than it can stand" (kind: Kind, drops: [(GridBay, Amount)]) {
-  expect_gentle_rest(sample_wastes, drops.map(((bay, kg)) => Parcel { bay, kind, kg }))
+  expect_gentle_rest(
+    checked_wastes(sample_wastes),
+    drops.map(((bay, kg)) => Parcel { bay, kind, kg }),
+  )
 }
 
 test "a kind with too few kilograms to go round stays where it is" {
-  var deck = Deck(grid(), List.filled(8, Waste { ..sample_wastes[plastic], repose_mm_per_m: 1 }))
+  var deck =
+    bare_deck(grid(), List.filled(8, input.Waste { ..sample_wastes[plastic], repose_mm_per_m: 1 }))
   deck.add(List.filled_by(8, kind => Parcel { bay: 4, kind, kg: 3 }))
   expect not deck.slump()
   deck.add([Parcel { bay: 4, kind: 5, kg: 1 }])
@@ -214,9 +221,9 @@ fn slumped_bottles(kinds: Size) -> List<Int> {
     width_mm: 1000,
   })
 
-  bottles = Waste { liters_per_tonne: 25_000, repose_mm_per_m: 350, absorbs_g_per_kg: 0 }
+  bottles = input.Waste { liters_per_tonne: 25_000, repose_mm_per_m: 350, absorbs_g_per_kg: 0 }
   var barge = Barge(sample_hull, sample_limits, bays, List.filled(kinds, bottles), 0)
-  parcels = List.filled_by(kinds, kind => Parcel { bay: 4, kind, kg: 96 / kinds })
+  parcels = List.filled_by(kinds, kind => input.Parcel { bay: 4, kind, kg: 96 / kinds })
   expect barge.load(Load { parcels }) is none
   barge.advance_to(1440, [])
   heights(barge)

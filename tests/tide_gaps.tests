@@ -1,8 +1,7 @@
 // A tide table with a hole in it says nothing about the water there.
 
-import /barge { Forecast }
 import /src/channel { Window }
-import /src/tide { Tide }
+import /src/input { Forecast, Tide }
 import ./samples { empty_barge, heights, middle, one_parcel, rubble, sample_channel }
 
 fn tides(readings: [(Int, Int)]) -> List<Tide> {

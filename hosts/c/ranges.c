@@ -166,8 +166,32 @@ static void try_value(const Number *number, int64_t value, int call, bool has_ot
   barge_drop_Barge(&made.ok);
 }
 
+// The header gives the ranges in comments, so nothing else keeps them true.
+static void find_in_header(const Number *number, const char *header) {
+  char range[100], expected[200];
+  snprintf(range, sizeof range, "%" PRId64 " to %" PRId64, number->low, number->high);
+  if (number->high == INT64_C(1) << 56) snprintf(range, sizeof range, "%" PRId64 " to 2^56", number->low);
+
+  if (*number->place) {
+    snprintf(expected, sizeof expected, "// From %s.\n  int64_t %s;", range, number->field);
+  } else {
+    snprintf(expected, sizeof expected, "`%s` is from %s.", number->field, range);
+  }
+
+  if (!strstr(header, expected)) {
+    fprintf(stderr, "the header doesn't say: %s\n", expected);
+    exit(1);
+  }
+}
+
+// Standard input is the header, with its commas removed.
 int main(void) {
+  static char header[1 << 17];
+  size_t size = fread(header, 1, sizeof header - 1, stdin);
+  assert(size > 0 && feof(stdin));
+
   for (const Number *number = numbers; number < numbers + COUNT(numbers); number++) {
+    find_in_header(number, header);
     int64_t values[] = {INT64_MIN, number->low - 1, number->low, number->high, number->high + 1, INT64_MAX};
     for (int call = NEW; call <= COLLECT; call *= 2) {
       if (!(number->calls & call)) continue;

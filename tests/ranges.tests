@@ -1,0 +1,29 @@
+// Numbers that an operator may type. hosts/c/ranges.c tries each field in turn, from C.
+
+import /src/channel { Window }
+import /src/input { Forecast, Load, Parcel, Tide }
+import /src/problem { BadNumber }
+import ./samples { downpour, empty_barge, heights, middle, one_parcel, paper, sample_channel }
+
+test "a tide reading or a shower may be from last night" {
+  var barge = empty_barge()
+  tides = [Tide { minute: -10, height_mm: 0 }, Tide { minute: 50, height_mm: 600 }]
+  expect barge.windows(sample_channel, Forecast { tides, showers: [] }, 30)
+    == [Window { first: 10, last: 30 }]
+  expect barge.load(one_parcel(middle, paper, 1000)) is none
+  barge.advance_to(10, [downpour(-30, 5)])
+  expect barge.heaps()[middle].water_g == 300_000
+}
+
+test "a number out of range is named before an earlier mistake, and nothing comes aboard" {
+  var barge = empty_barge()
+  good = Parcel { bay: middle, kind: paper, kg: 100 }
+  parcels = [good, Parcel { ..good, bay: 3 }, Parcel { ..good, kind: -1 }]
+  expect barge.load(Load { parcels }) fails :out_of_range(BadNumber {
+    field: :kind,
+    place: :parcel(2, none),
+    value: -1,
+  })
+
+  expect heights(barge) == [0, 0, 0]
+}
