@@ -29,6 +29,7 @@ export fn Barge.collect(
   channel: input.Channel,
   forecast: input.Forecast,
   latest: Int,
+  trip_end: Int,
 ) -> Visit fails Problem {
   spec jetty = checked_loads(loads)
   spec asked = Plan(channel, forecast, :latest, latest)
@@ -57,6 +58,13 @@ export fn Barge.collect(
   // No load strands the barge.
   claim if succeeds and not result.boarded.is_empty() {
     @stays_within_limits() and @can_leave(asked) and not result.windows.is_empty()
+  }
+
+  // A barge that took a load is within its limits at every minute until the trip's end.
+  claim if succeeds and not result.boarded.is_empty() {
+    every wait in 0..=trip_end - @now {
+      @after(wait, asked.showers) is some(future) and future.is_within_limits()
+    }
   }
 
   // The order can be followed: `offer` takes each load in turn, and ends with this very barge.

@@ -69,7 +69,7 @@ test "a shower with its times swapped is a mistake, and isn't taken for dry weat
   loads = [one_parcel(port_side, paper, 15_000)]
   expect barge.crossing(sample_channel, forecast, 290) fails :shower_backward(1)
   expect barge.windows(sample_channel, forecast, 290) fails :shower_backward(1)
-  expect barge.collect(loads, sample_channel, forecast, 290) fails :shower_backward(1)
+  expect barge.collect(loads, sample_channel, forecast, 290, 0) fails :shower_backward(1)
 }
 
 test "each high water has a window, which a load narrows" {

@@ -7,7 +7,7 @@ import ./samples {
 }
 
 fn collect(edit barge: Barge, loads: [Load], showers: [Shower] = []) -> Visit {
-  barge.collect(loads, sample_channel, Forecast { tides: sample_tides, showers }, 380)
+  barge.collect(loads, sample_channel, Forecast { tides: sample_tides, showers }, 380, 0)
 }
 
 test "a load that would close the channel waits, and a smaller one after it goes" {
@@ -66,6 +66,7 @@ test "a barge that can't cross anyway takes nothing" {
     reef,
     Forecast { tides: sample_tides, showers: [] },
     380,
+    0,
   )
   expect visit.windows == [] and visit.waiting == [Waiting { load: 0, reason: :no_window }]
 }

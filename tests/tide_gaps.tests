@@ -16,7 +16,7 @@ test "two high waters don't clear a crossing at the low water between them" {
   var barge = empty_barge()
   expect barge.crossing(sample_channel, dry(highs), 360) fails :tide_gap(1)
   expect barge.windows(sample_channel, dry(highs), 360) fails :tide_gap(1)
-  expect barge.collect(loads, sample_channel, dry(highs), 360) fails :tide_gap(1)
+  expect barge.collect(loads, sample_channel, dry(highs), 360, 0) fails :tide_gap(1)
   expect heights(barge) == [0, 0, 0]
 }
 

@@ -14,7 +14,13 @@ fn forecast() -> Forecast { Forecast { tides: high_water, showers: storm_at_sea 
 
 test "a load isn't taken if forecast rain would tilt the barge too far at sea" {
   var barge = empty_barge()
-  _ = barge.collect([one_parcel(starboard_side, paper, 20_000)], sample_channel, forecast(), 10)
+  _ = barge.collect(
+    [one_parcel(starboard_side, paper, 20_000)],
+    sample_channel,
+    forecast(),
+    10,
+    253,
+  )
   barge.advance_to(253, storm_at_sea)
   expect barge.breach() is none
 }

@@ -61,7 +61,7 @@ static void busy_island(barge_Barge *barge, const barge_Forecast *forecast, int 
 
   barge_Channel channel = {.depth_mm = 0, .margin_mm = 300, .minutes = 30};
   barge_VisitOrProblem visit =
-      barge_Barge_collect(barge, (barge_LoadSlice){loads, LOADS}, &channel, forecast, latest);
+      barge_Barge_collect(barge, (barge_LoadSlice){loads, LOADS}, &channel, forecast, latest, latest);
   assert(visit.kind == barge_VisitOrProblem_ok);
   assert(visit.ok.boarded.size > 0 && visit.ok.waiting.size > 0 && visit.ok.windows.size > 0);
   assert(visit.ok.boarded.size + visit.ok.waiting.size == LOADS);
@@ -92,7 +92,7 @@ static void all_windows(barge_Barge *barge, const barge_Forecast *forecast, int 
 static void one_load(barge_Barge *barge, const barge_Forecast *forecast, int latest) {
   barge_Load load = {.parcels = {.data = &(barge_Parcel){.kg = 1}, .size = 1}};
   barge_VisitOrProblem visit =
-      barge_Barge_collect(barge, (barge_LoadSlice){&load, 1}, &deep_channel, forecast, latest);
+      barge_Barge_collect(barge, (barge_LoadSlice){&load, 1}, &deep_channel, forecast, latest, latest);
   assert(visit.kind == barge_VisitOrProblem_ok && visit.ok.boarded.size == 1);
   barge_drop_Visit(&visit.ok);
 }

@@ -10,7 +10,7 @@
 
 #define COUNT(array) (sizeof(array) / sizeof((array)[0]))
 
-enum { HOUR = 60, START = 6 * HOUR, LAST_DEPARTURE = 22 * HOUR };
+enum { HOUR = 60, START = 6 * HOUR, LAST_DEPARTURE = 22 * HOUR, MIDNIGHT = 24 * HOUR };
 enum { TIDE_STEP = 10, TIDE_READINGS = 24 * HOUR / TIDE_STEP + 1 };
 enum { FOOD, CARDBOARD, PLASTIC, RUBBLE };
 enum { AFT_PORT, AFT_STARBOARD, FORE_PORT, FORE_STARBOARD, BAYS };
@@ -108,7 +108,8 @@ static barge_Visit collect(barge_Barge *barge, const Island *island, const barge
   }
 
   barge_VisitOrProblem visit = barge_Barge_collect(
-      barge, (barge_LoadSlice){loads, LOADS_PER_ISLAND}, &island->channel, forecast, LAST_DEPARTURE);
+      barge, (barge_LoadSlice){loads, LOADS_PER_ISLAND}, &island->channel, forecast, LAST_DEPARTURE,
+      MIDNIGHT);
   if (visit.kind != barge_VisitOrProblem_ok) give_up(&visit.failed);
   return visit.ok;
 }

@@ -25,7 +25,7 @@ typedef struct {
   barge_Channel channel;
   barge_Tide tides[2];
   barge_Shower showers[2];
-  int64_t now, minute;
+  int64_t now, minute, trip_end;
 } Inputs;
 
 static const Inputs sound = {
@@ -131,7 +131,7 @@ static barge_Text problem_of(int call, barge_Barge *barge) {
     barge_drop_WindowList(&answer.ok);
   } else {
     barge_VisitOrProblem answer = barge_Barge_collect(
-        barge, (barge_LoadSlice){loads, 2}, &given.channel, &forecast, given.minute);
+        barge, (barge_LoadSlice){loads, 2}, &given.channel, &forecast, given.minute, given.trip_end);
     if (answer.kind == barge_VisitOrProblem_failed) return barge_Problem_message(&answer.failed);
     barge_drop_Visit(&answer.ok);
   }

@@ -127,7 +127,7 @@ static void test_mistyped_number_is_a_problem(barge_Barge *barge) {
   barge_Parcel bad = {.bay = MIDDLE, .kind = RUBBLE, .kg = -5};
   barge_Load loads[] = {{.parcels = {&good, 1, 0}}, {.parcels = {&bad, 1, 0}}};
   barge_VisitOrProblem visit =
-      barge_Barge_collect(barge, (barge_LoadSlice){loads, 2}, &channel, &forecast, 180);
+      barge_Barge_collect(barge, (barge_LoadSlice){loads, 2}, &channel, &forecast, 180, 200);
   CHECK(visit.kind == barge_VisitOrProblem_failed);
   CHECK(says(barge_Problem_message(&visit.failed), "kg of parcel 0 in load 1 is out of range: -5"));
 
@@ -171,7 +171,7 @@ static void test_visit_lists_what_waits(barge_Barge *barge) {
   barge_Parcel light = {.bay = MIDDLE, .kind = RUBBLE, .kg = 30660};
   barge_Load loads[] = {{.parcels = {&heavy, 1, 0}}, {.parcels = {&light, 1, 0}}};
   barge_VisitOrProblem answer =
-      barge_Barge_collect(barge, (barge_LoadSlice){loads, 2}, &channel, &forecast, 180);
+      barge_Barge_collect(barge, (barge_LoadSlice){loads, 2}, &channel, &forecast, 180, 200);
   CHECK(answer.kind == barge_VisitOrProblem_ok);
 
   barge_Visit *visit = &answer.ok;
