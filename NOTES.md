@@ -2,7 +2,6 @@
 
 ## Open questions
 - **Should runny waste slide with the deck's tilt, and walled bays hold rain?** Neither happens, and both make the barge seem safer. Sludge that stands at 10 mm/m stays level on a deck that's tilted 25. Three hours' downpour in a walled bay is 9 tonnes that aren't counted. A heap at an open edge never spills either.
-- **Which rain should keep a load ashore?** It's all the rain until the latest crossing would end, and none after. So a load can wait for a storm that the barge could have left ahead of, and with an earlier deadline the same load is taken, though that storm will tilt it too far at sea.
 
 ## Rules that must always hold
 1. No waste appears or vanishes. Shifting heaps and rain leave each kind exactly as it was, to the kilogram.
@@ -14,6 +13,7 @@
 7. Waste holds no more rain than it can absorb.
 8. No crossing is judged on a tide guessed across more than an hour.
 9. No number that the operator types stops the tool, and a call that fails changes nothing.
+10. `collect` takes no load that would break a limit before the trip ends.
 
 ## Other rules
 - The deck-height limit is two limits, each with its own number in `Limits`: the deck's height above the water, and a heap's height above the deck.
@@ -23,6 +23,8 @@
 - A heap's height is judged as it lands too, so a load is refused even if it would slump to an allowed height.
 - `collect` gives earlier loads the first chance, and offers refused ones again after it takes others. It doesn't try loads in pairs, look for the heaviest combination or move a load to another bay. Two loads that only balance together have to be offered as one.
 - `collect` judges only the next channel, so a load that it takes can leave the barge too deep for a later one.
+- A load that would both break a limit in the rain and leave no window waits as `over_limit_when_wet`.
+- The trip's end has the range of the barge's clock. So it may be in the past, but a negative one is `out_of_range`.
 - A visit's depths are those as the loads land. Its windows allow for the slumping and the rain that follow.
 - Rain can take a barge past its limits. There's then no window for any crossing that ends at or after that minute, even if the barge would recover.
 - A crossing includes both its minute of departure and its minute of arrival.

@@ -41,8 +41,9 @@ int main(void) {
   barge_Tide tides[7];
   for (int hour = 0; hour < 7; hour++) tides[hour] = (barge_Tide){.minute = hour * 60, .height_mm = hour * 150};
   barge_Forecast forecast = {.tides = {tides, 7}};
+  int64_t latest = 340, trip_end = 600;
   barge_VisitOrProblem visit =
-      barge_Barge_collect(&barge.ok, (barge_LoadSlice){&load, 1}, &channel, &forecast, 340);
+      barge_Barge_collect(&barge.ok, (barge_LoadSlice){&load, 1}, &channel, &forecast, latest, trip_end);
   if (visit.kind != barge_VisitOrProblem_ok) return 1;
 
   for (size_t i = 0; i < visit.ok.windows.size; i++) {
@@ -71,20 +72,21 @@ int main(void) {
 - **The answers only hold for bays with open drains.** Rain that the waste doesn't absorb is taken to run overboard at once, even from a walled bay. Water that pools there isn't counted, and can weigh tonnes.
 - Free a barge, a visit, a list or a message with its `barge_drop_` function. Use a barge from one thread at a time.
 - Tide readings can be at most 60 minutes apart, from the present to the end of the last crossing that you ask about. A longer gap is a `tide_gap`, which names the reading after it. The tide follows a straight line between readings, so hourly readings of a 1 m tide can be about 16 mm too generous. Give them more often, or allow for that in `margin_mm`.
+- `collect` takes the latest departure, and then the trip's end, when the barge will be unloaded. A load waits if the forecast's rain would take the barge past a limit by the trip's end or the latest crossing's end, whichever is later. The tide table needn't reach the trip's end. `crossing` and all windows look only to the end of each crossing, so they don't warn of later rain on what's already aboard.
 - Loading takes no time on the barge's clock. To allow for it, advance to when loading will end, and then collect. The order of loading isn't checked for heaps that slump between one load and the next.
 
 ## The model
 
 Each bay holds one level, evenly mixed heap. Waste slides to a touching bay when it tops the wall between them, and the drop from center to center is steeper than it can stand. Absorbent waste keeps the rain that falls on its bay until it's soaked through. The hull is balanced by the metacentric method, in whole numbers, with depths rounded up and tides rounded down. Swell, wind, current and squat are left to each channel's `margin_mm`.
 
-`collect` looks ahead to the latest departure for every load that it tries, and most of its time goes on the minutes when it rains or waste slides. With 200 loads and 100 bays, a dry month takes about a second. Each whole day of rain takes 4 to 8 seconds, or twice that if refused loads have to be offered several times.
+`collect` looks ahead to the end of the trip and the latest crossing for every load that it tries, and most of its time goes on the minutes when it rains or waste slides. With 200 loads and 100 bays, a dry month takes about a second. Each whole day of rain takes 4 to 8 seconds, or twice that if refused loads have to be offered several times.
 
 ## What's proved
 
 These hold for every call that returns, with an answer or a `Problem`. The numbers are those of the rules in NOTES.md.
 
 **Mistakes**
-- A call fails exactly when its input is bad, and then changes nothing (9). Bad input is a number out of range, bays that overlap or overhang, limits that the empty barge breaks, an unknown bay or kind, a minute in the past, a departure over 31 days ahead, a shower with its times swapped, or a tide table that's out of order, too short, or has a gap of over an hour at a minute that's asked about (8). Which `Problem` it gives is only tested.
+- A call fails exactly when its input is bad, and then changes nothing (9). Bad input is a number out of range, bays that overlap or overhang, limits that the empty barge breaks, an unknown bay or kind, a minute in the past, a departure or a trip's end over 31 days ahead, a shower with its times swapped, or a tide table that's out of order, too short, or has a gap of over an hour at a minute that's asked about (8). Which `Problem` it gives is only tested.
 - A new barge is empty and within its limits. No call changes its hull, limits, bays or kinds of waste.
 
 **Waste and rain**
@@ -100,7 +102,7 @@ These hold for every call that returns, with an answer or a `Problem`. The numbe
 **Loads**
 - A load that's taken adds exactly its parcels, each to its own bay, and one that's refused changes nothing (2).
 - `load` takes a load exactly when the computed tilt, deck height and heap heights stay within the limits, as it lands and at every step of its slump, with no more rain (3). A barge that's top-heavy, awash or has a corner out of the water is outside them, whatever they are. A refusal names a limit that would be broken. The one exception is a load that outweighs all that the hull can displace, which is always refused as awash.
-- `collect` lists each load once, as aboard or as waiting. If it takes any, the barge has a window, and stays within its limits in the forecast's rain until the latest crossing would end (6). That also holds after each load, in the order given, if no time passes between them.
+- `collect` lists each load once, as aboard or as waiting. If it takes any, the barge has a window, and stays within its limits in the forecast's rain until the trip and the latest crossing have both ended (6, 10). That also holds after each load, in the order given, if no time passes between them.
 - No waiting load could be added to the barge as `collect` leaves it, and the reason given for each is true of that barge. That earlier loads get the first chance is only tested.
 
 **Crossings**

@@ -3,7 +3,8 @@
 part of barge
 
 // Why a load waits. It would break a limit as it lands or slumps, or break one in the forecast's
-// rain before the latest crossing ends, or leave no time at which the channel can be crossed.
+// rain before the trip and the latest crossing are both over, or leave no time at which the channel
+// can be crossed.
 pub type Refusal = over_limit(Breach) | over_limit_when_wet(Breach) | no_window
 
 // A load that stays ashore, by its position in the list that was offered.
@@ -22,7 +23,9 @@ pub data Visit {
 
 // Takes each of an island's loads that keeps the barge within its limits, and leaves it a window to
 // cross the next channel by the latest departure. Earlier loads in the list get the first chance.
-// `latest` is from 0 to 1,000,000,000.
+// The limits have to hold up to and including the trip's end, when the barge will be unloaded, or
+// the latest crossing's end if that's later. The tides needn't reach the trip's end.
+// `latest` is from 0 to 1,000,000,000. `trip_end` is from 0 to 1,000,000,000.
 export fn Barge.collect(
   edit self,
   loads: [input.Load],
@@ -32,11 +35,11 @@ export fn Barge.collect(
   trip_end: Int,
 ) -> Visit fails Problem {
   spec jetty = checked_loads(loads)
-  spec asked = Plan(channel, forecast, :latest, latest)
+  spec asked = Plan(channel, forecast, :latest, latest, trip_end)
 
   claim succeeds
     == (checked_loads(loads) succeeds
-      and Plan(channel, forecast, :latest, latest) succeeds
+      and Plan(channel, forecast, :latest, latest, trip_end) succeeds
       and @can_plan(asked)
       and every load in jetty { @knows(load) })
   claim @is_same_vessel(old self) and @now == old @now
@@ -62,9 +65,7 @@ export fn Barge.collect(
 
   // A barge that took a load is within its limits at every minute until the trip's end.
   claim if succeeds and not result.boarded.is_empty() {
-    every wait in 0..=trip_end - @now {
-      @after(wait, asked.showers) is some(future) and future.is_within_limits()
-    }
+    @is_fit_for(trip_end - @now + 1, asked.showers)
   }
 
   // The order can be followed: `offer` takes each load in turn, and ends with this very barge.
@@ -84,8 +85,8 @@ export fn Barge.collect(
   }
 
   offered = checked_loads(loads)
-  plan = Plan(channel, forecast, :latest, latest)
-  @check_departure(plan)
+  plan = Plan(channel, forecast, :latest, latest, trip_end)
+  @check_plan(plan)
   for load in offered { @check_parcels(load) }
 
   var loaded = self
@@ -135,7 +136,7 @@ spec fn kg_boarded(loads: [Load], boarded: [Size], kind: Int) -> Int {
   boarded.sum(load => if load < loads.size { kg_in(loads[load].parcels, kind) } else { 0 })
 }
 
-// It has a window, and stays within its limits until the latest crossing would end.
+// It has a window, and stays within its limits until the trip and the latest crossing are over.
 spec fn Barge.can_leave(self, plan: Plan) -> Bool {
   outlook = @outlook(plan)
   outlook.breach is none and not plan.channel.windows(outlook.soundings, @now).is_empty()

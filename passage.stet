@@ -6,23 +6,39 @@ part of barge
 pub type Crossing = clear(Clearance) | too_shallow(Clearance) | unfit(Breach)
 
 // What a call that looks ahead asks about: crossing a channel, at any minute up to the latest.
-type Plan { channel: Channel, tides: List<Tide>, showers: List<Shower>, latest: Minute }
+type Plan {
+  channel: Channel,
+  tides: List<Tide>,
+  showers: List<Shower>,
+  latest: Minute,
+  // Only `collect` gives one. It adds nothing unless it's after the latest crossing ends.
+  trip_end: Minute,
+}
 
-// `name` is what the caller knows the minute as.
-fn Plan.new(channel: input.Channel, forecast: input.Forecast, name: Field, latest: Int) -> Plan
-    fails Problem {
+// `name` is what the caller knows `latest` as.
+fn Plan.new(
+  channel: input.Channel,
+  forecast: input.Forecast,
+  name: Field,
+  latest: Int,
+  trip_end: Int = 0,
+) -> Plan fails Problem {
   Plan {
     channel: channel.checked(),
     tides: checked_tides(forecast.tides),
     showers: checked_showers(forecast.showers),
     latest: checked_minute(name, latest),
+    trip_end: checked_minute(:trip_end, trip_end),
   }
 }
 
-// The minute when the latest crossing ends.
-fn Plan.end(self) -> Int { @latest + @channel.minutes }
+fn Plan.crossing_end(self) -> Int { @latest + @channel.minutes }
 
-// A sounding for each minute to come. They stop early at a breach.
+// The deepest corner at each minute to come. The depths stop early at a breach.
+type Voyage { depths_mm: List<Int>, breach: Breach? }
+
+// A sounding for each minute until the latest crossing ends, or until a breach if that's sooner.
+// The breach may also come later, by the trip's end.
 type Outlook { soundings: List<Sounding>, breach: Breach? }
 
 // Says whether the barge can cross if it leaves at the given minute, allowing for the slumping and
@@ -52,7 +68,7 @@ export fn Barge.crossing(
   }
 
   plan = Plan(channel, forecast, :departure, departure)
-  @check_departure(plan)
+  @check_plan(plan)
   outlook = @outlook(plan)
   if outlook.breach is some(breach) { return :unfit(breach) }
 
@@ -82,57 +98,81 @@ export fn Barge.windows(
   }
 
   plan = Plan(channel, forecast, :latest, latest)
-  @check_departure(plan)
+  @check_plan(plan)
   plan.channel.windows(@outlook(plan).soundings, @now)
 }
 
-// The departure is in the coming month, and the forecast is sound until its crossing ends.
+// The plan is for the coming month, and the forecast is sound until its last crossing ends.
 spec fn Barge.can_plan(self, plan: Plan) -> Bool {
   @now <= plan.latest <= @now + 31 * 24 * 60
+    and plan.trip_end <= @now + 31 * 24 * 60
     and all_run_forward(plan.showers)
     and is_table_for(plan.tides, @now, plan.latest + plan.channel.minutes)
     and is_hourly(plan.tides, @now, plan.latest + plan.channel.minutes)
 }
 
-fn Barge.check_departure(self, plan: Plan) fails Problem {
+fn Barge.check_plan(self, plan: Plan) fails Problem {
   claim succeeds == @can_plan(plan)
 
   if plan.latest < @now { fail :in_the_past }
-  if plan.latest - @now > max_wait_minutes { fail :too_far_ahead }
+  if plan.latest - @now > max_wait_minutes { fail :too_far_ahead(:departure) }
+  if plan.trip_end - @now > max_wait_minutes { fail :too_far_ahead(:trip_end) }
   check_showers(plan.showers)
-  check_tides(plan.tides, @now, plan.end())
+  check_tides(plan.tides, @now, plan.crossing_end())
+}
+
+fn Barge.outlook(self, plan: Plan) -> Outlook {
+  spec to_cross = plan.latest + plan.channel.minutes - @now + 1
+  spec aboard = max(to_cross, plan.trip_end - @now + 1)
+
+  require @now <= plan.latest
+  claim result.soundings.size <= to_cross
+  claim result.soundings.size == to_cross
+    or @depth_after(result.soundings.size, plan.showers) is none
+  claim every wait, sounding in result.soundings {
+    sounding.tide_mm == tide_mm(plan.tides, @now + wait)
+      and @depth_after(wait, plan.showers) == some(sounding.deepest_mm)
+  }
+
+  // It has a breach just if one would really happen, and then it has the first.
+  claim match result.breach {
+    none => @is_fit_for(aboard, plan.showers)
+    some(breach) => any wait in 0..aboard {
+      @is_fit_for(wait, plan.showers)
+        and @after(wait, plan.showers) is some(future)
+        and future.breach() == some(breach)
+    }
+  }
+
+  voyage = @voyage(plan.showers, max(plan.crossing_end(), plan.trip_end))
+  count = min(voyage.depths_mm.size, plan.crossing_end() - @now + 1)
+  soundings = List.filled_by(count, wait => Sounding {
+    deepest_mm: voyage.depths_mm[wait],
+    tide_mm: tide_mm(plan.tides, @now + wait),
+  })
+
+  Outlook { soundings, breach: voyage.breach }
 }
 
 // Runs a copy of the barge's deck forward, by the same ticks as `advance_to`.
-fn Barge.outlook(self, plan: Plan) -> Outlook {
-  spec minutes = plan.latest + plan.channel.minutes - @now + 1
-
-  require @now <= plan.latest
-  claim result.soundings.size <= minutes
-  claim (result.breach is none) == (result.soundings.size == minutes)
-  claim every wait, sounding in result.soundings {
-    sounding.tide_mm == tide_mm(plan.tides, @now + wait)
-  }
-
-  claim every wait, sounding in result.soundings {
-    @after(wait, plan.showers) is some(future)
-      and future.breach() is none
-      and future.balance() is :afloat(float)
-      and sounding.deepest_mm == float.deepest_mm
-  }
+fn Barge.voyage(self, showers: [Shower], until: Int) -> Voyage {
+  require @now <= until
+  claim result.depths_mm.size <= until - @now + 1
+  claim (result.breach is none) == (result.depths_mm.size == until - @now + 1)
+  claim every wait, depth in result.depths_mm { @depth_after(wait, showers) == some(depth) }
 
   // It only stops early at a breach that would really happen.
   claim if result.breach is not none {
-    @after(result.soundings.size, plan.showers) is some(future) and future.breach() == result.breach
+    @after(result.depths_mm.size, showers) is some(future) and future.breach() == result.breach
   }
 
-  var future = copy self, soundings = List<Sounding>(), deepest_mm = 0
+  var future = copy self, depths_mm = List<Int>(), deepest_mm = 0
 
   // Once a tick has left the deck alone, it stays as it is until the next rain. That's most of a
-  // long wait, and for those minutes only the tide has to be worked out.
+  // long wait, and for those minutes nothing has to be worked out.
   var is_still = false
   loop {
-    invariant identical(@after(soundings.size, plan.showers), some(future))
+    invariant identical(@after(depths_mm.size, showers), some(future))
     invariant if is_still {
       identical(future.deck.ticked(0), some(future.deck))
         and future.breach() is none
@@ -141,16 +181,16 @@ fn Barge.outlook(self, plan: Plan) -> Outlook {
     }
 
     if not is_still {
-      if future.breach() is some(breach) { return Outlook { soundings, breach } }
+      if future.breach() is some(breach) { return Voyage { depths_mm, breach } }
       :afloat(float) = future.balance() else panic("a barge with no breach is afloat")
       deepest_mm = float.deepest_mm
     }
 
-    minute = @now + soundings.size
-    soundings.push(Sounding { deepest_mm, tide_mm: tide_mm(plan.tides, minute) })
-    if minute == plan.end() { return Outlook { soundings, breach: none } }
+    minute = @now + depths_mm.size
+    depths_mm.push(deepest_mm)
+    if minute == until { return Voyage { depths_mm, breach: none } }
 
-    rain = rain_during(plan.showers, minute)
+    rain = rain_during(showers, minute)
     if rain > 0 or not is_still { is_still = not future.deck.tick(rain) }
   }
 }
@@ -158,4 +198,19 @@ fn Barge.outlook(self, plan: Plan) -> Outlook {
 // The barge, with its deck as it will be after some ticks.
 spec fn Barge.after(self, ticks: Int, showers: [Shower]) -> Barge? {
   Barge { ..self, deck: try @deck.after(@now, ticks, showers) }
+}
+
+// Its deepest corner after some ticks, or none if it then breaks a limit.
+spec fn Barge.depth_after(self, ticks: Int, showers: [Shower]) -> Int? {
+  future = try @after(ticks, showers)
+  if future.breach() is none and future.balance() is :afloat(float) {
+    float.deepest_mm
+  } else {
+    none
+  }
+}
+
+// It's within its limits at each of that many minutes, starting with the present.
+spec fn Barge.is_fit_for(self, minutes: Int, showers: [Shower]) -> Bool {
+  every wait in 0..minutes { @depth_after(wait, showers) is not none }
 }

@@ -14,9 +14,11 @@ pub type Problem =
   | shower_backward(Size)
   | tide_out_of_order(Size)
   | no_tide_for(Int)
-  | too_far_ahead
+  | too_far_ahead(Deadline)
   | tide_gap(Size)
   | out_of_range(BadNumber)
+
+pub type Deadline = departure | trip_end
 
 pub data BadNumber { field: Field, place: Place, value: Int }
 
@@ -53,6 +55,7 @@ pub type Field =
   | now
   | departure
   | latest
+  | trip_end
 
 // What a number is part of, with its position if that's in a list. A parcel's second position is
 // that of its load, if the call took a list of loads.
@@ -99,7 +102,10 @@ pub Problem is Shown {
       :shower_backward(shower) => "shower {shower} ends before it starts"
       :tide_out_of_order(reading) => "tide reading {reading} isn't later than the one before it"
       :no_tide_for(minute) => "the tide table doesn't cover minute {minute}"
-      :too_far_ahead => "a departure can't be more than {max_wait_minutes} minutes ahead"
+      :too_far_ahead(:departure) =>
+        "a departure can't be more than {max_wait_minutes} minutes ahead"
+      :too_far_ahead(:trip_end) =>
+        "the trip's end can't be more than {max_wait_minutes} minutes ahead"
       :tide_gap(reading) =>
         "tide reading {reading} is over {max_tide_gap_minutes} minutes after the one before it"
       :out_of_range(number) => "{number.label()} is out of range: {number.value}"

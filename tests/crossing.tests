@@ -60,7 +60,9 @@ test "a departure has to be within the coming month, and within the tide table" 
   tides = List.filled_by(750, hour => Tide { minute: hour * 60, height_mm: 500 })
     + [Tide { minute: 1_000_000_000, height_mm: 500 }]
   expect barge.crossing(sample_channel, Forecast { ..dry(), tides }, 44_650) is :clear(_)
-  expect barge.crossing(sample_channel, Forecast { ..dry(), tides }, 44_651) fails :too_far_ahead
+  expect barge.crossing(sample_channel, Forecast { ..dry(), tides }, 44_651) fails :too_far_ahead(
+    :departure
+  )
 }
 
 test "a shower with its times swapped is a mistake, and isn't taken for dry weather" {

@@ -32,7 +32,10 @@ test "each problem says what to correct" {
   expect Problem.tide_out_of_order(6).message()
     == "tide reading 6 isn't later than the one before it"
   expect Problem.no_tide_for(7).message() == "the tide table doesn't cover minute 7"
-  expect Problem.too_far_ahead.message() == "a departure can't be more than 44640 minutes ahead"
+  expect Problem.too_far_ahead(:departure).message()
+    == "a departure can't be more than 44640 minutes ahead"
+  expect Problem.too_far_ahead(:trip_end).message()
+    == "the trip's end can't be more than 44640 minutes ahead"
   expect Problem.tide_gap(8).message()
     == "tide reading 8 is over 60 minutes after the one before it"
 }

@@ -76,5 +76,10 @@ pub fn downpour(from: Int, until: Int) -> Shower {
 pub const sample_tides: List<Tide> =
   List.filled_by(9, at => Tide { minute: at * 50, height_mm: [0, 500, 1000, 500][at % 4] })
 
+pub const hour_of_high_water: List<Tide> = [
+  Tide { minute: 0, height_mm: 1000 },
+  Tide { minute: 60, height_mm: 1000 },
+]
+
 // The empty barge needs 200 mm of tide to cross it.
 pub const sample_channel = Channel { depth_mm: 150, margin_mm: 100, minutes: 20 }

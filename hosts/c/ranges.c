@@ -91,6 +91,7 @@ static const Number numbers[] = {
     {&given.minute, "minute", "", 0, BILLION, ADVANCE},
     {&given.minute, "departure", "", 0, BILLION, CROSSING},
     {&given.minute, "latest", "", 0, BILLION, WINDOWS | COLLECT},
+    {&given.trip_end, "trip_end", "", 0, BILLION, COLLECT},
 };
 
 // Gives each call some other problems, which a number out of range has to come before.
