@@ -107,6 +107,7 @@ spec fn Barge.is_within_limits(self) -> Bool {
     and float.tilt_mm_per_m <= @limits.max_tilt_mm_per_m
     and float.corners.all().all(depth => @hull.side_mm - depth >= @limits.min_deck_height_mm)
     and every bay in 0..@deck.bays.size { @deck.level_mm(bay) <= @limits.max_heap_height_mm }
+    and every heap in @deck.heaps { heap.stands_at(float.tilt_mm_per_m, @deck.wastes) }
 }
 
 spec fn Barge.is_in_breach(self, breach: Breach) -> Bool {

@@ -25,6 +25,20 @@ pub spec fn Heap.volume_ml(self, wastes: [Waste]) -> Int {
   range_list(0, @kg.size).sum(kind => @kg_of(kind) * (wastes.get(kind)?.liters_per_tonne else 0))
 }
 
+// The slope is no more than the mean, by volume, of those that its kinds stand at. An empty heap
+// stands at any.
+pub spec fn Heap.stands_at(self, mm_per_m: Int, wastes: [Waste]) -> Bool {
+  mm_per_m * @volume_ml(wastes) <= @slope_by_volume(wastes, @kg.size)
+}
+
+// The sum, over its first few kinds, of each one's volume times the slope that it stands at.
+spec fn Heap.slope_by_volume(self, wastes: [Waste], kinds: Int) -> Int {
+  range_list(0, kinds).sum(
+    kind => @kg_of(kind) * (wastes.get(kind)?.liters_per_tonne else 0)
+      * (wastes.get(kind)?.repose_mm_per_m else 0)
+  )
+}
+
 // The grams of rain that some kilograms of each kind can soak up.
 pub spec fn absorbable_g(kg: [Size], wastes: [Waste]) -> Int {
   claim result >= 0
