@@ -1,25 +1,26 @@
 # Notes
 
 ## Open questions
-- **Should runny waste slide with the deck's tilt, and walled bays hold rain?** Neither happens, and both make the barge seem safer. Sludge that stands at 10 mm/m stays level on a deck that's tilted 25. Three hours' downpour in a walled bay is 9 tonnes that aren't counted. A heap at an open edge never spills either.
+None.
 
 ## Rules that must always hold
 1. No waste appears or vanishes. Shifting heaps and rain leave each kind exactly as it was, to the kilogram.
 2. A load comes aboard whole, or the barge stays exactly as it was.
-3. No load is taken that would break the tilt or deck-height limit, as it lands or as it slumps.
+3. No load is taken that would break the tilt or deck-height limit, or set waste running, as it lands or as it slumps.
 4. We're never told to cross unless the deepest corner clears the reef at the lowest tide of the whole crossing.
 5. Every minute of a departure window is safe to leave at, and no safe minute is left out.
 6. Every load on the jetty either comes aboard or is listed as waiting, and none is taken that would strand us there.
 7. Waste holds no more rain than it can absorb.
 8. No crossing is judged on a tide guessed across more than an hour.
 9. No number that the operator types stops the tool, and a call that fails changes nothing.
-10. `collect` takes no load that would break a limit before the trip ends.
+10. `collect` takes no load that would break a limit, or set waste running, before the trip ends.
 
 ## Other rules
 - The deck-height limit is two limits, each with its own number in `Limits`: the deck's height above the water, and a heap's height above the deck.
 - Tilt is the deck's steepest slope, with heel and trim together. A value that's exactly at a limit is allowed, and so is a crossing with exactly the margin.
 - A barge that's top-heavy, has its deck awash or lifts a bottom corner out of the water breaks its limits whatever they are, and has no depths to report. So a load that lifts a corner is refused, even at an allowed tilt.
-- If several limits are broken at once, the tilt is named first, then the deck's height, then a heap's.
+- Waste would run, which breaks a limit, when the reported tilt is greater than the slope that some heap's mixture stands at. Empty bays don't count, and walls make no difference.
+- If several limits are broken at once, the tilt is named first, then the deck's height, then a heap's, and then running waste. Of breaches at different minutes, the earliest is named.
 - A heap's height is judged as it lands too, so a load is refused even if it would slump to an allowed height.
 - `collect` gives earlier loads the first chance, and offers refused ones again after it takes others. It doesn't try loads in pairs, look for the heaviest combination or move a load to another bay. Two loads that only balance together have to be offered as one.
 - `collect` judges only the next channel, so a load that it takes can leave the barge too deep for a later one.

@@ -77,7 +77,7 @@ int main(void) {
 
 ## The model
 
-Each bay holds one level, evenly mixed heap. Waste slides to a touching bay when it tops the wall between them, and the drop from center to center is steeper than it can stand. Absorbent waste keeps the rain that falls on its bay until it's soaked through. The hull is balanced by the metacentric method, in whole numbers, with depths rounded up and tides rounded down. Swell, wind, current and squat are left to each channel's `margin_mm`.
+Each bay holds one level, evenly mixed heap. Waste slides to a touching bay when it tops the wall between them, and the drop from center to center is steeper than it can stand. Flow down a tilted deck isn't modeled. Instead it's a breach, `waste_would_run`, when the tilt is greater than the slope that some heap stands at, whatever its walls. Absorbent waste keeps the rain that falls on its bay until it's soaked through. The hull is balanced by the metacentric method, in whole numbers, with depths rounded up and tides rounded down. Swell, wind, current and squat are left to each channel's `margin_mm`.
 
 `collect` looks ahead to the end of the trip and the latest crossing for every load that it tries, and most of its time goes on the minutes when it rains or waste slides. With 200 loads and 100 bays, a dry month takes about a second. Each whole day of rain takes 4 to 8 seconds, or twice that if refused loads have to be offered several times.
 
@@ -101,7 +101,7 @@ These hold for every call that returns, with an answer or a `Problem`. The numbe
 
 **Loads**
 - A load that's taken adds exactly its parcels, each to its own bay, and one that's refused changes nothing (2).
-- `load` takes a load exactly when the computed tilt, deck height and heap heights stay within the limits, as it lands and at every step of its slump, with no more rain (3). A barge that's top-heavy, awash or has a corner out of the water is outside them, whatever they are. A refusal names a limit that would be broken. The one exception is a load that outweighs all that the hull can displace, which is always refused as awash.
+- `load` takes a load exactly when the computed tilt, deck height and heap heights stay within the limits, and the tilt is no more than any heap stands at, as it lands and at every step of its slump, with no more rain (3). A heap stands at the mean of its kinds' slopes, by volume. A barge that's top-heavy, awash or has a corner out of the water is outside them, whatever they are. A refusal names a limit that would be broken. The one exception is a load that outweighs all that the hull can displace, which is always refused as awash.
 - `collect` lists each load once, as aboard or as waiting. If it takes any, the barge has a window, and stays within its limits in the forecast's rain until the trip and the latest crossing have both ended (6, 10). That also holds after each load, in the order given, if no time passes between them.
 - No waiting load could be added to the barge as `collect` leaves it, and the reason given for each is true of that barge. That earlier loads get the first chance is only tested.
 

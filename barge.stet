@@ -102,11 +102,17 @@ export fn Barge.heaps(self) -> List<HeapReport> {
   })
 }
 
-spec fn Barge.is_within_limits(self) -> Bool {
+spec fn Barge.is_within_limits(self) -> Bool { @keeps_operators_limits() and @holds_its_waste() }
+
+spec fn Barge.keeps_operators_limits(self) -> Bool {
   @balance() is :afloat(float)
     and float.tilt_mm_per_m <= @limits.max_tilt_mm_per_m
     and float.corners.all().all(depth => @hull.side_mm - depth >= @limits.min_deck_height_mm)
     and every bay in 0..@deck.bays.size { @deck.level_mm(bay) <= @limits.max_heap_height_mm }
+}
+
+spec fn Barge.holds_its_waste(self) -> Bool {
+  @balance() is :afloat(float)
     and every heap in @deck.heaps { heap.stands_at(float.tilt_mm_per_m, @deck.wastes) }
 }
 
@@ -119,6 +125,7 @@ spec fn Barge.is_in_breach(self, breach: Breach) -> Bool {
     :heap_too_high => any bay in 0..@deck.bays.size {
       @deck.level_mm(bay) > @limits.max_heap_height_mm
     }
+    :waste_would_run => @keeps_operators_limits() and not @holds_its_waste()
   }
 }
 
@@ -127,9 +134,15 @@ export fn Barge.breach(self) -> Breach? {
   claim (result is none) == @is_within_limits()
   claim if result is some(breach) { @is_in_breach(breach) }
 
-  if @limits.hull_breach(@balance()) is some(breach) { return breach }
+  balance = @balance()
+  if @limits.hull_breach(balance) is some(breach) { return breach }
   for bay in 0..@deck.bays.size {
     if @deck.height_mm(bay) > @limits.max_heap_height_mm { return :heap_too_high }
+  }
+
+  if balance is :afloat(float)
+      and @deck.heaps.any(heap => heap.runs_at(float.tilt_mm_per_m, @deck.wastes)) {
+    return :waste_would_run
   }
 
   none

@@ -113,12 +113,32 @@ pub fn Heap.portion(self, wastes: [Waste], milliliters: Int, shares: Size) -> Li
 // The steepest slope of the mixture, which is the mean of its kinds' by volume. An empty heap has
 // none.
 pub fn Heap.repose_mm_per_m(self, wastes: [Waste]) -> Int? {
+  spec volume = @volume_ml(wastes)
+  spec sum = @slope_by_volume(wastes, @kg.size)
+
+  claim match result {
+    none => volume == 0 and sum == 0
+    some(repose) => repose * volume <= sum < (repose + 1) * volume and any kg in @kg { kg > 0 }
+  }
+
   var weighted = i128(0)
   for kind, kg in @kg {
+    invariant weighted == @slope_by_volume(wastes, kind)
+    invariant weighted >= 0 and (weighted == 0) == every earlier in 0..kind { @kg[earlier] == 0 }
+
     weighted += i128(kg * wastes[kind].liters_per_tonne) * wastes[kind].repose_mm_per_m
   }
 
   if weighted == 0 { none } else { Int(weighted / @milliliters(wastes)) }
+}
+
+pub fn Heap.runs_at(self, tilt_mm_per_m: Int, wastes: [Waste]) -> Bool {
+  claim result == not @stands_at(tilt_mm_per_m, wastes)
+  claim if result {
+    any kg in @kg { kg > 0 }
+  }
+
+  @repose_mm_per_m(wastes) is some(repose) and tilt_mm_per_m > repose
 }
 
 pub fn Heap.grams(self) -> Int { @kg.sum() * grams_per_kg + @water_g }

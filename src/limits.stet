@@ -10,7 +10,8 @@ pub data Limits {
   max_heap_height_mm: Length,
 }
 
-pub type Breach = upset(Upset) | too_tilted | deck_too_low | heap_too_high
+// Waste would run if the deck's tilt is greater than the slope that some heap's mixture stands at.
+pub type Breach = upset(Upset) | too_tilted | deck_too_low | heap_too_high | waste_would_run
 
 pub Breach is Shown {
   fn text(self) -> Text {
@@ -21,6 +22,7 @@ pub Breach is Shown {
       :too_tilted => "the barge tilts too far"
       :deck_too_low => "the deck is too near the water"
       :heap_too_high => "a heap is too high"
+      :waste_would_run => "waste would run across the deck"
     }
   }
 }

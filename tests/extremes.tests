@@ -6,7 +6,7 @@ import /src/heap { Absorbency, Bulk }
 import /src/input { Bay, Channel, Forecast, Hull, Limits, Load, Parcel, Shower, Tide, Waste }
 import /src/rain { RainRate }
 import /src/units { Kilograms, Slope }
-import ./samples { empty_barge, heights, one_parcel, sample_bays, sludge }
+import ./samples { heights, one_parcel, sample_bays, sample_limits, sample_wastes, sludge }
 
 const largest_hull = Hull {
   length_mm: 200_000,
@@ -65,7 +65,8 @@ test "sludge that seeps through a bay of one square millimeter is judged in good
   aft = Bay { ..sample_bays[1], length_mm: 10_000 }
   pinhole = Bay { ..aft, from_stern_mm: 15_000, length_mm: 1, width_mm: 1 }
   slit = Bay { ..pinhole, from_port_mm: 3501, width_mm: 2999 }
-  var barge = empty_barge([aft, pinhole, slit, Bay { ..aft, from_stern_mm: 15_001 }])
+  bays = [aft, pinhole, slit, Bay { ..aft, from_stern_mm: 15_001 }]
+  var barge = Barge(largest_hull, sample_limits, bays, sample_wastes, 0)
   expect barge.load(one_parcel(0, sludge, 110_000)) is none
   barge.advance_to(1000, [])
   expect heights(barge)[3] > 0

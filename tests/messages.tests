@@ -11,6 +11,7 @@ test "each breach has its own words" {
   expect Breach.too_tilted.message() == "the barge tilts too far"
   expect Breach.deck_too_low.message() == "the deck is too near the water"
   expect Breach.heap_too_high.message() == "a heap is too high"
+  expect Breach.waste_would_run.message() == "waste would run across the deck"
 }
 
 test "a refusal names its breach, and says if the rain is to blame" {

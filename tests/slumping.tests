@@ -1,7 +1,7 @@
 import /barge { Barge }
 import /src/deck { Deck, Parcel }
 import /src/heap { Waste }
-import /src/input { Bay, Limits, Load, checked_bays, checked_wastes }
+import /src/input { Bay, Hull, Limits, Load, checked_bays, checked_wastes }
 import ./samples {
   Kind, empty_barge, flotation, heights, middle, one_parcel, paper, plastic, sample_bays,
   sample_hull, sample_limits, sample_wastes, sludge,
@@ -57,21 +57,28 @@ test "a load that lands level is refused if it would slump to one side" {
   expect walled.load(load) is none
 }
 
-// The starboard side is cut into strips, so the sludge takes longer to spread that way.
+// The starboard side is cut into strips, so the sludge takes longer to spread that way. The hull is
+// twice the sample's beam, so that it never tilts more than sludge can stand.
 test "a load is refused if it would tilt too far on its way to a safe rest" {
   strips =
     List.filled_by(6, strip => Bay { ..side, from_port_mm: 6500 + 500 * strip, width_mm: 500 })
-  bays = [center, sample_bays[0]] + strips
+  bays = ([center, sample_bays[0]] + strips).map(bay => Bay {
+    ..bay,
+    from_port_mm: bay.from_port_mm + 5000,
+  })
+
+  hull = Hull { ..sample_hull, beam_mm: 20_000, empty_kg: 153_300 }
   load = one_parcel(0, sludge, 150_000)
 
-  var lenient = empty_barge(bays, Limits { ..sample_limits, max_tilt_mm_per_m: 100 })
+  var lenient = Barge(hull, sample_limits, bays, sample_wastes, 0)
   expect lenient.load(load) is none and flotation(lenient).tilt_mm_per_m == 0
   lenient.advance_to(600, [])
 
   // The port bay fills first, and only drains back until it's 30 mm above the center.
-  expect flotation(lenient).tilt_mm_per_m == 6
+  expect heights(lenient)[1] - heights(lenient)[0] == 30
+  expect flotation(lenient).tilt_mm_per_m == 1
 
-  var strict = empty_barge(bays)
+  var strict = Barge(hull, Limits { ..sample_limits, max_tilt_mm_per_m: 4 }, bays, sample_wastes, 0)
   expect strict.load(load) == :too_tilted
 }
 
