@@ -133,8 +133,15 @@ spec fn Barge.is_in_breach(self, breach: Breach) -> Bool {
 export fn Barge.breach(self) -> Breach? {
   claim (result is none) == @is_within_limits()
   claim if result is some(breach) { @is_in_breach(breach) }
+  claim if @deck.is_bare() {
+    result == @limits.hull_breach(@hull.balance(Weight.at(0, 0, 0, 0)))
+  }
 
-  balance = @balance()
+  @breach_with(@balance())
+}
+
+// The same, for a caller that has already worked out the barge's balance.
+fn Barge.breach_with(self, balance: Balance) -> Breach? {
   if @limits.hull_breach(balance) is some(breach) { return breach }
   for bay in 0..@deck.bays.size {
     if @deck.height_mm(bay) > @limits.max_heap_height_mm { return :heap_too_high }

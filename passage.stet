@@ -181,8 +181,9 @@ fn Barge.voyage(self, showers: [Shower], until: Int) -> Voyage {
     }
 
     if not is_still {
-      if future.breach() is some(breach) { return Voyage { depths_mm, breach } }
-      :afloat(float) = future.balance() else panic("a barge with no breach is afloat")
+      balance = future.balance()
+      if future.breach_with(balance) is some(breach) { return Voyage { depths_mm, breach } }
+      :afloat(float) = balance else panic("a barge with no breach is afloat")
       deepest_mm = float.deepest_mm
     }
 
