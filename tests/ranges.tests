@@ -27,3 +27,11 @@ test "a number out of range is named before an earlier mistake, and nothing come
 
   expect heights(barge) == [0, 0, 0]
 }
+
+test "advancing to a minute with too many digits doesn't hang the tool" {
+  var barge = empty_barge()
+  expect barge.load(one_parcel(middle, paper, 36_000)) is none
+  barge.advance_to(1_000_000_000, [downpour(500, 505), downpour(5, 6)])
+  expect barge.minute() == 1_000_000_000
+  expect heights(barge) == [500, 2000, 500] and barge.heaps()[middle].water_g == 360_000
+}
