@@ -8,11 +8,11 @@
 #include <stdio.h>
 #include <stdlib.h>
 #include <string.h>
+#include <time.h>
 
 #define COUNT(array) (sizeof(array) / sizeof((array)[0]))
 
-// The clock starts near its end, so that advancing to its last minute is quick.
-enum { BILLION = 1000000000, START = BILLION - 60 };
+enum { BILLION = 1000000000, START = 360 };
 enum { NEW = 1, LOAD = 2, ADVANCE = 4, CROSSING = 8, WINDOWS = 16, COLLECT = 32 };
 enum { PLANS = CROSSING | WINDOWS | COLLECT };
 
@@ -147,7 +147,9 @@ static void try_value(const Number *number, int64_t value, int call, bool has_ot
 
   barge_BargeOrProblem made = make_barge(&sound);
   assert(made.kind == barge_BargeOrProblem_ok);
+  clock_t start = clock();
   barge_Text problem = problem_of(call, &made.ok);
+  assert(clock() - start < 2 * CLOCKS_PER_SEC);  // It should take under a millisecond.
 
   char said[200], expected[200];
   snprintf(said, sizeof said, "%.*s", (int)problem.size, problem.data);
