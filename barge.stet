@@ -4,7 +4,7 @@ part island, loading, passage
 
 import ./src/bay { Bay, are_laid_out }
 import ./src/channel { Channel, Clearance, Sounding, Window, are_in_order, covers }
-import ./src/deck { Deck, Load, kg_in }
+import ./src/deck { Deck, Load, kg_in, stays_still }
 import ./src/heap { Waste }
 import ./src/hull { Balance, Hull, Weight }
 import ./src/input {
@@ -186,7 +186,13 @@ export fn Barge.advance_to(edit self, minute: Int, showers: [input.Shower]) fail
     invariant @now >= old @now
       and identical((old @deck).after(old @now, @now - old @now, rain), some(@deck))
 
-    _ = @deck.tick(rain_during(rain, @now))
+    is_still = not @deck.tick(rain_during(rain, @now))
     @now += 1
+
+    // Nothing more can happen on deck, and a mistyped minute may be a billion ticks away.
+    if is_still and rain.all(shower => shower.until <= @now) {
+      proof stays_still(old @deck, old @now, @now - old @now, until - old @now, rain)
+      @now = until
+    }
   }
 }

@@ -163,6 +163,19 @@ pub spec fn Deck.after(self, now: Int, ticks: Int, showers: [Shower]) -> Deck? {
   (try @after(now, ticks - 1, showers)).ticked(try Size.of(rate_at(showers, now + ticks - 1)))
 }
 
+// Once the deck is at rest and the last shower is over, no later tick changes it.
+pub proof fn stays_still(deck: Deck, now: Int, ticks: Int, later: Int, showers: [Shower]) {
+  require 0 <= ticks <= later
+  require deck.after(now, ticks, showers) is some(still) and identical(still.ticked(0), some(still))
+  require every shower in showers { shower.until <= now + ticks }
+  claim identical(deck.after(now, later, showers), deck.after(now, ticks, showers))
+
+  if later > ticks {
+    stays_still(deck, now, ticks, later - 1, showers)
+    prove rate_at(showers, now + later - 1) == 0
+  }
+}
+
 // Each heap has the waste that it had before, and has kept as much of a minute's rain on its bay as
 // it had room for.
 pub spec fn Deck.is_soaked_from(self, before: Deck, microns_per_hour: Int) -> Bool {
