@@ -102,7 +102,10 @@ export fn Barge.heaps(self) -> List<HeapReport> {
   })
 }
 
-spec fn Barge.is_within_limits(self) -> Bool { @keeps_operators_limits() and @holds_its_waste() }
+spec fn Barge.is_within_limits(self) -> Bool {
+  opaque
+  @keeps_operators_limits() and @holds_its_waste()
+}
 
 spec fn Barge.keeps_operators_limits(self) -> Bool {
   @balance() is :afloat(float)

@@ -88,12 +88,17 @@ fn Barge.breach_before_rest(self) -> Breach? {
     invariant slumps >= 0 and identical(@after_slumps(slumps), some(future))
     invariant every earlier in 0..slumps { @is_fit_after_slumps(earlier) }
 
+    // The first pass judged the barge itself.
+    invariant slumps == 0 or @is_within_limits()
+
     if future.breach() is some(breach) { return breach }
 
     if not future.deck.slump() {
       // Once a slump moves nothing, no later one does.
       prove every later: Slumps {
         later.count < slumps or identical(@after_slumps(later.count), @after_slumps(slumps))
+      } by {
+        stays_at_rest(self, slumps, later.count)
       }
 
       return none
@@ -131,4 +136,14 @@ spec fn Barge.comes_to(self, breach: Breach) -> Bool {
   any slumps: Slumps {
     @after_slumps(slumps.count) is some(future) and future.breach() == some(breach)
   }
+}
+
+proof fn stays_at_rest(barge: Barge, slumps: Int, later: Int) {
+  require barge.after_slumps(slumps) is some(resting)
+    and identical(resting.slumped(), some(resting))
+  claim if 0 <= slumps <= later {
+    identical(barge.after_slumps(later), barge.after_slumps(slumps))
+  }
+
+  if 0 <= slumps < later { stays_at_rest(barge, slumps, later - 1) }
 }

@@ -23,6 +23,17 @@ fn Plan.new(
   latest: Int,
   trip_end: Int = 0,
 ) -> Plan fails Problem {
+  // The exports' claims are about the plan, so it has to be just what the caller gave.
+  claim if succeeds {
+    result.channel == channel.checked()
+      and result.latest == latest
+      and result.trip_end == trip_end
+      and result.tides.size == forecast.tides.size
+      and result.showers.size == forecast.showers.size
+      and (every at, reading in forecast.tides { result.tides[at] == reading.checked(at) })
+      and (every at, shower in forecast.showers { result.showers[at] == shower.checked(at) })
+  }
+
   Plan {
     channel: channel.checked(),
     tides: checked_tides(forecast.tides),

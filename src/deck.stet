@@ -170,10 +170,7 @@ pub proof fn stays_still(deck: Deck, now: Int, ticks: Int, later: Int, showers: 
   require every shower in showers { shower.until <= now + ticks }
   claim identical(deck.after(now, later, showers), deck.after(now, ticks, showers))
 
-  if later > ticks {
-    stays_still(deck, now, ticks, later - 1, showers)
-    prove rate_at(showers, now + later - 1) == 0
-  }
+  if later > ticks { stays_still(deck, now, ticks, later - 1, showers) }
 }
 
 // Each heap has the waste that it had before, and has kept as much of a minute's rain on its bay as
