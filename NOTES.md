@@ -1,7 +1,7 @@
 # Notes
 
 ## Open questions
-None.
+- **Should `advance_to` have a limit on how far it goes?** It has none. It runs every tick until its last shower is over, so if the minute and a shower's end are both mistyped as years away, the call can take hours.
 
 ## Rules that must always hold
 1. No waste appears or vanishes. Shifting heaps and rain leave each kind exactly as it was, to the kilogram.

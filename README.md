@@ -67,7 +67,7 @@ int main(void) {
 
 - dist/c/barge.h documents each field, with its unit and range. Slopes are in millimeters per meter, so 35 is about 2°.
 - A mistake such as an unknown bay or a short tide table comes back as a `Problem`, and changes nothing. A `Problem`, a `Breach` and a `Refusal` each have a `_message` function.
-- So does a number outside its range, as `out_of_range`, which comes before any other `Problem`. Its message reads like "kg of parcel 0 in load 1 is out of range: -5". Positions count from 0.
+- A number outside its range is `out_of_range`, which comes before any other `Problem`, and needs no `barge_TRY`. Its message reads like "kg of parcel 0 in load 1 is out of range: -5". Positions count from 0.
 - The minutes of tide readings and showers may be negative, as last night's are on a clock that counts from midnight.
 - **The answers only hold for bays with open drains.** Rain that the waste doesn't absorb is taken to run overboard at once, even from a walled bay. Water that pools there isn't counted, and can weigh tonnes.
 - Free a barge, a visit, a list or a message with its `barge_drop_` function. Use a barge from one thread at a time.
@@ -86,7 +86,7 @@ Each bay holds one level, evenly mixed heap. Waste slides to a touching bay when
 These hold for every call that returns, with an answer or a `Problem`. The numbers are those of the rules in NOTES.md.
 
 **Mistakes**
-- A call fails exactly when its input is bad, and then changes nothing (9). Bad input is a number out of range, bays that overlap or overhang, limits that the empty barge breaks, an unknown bay or kind, a minute in the past, a departure or a trip's end over 31 days ahead, a shower with its times swapped, or a tide table that's out of order, too short, or has a gap of over an hour at a minute that's asked about (8). Which `Problem` it gives is only tested.
+- A call fails exactly when its input is bad, and then changes nothing (9). Bad input is a number out of range, bays that overlap or overhang, limits that the empty barge breaks, an unknown bay or kind, a minute in the past, a departure or a trip's end over 31 days ahead, a shower with its times swapped, or a tide table that's out of order, too short, or has a gap of over an hour at a minute that's asked about (8). Which `Problem` it gives is only tested, and so is that each list of bays, wastes and loads is handed to its check whole.
 - A new barge is empty and within its limits. No call changes its hull, limits, bays or kinds of waste.
 
 **Waste and rain**
@@ -116,7 +116,7 @@ These hold for every call that returns, with an answer or a `Problem`. The numbe
 - How far the hull leans, when it counts as upset, and that `balance` floats it under the cargo's weight. The proofs about limits and crossings take those depths and tilts as given. They're compared with sums by hand, with the textbook's formulas on 18 hulls, and on one hull with a separate model that adds up buoyancy.
 - Which bays are neighbors, and how much waste and water slides between them. Each tick's kilograms are compared with a plain model, on staggered and walled bays.
 - That slumping comes to rest, whatever order the bays are listed in, and no steeper than any mixture can stand, but for a few kilograms. No call is proved to end.
-- That looking ahead spends little time on minutes when nothing happens on deck.
+- That looking ahead spends little time on minutes when nothing happens on deck, and that advancing far past the last shower is quick.
 - That a number out of range comes back to C as a `Problem`, before any other, and that the header gives its true range. Every number of every call is tried at each end of its range, and beyond.
 - The words of each message, `minute`, and the C interface, which is run with checks for leaks and bad memory use.
 
