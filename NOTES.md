@@ -1,7 +1,7 @@
 # Notes
 
 ## Open questions
-- **Should `advance_to` have a limit on how far it goes?** It has none. It runs every tick until its last shower is over, so if the minute and a shower's end are both mistyped as years away, the call can take hours.
+- **Which obstacle comes first at a stop where the barge is already too late to leave?** The chosen loads still land, and only then is a departure looked for. So a load that's refused there, or a limit that's broken while loading, is named ahead of the missing departure, even after that stop's latest crossing has ended. It makes no difference to which loads are taken.
 
 ## Rules that must always hold
 1. No waste appears or vanishes. Shifting heaps and rain leave each kind exactly as it was, to the kilogram.
@@ -14,6 +14,8 @@
 8. No crossing is judged on a tide guessed across more than an hour.
 9. No number that the operator types stops the tool, and a call that fails changes nothing.
 10. `collect` takes no load that would break a limit, or set waste running, before the trip ends.
+11. Following a route's plan with `advance_to`, `load` and `crossing`, in its forecast, gives just what it said: every load is taken, no limit is broken, and every crossing is clear.
+12. Every load on a route is either planned or waiting, and none waits that could still be added.
 
 ## Other rules
 - The deck-height limit is two limits, each with its own number in `Limits`: the deck's height above the water, and a heap's height above the deck.
@@ -23,9 +25,14 @@
 - If several limits are broken at once, the tilt is named first, then the deck's height, then a heap's, and then running waste. Of breaches at different minutes, the earliest is named.
 - A heap's height is judged as it lands too, so a load is refused even if it would slump to an allowed height.
 - `collect` gives earlier loads the first chance, and offers refused ones again after it takes others. It doesn't try loads in pairs, look for the heaviest combination or move a load to another bay. Two loads that only balance together have to be offered as one.
-- `collect` judges only the next channel, so a load that it takes can leave the barge too deep for a later one.
+- `collect` judges only the next channel, so a load that it takes can leave the barge too deep for a later one. `plan_route` judges them all.
 - A load that would both break a limit in the rain and leave no window waits as `over_limit_when_wet`.
 - The trip's end has the range of the barge's clock. So it may be in the past, but a negative one is `out_of_range`.
+- On a route, the barge has to be within its limits just before each load lands, as well as after. So one that's outside them now is blocked, even if a load would put it right.
+- An obstacle names a refused load by its position in its stop's list, and not in the order of landing.
+- Of a route's numbers that are out of range, those in its stops are named first, then the forecast's, and then the trip's end. They all come before a route with no stops. Other mistakes are found stop by stop, and don't name their stop.
+- A route's final arrival may be over 31 days ahead, or after minute 1,000,000,000, though the barge can't be advanced past that minute.
+- `advance_to` goes at most 44,640 minutes in one call. Any other mistake in the call is named first.
 - A visit's depths are those as the loads land. Its windows allow for the slumping and the rain that follow.
 - Rain can take a barge past its limits. There's then no window for any crossing that ends at or after that minute, even if the barge would recover.
 - A crossing includes both its minute of departure and its minute of arrival.
