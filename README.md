@@ -61,7 +61,7 @@ int main(void) {
 | `new` | Makes an empty barge for one trip, at a minute on your clock. |
 | `collect` | Takes what it can of an island's loads. Returns the order to load them in, those that wait and why, the corner depths as they land, and the departure windows. |
 | `load` | Takes or refuses one load, by the barge's limits alone. |
-| `advance_to` | Runs one tick a minute, in which heaps slump and soak up rain. |
+| `advance_to` | Runs one tick a minute, in which heaps slump and soak up rain. One call goes at most 31 days. |
 | `crossing`, `windows` | Judge one departure, or list all the safe ones, without changing the barge. |
 | `balance`, `breach`, `heaps`, `minute` | Report the barge as it is now. |
 
@@ -86,7 +86,7 @@ Each bay holds one level, evenly mixed heap. Waste slides to a touching bay when
 These hold for every call that returns, with an answer or a `Problem`. The numbers are those of the rules in NOTES.md.
 
 **Mistakes**
-- A call fails exactly when its input is bad, and then changes nothing (9). Bad input is a number out of range, bays that overlap or overhang, limits that the empty barge breaks, an unknown bay or kind, a minute in the past, a departure or a trip's end over 31 days ahead, a shower with its times swapped, or a tide table that's out of order, too short, or has a gap of over an hour at a minute that's asked about (8). Which `Problem` it gives is only tested, and so is that each list of bays, wastes and loads is handed to its check whole.
+- A call fails exactly when its input is bad, and then changes nothing (9). Bad input is a number out of range, bays that overlap or overhang, limits that the empty barge breaks, an unknown bay or kind, a minute in the past, a departure, a trip's end or an advance over 31 days ahead, a shower with its times swapped, or a tide table that's out of order, too short, or has a gap of over an hour at a minute that's asked about (8). Which `Problem` it gives is only tested, and so is that each list of bays, wastes and loads is handed to its check whole.
 - A new barge is empty and within its limits. No call changes its hull, limits, bays or kinds of waste.
 
 **Waste and rain**
@@ -116,7 +116,7 @@ These hold for every call that returns, with an answer or a `Problem`. The numbe
 - How far the hull leans, when it counts as upset, and that `balance` floats it under the cargo's weight. The proofs about limits and crossings take those depths and tilts as given. They're compared with sums by hand, with the textbook's formulas on 18 hulls, and on one hull with a separate model that adds up buoyancy.
 - Which bays are neighbors, and how much waste and water slides between them. Each tick's kilograms are compared with a plain model, on staggered and walled bays.
 - That slumping comes to rest, whatever order the bays are listed in, and no steeper than any mixture can stand, but for a few kilograms. No call is proved to end.
-- That looking ahead spends little time on minutes when nothing happens on deck, and that advancing far past the last shower is quick.
+- That looking ahead spends little time on minutes when nothing happens on deck.
 - That a number out of range comes back to C as a `Problem`, before any other, and that the header gives its true range. Every number of every call is tried at each end of its range, and beyond.
 - The words of each message, `minute`, and the C interface, which is run with checks for leaks and bad memory use.
 

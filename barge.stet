@@ -163,6 +163,7 @@ export fn Barge.minute(self) -> Minute { @now }
 
 // Runs one tick for each minute until the given one. Rain can't be refused, so it may leave the
 // barge outside its limits, and `breach` then says so. `minute` is from 0 to 1,000,000,000.
+// It can be at most `max_wait_minutes` ahead.
 export fn Barge.advance_to(edit self, minute: Int, showers: [input.Shower]) fails Problem {
   // No waste appears or vanishes.
   claim every kind: Size { @deck.kg_of(kind) == (old @deck).kg_of(kind) }
@@ -170,7 +171,8 @@ export fn Barge.advance_to(edit self, minute: Int, showers: [input.Shower]) fail
     == (checked_minute(:minute, minute) fails
       or checked_showers(showers) fails
       or minute < old @now
-      or showers.any(shower => shower.until < shower.from))
+      or showers.any(shower => shower.until < shower.from)
+      or minute > old @now + 31 * 24 * 60)
   claim if fails { identical(self, old self) } else { @now == minute }
   claim @is_same_vessel(old self)
 
@@ -183,6 +185,7 @@ export fn Barge.advance_to(edit self, minute: Int, showers: [input.Shower]) fail
   rain = checked_showers(showers)
   if until < @now { fail :in_the_past }
   check_showers(rain)
+  if until - @now > max_wait_minutes { fail :too_far_ahead(:advance) }
 
   // The hull needs no step of its own, since its balance is always worked out from the deck.
   while @now < until {
@@ -192,7 +195,7 @@ export fn Barge.advance_to(edit self, minute: Int, showers: [input.Shower]) fail
     is_still = not @deck.tick(rain_during(rain, @now))
     @now += 1
 
-    // Nothing more can happen on deck, and a mistyped minute may be a billion ticks away.
+    // Nothing more can happen on deck, so the remaining ticks are skipped.
     if is_still and rain.all(shower => shower.until <= @now) {
       proof stays_still(old @deck, old @now, @now - old @now, until - old @now, rain)
       @now = until

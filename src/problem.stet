@@ -18,7 +18,7 @@ pub type Problem =
   | tide_gap(Size)
   | out_of_range(BadNumber)
 
-pub type Deadline = departure | trip_end
+pub type Deadline = departure | trip_end | advance
 
 pub data BadNumber { field: Field, place: Place, value: Int }
 
@@ -106,6 +106,8 @@ pub Problem is Shown {
         "a departure can't be more than {max_wait_minutes} minutes ahead"
       :too_far_ahead(:trip_end) =>
         "the trip's end can't be more than {max_wait_minutes} minutes ahead"
+      :too_far_ahead(:advance) =>
+        "the barge can't be advanced more than {max_wait_minutes} minutes ahead"
       :tide_gap(reading) =>
         "tide reading {reading} is over {max_tide_gap_minutes} minutes after the one before it"
       :out_of_range(number) => "{number.label()} is out of range: {number.value}"

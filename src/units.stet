@@ -15,8 +15,8 @@ pub type Minute = Int where 0 <= it <= 1_000_000_000
 // The time of a tide reading or a shower. Last night's are negative, counting from midnight.
 pub type ForecastMinute = Int where -1_000_000_000 <= it <= 1_000_000_000
 
-// How far ahead a departure or a trip's end can be, which is a month. Each minute of it is held in
-// memory.
+// How far ahead a departure, a trip's end or one advance can be, which is a month. Looking ahead
+// holds each minute of it in memory.
 export const max_wait_minutes = 44_640
 
 // The longest time between two readings of the tide that a straight line is drawn across.

@@ -37,6 +37,8 @@ test "each problem says what to correct" {
     == "a departure can't be more than 44640 minutes ahead"
   expect Problem.too_far_ahead(:trip_end).message()
     == "the trip's end can't be more than 44640 minutes ahead"
+  expect Problem.too_far_ahead(:advance).message()
+    == "the barge can't be advanced more than 44640 minutes ahead"
   expect Problem.tide_gap(8).message()
     == "tide reading 8 is over 60 minutes after the one before it"
 }

@@ -31,7 +31,20 @@ test "a number out of range is named before an earlier mistake, and nothing come
 test "advancing to a minute with too many digits doesn't hang the tool" {
   var barge = empty_barge()
   expect barge.load(one_parcel(middle, paper, 36_000)) is none
-  barge.advance_to(1_000_000_000, [downpour(500, 505), downpour(5, 6)])
-  expect barge.minute() == 1_000_000_000
+  showers = [downpour(500, 505), downpour(5, 6)]
+  expect barge.advance_to(each(44_641, 1_000_000_000), showers) fails :too_far_ahead(:advance)
+  expect barge.minute() == 0 and heights(barge) == [0, 3000, 0]
+
+  barge.advance_to(44_640, showers)
+  expect barge.minute() == 44_640
   expect heights(barge) == [500, 2000, 500] and barge.heaps()[middle].water_g == 360_000
+}
+
+test "the limit on advancing counts from the present, and comes after any other mistake" {
+  var barge = empty_barge()
+  barge.advance_to(5, [])
+  expect barge.advance_to(44_646, [downpour(8, 7)]) fails :shower_backward(0)
+  expect barge.advance_to(44_646, []) fails :too_far_ahead(:advance)
+  barge.advance_to(44_645, [])
+  expect barge.minute() == 44_645
 }
