@@ -1,23 +1,32 @@
 // Tracks a waste barge's tilt and depth, for a planning tool that's written in C.
 
-part island, loading, passage
+part island, loading, passage, round, sailing
 
 import ./src/bay { Bay, are_laid_out }
 import ./src/channel { Channel, Clearance, Sounding, Window, are_in_order, covers }
 import ./src/deck { Deck, Load, kg_in, stays_still }
 import ./src/heap { Waste }
-import ./src/hull { Balance, Hull, Weight }
+import ./src/hull { Balance, Flotation, Hull, Weight }
 import ./src/input {
-  checked_bays, checked_loads, checked_minute, checked_showers, checked_tides, checked_wastes,
+  checked_bays, checked_loads, checked_minute, checked_route, checked_showers, checked_tides,
+  checked_wastes,
 }
 import ./src/limits { Breach, Limits }
+import ./src/obstacle { Obstacle, TimedBreach }
 import ./src/problem { Field, Problem }
 import ./src/rain { Shower, all_run_forward, check_showers, rain_during }
+import ./src/route { Route, Stop }
 import ./src/tide { Tide, check_tides, is_hourly, is_table_for, tide_mm }
 import ./src/units { Minute, max_wait_minutes }
 
 // The fields are private, so C gets a handle, and can only add waste by `load` or `collect`.
-pub type Barge { hull: Hull, limits: Limits, deck: Deck, now: Minute }
+pub type Barge {
+  hull: Hull,
+  limits: Limits,
+  deck: Deck,
+  // It isn't a `Minute`, since a copy that sails a route may arrive after the last of those.
+  now: Size,
+}
 
 // What's in one bay.
 pub data HeapReport {
@@ -159,7 +168,7 @@ fn Barge.breach_with(self, balance: Balance) -> Breach? {
 }
 
 // The minute that the barge has been advanced to.
-export fn Barge.minute(self) -> Minute { @now }
+export fn Barge.minute(self) -> Size { @now }
 
 // Runs one tick for each minute until the given one. Rain can't be refused, so it may leave the
 // barge outside its limits, and `breach` then says so. `minute` is from 0 to 1,000,000,000.

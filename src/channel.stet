@@ -1,6 +1,6 @@
 // Decides whether a reef channel can be crossed, from the depths and tides that are expected.
 
-import ./units { Distance, Minute, Offset }
+import ./units { Distance, Offset }
 
 pub type CrossingTime = Int where 1 <= it <= 1440
 
@@ -91,7 +91,7 @@ pub spec fn are_in_order(windows: [Window]) -> Bool {
 }
 
 // The safe departures, for soundings that start at `now`.
-pub fn Channel.windows(self, soundings: [Sounding], now: Minute) -> List<Window> {
+pub fn Channel.windows(self, soundings: [Sounding], now: Size) -> List<Window> {
   claim every minute: Int { covers(result, minute) == @is_safe(soundings, minute - now) }
   claim are_in_order(result)
 

@@ -11,6 +11,7 @@ import ./hull { HullWeight, Span }
 import ./limits
 import ./problem { Field, Place, Problem }
 import ./rain { RainRate }
+import ./route { Route, SeaTime }
 import ./tide
 import ./units { Distance, ForecastMinute, Kilograms, Length, Minute, Offset, Slope }
 
@@ -243,6 +244,37 @@ pub fn Shower.checked(self, index: Size) -> rain.Shower fails Problem {
 // The tides have to be in order, and to run from the present to the end of the last crossing, with
 // at most 60 minutes between readings in that time.
 pub data Forecast { tides: [Tide], showers: [Shower] }
+
+// One island on a route.
+pub data Stop {
+  // The channel that the barge leaves by.
+  channel: Channel,
+  // The latest departure.
+  latest: Int,          // From 0 to 1,000,000,000.
+  // The time from the end of the channel to the next stop, or to the unloading place.
+  minutes_at_sea: Int,  // From 0 to 10,080.
+}
+
+fn Stop.checked(self) -> route.Stop fails Problem {
+  place = Place.stop
+  route.Stop {
+    channel: @channel.checked(),
+    latest: Minute.of(@latest) else fail place.bad(:latest, @latest),
+    minutes_at_sea: SeaTime.of(@minutes_at_sea)
+      else fail place.bad(:minutes_at_sea, @minutes_at_sea),
+  }
+}
+
+pub fn checked_route(stops: [Stop], forecast: Forecast, trip_end: Int) -> Route fails Problem {
+  Route {
+    stops: check_each(stops, (given, index) => given.checked() catch problem {
+      fail problem.at_stop(index)
+    }),
+    tides: checked_tides(forecast.tides),
+    showers: checked_showers(forecast.showers),
+    trip_end: checked_minute(:trip_end, trip_end),
+  }
+}
 
 pub fn checked_minute(name: Field, minute: Int) -> Minute fails Problem {
   claim never panics

@@ -17,10 +17,17 @@ pub type Problem =
   | too_far_ahead(Deadline)
   | tide_gap(Size)
   | out_of_range(BadNumber)
+  | no_stops
 
 pub type Deadline = departure | trip_end | advance
 
-pub data BadNumber { field: Field, place: Place, value: Int }
+pub data BadNumber {
+  field: Field,
+  place: Place,
+  value: Int,
+  // The position of the route's stop that the number is within, if any.
+  stop: Size? = none,
+}
 
 // The name of a field, or of a call's own argument. It isn't a Text, so that C never has to free a
 // `Problem`.
@@ -56,6 +63,7 @@ pub type Field =
   | departure
   | latest
   | trip_end
+  | minutes_at_sea
 
 // What a number is part of, with its position if that's in a list. A parcel's second position is
 // that of its load, if the call took a list of loads.
@@ -69,15 +77,22 @@ pub type Place =
   | channel
   | tide(Size)
   | shower(Size)
+  | stop
 
 pub fn Place.bad(self, field: Field, value: Int) -> Problem {
   :out_of_range(BadNumber { field, place: self, value })
 }
 
+// Has a number that's out of range name the stop that it's within.
+pub fn Problem.at_stop(self, stop: Size) -> Problem {
+  :out_of_range(number) = self else return self
+  :out_of_range(BadNumber { ..number, stop })
+}
+
 fn BadNumber.label(self) -> Text {
   field = @field.name
-  match @place {
-    :argument => field
+  label = match @place {
+    :argument | :stop => field
     :hull => "{field} of the hull"
     :limits => "{field} of the limits"
     :bay(bay) => "{field} of bay {bay}"
@@ -88,6 +103,8 @@ fn BadNumber.label(self) -> Text {
     :tide(reading) => "{field} of tide reading {reading}"
     :shower(shower) => "{field} of shower {shower}"
   }
+
+  if @stop is some(stop) { "{label} at stop {stop}" } else { label }
 }
 
 pub Problem is Shown {
@@ -111,6 +128,7 @@ pub Problem is Shown {
       :tide_gap(reading) =>
         "tide reading {reading} is over {max_tide_gap_minutes} minutes after the one before it"
       :out_of_range(number) => "{number.label()} is out of range: {number.value}"
+      :no_stops => "the route has no stops"
     }
   }
 }

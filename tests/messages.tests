@@ -2,6 +2,7 @@
 
 import /barge { Refusal }
 import /src/limits { Breach }
+import /src/obstacle { Obstacle, TimedBreach }
 import /src/problem { Problem }
 
 test "each breach has its own words" {
@@ -19,6 +20,12 @@ test "a refusal names its breach, and says if the rain is to blame" {
   expect Refusal.over_limit_when_wet(:too_tilted).message()
     == "with it and the rain, the barge tilts too far"
   expect Refusal.no_window.message() == "with it, the channel is too shallow at every departure"
+}
+
+test "an obstacle says where or when it's met" {
+  expect Obstacle.over_limit(TimedBreach { breach: :too_tilted, minute: 253 }).message()
+    == "at minute 253, the barge tilts too far"
+  expect Obstacle.no_departure(1).message() == "stop 1 has no departure"
 }
 
 test "each problem says what to correct" {
@@ -41,4 +48,5 @@ test "each problem says what to correct" {
     == "the barge can't be advanced more than 44640 minutes ahead"
   expect Problem.tide_gap(8).message()
     == "tide reading 8 is over 60 minutes after the one before it"
+  expect Problem.no_stops.message() == "the route has no stops"
 }

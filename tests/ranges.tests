@@ -23,6 +23,7 @@ test "a number out of range is named before an earlier mistake, and nothing come
     field: :kind,
     place: :parcel(2, none),
     value: -1,
+    stop: none,
   })
 
   expect heights(barge) == [0, 0, 0]
