@@ -12,7 +12,7 @@ import ./src/input {
   checked_wastes,
 }
 import ./src/limits { Breach, Limits }
-import ./src/obstacle { Obstacle, TimedBreach }
+import ./src/obstacle { Obstacle, RefusedLoad, TimedBreach }
 import ./src/problem { Field, Problem }
 import ./src/rain { Shower, all_run_forward, check_showers, rain_during }
 import ./src/route { Route, Stop }

@@ -30,7 +30,11 @@ export fn Barge.load(edit self, load: input.Load) -> Breach? fails Problem {
 
 fn Barge.board(edit self, load: Load) -> Breach? fails Problem {
   @check_parcels(load)
+  @land(load)
+}
 
+// The same, for a load whose parcels have been checked.
+fn Barge.land(edit self, load: Load) -> Breach? {
   // This comes first so that no number of parcels can overflow a heap's measurements.
   if load.parcels.sum(parcel => parcel.kg) > @hull.max_displacement_kg() { return :upset(:awash) }
 

@@ -2,13 +2,28 @@
 
 part of barge
 
-// A plan is blocked if the barge can't sail the route as it is.
+// A plan is blocked if no load is kept, and the barge can't sail the route as it is.
 pub type Outcome = sails(Timetable) | blocked(Obstacle)
 
-pub data RoutePlan { outcome: Outcome }
+// A load that waits, by its position in its stop's list, with the obstacle from its last offer.
+pub data LeftAshore { load: Size, obstacle: Obstacle }
 
-// Plans a route that starts now at its first stop, without changing the barge. The limits have to
-// hold through the final arrival, or the trip's end if that's later.
+pub data RoutePlan {
+  outcome: Outcome,
+  // There's a list for each stop, in order of position.
+  waiting: List<List<LeftAshore>>,
+}
+
+// The loads that have been kept so far. Both lists have an item for each stop.
+type Choice {
+  orders: List<List<Size>>,
+  // What each load met at its last offer. It's none for one that's kept, or not yet offered.
+  obstacles: List<List<Obstacle?>>,
+}
+
+// Plans a route that starts now at its first stop, without changing the barge. Loads are offered by
+// stop and then by position, the urgent ones first, and each is kept if the whole route can still
+// be sailed. The limits have to hold through the final arrival, or the trip's end if that's later.
 // `trip_end` is from 0 to 1,000,000,000.
 export fn Barge.plan_route(
   self,
@@ -18,13 +33,76 @@ export fn Barge.plan_route(
 ) -> RoutePlan fails Problem {
   route = checked_route(stops, forecast, trip_end)
   @check_route(route)
-  RoutePlan { outcome: Outcome.sails(@sail(route)) catch obstacle { :blocked(obstacle) } }
+
+  choice = @choose(route)
+  RoutePlan {
+    outcome: Outcome.sails(@sail(route, choice.orders)) catch obstacle { :blocked(obstacle) },
+    waiting: choice.obstacles.map(obstacles => left_ashore(obstacles)),
+  }
+}
+
+// A load may only fit once another is kept, so the offers go on until a whole round keeps none.
+fn Barge.choose(self, route: Route) -> Choice {
+  var choice = Choice {
+    orders: List.filled(route.stops.size, List<Size>()),
+    obstacles: route.stops.map(stop => List<Obstacle?>.filled(stop.loads.size, none)),
+  }
+
+  while choice.offer_each(self, route, is_urgent: true) {}
+  loop {
+    kept_urgent = choice.offer_each(self, route, is_urgent: true)
+    kept_other = choice.offer_each(self, route, is_urgent: false)
+    if not kept_urgent and not kept_other { return choice }
+  }
+}
+
+// Offers the remaining loads that are urgent, or those that aren't. Returns true if it keeps any.
+fn Choice.offer_each(edit self, barge: Barge, route: Route, is_urgent: Bool) -> Bool {
+  var has_kept = false
+  for at, stop in route.stops {
+    for load, offered in stop.loads {
+      if offered.is_urgent != is_urgent or @orders[at].has(load) { continue }
+      if @offer(barge, route, at, load) { has_kept = true }
+    }
+  }
+
+  has_kept
+}
+
+// Puts a load last in its stop's order, and keeps it if the whole choice then sails.
+fn Choice.offer(edit self, barge: Barge, route: Route, at: Size, load: Size) -> Bool {
+  orders = with_load(@orders, at, load)
+  _ = barge.sail(route, orders) catch obstacle {
+    @obstacles[at][load] = obstacle
+    return false
+  }
+
+  @orders = orders
+  @obstacles[at][load] = none
+  true
+}
+
+fn with_load(take orders: List<List<Size>>, at: Size, load: Size) -> List<List<Size>> {
+  orders[at].push(load)
+  orders
+}
+
+fn left_ashore(obstacles: [Obstacle?]) -> List<LeftAshore> {
+  var waiting = List<LeftAshore>()
+  for load, met in obstacles {
+    if met is some(obstacle) { waiting.push(LeftAshore { load, obstacle }) }
+  }
+
+  waiting
 }
 
 // Each stop is checked as for a visit made now, whether or not the barge would get there.
 fn Barge.check_route(self, route: Route) fails Problem {
   if route.stops.is_empty() { fail :no_stops }
-  for stop in route.stops { @check_plan(Plan.for_stop(stop, route)) }
+  for stop in route.stops {
+    @check_plan(Plan.for_stop(stop, route))
+    for offered in stop.loads { @check_parcels(offered.load) }
+  }
 }
 
 fn Plan.for_stop(stop: Stop, route: Route) -> Plan {

@@ -2,6 +2,9 @@
 
 part of barge
 
+// A load to take, by its position in its stop's list, and the minute that it lands.
+pub data Landing { load: Size, minute: Int }
+
 pub data Departure {
   // The first minute when the crossing is clear.
   minute: Int,
@@ -10,8 +13,8 @@ pub data Departure {
   clearance: Clearance,
 }
 
-// What happens at one stop.
-pub data Stay { arrival: Int, departure: Departure }
+// What happens at one stop. The landings are in order.
+pub data Stay { arrival: Int, landings: List<Landing>, departure: Departure }
 
 // It has a stay for each stop.
 pub data Timetable { stays: List<Stay>, final_arrival: Int }
@@ -52,6 +55,25 @@ fn Barge.last_until(edit self, minute: Int, showers: [Shower]) fails Obstacle {
   self = watch.barge
 }
 
+// Lands some of a stop's loads in order, and advances to the end of the loading.
+fn Barge.load_up(edit self, route: Route, at: Size, order: [Size]) -> List<Landing> fails Obstacle {
+  stop = route.stops[at]
+  var landings = List<Landing>()
+
+  // A breach counts even if the first load would put it right.
+  @last_until(@now, route.showers)
+  for load in order {
+    if @land(stop.loads[load].load) is some(breach) {
+      fail :refused(RefusedLoad { stop: at, load, breach })
+    }
+
+    landings.push(Landing { load, minute: @now })
+    @last_until(@now + stop.minutes_per_load, route.showers)
+  }
+
+  landings
+}
+
 // Leaves a stop at the first chance, and advances to the far end of its channel.
 fn Barge.cross(edit self, route: Route, at: Size) -> Departure fails Obstacle {
   stop = route.stops[at]
@@ -79,11 +101,13 @@ fn Barge.cross(edit self, route: Route, at: Size) -> Departure fails Obstacle {
   fail :no_departure(at)
 }
 
-fn Barge.sail(self, route: Route) -> Timetable fails Obstacle {
+// Each stop's order has the positions of the loads to take there.
+fn Barge.sail(self, route: Route, orders: [List<Size>]) -> Timetable fails Obstacle {
   var barge = copy self, stays = List<Stay>()
   for at, stop in route.stops {
     arrival = barge.now
-    stays.push(Stay { arrival, departure: barge.cross(route, at) })
+    landings = barge.load_up(route, at, orders[at])
+    stays.push(Stay { arrival, landings, departure: barge.cross(route, at) })
     barge.last_until(barge.now + stop.minutes_at_sea, route.showers)
   }
 

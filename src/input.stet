@@ -11,7 +11,7 @@ import ./hull { HullWeight, Span }
 import ./limits
 import ./problem { Field, Place, Problem }
 import ./rain { RainRate }
-import ./route { Route, SeaTime }
+import ./route { LoadingTime, Route, SeaTime }
 import ./tide
 import ./units { Distance, ForecastMinute, Kilograms, Length, Minute, Offset, Slope }
 
@@ -245,8 +245,18 @@ pub fn Shower.checked(self, index: Size) -> rain.Shower fails Problem {
 // at most 60 minutes between readings in that time.
 pub data Forecast { tides: [Tide], showers: [Shower] }
 
+// An urgent load is offered a place ahead of the others, at whichever stops they are.
+pub data StopLoad { load: Load, is_urgent: Bool = false }
+
+fn StopLoad.checked(self, index: Size) -> route.StopLoad fails Problem {
+  route.StopLoad { load: @load.checked(index), is_urgent: @is_urgent }
+}
+
 // One island on a route.
 pub data Stop {
+  loads: List<StopLoad>,
+  // The time that passes after each load lands.
+  minutes_per_load: Int,  // From 0 to 1,440.
   // The channel that the barge leaves by.
   channel: Channel,
   // The latest departure.
@@ -258,6 +268,9 @@ pub data Stop {
 fn Stop.checked(self) -> route.Stop fails Problem {
   place = Place.stop
   route.Stop {
+    loads: check_each(@loads, (given, index) => given.checked(index)),
+    minutes_per_load: LoadingTime.of(@minutes_per_load)
+      else fail place.bad(:minutes_per_load, @minutes_per_load),
     channel: @channel.checked(),
     latest: Minute.of(@latest) else fail place.bad(:latest, @latest),
     minutes_at_sea: SeaTime.of(@minutes_at_sea)

@@ -63,6 +63,7 @@ pub type Field =
   | departure
   | latest
   | trip_end
+  | minutes_per_load
   | minutes_at_sea
 
 // What a number is part of, with its position if that's in a list. A parcel's second position is

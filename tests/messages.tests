@@ -2,7 +2,7 @@
 
 import /barge { Refusal }
 import /src/limits { Breach }
-import /src/obstacle { Obstacle, TimedBreach }
+import /src/obstacle { Obstacle, RefusedLoad, TimedBreach }
 import /src/problem { Problem }
 
 test "each breach has its own words" {
@@ -23,6 +23,8 @@ test "a refusal names its breach, and says if the rain is to blame" {
 }
 
 test "an obstacle says where or when it's met" {
+  expect Obstacle.refused(RefusedLoad { stop: 1, load: 2, breach: :heap_too_high }).message()
+    == "load 2 of stop 1 is refused because a heap is too high"
   expect Obstacle.over_limit(TimedBreach { breach: :too_tilted, minute: 253 }).message()
     == "at minute 253, the barge tilts too far"
   expect Obstacle.no_departure(1).message() == "stop 1 has no departure"
