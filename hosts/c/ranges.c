@@ -13,8 +13,8 @@
 #define COUNT(array) (sizeof(array) / sizeof((array)[0]))
 
 enum { BILLION = 1000000000, START = 360 };
-enum { NEW = 1, LOAD = 2, ADVANCE = 4, CROSSING = 8, WINDOWS = 16, COLLECT = 32 };
-enum { PLANS = CROSSING | WINDOWS | COLLECT };
+enum { NEW = 1, LOAD = 2, ADVANCE = 4, CROSSING = 8, WINDOWS = 16, COLLECT = 32, ROUTE = 64 };
+enum { ONE_CHANNEL = CROSSING | WINDOWS | COLLECT, PLANS = ONE_CHANNEL | ROUTE };
 
 typedef struct {
   barge_Hull hull;
@@ -25,6 +25,7 @@ typedef struct {
   barge_Channel channel;
   barge_Tide tides[2];
   barge_Shower showers[2];
+  barge_Stop stop;
   int64_t now, minute, trip_end;
 } Inputs;
 
@@ -39,6 +40,7 @@ static const Inputs sound = {
     .channel = {.depth_mm = 1000, .margin_mm = 100, .minutes = 20},
     .tides = {{.minute = START}, {.minute = START + 60}},
     .showers = {{.from = START, .until = START}, {.from = START, .until = START + 5}},
+    .stop = {.minutes_per_load = 5, .latest = START + 40, .minutes_at_sea = 30},
     .now = START,
     .minute = START + 10,
 };
@@ -79,9 +81,18 @@ static const Number numbers[] = {
     {FIELD(parcels[2], bay, "parcel 2 in load 1"), 0, INT64_C(1) << 56, COLLECT},
     {FIELD(parcels[2], kind, "parcel 2 in load 1"), 0, INT64_C(1) << 56, COLLECT},
     {FIELD(parcels[2], kg, "parcel 2 in load 1"), 0, BILLION, COLLECT},
-    {FIELD(channel, depth_mm, "the channel"), -200000, 200000, PLANS},
-    {FIELD(channel, margin_mm, "the channel"), 0, 200000, PLANS},
-    {FIELD(channel, minutes, "the channel"), 1, 1440, PLANS},
+    {FIELD(parcels[2], bay, "parcel 2 in load 1 at stop 1"), 0, INT64_C(1) << 56, ROUTE},
+    {FIELD(parcels[2], kind, "parcel 2 in load 1 at stop 1"), 0, INT64_C(1) << 56, ROUTE},
+    {FIELD(parcels[2], kg, "parcel 2 in load 1 at stop 1"), 0, BILLION, ROUTE},
+    {FIELD(channel, depth_mm, "the channel"), -200000, 200000, ONE_CHANNEL},
+    {FIELD(channel, margin_mm, "the channel"), 0, 200000, ONE_CHANNEL},
+    {FIELD(channel, minutes, "the channel"), 1, 1440, ONE_CHANNEL},
+    {FIELD(channel, depth_mm, "the channel at stop 1"), -200000, 200000, ROUTE},
+    {FIELD(channel, margin_mm, "the channel at stop 1"), 0, 200000, ROUTE},
+    {FIELD(channel, minutes, "the channel at stop 1"), 1, 1440, ROUTE},
+    {&given.stop.minutes_per_load, "minutes_per_load", " at stop 1", 0, 1440, ROUTE},
+    {&given.stop.latest, "latest", " at stop 1", 0, BILLION, ROUTE},
+    {&given.stop.minutes_at_sea, "minutes_at_sea", " at stop 1", 0, 10080, ROUTE},
     {FIELD(tides[0], minute, "tide reading 0"), -BILLION, BILLION, PLANS},
     {FIELD(tides[1], height_mm, "tide reading 1"), -200000, 200000, PLANS},
     {FIELD(showers[1], from, "shower 1"), -BILLION, BILLION, PLANS | ADVANCE},
@@ -100,6 +111,7 @@ static void make_other_mistakes(void) {
   given.parcels[0].bay = 7;
   given.tides[1].minute = 0;
   given.showers[0].until = 0;
+  given.stop.latest = 0;
   given.minute = 0;
 }
 
@@ -130,11 +142,21 @@ static barge_Text problem_of(int call, barge_Barge *barge) {
     barge_WindowListOrProblem answer = barge_Barge_windows(barge, &given.channel, &forecast, given.minute);
     if (answer.kind == barge_WindowListOrProblem_failed) return barge_Problem_message(&answer.failed);
     barge_drop_WindowList(&answer.ok);
-  } else {
+  } else if (call == COLLECT) {
     barge_VisitOrProblem answer = barge_Barge_collect(
         barge, (barge_LoadSlice){loads, 2}, &given.channel, &forecast, given.minute, given.trip_end);
     if (answer.kind == barge_VisitOrProblem_failed) return barge_Problem_message(&answer.failed);
     barge_drop_Visit(&answer.ok);
+  } else {
+    barge_StopLoad offered[] = {{.load = loads[0]}, {.load = loads[1]}};
+    barge_Stop stops[] = {sound.stop, given.stop};
+    stops[0].channel = sound.channel;
+    stops[1].channel = given.channel;
+    stops[1].loads = (barge_StopLoadList){.data = offered, .size = 2};
+    barge_RoutePlanOrProblem answer =
+        barge_Barge_plan_route(barge, (barge_StopSlice){stops, 2}, &forecast, given.trip_end);
+    if (answer.kind == barge_RoutePlanOrProblem_failed) return barge_Problem_message(&answer.failed);
+    barge_drop_RoutePlan(&answer.ok);
   }
 
   return (barge_Text){.data = ""};
@@ -196,7 +218,7 @@ int main(void) {
   for (const Number *number = numbers; number < numbers + COUNT(numbers); number++) {
     find_in_header(number, header);
     int64_t values[] = {INT64_MIN, number->low - 1, number->low, number->high, number->high + 1, INT64_MAX};
-    for (int call = NEW; call <= COLLECT; call *= 2) {
+    for (int call = NEW; call <= ROUTE; call *= 2) {
       if (!(number->calls & call)) continue;
       for (size_t i = 0; i < COUNT(values); i++) {
         try_value(number, values[i], call, false);

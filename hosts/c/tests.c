@@ -184,6 +184,43 @@ static void test_visit_lists_what_waits(barge_Barge *barge) {
   barge_drop_Visit(visit);
 }
 
+static void test_route_sails_or_is_blocked(barge_Barge *barge) {
+  barge_Parcel parcel = {.bay = MIDDLE, .kind = RUBBLE, .kg = 30660};
+  barge_StopLoad block = {.load = {.parcels = {&parcel, 1, 0}}};
+  barge_StopLoad urgent = {.load = block.load, .is_urgent = true};
+  barge_Channel reef = {.depth_mm = -450, .margin_mm = 100, .minutes = 20};
+  barge_Stop stops[] = {
+      {.loads = {&block, 1, 0}, .minutes_per_load = 10, .channel = channel, .latest = 180, .minutes_at_sea = 30},
+      {.loads = {&urgent, 1, 0}, .minutes_per_load = 10, .channel = reef, .latest = 180, .minutes_at_sea = 5},
+  };
+
+  barge_RoutePlanOrProblem answer = barge_Barge_plan_route(barge, (barge_StopSlice){stops, 2}, &forecast, 0);
+  CHECK(answer.kind == barge_RoutePlanOrProblem_ok && answer.ok.outcome.kind == barge_Outcome_sails);
+  const barge_Timetable *times = &answer.ok.outcome.sails;
+  CHECK(times->stays.size == 2 && times->stays.data[0].landings.size == 0 && times->final_arrival == 115);
+
+  const barge_Stay *stay = &times->stays.data[1];
+  CHECK(stay->arrival == 70 && stay->landings.size == 1 && stay->landings.data[0].minute == 70);
+  CHECK(stay->departure.minute == 90 && stay->departure.flotation.deepest_mm == 350);
+  CHECK(stay->departure.clearance.lowest_tide_mm == 900 && stay->departure.clearance.spare_mm == 0);
+
+  const barge_LeftAshoreList *waiting = answer.ok.waiting.data;
+  CHECK(answer.ok.waiting.size == 2 && waiting[0].size == 1 && waiting[1].size == 0);
+  CHECK(says(barge_Obstacle_message(&waiting[0].data[0].obstacle), "stop 1 has no departure"));
+  CHECK(barge_Barge_minute(barge) == 0 && flotation(barge).deepest_mm == 250);
+  barge_drop_RoutePlan(&answer.ok);
+
+  stops[1].latest = 60;
+  answer = barge_Barge_plan_route(barge, (barge_StopSlice){stops, 2}, &forecast, 0);
+  CHECK(answer.kind == barge_RoutePlanOrProblem_ok && answer.ok.outcome.kind == barge_Outcome_blocked);
+  CHECK(says(barge_Obstacle_message(&answer.ok.outcome.blocked), "stop 1 has no departure"));
+  CHECK(answer.ok.waiting.data[0].size == 1 && answer.ok.waiting.data[1].size == 1);
+  barge_drop_RoutePlan(&answer.ok);
+
+  answer = barge_Barge_plan_route(barge, (barge_StopSlice){NULL, 0}, &forecast, 0);
+  CHECK(answer.kind == barge_RoutePlanOrProblem_failed && answer.failed.kind == barge_Problem_no_stops);
+}
+
 // Gives a test an empty barge of its own.
 static void run(void (*test)(barge_Barge *)) {
   barge_BargeOrProblem made = make_barge(&hull);
@@ -201,4 +238,5 @@ int main(void) {
   run(test_crossing_has_its_clearance);
   run(test_windows_are_a_list);
   run(test_visit_lists_what_waits);
+  run(test_route_sails_or_is_blocked);
 }
