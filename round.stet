@@ -14,11 +14,14 @@ pub data RoutePlan {
   waiting: List<List<LeftAshore>>,
 }
 
-// The loads that have been kept so far. Both lists have an item for each stop.
+// The loads that have been kept so far.
 type Choice {
+  // The positions of the loads to take at each stop.
   orders: List<List<Size>>,
   // What each load met at its last offer. It's none for one that's kept, or not yet offered.
   obstacles: List<List<Obstacle?>>,
+  // The berth at each stop as its loading ends. There are none until a load is kept.
+  berths: List<Berth> = [],
 }
 
 // Plans a route that starts now at its first stop, without changing the barge. Loads are offered by
@@ -36,9 +39,14 @@ export fn Barge.plan_route(
 
   choice = @choose(route)
   RoutePlan {
-    outcome: Outcome.sails(@sail(route, choice.orders)) catch obstacle { :blocked(obstacle) },
+    outcome: @outcome(route, choice.orders),
     waiting: choice.obstacles.map(obstacles => left_ashore(obstacles)),
   }
+}
+
+fn Barge.outcome(self, route: Route, orders: [List<Size>]) -> Outcome {
+  sailing = Berth(self).sail_on(route, 0, orders) catch obstacle { return :blocked(obstacle) }
+  :sails(sailing.timetable)
 }
 
 // A load may only fit once another is kept, so the offers go on until a whole round keeps none.
@@ -72,13 +80,18 @@ fn Choice.offer_each(edit self, barge: Barge, route: Route, is_urgent: Bool) -> 
 // Puts a load last in its stop's order, and keeps it if the whole choice then sails.
 fn Choice.offer(edit self, barge: Barge, route: Route, at: Size, load: Size) -> Bool {
   orders = with_load(@orders, at, load)
-  _ = barge.sail(route, orders) catch obstacle {
+
+  // Nothing changes before this load lands, so that part needn't be sailed again.
+  (first, berth) = if @berths.is_empty() { (0, Berth(barge)) } else { (at, @berths[at]) }
+  sailing = berth.sail_on(route, first, orders) catch obstacle {
     @obstacles[at][load] = obstacle
     return false
   }
 
   @orders = orders
   @obstacles[at][load] = none
+  @berths.truncate(first)
+  @berths.append(sailing.berths)
   true
 }
 

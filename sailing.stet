@@ -55,25 +55,6 @@ fn Barge.last_until(edit self, minute: Int, showers: [Shower]) fails Obstacle {
   self = watch.barge
 }
 
-// Lands some of a stop's loads in order, and advances to the end of the loading.
-fn Barge.load_up(edit self, route: Route, at: Size, order: [Size]) -> List<Landing> fails Obstacle {
-  stop = route.stops[at]
-  var landings = List<Landing>()
-
-  // A breach counts even if the first load would put it right.
-  @last_until(@now, route.showers)
-  for load in order {
-    if @land(stop.loads[load].load) is some(breach) {
-      fail :refused(RefusedLoad { stop: at, load, breach })
-    }
-
-    landings.push(Landing { load, minute: @now })
-    @last_until(@now + stop.minutes_per_load, route.showers)
-  }
-
-  landings
-}
-
 // Leaves a stop at the first chance, and advances to the far end of its channel.
 fn Barge.cross(edit self, route: Route, at: Size) -> Departure fails Obstacle {
   stop = route.stops[at]
@@ -101,17 +82,50 @@ fn Barge.cross(edit self, route: Route, at: Size) -> Departure fails Obstacle {
   fail :no_departure(at)
 }
 
-// Each stop's order has the positions of the loads to take there.
-fn Barge.sail(self, route: Route, orders: [List<Size>]) -> Timetable fails Obstacle {
-  var barge = copy self, stays = List<Stay>()
-  for at, stop in route.stops {
-    arrival = barge.now
-    landings = barge.load_up(route, at, orders[at])
-    stays.push(Stay { arrival, landings, departure: barge.cross(route, at) })
-    barge.last_until(barge.now + stop.minutes_at_sea, route.showers)
+// The barge at a stop or the unloading place, once the loading so far is over.
+type Berth { barge: Barge, arrival: Int, landings: List<Landing> }
+
+fn Berth.new(take barge: Barge) -> Berth { Berth { arrival: barge.now, landings: [], barge } }
+
+// Lands one more load, and lets its minutes pass.
+fn Berth.land(edit self, route: Route, at: Size, load: Size) fails Obstacle {
+  stop = route.stops[at]
+
+  // A breach counts even if the load would put it right.
+  _ = @barge.safe_flotation()
+  if @barge.land(stop.loads[load].load) is some(breach) {
+    fail :refused(RefusedLoad { stop: at, load, breach })
   }
 
-  final_arrival = barge.now
-  barge.last_until(max(final_arrival, route.trip_end), route.showers)
-  Timetable { stays, final_arrival }
+  @landings.push(Landing { load, minute: @barge.now })
+  @barge.last_until(@barge.now + stop.minutes_per_load, route.showers)
+}
+
+// Lands the rest of an order, which has the positions of the loads to take at this stop.
+fn Berth.load_up(edit self, route: Route, at: Size, order: [Size]) fails Obstacle {
+  for turn in @landings.size..order.size { @land(route, at, order[turn]) }
+}
+
+// Moves on to the next berth, and returns the stay at this one.
+fn Berth.leave(edit self, route: Route, at: Size) -> Stay fails Obstacle {
+  stay = Stay { arrival: @arrival, landings: @landings, departure: @barge.cross(route, at) }
+  @barge.last_until(@barge.now + route.stops[at].minutes_at_sea, route.showers)
+  self = Berth(@barge)
+  stay
+}
+
+// The stays from some stop on, and each one's berth as its loading ends.
+type Sailing { timetable: Timetable, berths: List<Berth> }
+
+// Sails the rest of a route from a berth at stop `first`. There's an order for every stop.
+fn Berth.sail_on(self, route: Route, first: Size, orders: [List<Size>]) -> Sailing fails Obstacle {
+  var berth = copy self, stays = List<Stay>(), berths = List<Berth>()
+  for at in first..route.stops.size {
+    berth.load_up(route, at, orders[at])
+    berths.push(berth)
+    stays.push(berth.leave(route, at))
+  }
+
+  berth.barge.last_until(max(berth.arrival, route.trip_end), route.showers)
+  Sailing { timetable: Timetable { stays, final_arrival: berth.arrival }, berths }
 }

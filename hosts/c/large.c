@@ -1,4 +1,4 @@
-// Runs a busy island and the longest look ahead, and checks that time isn't wasted on them.
+// Runs a busy island, a long route and the longest look ahead, and checks that time isn't wasted on them.
 
 #include "barge.h"
 
@@ -26,14 +26,16 @@ static void fill_forecast(void) {
   }
 }
 
-static barge_Barge empty_barge(void) {
+// Its rows of bays are amidships.
+static barge_Barge empty_barge(int rows) {
   barge_Hull hull = {.length_mm = 60000, .beam_mm = 15000, .side_mm = 3000,
                      .empty_kg = 250000, .center_height_mm = 1500};
   barge_Limits limits = {.max_tilt_mm_per_m = 35, .min_deck_height_mm = 500, .max_heap_height_mm = 6000};
 
   barge_Bay bays[BAYS];
-  for (int i = 0; i < BAYS; i++) {
-    bays[i] = (barge_Bay){.from_stern_mm = i / COLUMNS * 3000, .from_port_mm = i % COLUMNS * 3000,
+  int first_mm = (ROWS - rows) * 1500;
+  for (int i = 0; i < rows * COLUMNS; i++) {
+    bays[i] = (barge_Bay){.from_stern_mm = first_mm + i / COLUMNS * 3000, .from_port_mm = i % COLUMNS * 3000,
                           .length_mm = 3000, .width_mm = 3000};
   }
 
@@ -43,7 +45,7 @@ static barge_Barge empty_barge(void) {
                               .absorbs_g_per_kg = i * 200};
   }
 
-  barge_BargeOrProblem made = barge_Barge_new(&hull, &limits, (barge_BaySlice){bays, BAYS},
+  barge_BargeOrProblem made = barge_Barge_new(&hull, &limits, (barge_BaySlice){bays, rows * COLUMNS},
                                               (barge_WasteSlice){wastes, KINDS}, 0);
   assert(made.kind == barge_BargeOrProblem_ok);
   return made.ok;
@@ -97,6 +99,35 @@ static void one_load(barge_Barge *barge, const barge_Forecast *forecast, int lat
   barge_drop_Visit(&visit.ok);
 }
 
+enum { STOPS = 10, LOADS_PER_STOP = 10, ROUTE_LOADS = STOPS * LOADS_PER_STOP, ROUTE_ROWS = 4 };
+
+static void long_route(barge_Barge *barge, const barge_Forecast *forecast, int latest) {
+  barge_Parcel parcels[ROUTE_LOADS];
+  barge_StopLoad loads[ROUTE_LOADS];
+  for (int i = 0; i < ROUTE_LOADS; i++) {
+    parcels[i] = (barge_Parcel){.bay = i * 37 % (ROUTE_ROWS * COLUMNS), .kind = i % KINDS, .kg = 4000};
+    loads[i] = (barge_StopLoad){.load = {.parcels = {.data = &parcels[i], .size = 1}}, .is_urgent = i % 7 == 0};
+  }
+
+  barge_Stop stops[STOPS];
+  for (int i = 0; i < STOPS; i++) {
+    stops[i] = (barge_Stop){.loads = {.data = &loads[i * LOADS_PER_STOP], .size = LOADS_PER_STOP},
+                            .minutes_per_load = 10, .channel = {.margin_mm = 300, .minutes = 30},
+                            .latest = latest, .minutes_at_sea = 120};
+  }
+
+  barge_RoutePlanOrProblem plan = barge_Barge_plan_route(barge, (barge_StopSlice){stops, STOPS}, forecast, latest);
+  assert(plan.kind == barge_RoutePlanOrProblem_ok && plan.ok.outcome.kind == barge_Outcome_sails);
+  size_t taken = 0, waiting = 0;
+  for (int i = 0; i < STOPS; i++) {
+    taken += plan.ok.outcome.sails.stays.data[i].landings.size;
+    waiting += plan.ok.waiting.data[i].size;
+  }
+
+  assert(taken > 0 && waiting > 0 && taken + waiting == ROUTE_LOADS);
+  barge_drop_RoutePlan(&plan.ok);
+}
+
 // Returns the seconds of CPU time. Only their ratios are checked, since machines differ.
 static double timed(const char *name, Job *job, barge_Barge *barge, const barge_Forecast *forecast,
                     int latest) {
@@ -118,7 +149,7 @@ static bool spares_quiet_minutes(const char *call, Job *job, barge_Barge *barge)
 
 int main(void) {
   fill_forecast();
-  barge_Barge barge = empty_barge();
+  barge_Barge barge = empty_barge(ROWS);
   double wet_day = timed("200 loads on 100 bays, a wet day ahead", busy_island, &barge, &drizzly, DAY);
   timed("windows for a day-long crossing, a month ahead", longest_crossing, &barge, &drizzly, MONTH);
   assert(spares_quiet_minutes("crossing", one_crossing, &barge));
@@ -126,8 +157,14 @@ int main(void) {
   assert(spares_quiet_minutes("collect", one_load, &barge));
   barge_drop_Barge(&barge);
 
-  barge = empty_barge();
+  barge = empty_barge(ROWS);
   double dry_month = timed("200 loads on 100 bays, a dry month ahead", busy_island, &barge, &dry, MONTH);
   assert(dry_month < 4 * wet_day);
+  barge_drop_Barge(&barge);
+
+  barge = empty_barge(ROUTE_ROWS);
+  barge_Forecast six_wet_hours = {.tides = {tides, HOURS}, .showers = {&showers[48], 6}};
+  double route = timed("10 stops of 10 loads on 20 bays", long_route, &barge, &six_wet_hours, 3 * DAY);
+  assert(route < wet_day / 5);
   barge_drop_Barge(&barge);
 }
