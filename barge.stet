@@ -1,6 +1,6 @@
 // Tracks a waste barge's tilt and depth, for a planning tool that's written in C.
 
-part island, loading, passage, round, sailing
+part following, island, loading, passage, round, sailing
 
 import ./src/bay { Bay, are_laid_out }
 import ./src/channel { Channel, Clearance, Sounding, Window, are_in_order, covers }

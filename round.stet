@@ -34,6 +34,13 @@ export fn Barge.plan_route(
   forecast: input.Forecast,
   trip_end: Int,
 ) -> RoutePlan fails Problem {
+  spec asked = checked_route(stops, forecast, trip_end)
+
+  claim succeeds == (checked_route(stops, forecast, trip_end) succeeds and @can_plan_route(asked))
+
+  // Following the plan gives just what it said.
+  claim if succeeds and result.outcome is :sails(timetable) { @can_follow(timetable, asked) }
+
   route = checked_route(stops, forecast, trip_end)
   @check_route(route)
 
@@ -109,8 +116,16 @@ fn left_ashore(obstacles: [Obstacle?]) -> List<LeftAshore> {
   waiting
 }
 
+spec fn Barge.can_plan_route(self, route: Route) -> Bool {
+  route.stops.size > 0 and every stop in route.stops {
+    @can_plan(Plan.for_stop(stop, route)) and every offered in stop.loads { @knows(offered.load) }
+  }
+}
+
 // Each stop is checked as for a visit made now, whether or not the barge would get there.
 fn Barge.check_route(self, route: Route) fails Problem {
+  claim succeeds == @can_plan_route(route)
+
   if route.stops.is_empty() { fail :no_stops }
   for stop in route.stops {
     @check_plan(Plan.for_stop(stop, route))

@@ -27,11 +27,23 @@ type Watch {
   is_still: Bool,
 }
 
+spec fn Watch.is_sound(self) -> Bool {
+  @barge.is_within_limits()
+    and @barge.balance() == :afloat(@flotation)
+    and (not @is_still or identical(@barge.deck.ticked(0), some(@barge.deck)))
+}
+
 fn Watch.new(take barge: Barge) -> Watch fails Obstacle {
   Watch { flotation: barge.safe_flotation(), barge, is_still: false }
 }
 
 fn Watch.tick(edit self, showers: [Shower]) fails Obstacle {
+  proved require @is_sound()
+  claim if succeeds { @is_sound() }
+  claim identical(@barge, Barge { ..old @barge, deck: @barge.deck, now: @barge.now })
+  claim @barge.now == old @barge.now + 1
+  claim identical((old @barge.deck).ticked(rain_during(showers, old @barge.now)), some(@barge.deck))
+
   rain = rain_during(showers, @barge.now)
   if rain > 0 or not @is_still { @is_still = not @barge.deck.tick(rain) }
   @barge.now += 1
@@ -39,6 +51,9 @@ fn Watch.tick(edit self, showers: [Shower]) fails Obstacle {
 }
 
 fn Barge.safe_flotation(self) -> Flotation fails Obstacle {
+  claim succeeds == @is_within_limits()
+  claim if succeeds { @balance() == :afloat(result) }
+
   balance = @balance()
   if @breach_with(balance) is some(breach) {
     fail :over_limit(TimedBreach { breach, minute: @now })
@@ -50,19 +65,43 @@ fn Barge.safe_flotation(self) -> Flotation fails Obstacle {
 
 // Advances to a minute, if no limit is broken from now through then.
 fn Barge.last_until(edit self, minute: Int, showers: [Shower]) fails Obstacle {
+  require @now <= minute
+  claim if succeeds {
+    identical((old self).safely_advanced(minute, showers), some(self))
+  }
+
   var watch = Watch(self)
-  while watch.barge.now < minute { watch.tick(showers) }
+  while watch.barge.now < minute {
+    invariant watch.is_sound() and @now <= watch.barge.now <= minute
+    invariant identical(@advanced(watch.barge.now, showers), some(watch.barge))
+    invariant every past in @now..=watch.barge.now { @flotation_at(past, showers) is not none }
+
+    watch.tick(showers)
+  }
+
   self = watch.barge
 }
 
 // Leaves a stop at the first chance, and advances to the far end of its channel.
 fn Barge.cross(edit self, route: Route, at: Size) -> Departure fails Obstacle {
+  claim if succeeds {
+    identical((old self).after_crossing(result, route.stops[at], route), some(self))
+  }
+
   stop = route.stops[at]
   var watch = Watch(self), flotations = List<Flotation>(), soundings = List<Sounding>()
 
   // The deck changes alike at the jetty and under way. So time only has to run forward once, and
   // each minute settles the crossing that would end then.
   for minute in @now..stop.latest + stop.channel.minutes + 1 {
+    invariant watch.is_sound() and watch.barge.now == max(@now, minute - 1)
+    invariant identical(@advanced(watch.barge.now, route.showers), some(watch.barge))
+    invariant flotations.size == minute - @now and soundings.size == minute - @now
+    invariant every past in @now..minute {
+      @flotation_at(past, route.showers) == some(flotations[past - @now])
+        and @has_sounding(soundings[past - @now], past, route)
+    }
+
     if minute > @now { watch.tick(route.showers) }
     flotations.push(watch.flotation)
     soundings.push(Sounding {
@@ -73,6 +112,7 @@ fn Barge.cross(edit self, route: Route, at: Size) -> Departure fails Obstacle {
     if Size.of(minute - stop.channel.minutes - @now) is some(wait)
         and stop.channel.clearance(soundings, wait) is some(clearance)
         and clearance.is_enough() {
+      proof is_clear_by_soundings(self, soundings, wait, stop.channel, route)
       departure = Departure { minute: @now + wait, flotation: flotations[wait], clearance }
       self = watch.barge
       return departure
@@ -89,6 +129,14 @@ fn Berth.new(take barge: Barge) -> Berth { Berth { arrival: barge.now, landings:
 
 // Lands one more load, and lets its minutes pass.
 fn Berth.land(edit self, route: Route, at: Size, load: Size) fails Obstacle {
+  spec landing = Landing { load, minute: old @barge.now }
+
+  claim @arrival == old @arrival
+  claim if succeeds {
+    @landings == old @landings + [landing]
+      and identical((old @barge).after_landing(landing, route.stops[at], route), some(@barge))
+  }
+
   stop = route.stops[at]
 
   // A breach counts even if the load would put it right.
@@ -103,7 +151,19 @@ fn Berth.land(edit self, route: Route, at: Size, load: Size) fails Obstacle {
 
 // Lands the rest of an order, which has the positions of the loads to take at this stop.
 fn Berth.load_up(edit self, route: Route, at: Size, order: [Size]) fails Obstacle {
-  for turn in @landings.size..order.size { @land(route, at, order[turn]) }
+  require at < route.stops.size
+  claim @arrival == old @arrival
+  claim if succeeds and (old @landings).is_empty() {
+    identical((old @barge).after_landings(@landings, route.stops[at], route), some(@barge))
+  }
+
+  for turn in @landings.size..order.size {
+    invariant if (old @landings).is_empty() {
+      identical((old @barge).after_landings(@landings, route.stops[at], route), some(@barge))
+    }
+
+    @land(route, at, order[turn])
+  }
 }
 
 // Moves on to the next berth, and returns the stay at this one.
@@ -119,8 +179,18 @@ type Sailing { timetable: Timetable, berths: List<Berth> }
 
 // Sails the rest of a route from a berth at stop `first`. There's an order for every stop.
 fn Berth.sail_on(self, route: Route, first: Size, orders: [List<Size>]) -> Sailing fails Obstacle {
+  spec is_whole = first == 0 and @landings.is_empty() and @arrival == @barge.now
+  claim if succeeds and is_whole { @barge.can_follow(result.timetable, route) }
+
   var berth = copy self, stays = List<Stay>(), berths = List<Berth>()
   for at in first..route.stops.size {
+    invariant if is_whole {
+      stays.size == at
+        and berth.landings.is_empty()
+        and berth.arrival == berth.barge.now
+        and identical(@barge.after_stays(stays, route), some(berth.barge))
+    }
+
     berth.load_up(route, at, orders[at])
     berths.push(berth)
     stays.push(berth.leave(route, at))

@@ -266,6 +266,24 @@ pub data Stop {
 }
 
 fn Stop.checked(self) -> route.Stop fails Problem {
+  claim succeeds
+    == ((every index, given in @loads { given.load.checked(index) succeeds })
+      and 0 <= @minutes_per_load <= 24 * 60
+      and @channel.checked() succeeds
+      and 0 <= @latest <= 1_000_000_000
+      and 0 <= @minutes_at_sea <= 7 * 24 * 60)
+  claim if succeeds {
+    result.minutes_per_load == @minutes_per_load
+      and result.channel == @channel.checked()
+      and result.latest == @latest
+      and result.minutes_at_sea == @minutes_at_sea
+      and result.loads.size == @loads.size
+      and every index, given in @loads {
+        result.loads[index].load == given.load.checked(index)
+          and result.loads[index].is_urgent == given.is_urgent
+      }
+  }
+
   place = Place.stop
   route.Stop {
     loads: check_each(@loads, (given, index) => given.checked(index)),
@@ -279,6 +297,20 @@ fn Stop.checked(self) -> route.Stop fails Problem {
 }
 
 pub fn checked_route(stops: [Stop], forecast: Forecast, trip_end: Int) -> Route fails Problem {
+  // The claims of `plan_route` are about the route, so it has to be just what the caller gave.
+  claim succeeds
+    == ((every stop in stops { stop.checked() succeeds })
+      and checked_tides(forecast.tides) succeeds
+      and checked_showers(forecast.showers) succeeds
+      and checked_minute(:trip_end, trip_end) succeeds)
+  claim if succeeds {
+    result.stops.size == stops.size
+      and (every at, stop in stops { result.stops[at] == stop.checked() })
+      and result.tides == checked_tides(forecast.tides)
+      and result.showers == checked_showers(forecast.showers)
+      and result.trip_end == trip_end
+  }
+
   Route {
     stops: check_each(stops, (given, index) => given.checked() catch problem {
       fail problem.at_stop(index)

@@ -1,0 +1,112 @@
+// Says, for the claims of `plan_route`, what it is to follow a timetable. Each step gives the barge
+// that it leaves, or none if anything isn't as the timetable said.
+
+part of barge
+
+// The barge as `advance_to` would leave it.
+spec fn Barge.advanced(self, minute: Int, showers: [Shower]) -> Barge? {
+  Barge { ..self, deck: try @deck.after(@now, minute - @now, showers), now: try Size.of(minute) }
+}
+
+// How it floats at a minute to come, or none if it then breaks a limit.
+spec fn Barge.flotation_at(self, minute: Int, showers: [Shower]) -> Flotation? {
+  later = try @advanced(minute, showers)
+  if later.is_within_limits() and later.balance() is :afloat(flotation) { flotation } else { none }
+}
+
+// It's only advanced if no limit is broken from now through that minute.
+spec fn Barge.safely_advanced(self, until: Int, showers: [Shower]) -> Barge? {
+  if @now <= until and every minute in @now..=until { @flotation_at(minute, showers) is not none } {
+    @advanced(until, showers)
+  } else {
+    none
+  }
+}
+
+spec fn has_tide_of_at_least(route: Route, minute: Int, height_mm: Int) -> Bool {
+  at = Size.of(minute) else return false
+  tide_mm(route.tides, at) returns _ and tide_mm(route.tides, at) >= height_mm
+}
+
+// The deepest corner at every minute of the crossing leaves the margin at every minute's tide.
+spec fn Barge.is_clear_at(self, departure: Int, channel: Channel, route: Route) -> Bool {
+  opaque
+  every deep in departure..=departure + channel.minutes {
+    every low in departure..=departure + channel.minutes {
+      @flotation_at(deep, route.showers) is some(flotation)
+        and has_tide_of_at_least(
+          route,
+          low,
+          flotation.deepest_mm + channel.margin_mm - channel.depth_mm,
+        )
+    }
+  }
+}
+
+// The barge with a load aboard, if `load` takes it. A claim can't call a method that edits.
+fn Barge.landed(self, load: Load) -> Barge? {
+  var next = self
+  if next.land(load) is none { next } else { none }
+}
+
+spec fn Barge.after_landing(self, landing: Landing, stop: Stop, route: Route) -> Barge? {
+  if landing.minute != @now or not @is_within_limits() { return none }
+  loaded = try @landed((try stop.loads.get(landing.load)).load)
+  loaded.safely_advanced(@now + stop.minutes_per_load, route.showers)
+}
+
+spec fn Barge.after_landings(self, landings: [Landing], stop: Stop, route: Route) -> Barge? {
+  last = landings.last() else return self
+  (try @after_landings(landings[..landings.size - 1], stop, route)).after_landing(last, stop, route)
+}
+
+spec fn Barge.after_crossing(self, departure: Departure, stop: Stop, route: Route) -> Barge? {
+  if @now <= departure.minute <= stop.latest
+      and @flotation_at(departure.minute, route.showers) == some(departure.flotation)
+      and @is_clear_at(departure.minute, stop.channel, route) {
+    @safely_advanced(departure.minute + stop.channel.minutes, route.showers)
+  } else {
+    none
+  }
+}
+
+spec fn Barge.after_stay(self, stay: Stay, stop: Stop, route: Route) -> Barge? {
+  if stay.arrival != @now { return none }
+  loaded = try @after_landings(stay.landings, stop, route)
+  across = try loaded.after_crossing(stay.departure, stop, route)
+  across.safely_advanced(across.now + stop.minutes_at_sea, route.showers)
+}
+
+spec fn Barge.after_stays(self, stays: [Stay], route: Route) -> Barge? {
+  last = stays.last() else return self
+  arrived = try @after_stays(stays[..stays.size - 1], route)
+  arrived.after_stay(last, try route.stops.get(stays.size - 1), route)
+}
+
+spec fn Barge.can_follow(self, timetable: Timetable, route: Route) -> Bool {
+  timetable.stays.size == route.stops.size
+    and @after_stays(timetable.stays, route) is some(arrived)
+    and arrived.now == timetable.final_arrival
+    and arrived.safely_advanced(max(arrived.now, route.trip_end), route.showers) is not none
+}
+
+spec fn Barge.has_sounding(self, sounding: Sounding, minute: Int, route: Route) -> Bool {
+  @flotation_at(minute, route.showers) is some(flotation)
+    and sounding.deepest_mm == flotation.deepest_mm
+    and has_tide_of_at_least(route, minute, sounding.tide_mm)
+}
+
+proof fn is_clear_by_soundings(
+  barge: Barge,
+  soundings: [Sounding],
+  wait: Int,
+  channel: Channel,
+  route: Route,
+) {
+  require every minute in barge.now..barge.now + soundings.size {
+    barge.has_sounding(soundings[minute - barge.now], minute, route)
+  }
+
+  require channel.is_safe(soundings, wait)
+  claim barge.is_clear_at(barge.now + wait, channel, route)
+}
