@@ -1,6 +1,6 @@
 // Tracks a waste barge's tilt and depth, for a planning tool that's written in C.
 
-part following, island, loading, passage, round, sailing
+part choosing, following, island, loading, passage, round, sailing, trying, proofs/resuming
 
 import ./src/bay { Bay, are_laid_out }
 import ./src/channel { Channel, Clearance, Sounding, Window, are_in_order, covers }

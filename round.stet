@@ -14,16 +14,6 @@ pub data RoutePlan {
   waiting: List<List<LeftAshore>>,
 }
 
-// The loads that have been kept so far.
-type Choice {
-  // The positions of the loads to take at each stop.
-  orders: List<List<Size>>,
-  // What each load met at its last offer. It's none for one that's kept, or not yet offered.
-  obstacles: List<List<Obstacle?>>,
-  // The berth at each stop as its loading ends. There are none until a load is kept.
-  berths: List<Berth> = [],
-}
-
 // Plans a route that starts now at its first stop, without changing the barge. Loads are offered by
 // stop and then by position, the urgent ones first, and each is kept if the whole route can still
 // be sailed. The limits have to hold through the final arrival, or the trip's end if that's later.
@@ -35,11 +25,38 @@ export fn Barge.plan_route(
   trip_end: Int,
 ) -> RoutePlan fails Problem {
   spec asked = checked_route(stops, forecast, trip_end)
+  spec orders = @choose(asked).orders
 
   claim succeeds == (checked_route(stops, forecast, trip_end) succeeds and @can_plan_route(asked))
 
   // Following the plan gives just what it said.
   claim if succeeds and result.outcome is :sails(timetable) { @can_follow(timetable, asked) }
+
+  // It takes just the chosen loads. It's only blocked if there are none, by what the barge then
+  // meets.
+  claim if succeeds {
+    match result.outcome {
+      :sails(timetable) => takes(timetable.stays, orders)
+      :blocked(obstacle) => @meets(obstacle, asked, orders)
+        and every order in orders { order.is_empty() }
+    }
+  }
+
+  // Every load is either planned or waiting.
+  claim if succeeds {
+    result.waiting.size == asked.stops.size and every at, stop in asked.stops {
+      every load, _ in stop.loads {
+        orders[at].count_of(load) + result.waiting[at].count(left => left.load == load) == 1
+      }
+    }
+  }
+
+  // None waits that could still be added: each would meet the obstacle that's given.
+  claim if succeeds {
+    every at, ashore in result.waiting {
+      every left in ashore { @is_barred(asked, orders, at, left.load, left.obstacle) }
+    }
+  }
 
   route = checked_route(stops, forecast, trip_end)
   @check_route(route)
@@ -52,64 +69,32 @@ export fn Barge.plan_route(
 }
 
 fn Barge.outcome(self, route: Route, orders: [List<Size>]) -> Outcome {
-  sailing = Berth(self).sail_on(route, 0, orders) catch obstacle { return :blocked(obstacle) }
+  proved require orders.size == route.stops.size
+  claim match result {
+    :sails(timetable) => @can_follow(timetable, route) and takes(timetable.stays, orders)
+    :blocked(obstacle) => @meets(obstacle, route, orders) and not @gets_through(route, orders)
+  }
+
+  sailing = @sail(route, orders, []) catch obstacle { return :blocked(obstacle) }
   :sails(sailing.timetable)
 }
 
-// A load may only fit once another is kept, so the offers go on until a whole round keeps none.
-fn Barge.choose(self, route: Route) -> Choice {
-  var choice = Choice {
-    orders: List.filled(route.stops.size, List<Size>()),
-    obstacles: route.stops.map(stop => List<Obstacle?>.filled(stop.loads.size, none)),
-  }
-
-  while choice.offer_each(self, route, is_urgent: true) {}
-  loop {
-    kept_urgent = choice.offer_each(self, route, is_urgent: true)
-    kept_other = choice.offer_each(self, route, is_urgent: false)
-    if not kept_urgent and not kept_other { return choice }
-  }
-}
-
-// Offers the remaining loads that are urgent, or those that aren't. Returns true if it keeps any.
-fn Choice.offer_each(edit self, barge: Barge, route: Route, is_urgent: Bool) -> Bool {
-  var has_kept = false
-  for at, stop in route.stops {
-    for load, offered in stop.loads {
-      if offered.is_urgent != is_urgent or @orders[at].has(load) { continue }
-      if @offer(barge, route, at, load) { has_kept = true }
+spec fn lists_once(waiting: [LeftAshore], obstacles: [Obstacle?]) -> Bool {
+  (every left in waiting {
+    left.load < obstacles.size and obstacles[left.load] == some(left.obstacle)
+  })
+    and every load, met in obstacles {
+      waiting.count(left => left.load == load) == if met is none { 0 } else { 1 }
     }
-  }
-
-  has_kept
-}
-
-// Puts a load last in its stop's order, and keeps it if the whole choice then sails.
-fn Choice.offer(edit self, barge: Barge, route: Route, at: Size, load: Size) -> Bool {
-  orders = with_load(@orders, at, load)
-
-  // Nothing changes before this load lands, so that part needn't be sailed again.
-  (first, berth) = if @berths.is_empty() { (0, Berth(barge)) } else { (at, @berths[at]) }
-  sailing = berth.sail_on(route, first, orders) catch obstacle {
-    @obstacles[at][load] = obstacle
-    return false
-  }
-
-  @orders = orders
-  @obstacles[at][load] = none
-  @berths.truncate(first)
-  @berths.append(sailing.berths)
-  true
-}
-
-fn with_load(take orders: List<List<Size>>, at: Size, load: Size) -> List<List<Size>> {
-  orders[at].push(load)
-  orders
 }
 
 fn left_ashore(obstacles: [Obstacle?]) -> List<LeftAshore> {
+  claim lists_once(result, obstacles)
+
   var waiting = List<LeftAshore>()
   for load, met in obstacles {
+    invariant lists_once(waiting, obstacles[..load])
+
     if met is some(obstacle) { waiting.push(LeftAshore { load, obstacle }) }
   }
 

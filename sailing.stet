@@ -149,53 +149,110 @@ fn Berth.land(edit self, route: Route, at: Size, load: Size) fails Obstacle {
   @barge.last_until(@barge.now + stop.minutes_per_load, route.showers)
 }
 
-// Lands the rest of an order, which has the positions of the loads to take at this stop.
-fn Berth.load_up(edit self, route: Route, at: Size, order: [Size]) fails Obstacle {
-  require at < route.stops.size
+// Lands the rest of a stop's order. `start` is the barge as the route began.
+fn Berth.load_up(edit self, route: Route, at: Size, orders: [List<Size>], start: ProofOnly<Barge>)
+    fails Obstacle {
+  proved require at < route.stops.size
+    and at < orders.size
+    and start.passes(self, route, at, orders)
+  proved require are_first_of(@landings, orders[at])
   claim @arrival == old @arrival
   claim if succeeds and (old @landings).is_empty() {
     identical((old @barge).after_landings(@landings, route.stops[at], route), some(@barge))
   }
 
-  for turn in @landings.size..order.size {
+  claim if succeeds {
+    start.passes(self, route, at, orders) and are_all_of(@landings, orders[at])
+  }
+
+  claim if fails obstacle { start.meets(obstacle, route, orders) }
+
+  for turn in @landings.size..orders[at].size {
+    invariant @landings.size == turn and are_first_of(@landings, orders[at])
+    invariant start.passes(self, route, at, orders)
     invariant if (old @landings).is_empty() {
       identical((old @barge).after_landings(@landings, route.stops[at], route), some(@barge))
     }
 
-    @land(route, at, order[turn])
+    proof meets_next(start, self, route, at, orders)
+    @land(route, at, orders[at][turn])
   }
 }
 
 // Moves on to the next berth, and returns the stay at this one.
 fn Berth.leave(edit self, route: Route, at: Size) -> Stay fails Obstacle {
+  claim if succeeds {
+    result.arrival == old @arrival
+      and result.landings == old @landings
+      and @arrival == @barge.now
+      and @landings.is_empty()
+      and (old @barge).after_crossing(result.departure, route.stops[at], route) is some(across)
+      and identical(
+        across.safely_advanced(across.now + route.stops[at].minutes_at_sea, route.showers),
+        some(@barge),
+      )
+  }
+
   stay = Stay { arrival: @arrival, landings: @landings, departure: @barge.cross(route, at) }
   @barge.last_until(@barge.now + route.stops[at].minutes_at_sea, route.showers)
   self = Berth(@barge)
   stay
 }
 
+// Waits at the unloading place, if the trip ends after the barge arrives.
+fn Berth.end_trip(edit self, route: Route) fails Obstacle {
+  @barge.last_until(max(@arrival, route.trip_end), route.showers)
+}
+
 // The stays from some stop on, and each one's berth as its loading ends.
 type Sailing { timetable: Timetable, berths: List<Berth> }
 
-// Sails the rest of a route from a berth at stop `first`. There's an order for every stop.
-fn Berth.sail_on(self, route: Route, first: Size, orders: [List<Size>]) -> Sailing fails Obstacle {
-  spec is_whole = first == 0 and @landings.is_empty() and @arrival == @barge.now
-  claim if succeeds and is_whole { @barge.can_follow(result.timetable, route) }
+// Each stop's order has the positions of the loads to take there. If the berths at the first few
+// stops are known, this resumes from the last of them.
+fn Barge.sail(self, route: Route, orders: [List<Size>], known: [Berth]) -> Sailing fails Obstacle {
+  spec skipped = max(known.size - 1, 0)
 
-  var berth = copy self, stays = List<Stay>(), berths = List<Berth>()
+  proved require known.size <= route.stops.size and orders.size == route.stops.size
+  proved require if known.last() is some(berth) {
+    @passes(berth, route, skipped, orders) and are_first_of(berth.landings, orders[skipped])
+  }
+
+  claim if fails obstacle { @meets(obstacle, route, orders) }
+  claim if succeeds { @gets_through(route, orders) }
+  claim if succeeds and known.is_empty() { @can_follow(result.timetable, route) }
+  claim if succeeds and known.is_empty() { takes(result.timetable.stays, orders) }
+  claim if succeeds {
+    skipped + result.berths.size == route.stops.size
+      and @passes_each(result.berths, route, skipped, orders)
+  }
+
+  first = max(known.size - 1, 0)
+  var berth = if known.is_empty() { Berth(self) } else { known[first] }
+  var stays = List<Stay>(), berths = List<Berth>()
   for at in first..route.stops.size {
-    invariant if is_whole {
-      stays.size == at
-        and berth.landings.is_empty()
-        and berth.arrival == berth.barge.now
-        and identical(@barge.after_stays(stays, route), some(berth.barge))
+    invariant first + berths.size == at and @passes_each(berths, route, first, orders)
+    invariant if at < route.stops.size {
+      @passes(berth, route, at, orders) and are_first_of(berth.landings, orders[at])
     }
 
-    berth.load_up(route, at, orders[at])
+    invariant if at == route.stops.size {
+      identical(@after_stops(route, orders, at), some(:moored(berth)))
+    }
+
+    invariant if known.is_empty() {
+      stays.size == at
+        and takes(stays, orders)
+        and berth.landings.is_empty()
+        and berth.arrival == berth.barge.now
+        and identical(@after_stays(stays, route), some(berth.barge))
+    }
+
+    berth.load_up(route, at, orders, proof_only(self))
     berths.push(berth)
+    proof meets_next(self, berth, route, at, orders)
     stays.push(berth.leave(route, at))
   }
 
-  berth.barge.last_until(max(berth.arrival, route.trip_end), route.showers)
+  berth.end_trip(route)
   Sailing { timetable: Timetable { stays, final_arrival: berth.arrival }, berths }
 }

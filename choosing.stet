@@ -1,0 +1,177 @@
+// Chooses which of a route's loads to take.
+
+part of barge
+
+// The loads that have been kept so far.
+type Choice {
+  // The positions of the loads to take at each stop.
+  orders: List<List<Size>>,
+  // What each load met at its last offer. It's none for one that's kept, or not yet offered.
+  obstacles: List<List<Obstacle?>>,
+  // The berth at each stop as its loading ends. There are none until a load is kept.
+  berths: List<Berth> = [],
+}
+
+// A load may only fit once another is kept, so the offers go on until a whole round keeps none.
+fn Barge.choose(self, route: Route) -> Choice {
+  claim result.is_sound(self, route)
+  claim every at, stop in route.stops {
+    every load, _ in stop.loads { result.has_settled(self, route, at, load) }
+  }
+
+  var choice = Choice {
+    orders: List.filled(route.stops.size, List<Size>()),
+    obstacles: route.stops.map(stop => List<Obstacle?>.filled(stop.loads.size, none)),
+  }
+
+  while choice.offer_each(self, route, is_urgent: true) {
+    invariant choice.is_sound(self, route)
+  }
+
+  loop {
+    invariant choice.is_sound(self, route)
+
+    kept_urgent = choice.offer_each(self, route, is_urgent: true)
+    kept_other = choice.offer_each(self, route, is_urgent: false)
+    if not kept_urgent and not kept_other { return choice }
+  }
+}
+
+// Offers the remaining loads that are urgent, or those that aren't. Returns true if it keeps any.
+fn Choice.offer_each(edit self, barge: Barge, route: Route, is_urgent: Bool) -> Bool {
+  proved require @is_sound(barge, route)
+  claim @is_sound(barge, route)
+  claim result or @has_offered(old self, barge, route, is_urgent, route.stops.size, 0)
+
+  var has_kept = false
+  for at, stop in route.stops {
+    invariant @is_sound(barge, route)
+    invariant has_kept or @has_offered(old self, barge, route, is_urgent, at, 0)
+
+    for load, offered in stop.loads {
+      invariant @is_sound(barge, route)
+      invariant has_kept or @has_offered(old self, barge, route, is_urgent, at, load)
+
+      if offered.is_urgent != is_urgent or @orders[at].has(load) { continue }
+      if @offer(barge, route, at, load) { has_kept = true }
+    }
+  }
+
+  has_kept
+}
+
+// The loads of that urgency are settled up to a stop and position, and so is any that was before.
+spec fn Choice.has_offered(
+  self,
+  before: Choice,
+  barge: Barge,
+  route: Route,
+  is_urgent: Bool,
+  stops: Int,
+  loads: Int,
+) -> Bool {
+  every at, stop in route.stops {
+    every load, offered in stop.loads {
+      if before.has_settled(barge, route, at, load)
+          or (offered.is_urgent == is_urgent and (at < stops or (at == stops and load < loads))) {
+        @has_settled(barge, route, at, load)
+      }
+    }
+  }
+}
+
+// Puts a load last in its stop's order, and keeps it if the whole choice then sails.
+fn Choice.offer(edit self, barge: Barge, route: Route, at: Size, load: Size) -> Bool {
+  proved require @is_sound(barge, route)
+    and at < route.stops.size
+    and load < route.stops[at].loads.size
+    and not @orders[at].has(load)
+  claim @is_sound(barge, route)
+  claim if not result {
+    @orders == old @orders
+      and @has_settled(barge, route, at, load)
+      and every stop, obstacles in @obstacles {
+        every other, met in obstacles {
+          (stop == at and other == load) or met == (old @obstacles)[stop][other]
+        }
+      }
+  }
+
+  orders = with_load(@orders, at, load)
+  prove every earlier, berth in @berths {
+    if earlier <= at { barge.passes(berth, route, earlier, orders) }
+  } by {
+    still_passes(barge, berth, route, earlier, @orders, orders, at, load)
+  }
+
+  // Nothing changes before this load lands, so that part needn't be sailed again.
+  sailing = barge.sail(route, orders, @berths.first_items(at + 1)) catch obstacle {
+    @obstacles[at][load] = obstacle
+    return false
+  }
+
+  @orders = orders
+  @obstacles[at][load] = none
+  @berths.truncate(at)
+  @berths.append(sailing.berths)
+  true
+}
+
+fn with_load(take orders: List<List<Size>>, at: Size, load: Size) -> List<List<Size>> {
+  claim has_one_more(result, old orders, at, load)
+
+  orders[at].push(load)
+  orders
+}
+
+// Its lists fit the route, no load is in an order twice, and none that's kept has an obstacle.
+spec fn Choice.is_tidy(self, route: Route) -> Bool {
+  @orders.size == route.stops.size
+    and @obstacles.size == route.stops.size
+    and every at, stop in route.stops {
+      @obstacles[at].size == stop.loads.size and every load in 0..stop.loads.size {
+        @orders[at].count_of(load) <= if @obstacles[at][load] is none { 1 } else { 0 }
+      }
+    }
+}
+
+// It has no loads, or else it sails by way of its berths.
+spec fn Barge.is_sound_choice(self, route: Route, orders: [List<Size>], berths: [Berth]) -> Bool {
+  if berths.is_empty() {
+    every order in orders { order.is_empty() }
+  } else {
+    @gets_through(route, orders)
+      and berths.size == route.stops.size
+      and @passes_each(berths, route, 0, orders)
+  }
+}
+
+spec fn Choice.is_sound(self, barge: Barge, route: Route) -> Bool {
+  @is_tidy(route) and barge.is_sound_choice(route, @orders, @berths)
+}
+
+// With that load added, the orders meet that obstacle.
+spec fn Barge.is_barred(
+  self,
+  route: Route,
+  orders: List<List<Size>>,
+  at: Size,
+  load: Size,
+  obstacle: Obstacle,
+) -> Bool {
+  opaque
+  any more: List<List<Size>> {
+    has_one_more(more, orders, at, load) and @meets(obstacle, route, more)
+  }
+}
+
+// The load is kept, or its obstacle is what it would meet if it were offered now.
+spec fn Choice.has_settled(self, barge: Barge, route: Route, at: Size, load: Size) -> Bool {
+  at < @orders.size
+    and at < @obstacles.size
+    and load < @obstacles[at].size
+    and match @obstacles[at][load] {
+      none => @orders[at].has(load)
+      some(obstacle) => barge.is_barred(route, @orders, at, load, obstacle)
+    }
+}
