@@ -1,6 +1,15 @@
 // Tracks a waste barge's tilt and depth, for a planning tool that's written in C.
 
-part choosing, following, island, loading, passage, round, sailing, trying, proofs/resuming
+part choosing
+part following
+part island
+part loading
+part passage
+part round
+part sailing
+part trying
+part proofs/resuming
+part proofs/soundings
 
 import ./src/bay { Bay, are_laid_out }
 import ./src/channel { Channel, Clearance, Sounding, Window, are_in_order, covers }

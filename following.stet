@@ -23,6 +23,14 @@ spec fn Barge.safely_advanced(self, until: Int, showers: [Shower]) -> Barge? {
   }
 }
 
+// The barge would break that limit at that minute, and none before.
+spec fn Barge.first_breaks(self, broken: TimedBreach, showers: [Shower]) -> Bool {
+  @now <= broken.minute
+    and (every minute in @now..broken.minute { @flotation_at(minute, showers) is not none })
+    and @advanced(broken.minute, showers) is some(later)
+    and later.is_in_breach(broken.breach)
+}
+
 spec fn has_tide_of_at_least(route: Route, minute: Int, height_mm: Int) -> Bool {
   at = Size.of(minute) else return false
   tide_mm(route.tides, at) returns _ and tide_mm(route.tides, at) >= height_mm
@@ -41,6 +49,10 @@ spec fn Barge.is_clear_at(self, departure: Int, channel: Channel, route: Route) 
         )
     }
   }
+}
+
+spec fn Barge.is_held_before(self, until: Int, channel: Channel, route: Route) -> Bool {
+  every departure in @now..until { not @is_clear_at(departure, channel, route) }
 }
 
 // The barge with a load aboard, if `load` takes it. A claim can't call a method that edits.
@@ -88,25 +100,4 @@ spec fn Barge.can_follow(self, timetable: Timetable, route: Route) -> Bool {
     and @after_stays(timetable.stays, route) is some(arrived)
     and arrived.now == timetable.final_arrival
     and arrived.safely_advanced(max(arrived.now, route.trip_end), route.showers) is not none
-}
-
-spec fn Barge.has_sounding(self, sounding: Sounding, minute: Int, route: Route) -> Bool {
-  @flotation_at(minute, route.showers) is some(flotation)
-    and sounding.deepest_mm == flotation.deepest_mm
-    and has_tide_of_at_least(route, minute, sounding.tide_mm)
-}
-
-proof fn is_clear_by_soundings(
-  barge: Barge,
-  soundings: [Sounding],
-  wait: Int,
-  channel: Channel,
-  route: Route,
-) {
-  require every minute in barge.now..barge.now + soundings.size {
-    barge.has_sounding(soundings[minute - barge.now], minute, route)
-  }
-
-  require channel.is_safe(soundings, wait)
-  claim barge.is_clear_at(barge.now + wait, channel, route)
 }

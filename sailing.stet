@@ -40,6 +40,7 @@ fn Watch.new(take barge: Barge) -> Watch fails Obstacle {
 fn Watch.tick(edit self, showers: [Shower]) fails Obstacle {
   proved require @is_sound()
   claim if succeeds { @is_sound() }
+  claim if fails obstacle { @barge.is_stopped_by(obstacle) }
   claim identical(@barge, Barge { ..old @barge, deck: @barge.deck, now: @barge.now })
   claim @barge.now == old @barge.now + 1
   claim identical((old @barge.deck).ticked(rain_during(showers, old @barge.now)), some(@barge.deck))
@@ -50,9 +51,14 @@ fn Watch.tick(edit self, showers: [Shower]) fails Obstacle {
   if not @is_still { @flotation = @barge.safe_flotation() }
 }
 
+spec fn Barge.is_stopped_by(self, obstacle: Obstacle) -> Bool {
+  obstacle is :over_limit(broken) and broken.minute == @now and @is_in_breach(broken.breach)
+}
+
 fn Barge.safe_flotation(self) -> Flotation fails Obstacle {
   claim succeeds == @is_within_limits()
   claim if succeeds { @balance() == :afloat(result) }
+  claim if fails obstacle { @is_stopped_by(obstacle) }
 
   balance = @balance()
   if @breach_with(balance) is some(breach) {
@@ -70,6 +76,12 @@ fn Barge.last_until(edit self, minute: Int, showers: [Shower]) fails Obstacle {
     identical((old self).safely_advanced(minute, showers), some(self))
   }
 
+  claim if fails obstacle {
+    obstacle is :over_limit(broken)
+      and broken.minute <= minute
+      and (old self).first_breaks(broken, showers)
+  }
+
   var watch = Watch(self)
   while watch.barge.now < minute {
     invariant watch.is_sound() and @now <= watch.barge.now <= minute
@@ -82,11 +94,29 @@ fn Barge.last_until(edit self, minute: Int, showers: [Shower]) fails Obstacle {
   self = watch.barge
 }
 
+// No crossing is clear up to the latest departure, or before a limit is broken.
+spec fn Barge.is_held_by(self, obstacle: Obstacle, stop: Stop, at: Size, route: Route) -> Bool {
+  match obstacle {
+    :refused(_) => false
+    :over_limit(broken) => @first_breaks(broken, route.showers)
+      and broken.minute <= max(@now, stop.latest + stop.channel.minutes)
+      and @is_held_before(broken.minute - stop.channel.minutes, stop.channel, route)
+    :no_departure(named) => named == at and @is_held_before(stop.latest + 1, stop.channel, route)
+  }
+}
+
 // Leaves a stop at the first chance, and advances to the far end of its channel.
 fn Barge.cross(edit self, route: Route, at: Size) -> Departure fails Obstacle {
   claim if succeeds {
     identical((old self).after_crossing(result, route.stops[at], route), some(self))
   }
+
+  // No chance to leave is passed over.
+  claim if succeeds {
+    (old self).is_held_before(result.minute, route.stops[at].channel, route)
+  }
+
+  claim if fails obstacle { (old self).is_held_by(obstacle, route.stops[at], at, route) }
 
   stop = route.stops[at]
   var watch = Watch(self), flotations = List<Flotation>(), soundings = List<Sounding>()
@@ -99,8 +129,10 @@ fn Barge.cross(edit self, route: Route, at: Size) -> Departure fails Obstacle {
     invariant flotations.size == minute - @now and soundings.size == minute - @now
     invariant every past in @now..minute {
       @flotation_at(past, route.showers) == some(flotations[past - @now])
-        and @has_sounding(soundings[past - @now], past, route)
     }
+
+    invariant every wait, sounding in soundings { @has_sounding(sounding, @now + wait, route) }
+    invariant @is_held_before(minute - stop.channel.minutes, stop.channel, route)
 
     if minute > @now { watch.tick(route.showers) }
     flotations.push(watch.flotation)
@@ -109,10 +141,16 @@ fn Barge.cross(edit self, route: Route, at: Size) -> Departure fails Obstacle {
       tide_mm: tide_mm(route.tides, minute),
     })
 
+    proof is_clear_by_soundings(
+      self,
+      soundings,
+      minute - stop.channel.minutes - @now,
+      stop.channel,
+      route,
+    )
     if Size.of(minute - stop.channel.minutes - @now) is some(wait)
         and stop.channel.clearance(soundings, wait) is some(clearance)
         and clearance.is_enough() {
-      proof is_clear_by_soundings(self, soundings, wait, stop.channel, route)
       departure = Departure { minute: @now + wait, flotation: flotations[wait], clearance }
       self = watch.barge
       return departure
@@ -135,6 +173,12 @@ fn Berth.land(edit self, route: Route, at: Size, load: Size) fails Obstacle {
   claim if succeeds {
     @landings == old @landings + [landing]
       and identical((old @barge).after_landing(landing, route.stops[at], route), some(@barge))
+  }
+
+  claim if fails :refused(refused) {
+    refused.stop == at
+      and refused.load == load
+      and (old @barge).would_break(refused.breach, route.stops[at].loads[load].load)
   }
 
   stop = route.stops[at]
