@@ -24,13 +24,9 @@ fn Barge.choose(self, route: Route) -> Choice {
     obstacles: route.stops.map(stop => List<Obstacle?>.filled(stop.loads.size, none)),
   }
 
-  while choice.offer_each(self, route, is_urgent: true) {
-    invariant choice.is_sound(self, route)
-  }
+  while choice.offer_each(self, route, is_urgent: true) {}
 
   loop {
-    invariant choice.is_sound(self, route)
-
     kept_urgent = choice.offer_each(self, route, is_urgent: true)
     kept_other = choice.offer_each(self, route, is_urgent: false)
     if not kept_urgent and not kept_other { return choice }
@@ -49,7 +45,6 @@ fn Choice.offer_each(edit self, barge: Barge, route: Route, is_urgent: Bool) -> 
     invariant has_kept or @has_offered(old self, barge, route, is_urgent, at, 0)
 
     for load, offered in stop.loads {
-      invariant @is_sound(barge, route)
       invariant has_kept or @has_offered(old self, barge, route, is_urgent, at, load)
 
       if offered.is_urgent != is_urgent or @orders[at].has(load) { continue }

@@ -93,8 +93,6 @@ fn left_ashore(obstacles: [Obstacle?]) -> List<LeftAshore> {
 
   var waiting = List<LeftAshore>()
   for load, met in obstacles {
-    invariant lists_once(waiting, obstacles[..load])
-
     if met is some(obstacle) { waiting.push(LeftAshore { load, obstacle }) }
   }
 

@@ -214,6 +214,8 @@ fn Berth.load_up(edit self, route: Route, at: Size, orders: [List<Size>], start:
   for turn in @landings.size..orders[at].size {
     invariant @landings.size == turn and are_first_of(@landings, orders[at])
     invariant start.passes(self, route, at, orders)
+
+    // The landings so far can be followed.
     invariant if (old @landings).is_empty() {
       identical((old @barge).after_landings(@landings, route.stops[at], route), some(@barge))
     }

@@ -115,6 +115,7 @@ proof fn still_passes(
     and barge.passes(berth, route, earlier, orders)
   claim barge.passes(berth, route, earlier, more)
 
+  // The barge arrives as it did before, and then lands the same loads.
   later_stops_change_nothing(barge, route, orders, more, earlier)
   if barge.after_stops(route, orders, earlier) is some(:moored(arrived)) {
     later_turns_change_nothing(

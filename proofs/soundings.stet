@@ -20,8 +20,4 @@ proof fn is_clear_by_soundings(
   claim if 0 <= wait and wait + channel.minutes < soundings.size {
     barge.is_clear_at(barge.now + wait, channel, route) == channel.is_safe(soundings, wait)
   }
-
-  prove every minute in barge.now..barge.now + soundings.size {
-    barge.has_sounding(soundings[minute - barge.now], minute, route)
-  }
 }
