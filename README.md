@@ -1,6 +1,6 @@
 # Loading the Island Barge
 
-A library for a planning tool in C. It tracks a waste barge's tilt and depth as loads, rain and tides change. At each island it says which loads can come aboard, which have to wait for another trip, and when the barge can cross the reef channel.
+A library for a planning tool in C. It tracks a waste barge's tilt and depth as loads, rain and tides change. At each island it says which loads can come aboard, which have to wait for another trip, and when the barge can cross the reef channel. It can also plan a whole round before the barge sails, so that no load strands it behind a later channel.
 
 ## Build it, and run the demo
 
@@ -8,7 +8,7 @@ A library for a planning tool in C. It tracks a waste barge's tilt and depth as 
     cc -O2 -iquote dist/c hosts/c/planner.c dist/c/barge_rt.c dist/c/libbarge.a -pthread -lm -o dist/planner
     dist/planner
 
-The demo plans a day's round of three islands. This is its last stop, with depths as port/starboard:
+The demo plans a day's round of three islands, first island by island. This is its last stop, with depths as port/starboard:
 
     10:40 Gulhi
       take   fish waste
@@ -16,6 +16,15 @@ The demo plans a day's round of three islands. This is its last stop, with depth
       leave  boatyard scrap: with it, the barge tilts too far
       depth  bow 728/716 mm, stern 752/740 mm
       depart 19:38 to 22:00
+
+It then plans the whole round at once, at 10 minutes a load, with the fish waste urgent:
+
+    11:10 Gulhi
+      take   fish waste at 11:10
+      leave  old seawall: with it, stop 2 has no departure
+      leave  boatyard scrap: with it, load 2 of stop 2 is refused because the barge tilts too far
+      depth  bow 444/529 mm, stern 521/606 mm
+      depart 18:57, with 2 mm to spare
 
 ## Call it
 
@@ -60,20 +69,39 @@ int main(void) {
 |-|-|
 | `new` | Makes an empty barge for one trip, at a minute on your clock. |
 | `collect` | Takes what it can of an island's loads. Returns the order to load them in, those that wait and why, the corner depths as they land, and the departure windows. |
+| `plan_route` | Chooses the loads for a whole route, without changing the barge. Returns each stop's arrival, landings and departure, the loads that wait and why, and the final arrival. |
 | `load` | Takes or refuses one load, by the barge's limits alone. |
 | `advance_to` | Runs one tick a minute, in which heaps slump and soak up rain. One call goes at most 31 days. |
 | `crossing`, `windows` | Judge one departure, or list all the safe ones, without changing the barge. |
 | `balance`, `breach`, `heaps`, `minute` | Report the barge as it is now. |
 
 - dist/c/barge.h documents each field, with its unit and range. Slopes are in millimeters per meter, so 35 is about 2°.
-- A mistake such as an unknown bay or a short tide table comes back as a `Problem`, and changes nothing. A `Problem`, a `Breach` and a `Refusal` each have a `_message` function.
-- A number outside its range is `out_of_range`, which comes before any other `Problem`, and needs no `barge_TRY`. Its message reads like "kg of parcel 0 in load 1 is out of range: -5". Positions count from 0.
+- A mistake such as an unknown bay or a short tide table comes back as a `Problem`, and changes nothing. A `Problem`, a `Breach`, a `Refusal` and an `Obstacle` each have a `_message` function.
+- A number outside its range is `out_of_range`, which comes before any other `Problem`, and needs no `barge_TRY`. Its message reads like "kg of parcel 0 in load 1 is out of range: -5", and names the stop too if the number is within one. Positions count from 0.
 - The minutes of tide readings and showers may be negative, as last night's are on a clock that counts from midnight.
 - **The answers only hold for bays with open drains.** Rain that the waste doesn't absorb is taken to run overboard at once, even from a walled bay. Water that pools there isn't counted, and can weigh tonnes.
-- Free a barge, a visit, a list or a message with its `barge_drop_` function. Use a barge from one thread at a time.
+- Free a barge, a visit, a route's plan, a list or a message with its `barge_drop_` function. Use a barge from one thread at a time.
 - Tide readings can be at most 60 minutes apart, from the present to the end of the last crossing that you ask about. A longer gap is a `tide_gap`, which names the reading after it. The tide follows a straight line between readings, so hourly readings of a 1 m tide can be about 16 mm too generous. Give them more often, or allow for that in `margin_mm`.
 - `collect` takes the latest departure, and then the trip's end, when the barge will be unloaded. A load waits if the forecast's rain would take the barge past a limit by the trip's end or the latest crossing's end, whichever is later. The tide table needn't reach the trip's end. `crossing` and all windows look only to the end of each crossing, so they don't warn of later rain on what's already aboard.
-- Loading takes no time on the barge's clock. To allow for it, advance to when loading will end, and then collect. The order of loading isn't checked for heaps that slump between one load and the next.
+- With `collect`, loading takes no time on the barge's clock. To allow for it, advance to when loading will end, and then collect. The order of loading isn't checked for heaps that slump between one load and the next.
+
+## Planning a route
+
+`plan_route` takes the stops in order, a forecast and the trip's end. Each stop has its loads, any of which may be urgent, the minutes that each takes, its channel and latest departure, and the minutes at sea after that channel. `plan_round` in hosts/c/planner.c shows the call.
+
+The barge starts at the first stop, now, with whatever it holds. At each stop the first load lands on arrival, the loading minutes pass after each one, and the barge leaves at the first clear minute. A choice of loads sails unless it meets an obstacle, and only the first on the way is named:
+
+| `Obstacle` | What happened |
+|-|-|
+| `refused` | A load is refused as it lands, as `load` would refuse it. It may be a later load than the one that was offered. |
+| `over_limit` | A limit is broken at some minute from now through the final arrival, or the trip's end if that's later. |
+| `no_departure` | A stop has no clear crossing by its latest departure. If waiting there would break a limit by the end of the latest crossing, that's named instead. |
+
+An offered load goes last in its stop's order, and is kept for good if the whole choice then sails. The urgent loads are offered by stop and then by position, in rounds until one keeps none. All the remaining loads are then offered likewise, the urgent ones first in each round. So the plan isn't always the heaviest that could sail.
+
+A plan's `outcome` is `sails`, with a timetable, or else `blocked`, with an obstacle, if no load was kept and the barge can't sail the route as it is. Either way, `waiting` has a list for each stop. To follow a timetable, `advance_to` each landing and `load` it.
+
+Ten stops of ten loads on 20 bays, over three days with six hours of rain, usually take under half a second. Each offer sails the rest of the route again, so very runny waste with many urgent loads at the later stops has taken 3 seconds, and more rounds take longer. Over a month of rain, that route takes about 10 seconds.
 
 ## The model
 
@@ -86,7 +114,7 @@ Each bay holds one level, evenly mixed heap. Waste slides to a touching bay when
 These hold for every call that returns, with an answer or a `Problem`. The numbers are those of the rules in NOTES.md.
 
 **Mistakes**
-- A call fails exactly when its input is bad, and then changes nothing (9). Bad input is a number out of range, bays that overlap or overhang, limits that the empty barge breaks, an unknown bay or kind, a minute in the past, a departure, a trip's end or an advance over 31 days ahead, a shower with its times swapped, or a tide table that's out of order, too short, or has a gap of over an hour at a minute that's asked about (8). Which `Problem` it gives is only tested, and so is that each list of bays, wastes and loads is handed to its check whole.
+- A call fails exactly when its input is bad, and then changes nothing (9). Bad input is a number out of range, bays that overlap or overhang, limits that the empty barge breaks, an unknown bay or kind, a route with no stops, a minute in the past, a departure, a trip's end or an advance over 31 days ahead, a shower with its times swapped, or a tide table that's out of order, too short, or has a gap of over an hour at a minute that's asked about (8). Every stop of a route is checked as for a visit made now. Which `Problem` it gives is only tested, and so is that each list of bays, wastes and loads is handed to its check whole.
 - A new barge is empty and within its limits. No call changes its hull, limits, bays or kinds of waste.
 
 **Waste and rain**
@@ -111,12 +139,19 @@ These hold for every call that returns, with an answer or a `Problem`. The numbe
 - The windows hold every clear minute up to the latest departure, and no other (5). They're in order, and never touch.
 - The tide at a reading is that reading. Between two, it's on the straight line that joins them, rounded down.
 
+**Routes**
+- A timetable can be followed, in its forecast (11). Each load is taken at its minute, each crossing is clear and starts by the latest departure, the barge floats as it says on leaving, and each arrival is when it says. No limit is broken from now through the final arrival and the trip's end.
+- Each load is listed once, as planned or as waiting. With any waiting load added last at its stop, sailing the route from the start meets the obstacle that's given for it (12).
+- A plan is only blocked if every load waits, and then by the obstacle that the barge meets with none of them.
+- Each step of sailing only stops for something real. A refused load would break the limit that's named, a limit is broken at the minute that's named, and a stop with no departure has no clear minute from the end of loading to its latest. The barge leaves at the first clear minute.
+
 ## What's only tested
 
+- The order in which a route's loads are offered and listed, which obstacle is named when several apply, and the numbers in a planned crossing's `Clearance`. Whole plans are compared with a slow model that uses the other calls, on 2,000 routes.
 - How far the hull leans, when it counts as upset, and that `balance` floats it under the cargo's weight. The proofs about limits and crossings take those depths and tilts as given. They're compared with sums by hand, with the textbook's formulas on 18 hulls, and on one hull with a separate model that adds up buoyancy.
 - Which bays are neighbors, and how much waste and water slides between them. Each tick's kilograms are compared with a plain model, on staggered and walled bays.
 - That slumping comes to rest, whatever order the bays are listed in, and no steeper than any mixture can stand, but for a few kilograms. No call is proved to end.
-- That looking ahead spends little time on minutes when nothing happens on deck.
+- That looking ahead spends little time on minutes when nothing happens on deck, and that a long route is planned quickly.
 - That a number out of range comes back to C as a `Problem`, before any other, and that the header gives its true range. Every number of every call is tried at each end of its range, and beyond.
 - The words of each message, `minute`, and the C interface, which is run with checks for leaks and bad memory use.
 
