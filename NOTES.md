@@ -1,7 +1,7 @@
 # Notes
 
 ## Open questions
-- **Which obstacle comes first at a stop where the barge is already too late to leave?** The chosen loads still land, and only then is a departure looked for. So a load that's refused there, or a limit that's broken while loading, is named ahead of the missing departure, even after that stop's latest crossing has ended. It makes no difference to which loads are taken.
+- **How much soaked-up rain goes ashore with waste?** The ticket doesn't say, and it can't all stay (rule 7). So waste takes its share of its heap's water, as when it slides: the part that it makes up of all that the heap can absorb, rounded down to a gram once for each bay in a call. Plastic picked out of wet paper takes none. A heap is evenly mixed, so dry paper that lands on wet paper and goes straight back takes some water with it.
 
 ## Rules that must always hold
 1. No waste appears or vanishes. Shifting heaps and rain leave each kind exactly as it was, to the kilogram.
@@ -16,6 +16,8 @@
 10. `collect` takes no load that would break a limit, or set waste running, before the trip ends.
 11. Following a route's plan with `advance_to`, `load` and `crossing`, in its forecast, gives just what it said: every load is taken, no limit is broken, and every crossing is clear.
 12. Every load on a route is either planned or waiting, and none waits that could still be added.
+13. When waste is put ashore, each bay loses exactly the kilograms of each kind that were asked for, or else the barge stays exactly as it was.
+14. Waste never goes ashore if that would leave the barge outside a limit, at once or as it slumps.
 
 ## Other rules
 - The deck-height limit is two limits, each with its own number in `Limits`: the deck's height above the water, and a heap's height above the deck.
@@ -24,11 +26,13 @@
 - Waste would run, which breaks a limit, when the reported tilt is greater than the slope that some heap's mixture stands at. Empty bays don't count, and walls make no difference.
 - If several limits are broken at once, the tilt is named first, then the deck's height, then a heap's, and then running waste. Of breaches at different minutes, the earliest is named.
 - A heap's height is judged as it lands too, so a load is refused even if it would slump to an allowed height.
+- On a barge that's outside its limits, `put_ashore` is refused unless that one call puts it right. So is a call that takes nothing out, as an empty load is.
 - `collect` gives earlier loads the first chance, and offers refused ones again after it takes others. It doesn't try loads in pairs, look for the heaviest combination or move a load to another bay. Two loads that only balance together have to be offered as one.
 - `collect` judges only the next channel, so a load that it takes can leave the barge too deep for a later one. `plan_route` judges them all.
 - A load that would both break a limit in the rain and leave no window waits as `over_limit_when_wet`.
 - The trip's end has the range of the barge's clock. So it may be in the past, but a negative one is `out_of_range`.
 - On a route, the barge has to be within its limits just before each load lands, as well as after. So one that's outside them now is blocked, even if a load would put it right.
+- At a stop that's reached too late to leave, the chosen loads still land. A refusal or a broken limit while loading is named ahead of the missing departure.
 - An obstacle names a refused load by its position in its stop's list, and not in the order of landing.
 - Of a route's numbers that are out of range, those in its stops are named first, then the forecast's, and then the trip's end. They all come before a route with no stops. Other mistakes are found stop by stop, and don't name their stop.
 - A route's final arrival may be over 31 days ahead, or after minute 1,000,000,000, though the barge can't be advanced past that minute.
