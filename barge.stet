@@ -8,6 +8,7 @@ part passage
 part round
 part sailing
 part trying
+part unloading
 part proofs/resuming
 part proofs/soundings
 
@@ -28,7 +29,7 @@ import ./src/route { Route, Stop }
 import ./src/tide { Tide, check_tides, is_hourly, is_table_for, tide_mm }
 import ./src/units { Minute, max_wait_minutes }
 
-// The fields are private, so C gets a handle, and can only add waste by `load` or `collect`.
+// The fields are private, so C gets a handle, and can only move waste by the library's calls.
 pub type Barge {
   hull: Hull,
   limits: Limits,

@@ -3,6 +3,7 @@
 import ./bay { Bay, Border }
 import ./heap { Heap, Waste, absorbable_g }
 import ./hull { Hull, Weight }
+import ./problem { Problem, Shortage }
 import ./rain { Shower, fallen_g, grams_per_minute, rate_at }
 import ./units { Kilograms, microns_per_mm, mm3_per_ml, mm_per_meter }
 
@@ -73,6 +74,29 @@ pub fn Deck.add(edit self, parcels: [Parcel]) {
   claim @is_loaded_from(old self, parcels)
 
   for parcel in parcels { @heaps[parcel.bay].add(parcel.kind, parcel.kg) }
+}
+
+// Takes the parcels out, with their share of the water. Each heap gives up all of its parcels at
+// once, so the water's rounding doesn't depend on how they're split or ordered.
+pub fn Deck.remove(edit self, parcels: [Parcel]) fails Problem {
+  portions = @portions(parcels)
+  var jetty = Heap.empty(@wastes.size)
+  for bay, portion in portions { @heaps[bay].pour(edit jetty, portion, @wastes) }
+}
+
+// The kilograms of each kind that the parcels ask of each bay.
+fn Deck.portions(self, parcels: [Parcel]) -> List<List<Size>> fails Problem {
+  var asked = List.filled(@bays.size, List.filled(@wastes.size, Size(0)))
+  for parcel in parcels {
+    Parcel { bay, kind, kg } = parcel
+    if asked[bay][kind] + kg > @heaps[bay].kg[kind] {
+      fail :not_enough_waste(Shortage { bay, kind })
+    }
+
+    asked[bay][kind] += kg
+  }
+
+  asked
 }
 
 // The fewest whole millimeters that hold a heap's volume, when it's spread level over its bay.

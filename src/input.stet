@@ -163,7 +163,7 @@ fn Parcel.checked(self, place: Place) -> deck.Parcel fails Problem {
   }
 }
 
-// Parcels that come aboard together or not at all.
+// Parcels that come aboard, or go ashore, together or not at all.
 pub data Load { parcels: List<Parcel> }
 
 // It has an index if it's one of a list of loads.

@@ -18,8 +18,12 @@ pub type Problem =
   | tide_gap(Size)
   | out_of_range(BadNumber)
   | no_stops
+  | not_enough_waste(Shortage)
 
 pub type Deadline = departure | trip_end | advance
+
+// A bay that was asked for more of a kind of waste than it holds.
+pub data Shortage { bay: Size, kind: Size }
 
 pub data BadNumber {
   field: Field,
@@ -130,6 +134,8 @@ pub Problem is Shown {
         "tide reading {reading} is over {max_tide_gap_minutes} minutes after the one before it"
       :out_of_range(number) => "{number.label()} is out of range: {number.value}"
       :no_stops => "the route has no stops"
+      :not_enough_waste(shortage) =>
+        "bay {shortage.bay} doesn't hold that much waste of kind {shortage.kind}"
     }
   }
 }

@@ -3,7 +3,7 @@
 import /barge { Refusal }
 import /src/limits { Breach }
 import /src/obstacle { Obstacle, RefusedLoad, TimedBreach }
-import /src/problem { Problem }
+import /src/problem { Problem, Shortage }
 
 test "each breach has its own words" {
   expect Breach.upset(:unstable).message() == "the barge is top-heavy"
@@ -51,4 +51,6 @@ test "each problem says what to correct" {
   expect Problem.tide_gap(8).message()
     == "tide reading 8 is over 60 minutes after the one before it"
   expect Problem.no_stops.message() == "the route has no stops"
+  expect Problem.not_enough_waste(Shortage { bay: 1, kind: 2 }).message()
+    == "bay 1 doesn't hold that much waste of kind 2"
 }
