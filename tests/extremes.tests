@@ -38,13 +38,16 @@ test "the bulkiest load that could float is refused by the smallest bay" {
   expect barge.load(Load { parcels }) == :upset(:unstable)
 }
 
-test "the heaviest rain upsets the largest hull" {
+test "the heaviest rain upsets the largest hull, until its waste is put ashore" {
   var barge =
     Barge(largest_hull, loosest_limits, [whole_deck], [Waste { ..foam, liters_per_tonne: 1 }], 0)
   expect barge.load(one_parcel(0, 0, 700_000_000)) is none
   barge.advance_to(2000, [Shower { from: 0, until: 2000, microns_per_hour: 10_000_000 }])
   expect barge.heaps()[0].water_g == 7_000_000_000_000
   expect barge.balance() == :upset(:unstable)
+  expect barge.put_ashore(one_parcel(0, 0, 1)) == :upset(:unstable)
+  expect barge.put_ashore(one_parcel(0, 0, 699_999_999)) is none
+  expect barge.heaps()[0].water_g == 10_000
 }
 
 test "a crossing can end at the clock's last minute" {

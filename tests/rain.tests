@@ -87,7 +87,12 @@ test "rain can tilt the barge past its limit, and a load can put that right" {
 
 type Amount = Int where 1 <= it <= 40_000
 type Wait = Int where 0 <= it <= 20
-type Step = load(BayIndex, Kind, Amount) | rain(Wait, RainRate) | dry(Wait)
+
+type Step =
+  | load(BayIndex, Kind, Amount)
+  | put_ashore(BayIndex, Kind, Amount)
+  | rain(Wait, RainRate)
+  | dry(Wait)
 
 test "a voyage keeps its waste and its water, and no heap holds more than it can" (steps: [Step]) {
   var barge = empty_barge(), manifest = [0; 4]
@@ -96,6 +101,10 @@ test "a voyage keeps its waste and its water, and no heap holds more than it can
     match step {
       :load(bay, kind, kg) => if barge.load(one_parcel(bay, kind, kg)) is none {
         manifest[kind] += kg
+      }
+      :put_ashore(bay, kind, at_most) => {
+        kg = min(at_most, barge.heaps()[bay].kg[kind])
+        if barge.put_ashore(one_parcel(bay, kind, kg)) is none { manifest[kind] -= kg }
       }
       :rain(wait, microns_per_hour) =>
         barge.advance_to(now + wait, [Shower { from: now, until: now + wait, microns_per_hour }])

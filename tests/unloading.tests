@@ -1,7 +1,9 @@
 // Putting waste ashore.
 
+import random
 import /barge { Barge }
 import /src/input { Channel, Forecast, Limits, Load, Parcel, Shower, Stop, Tide }
+import /src/limits { Breach }
 import /src/problem { Shortage }
 import ./samples {
   downpour, empty_barge, flotation, heights, in_every_bay, middle, one_parcel, paper, plastic,
@@ -180,4 +182,43 @@ test "a barge that's outside its limits only gives up waste that puts it right" 
 
   expect barge.put_ashore(one_parcel(port_side, paper, 7500)) is none
   expect barge.breach() is none
+}
+
+// The two ways to reach a dry barge have to agree: taking waste off one, and loading what would be
+// left onto an empty one.
+test "what's left is judged just as if it had come aboard as a single load" {
+  var answers = Set<Breach?>()
+  for seed in 0..2000 {
+    var rng = random.new(seed), barge = empty_barge()
+    if rng.below(2) == 0 { _ = barge.load(in_every_bay(rubble, rng.below(120_000))) }
+    for _ in 0..8 {
+      kind = rng.below(4)
+      _ = barge.load(
+        one_parcel(rng.below(3), kind, rng.below([60_000, 30_000, 9000, 20_000][kind]))
+      )
+    }
+
+    barge.advance_to(rng.below(3), [])
+    var leaving = List<Parcel>(), left = List<Parcel>()
+    for bay, heap in barge.heaps() {
+      for kind, held in heap.kg {
+        kg = [0, held, rng.below(held + 1)][rng.below(3)]
+        leaving.push(Parcel { bay, kind, kg })
+        left.push(Parcel { bay, kind, kg: held - kg })
+      }
+    }
+
+    var reloaded = empty_barge()
+    reloaded.advance_to(barge.minute(), [])
+    answer = reloaded.load(Load { parcels: left })
+    expected = if answer is none { reloaded } else { barge }
+    expect (seed, barge.put_ashore(Load { parcels: leaving })) == (seed, answer)
+    expect (seed, barge) == (seed, expected)
+    answers.add(answer)
+  }
+
+  expect answers.has(none)
+    and answers.has(:too_tilted)
+    and answers.has(:waste_would_run)
+    and answers.has(:upset(:corner_lifted))
 }
