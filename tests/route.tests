@@ -226,6 +226,13 @@ test "a load is refused before its stop is found to be reached too late" {
     == [(1, 0, :refused(RefusedLoad { stop: 1, load: 0, breach: :too_tilted }))]
 }
 
+test "a limit that's broken while loading is named before a stop is found to be reached too late" {
+  late = stop([load(starboard_side, paper, 20_000)], minutes_per_load: 300, latest: 0)
+  planned = plan([stop(), late], empty_barge(), showers: storm)
+  expect planned.outcome == :blocked(:no_departure(1))
+  expect waiting(planned) == [(1, 0, tilted_by_storm)]
+}
+
 test "a stop that's reached too late has no departure, even beyond the tide table" {
   stops = [stop(minutes_at_sea: each(481, 500, 501, 10_080)), stop()]
   expect plan(stops, empty_barge()).outcome == :blocked(:no_departure(1))
