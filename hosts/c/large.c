@@ -6,7 +6,7 @@
 #include <stdio.h>
 #include <time.h>
 
-enum { ROWS = 20, COLUMNS = 5, BAYS = ROWS * COLUMNS, KINDS = 8, LOADS = 200, DAY = 1440 };
+enum { ROWS = 20, COLUMNS = 5, BAYS = ROWS * COLUMNS, KINDS = 8, LOADS = 200, LOAD_KG = 4000, DAY = 1440 };
 enum { MONTH = barge_max_wait_minutes, HOURS = (MONTH + DAY) / 60 + 1 };
 
 static barge_Tide tides[HOURS];
@@ -57,7 +57,7 @@ static void busy_island(barge_Barge *barge, const barge_Forecast *forecast, int 
   barge_Parcel parcels[LOADS];
   barge_Load loads[LOADS];
   for (int i = 0; i < LOADS; i++) {
-    parcels[i] = (barge_Parcel){.bay = i * 37 % BAYS, .kind = i % KINDS, .kg = 4000};
+    parcels[i] = (barge_Parcel){.bay = i * 37 % BAYS, .kind = i % KINDS, .kg = LOAD_KG};
     loads[i] = (barge_Load){.parcels = {.data = &parcels[i], .size = 1}};
   }
 
@@ -97,6 +97,29 @@ static void one_load(barge_Barge *barge, const barge_Forecast *forecast, int lat
       barge_Barge_collect(barge, (barge_LoadSlice){&load, 1}, &deep_channel, forecast, latest, latest);
   assert(visit.kind == barge_VisitOrProblem_ok && visit.ok.boarded.size == 1);
   barge_drop_Visit(&visit.ok);
+}
+
+// Empties the barge in one call, with a parcel for each kilogram.
+static void all_ashore(barge_Barge *barge) {
+  static barge_Parcel parcels[LOADS * LOAD_KG];
+  size_t count = 0;
+  barge_HeapReportList heaps = barge_Barge_heaps(barge);
+  for (int bay = 0; bay < BAYS; bay++) {
+    for (int kind = 0; kind < KINDS; kind++) {
+      for (int64_t left = heaps.data[bay].kg.data[kind]; left > 0; left--) {
+        parcels[count++] = (barge_Parcel){.bay = bay, .kind = kind, .kg = 1};
+      }
+    }
+  }
+
+  barge_drop_HeapReportList(&heaps);
+  barge_BreachOrNoneOrProblem answer =
+      barge_Barge_put_ashore(barge, &(barge_Load){.parcels = {.data = parcels, .size = count}});
+  assert(answer.kind == barge_BreachOrNoneOrProblem_ok && !answer.ok.is_some);
+
+  heaps = barge_Barge_heaps(barge);
+  for (int bay = 0; bay < BAYS; bay++) assert(heaps.data[bay].height_mm == 0);
+  barge_drop_HeapReportList(&heaps);
 }
 
 enum { STOPS = 10, LOADS_PER_STOP = 10, ROUTE_LOADS = STOPS * LOADS_PER_STOP, ROUTE_ROWS = 4 };
@@ -160,6 +183,7 @@ int main(void) {
   barge = empty_barge(ROWS);
   double dry_month = timed("200 loads on 100 bays, a dry month ahead", busy_island, &barge, &dry, MONTH);
   assert(dry_month < 4 * wet_day);
+  all_ashore(&barge);
   barge_drop_Barge(&barge);
 
   barge = empty_barge(ROUTE_ROWS);

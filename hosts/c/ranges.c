@@ -13,7 +13,7 @@
 #define COUNT(array) (sizeof(array) / sizeof((array)[0]))
 
 enum { BILLION = 1000000000, START = 360 };
-enum { NEW = 1, LOAD = 2, ADVANCE = 4, CROSSING = 8, WINDOWS = 16, COLLECT = 32, ROUTE = 64 };
+enum { NEW = 1, LOAD = 2, ASHORE = 4, ADVANCE = 8, CROSSING = 16, WINDOWS = 32, COLLECT = 64, ROUTE = 128 };
 enum { ONE_CHANNEL = CROSSING | WINDOWS | COLLECT, PLANS = ONE_CHANNEL | ROUTE };
 
 typedef struct {
@@ -75,9 +75,9 @@ static const Number numbers[] = {
     {FIELD(wastes[1], liters_per_tonne, "waste 1"), 1, 100000, NEW},
     {FIELD(wastes[1], repose_mm_per_m, "waste 1"), 1, 100000, NEW},
     {FIELD(wastes[1], absorbs_g_per_kg, "waste 1"), 0, 10000, NEW},
-    {FIELD(parcels[2], bay, "parcel 2"), 0, INT64_C(1) << 56, LOAD},
-    {FIELD(parcels[2], kind, "parcel 2"), 0, INT64_C(1) << 56, LOAD},
-    {FIELD(parcels[2], kg, "parcel 2"), 0, BILLION, LOAD},
+    {FIELD(parcels[2], bay, "parcel 2"), 0, INT64_C(1) << 56, LOAD | ASHORE},
+    {FIELD(parcels[2], kind, "parcel 2"), 0, INT64_C(1) << 56, LOAD | ASHORE},
+    {FIELD(parcels[2], kg, "parcel 2"), 0, BILLION, LOAD | ASHORE},
     {FIELD(parcels[2], bay, "parcel 2 in load 1"), 0, INT64_C(1) << 56, COLLECT},
     {FIELD(parcels[2], kind, "parcel 2 in load 1"), 0, INT64_C(1) << 56, COLLECT},
     {FIELD(parcels[2], kg, "parcel 2 in load 1"), 0, BILLION, COLLECT},
@@ -131,6 +131,9 @@ static barge_Text problem_of(int call, barge_Barge *barge) {
     barge_drop_Barge(&made.ok);
   } else if (call == LOAD) {
     barge_BreachOrNoneOrProblem answer = barge_Barge_load(barge, &loads[1]);
+    if (answer.kind == barge_BreachOrNoneOrProblem_failed) return barge_Problem_message(&answer.failed);
+  } else if (call == ASHORE) {
+    barge_BreachOrNoneOrProblem answer = barge_Barge_put_ashore(barge, &loads[1]);
     if (answer.kind == barge_BreachOrNoneOrProblem_failed) return barge_Problem_message(&answer.failed);
   } else if (call == ADVANCE) {
     barge_NothingOrProblem answer = barge_Barge_advance_to(barge, given.minute, forecast.showers);

@@ -90,6 +90,26 @@ static void test_refusal_has_a_reason(barge_Barge *barge) {
   CHECK(flotation(barge).deepest_mm == 250 && !barge_Barge_breach(barge).is_some);
 }
 
+static void test_waste_goes_ashore(barge_Barge *barge) {
+  barge_Parcel sides[] = {{.bay = STARBOARD, .kind = RUBBLE, .kg = 40000}, {.bay = PORT, .kind = RUBBLE, .kg = 40000}};
+  barge_Load nothing = {.parcels = {NULL, 0, 0}}, one = {.parcels = {sides, 1, 0}}, both = {.parcels = {sides, 2, 0}};
+  CHECK(is_taken(barge_Barge_load(barge, &both)));
+  CHECK(is_taken(barge_Barge_put_ashore(barge, &nothing)));
+
+  barge_BreachOrNoneOrProblem answer = barge_Barge_put_ashore(barge, &one);
+  CHECK(answer.kind == barge_BreachOrNoneOrProblem_ok && answer.ok.is_some);
+  CHECK(says(barge_Breach_message(&answer.ok.value), "the barge tilts too far"));
+  CHECK(flotation(barge).deepest_mm == 511);
+
+  CHECK(is_taken(barge_Barge_put_ashore(barge, &both)));
+  CHECK(flotation(barge).deepest_mm == 250);
+
+  answer = barge_Barge_put_ashore(barge, &both);
+  CHECK(answer.kind == barge_BreachOrNoneOrProblem_failed && answer.failed.kind == barge_Problem_not_enough_waste);
+  CHECK(answer.failed.not_enough_waste.bay == STARBOARD && answer.failed.not_enough_waste.kind == RUBBLE);
+  CHECK(says(barge_Problem_message(&answer.failed), "bay 2 doesn't hold that much waste of kind 0"));
+}
+
 static void test_mistakes_are_problems(barge_Barge *barge) {
   barge_BreachOrNoneOrProblem answer = load(barge, BAYS, RUBBLE, 1);
   CHECK(answer.kind == barge_BreachOrNoneOrProblem_failed);
@@ -232,6 +252,7 @@ static void run(void (*test)(barge_Barge *)) {
 int main(void) {
   run(test_load_changes_corners);
   run(test_refusal_has_a_reason);
+  run(test_waste_goes_ashore);
   run(test_mistakes_are_problems);
   run(test_mistyped_number_is_a_problem);
   run(test_heaps_slump_and_soak_as_time_passes);
