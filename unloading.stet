@@ -6,6 +6,25 @@ part of barge
 // barge would break without them, at once or while it slumps. Their kilograms don't count rain, as
 // in a `HeapReport`, and the waste takes its share of its heap's water along.
 export fn Barge.put_ashore(edit self, load: input.Load) -> Breach? fails Problem {
+  spec asked = load.checked(none)
+
+  claim succeeds
+    == (load.checked(none) succeeds and @knows(asked) and (old @deck).holds(asked.parcels))
+  claim @is_same_vessel(old self) and @now == old @now
+
+  // Each bay loses just what was asked for, or nothing changes.
+  claim if succeeds and result is none {
+    @deck.is_unloaded_from(old @deck, asked.parcels)
+  } else {
+    identical(self, old self)
+  }
+
+  // No barge is left outside its limits by it, at once or as it slumps.
+  claim if succeeds and result is none { @is_within_limits() and @stays_within_limits() }
+
+  // It's only refused for a limit that the lighter barge would break.
+  claim if succeeds and result is some(breach) { @without(asked).comes_to(breach) }
+
   leaving = load.checked(none)
   @check_parcels(leaving)
 
@@ -16,6 +35,11 @@ export fn Barge.put_ashore(edit self, load: input.Load) -> Breach? fails Problem
 }
 
 fn Barge.without(self, load: Load) -> Barge fails Problem {
+  claim succeeds == @deck.holds(load.parcels)
+  claim if succeeds {
+    result.is_same_vessel(self) and result.deck.is_unloaded_from(@deck, load.parcels)
+  }
+
   var lighter = self
   lighter.deck.remove(load.parcels)
   lighter

@@ -76,9 +76,28 @@ pub fn Deck.add(edit self, parcels: [Parcel]) {
   for parcel in parcels { @heaps[parcel.bay].add(parcel.kind, parcel.kg) }
 }
 
+// Each bay has all of each kind that the parcels ask of it.
+pub spec fn Deck.holds(self, parcels: [Parcel]) -> Bool {
+  every bay, heap in @heaps {
+    every kind, kg in heap.kg { kg_for_bay(parcels, bay, kind) <= kg }
+  }
+}
+
+// Each heap has lost just the parcels that name its bay, and their share of its water.
+pub spec fn Deck.is_unloaded_from(self, before: Deck, parcels: [Parcel]) -> Bool {
+  @has_layout_of(before) and every bay, heap in @heaps {
+    heap.is_as_wet_as(before.heaps[bay], @wastes) and every kind, kg in heap.kg {
+      kg == before.heaps[bay].kg_of(kind) - kg_for_bay(parcels, bay, kind)
+    }
+  }
+}
+
 // Takes the parcels out, with their share of the water. Each heap gives up all of its parcels at
 // once, so the water's rounding doesn't depend on how they're split or ordered.
 pub fn Deck.remove(edit self, parcels: [Parcel]) fails Problem {
+  claim succeeds == (old self).holds(parcels)
+  claim if succeeds { @is_unloaded_from(old self, parcels) }
+
   portions = @portions(parcels)
   var jetty = Heap.empty(@wastes.size)
   for bay, portion in portions { @heaps[bay].pour(edit jetty, portion, @wastes) }
@@ -86,8 +105,13 @@ pub fn Deck.remove(edit self, parcels: [Parcel]) fails Problem {
 
 // The kilograms of each kind that the parcels ask of each bay.
 fn Deck.portions(self, parcels: [Parcel]) -> List<List<Size>> fails Problem {
+  claim succeeds == @holds(parcels)
+  claim if succeeds { @is_tally(result, parcels) }
+
   var asked = List.filled(@bays.size, List.filled(@wastes.size, Size(0)))
-  for parcel in parcels {
+  for at, parcel in parcels {
+    invariant @is_tally(asked, parcels[..at]) and @holds(parcels[..at])
+
     Parcel { bay, kind, kg } = parcel
     if asked[bay][kind] + kg > @heaps[bay].kg[kind] {
       fail :not_enough_waste(Shortage { bay, kind })
@@ -97,6 +121,14 @@ fn Deck.portions(self, parcels: [Parcel]) -> List<List<Size>> fails Problem {
   }
 
   asked
+}
+
+// The portions have the parcels' total for every bay and kind.
+spec fn Deck.is_tally(self, portions: [List<Size>], parcels: [Parcel]) -> Bool {
+  portions.size == @bays.size and every bay, portion in portions {
+    portion.size == @wastes.size
+      and every kind, kg in portion { kg == kg_for_bay(parcels, bay, kind) }
+  }
 }
 
 // The fewest whole millimeters that hold a heap's volume, when it's spread level over its bay.

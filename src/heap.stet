@@ -51,6 +51,13 @@ pub spec fn Heap.can_hold_its_water(self, wastes: [Waste]) -> Bool {
   @water_g <= absorbable_g(@kg, wastes)
 }
 
+// Its water is the same part of what it can absorb as the other heap's is, rounded up to a gram.
+pub spec fn Heap.is_as_wet_as(self, other: Heap, wastes: [Waste]) -> Bool {
+  room = absorbable_g(other.kg, wastes)
+  if other.water_g == 0 { return @water_g == 0 }
+  (@water_g - 1) * room < other.water_g * absorbable_g(@kg, wastes) <= @water_g * room
+}
+
 pub fn Heap.add(edit self, kind: Size, kg: Kilograms) {
   claim every each: Size {
     @kg_of(each) == (old self).kg_of(each) + if each == kind { kg } else { 0 }
@@ -68,6 +75,7 @@ pub fn Heap.pour(edit self, edit other: Heap, portion: [Size], wastes: [Waste]) 
   }
 
   claim @water_g + other.water_g == old @water_g + old other.water_g
+  claim @is_as_wet_as(old self, wastes)
   claim if (old self).can_hold_its_water(wastes) and (old other).can_hold_its_water(wastes) {
     @can_hold_its_water(wastes) and other.can_hold_its_water(wastes)
   }
