@@ -1,6 +1,6 @@
 # Loading the Island Barge
 
-A library for a planning tool in C. It tracks a waste barge's tilt and depth as loads, rain and tides change. At each island it says which loads can come aboard, which have to wait for another trip, and when the barge can cross the reef channel. It can also plan a whole round before the barge sails, so that no load strands it behind a later channel.
+A library for a planning tool in C. It tracks a waste barge's tilt and depth as loads, rain and tides change. At each island it says which loads can come aboard, which have to wait for another trip, and when the barge can cross the reef channel. It can also plan a whole round before the barge sails, so that no load strands it behind a later channel. Waste can be put ashore on the way, for a recycler or to lighten the barge.
 
 ## Build it, and run the demo
 
@@ -71,6 +71,7 @@ int main(void) {
 | `collect` | Takes what it can of an island's loads. Returns the order to load them in, those that wait and why, the corner depths as they land, and the departure windows. |
 | `plan_route` | Chooses the loads for a whole route, without changing the barge. Returns each stop's arrival, landings and departure, the loads that wait and why, and the final arrival. |
 | `load` | Takes or refuses one load, by the barge's limits alone. |
+| `put_ashore` | Takes some parcels out of their bays, or refuses them all, by the barge's limits alone. |
 | `advance_to` | Runs one tick a minute, in which heaps slump and soak up rain. One call goes at most 31 days. |
 | `crossing`, `windows` | Judge one departure, or list all the safe ones, without changing the barge. |
 | `balance`, `breach`, `heaps`, `minute` | Report the barge as it is now. |
@@ -85,11 +86,30 @@ int main(void) {
 - `collect` takes the latest departure, and then the trip's end, when the barge will be unloaded. A load waits if the forecast's rain would take the barge past a limit by the trip's end or the latest crossing's end, whichever is later. The tide table needn't reach the trip's end. `crossing` and all windows look only to the end of each crossing, so they don't warn of later rain on what's already aboard.
 - With `collect`, loading takes no time on the barge's clock. To allow for it, advance to when loading will end, and then collect. The order of loading isn't checked for heaps that slump between one load and the next.
 
+## Putting waste ashore
+
+`put_ashore` takes a `barge_Load` and answers as `load` does. Each parcel names a bay, a kind and the kilograms to take out, counted without rain, as `heaps` reports them. Any kind can be picked out of a mixed heap, and parcels for the same bay and kind add up. They leave together, in no time on the barge's clock, and every other call carries on from the lighter barge. An empty list or a parcel of 0 kg takes nothing out.
+
+In the program above, after `collect`:
+
+```c
+  barge_Parcel recycled = {.bay = 0, .kind = 0, .kg = 30000};
+  barge_Load leaving = {.parcels = {.data = &recycled, .size = 1}};
+  barge_BreachOrNoneOrProblem answer = barge_Barge_put_ashore(&barge.ok, &leaving);
+  if (answer.kind != barge_BreachOrNoneOrProblem_ok) return 1;
+  puts(answer.ok.is_some ? "refused" : "ashore");  // ashore
+```
+
+- It's refused, with the `Breach`, if the barge that's left would break a limit at once or as its heaps slump. Nothing then changes. So a barge that's already outside its limits has to be put right in one call.
+- Asking for more of a kind than a bay holds now is the `Problem` `not_enough_waste`. It has the `bay` and `kind` of the first parcel that can't be met after those before it. A number out of range comes first, and then an unknown bay or kind, anywhere in the list.
+- Wet waste takes its share of its heap's water ashore, by how much it can absorb. So half of a heap of paper takes half of the water, and waste that absorbs nothing takes none.
+- Like `load`, it doesn't look at rain or channels. Lightening one side can sink the other, so ask again for any windows or route that you had planned.
+
 ## Planning a route
 
 `plan_route` takes the stops in order, a forecast and the trip's end. Each stop has its loads, any of which may be urgent, the minutes that each takes, its channel and latest departure, and the minutes at sea after that channel. `plan_round` in hosts/c/planner.c shows the call.
 
-The barge starts at the first stop, now, with whatever it holds. At each stop the first load lands on arrival, the loading minutes pass after each one, and the barge leaves at the first clear minute. A choice of loads sails unless it meets an obstacle, and only the first on the way is named:
+The barge starts at the first stop, now, with whatever it holds, and a plan never puts waste ashore. At each stop the first load lands on arrival, the loading minutes pass after each one, and the barge leaves at the first clear minute. A choice of loads sails unless it meets an obstacle, and only the first on the way is named:
 
 | `Obstacle` | What happened |
 |-|-|
@@ -114,7 +134,7 @@ Each bay holds one level, evenly mixed heap. Waste slides to a touching bay when
 These hold for every call that returns, with an answer or a `Problem`. The numbers are those of the rules in NOTES.md.
 
 **Mistakes**
-- A call fails exactly when its input is bad, and then changes nothing (9). Bad input is a number out of range, bays that overlap or overhang, limits that the empty barge breaks, an unknown bay or kind, a route with no stops, a minute in the past, a departure, a trip's end or an advance over 31 days ahead, a shower with its times swapped, or a tide table that's out of order, too short, or has a gap of over an hour at a minute that's asked about (8). Every stop of a route is checked as for a visit made now. Which `Problem` it gives is only tested, and so is that each list of bays, wastes and loads is handed to its check whole.
+- A call fails exactly when its input is bad, and then changes nothing (9). Bad input is a number out of range, bays that overlap or overhang, limits that the empty barge breaks, an unknown bay or kind, more waste to put ashore than a bay holds, a route with no stops, a minute in the past, a departure, a trip's end or an advance over 31 days ahead, a shower with its times swapped, or a tide table that's out of order, too short, or has a gap of over an hour at a minute that's asked about (8). Every stop of a route is checked as for a visit made now. Which `Problem` it gives is only tested, and so is that each list of bays, wastes and loads is handed to its check whole.
 - A new barge is empty and within its limits. No call changes its hull, limits, bays or kinds of waste.
 
 **Waste and rain**
@@ -133,6 +153,11 @@ These hold for every call that returns, with an answer or a `Problem`. The numbe
 - `collect` lists each load once, as aboard or as waiting. If it takes any, the barge has a window, and stays within its limits in the forecast's rain until the trip and the latest crossing have both ended (6, 10). That also holds after each load, in the order given, if no time passes between them.
 - No waiting load could be added to the barge as `collect` leaves it, and the reason given for each is true of that barge. That earlier loads get the first chance is only tested.
 
+**Putting waste ashore**
+- Each bay loses exactly the kilograms of each kind that its parcels add up to, or else the barge stays exactly as it was (13). No time passes.
+- Each heap's water stays the same part of what it can absorb, rounded up to a gram, so the barge never seems lighter for the rounding.
+- Waste goes ashore exactly when the barge that's left is within its limits, as `load` judges them, at once and at every step of its slump, with no more rain (14). A refusal names a limit that would be broken.
+
 **Crossings**
 - A crossing is `unfit` exactly when the barge would break a limit before it's across, and it names the first such breach. Otherwise it's `clear` if the deepest corner at every minute of the crossing leaves the margin at every minute's tide, and `too_shallow` if not (4).
 - A `Clearance` has the crossing's greatest depth, its lowest tide, and exactly the water that those leave after the margin.
@@ -149,6 +174,7 @@ These hold for every call that returns, with an answer or a `Problem`. The numbe
 
 - The order in which a route's loads are offered and listed, which obstacle is named when several apply, and the numbers in a planned crossing's `Clearance`. Whole plans are compared with a slow model that uses the other calls, on 2,000 routes.
 - How far the hull leans, when it counts as upset, and that `balance` floats it under the cargo's weight. The proofs about limits and crossings take those depths and tilts as given. They're compared with sums by hand, with the textbook's formulas on 18 hulls, and on one hull with a separate model that adds up buoyancy.
+- Which bay and kind a `not_enough_waste` names, and which limit `put_ashore` names when several would be broken. Its answers are compared with loading what's left onto an empty barge, on 2,000 decks.
 - Which bays are neighbors, and how much waste and water slides between them. Each tick's kilograms are compared with a plain model, on staggered and walled bays.
 - That slumping comes to rest, whatever order the bays are listed in, and no steeper than any mixture can stand, but for a few kilograms. No call is proved to end.
 - That looking ahead spends little time on minutes when nothing happens on deck, and that a long route is planned quickly.
