@@ -213,6 +213,8 @@ fn Berth.load_up(edit self, route: Route, at: Size, orders: [List<Size>], start:
 
   for turn in @landings.size..orders[at].size {
     invariant @landings.size == turn and are_first_of(@landings, orders[at])
+
+    // Sailing from the start would reach this very berth.
     invariant start.passes(self, route, at, orders)
 
     // The landings so far can be followed.

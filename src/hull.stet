@@ -282,5 +282,8 @@ proof fn rounds_stiffness_down(
       <= per_micron * per_micron * span * span + 6000 * grams * grams * 1_000_000_000
   }
 
-  if grams >= 0 { mul_monotonic(2 * buoyancy, grams * (draft - 1), per_micron) }
+  if grams >= 0 {
+    // The buoyancy's bound still holds when it's scaled up as in the claim.
+    mul_monotonic(2 * buoyancy, grams * (draft - 1), per_micron)
+  }
 }
