@@ -133,25 +133,41 @@ Each bay holds one level, evenly mixed heap. Waste slides to a touching bay when
 
 These hold for every call that returns, with an answer or a `Problem`. The numbers are those of the rules in NOTES.md.
 
+The rules share three gaps, which are only tested:
+- **Reading the input.** The proofs start from the bays, wastes, loads and parcels as the library has read them. They don't show that none was dropped, or that reading never turns down good input.
+- **How far the hull leans.** The proofs about limits and crossings take the computed depths and tilts as given.
+- **What slides where,** and how fast, as heaps slump.
+
 **Mistakes**
-- A call fails exactly when its input is bad, and then changes nothing (9). Bad input is a number out of range, bays that overlap or overhang, limits that the empty barge breaks, an unknown bay or kind, more waste to put ashore than a bay holds, a route with no stops, a minute in the past, a departure, a trip's end or an advance over 31 days ahead, a shower with its times swapped, or a tide table that's out of order, too short, or has a gap of over an hour at a minute that's asked about (8). Every stop of a route is checked as for a visit made now. Which `Problem` it gives is only tested, and so is that each list of bays, wastes and loads is handed to its check whole.
+- A call that fails changes nothing (9). It fails exactly when its input has one of these mistakes, though which `Problem` it gives is only tested:
+  - a number out of range, or an unknown bay or kind
+  - bays that overlap or overhang, or limits that the empty barge breaks
+  - more waste to put ashore than a bay holds
+  - a departure or an advance to a minute in the past
+  - a departure, a trip's end or an advance over 31 days ahead
+  - a shower with its times swapped
+  - a tide table that's out of order, too short, or has a gap of over an hour at a minute that's asked about (8)
+  - a route with no stops, or with a stop that `collect` would fail on now.
 - A new barge is empty and within its limits. No call changes its hull, limits, bays or kinds of waste.
 
 **Waste and rain**
 - Slumping and rain never change the kilograms of any kind of waste on deck (1), and slumping neither gains nor loses water.
 - No heap ever holds more rain than its waste can absorb (7).
-- In each tick the heaps slump first. Each then keeps that minute's rain on its bay, rounded up to a gram, as far as it has room. `advance_to` runs the same ticks as looking ahead does. What slides where is only tested.
+- In each tick the heaps slump first. Each then keeps that minute's rain on its bay, rounded up to a gram, as far as it has room. `advance_to` runs the same ticks as looking ahead does.
 - `heaps` reports what each bay holds. A heap's height is its volume over its bay's area, rounded up.
 
 **Floating**
 - The cargo's weight includes its water, and each heap's weight acts at the middle of its bay, halfway up the heap.
-- For any weight that a hull floats under, the middle of each diagonal is at the depth that displaces the two of them, or under a millimeter deeper. The hull never leans away from the weight, and the deepest depth is the greatest of the four corners. How far it leans is only tested, though the steps for stiffness, dip and tilt are each proved to round to the safe side.
+- Under a given weight, the mean depth of two opposite corners is the depth at which the hull floats level, or under a millimeter more.
+- The hull never leans away from the weight, and the deepest depth is the greatest of the four corners.
 
 **Loads**
 - A load that's taken adds exactly its parcels, each to its own bay, and one that's refused changes nothing (2).
-- `load` takes a load exactly when the computed tilt, deck height and heap heights stay within the limits, and the tilt is no more than any heap stands at, as it lands and at every step of its slump, with no more rain (3). A heap stands at the mean of its kinds' slopes, by volume. A barge that's top-heavy, awash or has a corner out of the water is outside them, whatever they are. A refusal names a limit that would be broken. The one exception is a load that outweighs all that the hull can displace, which is always refused as awash.
+- A barge is within its limits when its tilt, deck height and heap heights are all allowed, and the tilt is no more than any heap stands at. A heap stands at the mean of its kinds' slopes, by volume. A barge that's top-heavy, awash or has a corner out of the water is never within them.
+- `load` takes a load exactly when the barge stays within its limits as the load lands and at every step of its slump, with no more rain (3).
+- A refusal names a limit that would be broken, except that a load heavier than all that the hull can displace is always refused as awash.
 - `collect` lists each load once, as aboard or as waiting. If it takes any, the barge has a window, and stays within its limits in the forecast's rain until the trip and the latest crossing have both ended (6, 10). That also holds after each load, in the order given, if no time passes between them.
-- No waiting load could be added to the barge as `collect` leaves it, and the reason given for each is true of that barge. That earlier loads get the first chance is only tested.
+- No waiting load could be added by itself to the barge as `collect` leaves it, and the reason given for each is true of that barge. That earlier loads get the first chance is only tested.
 
 **Putting waste ashore**
 - Each bay loses exactly the kilograms of each kind that its parcels add up to, or else the barge stays exactly as it was (13). No time passes.
@@ -166,14 +182,14 @@ These hold for every call that returns, with an answer or a `Problem`. The numbe
 
 **Routes**
 - A timetable can be followed, in its forecast (11). Each load is taken at its minute, each crossing is clear and starts by the latest departure, the barge floats as it says on leaving, and each arrival is when it says. No limit is broken from now through the final arrival and the trip's end.
-- Each load is listed once, as planned or as waiting. With any waiting load added last at its stop, sailing the route from the start meets the obstacle that's given for it (12).
-- A plan is only blocked if every load waits, and then by the obstacle that the barge meets with none of them.
-- Each step of sailing only stops for something real. A refused load would break the limit that's named, a limit is broken at the minute that's named, and a stop with no departure has no clear minute from the end of loading to its latest. The barge leaves at the first clear minute.
+- Each load is listed once, as planned or as waiting (12). A plan is only blocked if every load waits.
+- No load waits that could still be added (12), but only part of that is proved. If a waiting load is added last at its stop, the planner meets the obstacle that's given for it. A blocked plan's obstacle is the one that it meets with no loads. That those obstacles are real is only tested, so the proofs would allow a plan that's too cautious.
 
 ## What's only tested
 
+- That a route only stops for a real obstacle, and leaves each stop at the first clear minute. The checks for a refused load, a broken limit and the first clear minute are each proved, but not the code that joins them into a route.
 - The order in which a route's loads are offered and listed, which obstacle is named when several apply, and the numbers in a planned crossing's `Clearance`. Whole plans are compared with a slow model that uses the other calls, on 2,000 routes.
-- How far the hull leans, when it counts as upset, and that `balance` floats it under the cargo's weight. The proofs about limits and crossings take those depths and tilts as given. They're compared with sums by hand, with the textbook's formulas on 18 hulls, and on one hull with a separate model that adds up buoyancy.
+- How far the hull leans, when it counts as upset, and that `balance` floats it under the cargo's weight. Depths and tilts are compared with sums by hand, with the textbook's formulas on 18 hulls, and on one hull with a separate model that adds up buoyancy. The steps for stiffness, dip and tilt are each proved to round to the safe side.
 - Which bay and kind a `not_enough_waste` names, and which limit `put_ashore` names when several would be broken. Its answers are compared with loading what's left onto an empty barge, on 2,000 decks.
 - Which bays are neighbors, and how much waste and water slides between them. Each tick's kilograms are compared with a plain model, on staggered and walled bays.
 - That slumping comes to rest, whatever order the bays are listed in, and no steeper than any mixture can stand, but for a few kilograms. No call is proved to end.
