@@ -83,3 +83,9 @@ pub const hour_of_high_water: List<Tide> = [
 
 // The empty barge needs 200 mm of tide to cross it.
 pub const sample_channel = Channel { depth_mm: 150, margin_mm: 100, minutes: 20 }
+
+// Two hours at chart datum.
+pub const steady_tide: List<Tide> =
+  List.filled_by(3, hour => Tide { minute: hour * 60, height_mm: 0 })
+
+pub fn channel_of(depth_mm: Int) -> Channel { Channel { ..sample_channel, depth_mm } }
