@@ -155,6 +155,7 @@ spec fn Barge.is_in_breach(self, breach: Breach) -> Bool {
 export fn Barge.breach(self) -> Breach? {
   claim (result is none) == @is_within_limits()
   claim if result is some(breach) { @is_in_breach(breach) }
+  claim if result is none { @hull.has_metacentric_height(@deck.weight(@hull), 150_000) }
   claim if @deck.is_bare() {
     result == @limits.hull_breach(@hull.balance(Weight.at(0, 0, 0, 0)))
   }

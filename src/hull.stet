@@ -81,7 +81,30 @@ spec fn leans_with(moment: Int, dip_mm: Int) -> Bool {
   if moment > 0 { dip_mm >= 0 } else if moment < 0 { dip_mm <= 0 } else { dip_mm == 0 }
 }
 
+// The metacenter is at least so many microns above the center of gravity, both along and across.
+// It's draft / 2 + span * span / (12 * draft) above the bottom. Nothing here is rounded, since both
+// sides are scaled up to be whole numbers.
+pub spec fn Hull.has_metacentric_height(self, cargo: Weight, microns: Int) -> Bool {
+  grams = @empty_kg * 1000 + cargo.grams
+  up = @empty_kg * @center_height_mm * 1_000_000 + cargo.up
+  per_micron = 1022 * @length_mm * @beam_mm
+  [@length_mm, @beam_mm].all(
+    span => (microns * grams + up) * 12_000 * per_micron
+      <= per_micron * per_micron * span * span + 6000 * grams * grams * 1_000_000_000
+  )
+}
+
 pub fn Hull.balance(self, cargo: Weight) -> Balance {
+  // It's top-heavy with under 150 mm of metacentric height, and rounding adds at most a micron.
+  claim if result is :afloat(_) { @has_metacentric_height(cargo, 150_000) }
+  claim if cargo.grams >= 0 {
+    if result == :upset(:unstable) {
+      not @has_metacentric_height(cargo, 150_001)
+    } else {
+      @has_metacentric_height(cargo, 150_000)
+    }
+  }
+
   // The deepest corner is the deepest of all four, and the deck's height is measured there.
   claim if result is :afloat(float) {
     float.corners.all().has(float.deepest_mm)

@@ -69,14 +69,14 @@ test "a corner may rise to the surface, and no further" {
 }
 
 // The textbook's sums, in floating point and in millimeters. Returns the level draft, and how far
-// the bow and the starboard side dip, or none if a metacentric height isn't positive.
+// the bow and the starboard side dip, or none if a metacentric height is under 150.
 fn by_textbook(shape: Hull, kg: Int, forward: Int, starboard: Int, up: Int) -> (F64, F64, F64)? {
   (length, beam, total) = (F64(shape.length_mm), F64(shape.beam_mm), F64(shape.empty_kg + kg))
   draft = total / 1022.0 * 1e9 / length / beam
   gravity = F64(shape.empty_kg * shape.center_height_mm + kg * up) / total
   along = draft / 2.0 + length * length / (12.0 * draft) - gravity
   across = draft / 2.0 + beam * beam / (12.0 * draft) - gravity
-  if along <= 0.0 or across <= 0.0 { return none }
+  if along < 150.0 or across < 150.0 { return none }
 
   trim = F64(shape.empty_kg * shape.center_forward_mm + kg * forward) / total / along
   heel = F64(kg * starboard) / total / across
