@@ -18,6 +18,7 @@
 12. Every load on a route is either planned or waiting, and none waits that could still be added.
 13. When waste is put ashore, each bay loses exactly the kilograms of each kind that were asked for, or else the barge stays exactly as it was.
 14. Waste never goes ashore if that would leave the barge outside a limit, at once or as it slumps.
+15. A barge with under 150 mm of metacentric height, across or along, is never within its limits.
 
 ## Other rules
 - The deck-height limit is two limits, each with its own number in `Limits`: the deck's height above the water, and a heap's height above the deck.

@@ -125,7 +125,7 @@ Ten stops of ten loads on 20 bays, over three days with six hours of rain, usual
 
 ## The model
 
-Each bay holds one level, evenly mixed heap. Waste slides to a touching bay when it tops the wall between them, and the drop from center to center is steeper than it can stand. Flow down a tilted deck isn't modeled. Instead it's a breach, `waste_would_run`, when the tilt is greater than the slope that some heap stands at, whatever its walls. Absorbent waste keeps the rain that falls on its bay until it's soaked through. The hull is balanced by the metacentric method, in whole numbers, with depths rounded up and tides rounded down. Swell, wind, current and squat are left to each channel's `margin_mm`.
+Each bay holds one level, evenly mixed heap. Waste slides to a touching bay when it tops the wall between them, and the drop from center to center is steeper than it can stand. Flow down a tilted deck isn't modeled. Instead it's a breach, `waste_would_run`, when the tilt is greater than the slope that some heap stands at, whatever its walls. Absorbent waste keeps the rain that falls on its bay until it's soaked through. The hull is balanced by the metacentric method, in whole numbers, with depths rounded up and tides rounded down. It's top-heavy, or `unstable`, when its metacentric height is under 150 mm, across or along, counting soaked-up rain. That figure is fixed, and `new` refuses a hull that's top-heavy when empty. Swell, wind, current and squat are left to each channel's `margin_mm`.
 
 `collect` looks ahead to the end of the trip and the latest crossing for every load that it tries, and most of its time goes on the minutes when it rains or waste slides. With 200 loads and 100 bays, a dry month takes about a second. Each whole day of rain takes 4 to 8 seconds, or twice that if refused loads have to be offered several times. `advance_to` runs every tick until the heaps are at rest and its last shower is over, and skips the rest.
 
@@ -159,6 +159,7 @@ The rules share three gaps, which are only tested:
 **Floating**
 - The cargo's weight includes its water, and each heap's weight acts at the middle of its bay, halfway up the heap.
 - Under a given weight, the mean depth of two opposite corners is the depth at which the hull floats level, or under a millimeter more.
+- A barge is top-heavy if its metacentric height is under 150 mm, across or along (15), and isn't if both are a micron or more above that. Each heap counts at its height rounded up.
 - The hull never leans away from the weight, and the deepest depth is the greatest of the four corners.
 
 **Loads**
@@ -189,7 +190,7 @@ The rules share three gaps, which are only tested:
 
 - That a route only stops for a real obstacle, and leaves each stop at the first clear minute. The checks for a refused load, a broken limit and the first clear minute are each proved, but not the code that joins them into a route.
 - The order in which a route's loads are offered and listed, which obstacle is named when several apply, and the numbers in a planned crossing's `Clearance`. Whole plans are compared with a slow model that uses the other calls, on 2,000 routes.
-- How far the hull leans, when it counts as upset, and that `balance` floats it under the cargo's weight. Depths and tilts are compared with sums by hand, with the textbook's formulas on 18 hulls, and on one hull with a separate model that adds up buoyancy. The steps for stiffness, dip and tilt are each proved to round to the safe side.
+- How far the hull leans, when it counts as awash or as lifting a corner, and that `balance` floats it under the cargo's weight. Depths and tilts are compared with sums by hand, with the textbook's formulas on 18 hulls, and on one hull with a separate model that adds up buoyancy. The steps for stiffness, dip and tilt are each proved to round to the safe side.
 - Which bay and kind a `not_enough_waste` names, and which limit `put_ashore` names when several would be broken. Its answers are compared with loading what's left onto an empty barge, on 2,000 decks.
 - Which bays are neighbors, and how much waste and water slides between them. Each tick's kilograms are compared with a plain model, on staggered and walled bays.
 - That slumping comes to rest, whatever order the bays are listed in, and no steeper than any mixture can stand, but for a few kilograms. No call is proved to end.

@@ -38,8 +38,8 @@ pub data Flotation {
   tilt_mm_per_m: Int,
 }
 
-// Why a hull has no depths to report: it's too top-heavy to stay upright, a corner of its deck is
-// under water, or a corner of its bottom is out of the water.
+// Why a hull has no depths to report: it's top-heavy, with under 150 mm of metacentric height along
+// or across, a corner of its deck is under water, or a corner of its bottom is out of the water.
 pub type Upset = unstable | awash | corner_lifted
 
 pub type Balance = afloat(Flotation) | upset(Upset)
@@ -49,6 +49,9 @@ pub data Weight { grams: i128, forward: i128, starboard: i128, up: i128 }
 
 // Warm lagoon water is lighter than the textbook's 1,025, so a barge sits deeper in it.
 const seawater_kg_per_m3 = 1022
+
+// With less than this, a small weight in the wrong place could roll the barge over.
+const min_metacentric_height_mm = 150
 
 // A mass whose center is at the given place, in microns.
 pub fn Weight.at(grams: i128, forward: i128, starboard: i128, up: i128) -> Weight {
@@ -85,6 +88,7 @@ spec fn leans_with(moment: Int, dip_mm: Int) -> Bool {
 // It's draft / 2 + span * span / (12 * draft) above the bottom. Nothing here is rounded, since both
 // sides are scaled up to be whole numbers.
 pub spec fn Hull.has_metacentric_height(self, cargo: Weight, microns: Int) -> Bool {
+  opaque
   grams = @empty_kg * 1000 + cargo.grams
   up = @empty_kg * @center_height_mm * 1_000_000 + cargo.up
   per_micron = 1022 * @length_mm * @beam_mm
@@ -146,12 +150,12 @@ pub fn Hull.balance(self, cargo: Weight) -> Balance {
   // Depths are only given while the waterline is on the hull's sides.
   claim if result is :afloat(float) { float.corners.all().all(depth => 0 <= depth <= @side_mm) }
 
+  if @is_top_heavy(cargo) { return :upset(:unstable) }
+
   weight = @empty_weight().plus(cargo)
   draft = @mean_draft(weight.grams)
   bow = dip(weight.forward, @stiffness(@length_mm, weight), @length_mm)
-    else return :upset(:unstable)
-  starboard =
-    dip(weight.starboard, @stiffness(@beam_mm, weight), @beam_mm) else return :upset(:unstable)
+  starboard = dip(weight.starboard, @stiffness(@beam_mm, weight), @beam_mm)
 
   lean = bow.abs() + starboard.abs()
   if draft + lean > @side_mm * microns_per_mm { return :upset(:awash) }
@@ -176,6 +180,18 @@ pub fn Hull.balance(self, cargo: Weight) -> Balance {
     deck_height_mm: @side_mm - deepest_mm,
     tilt_mm_per_m: @tilt(bow, starboard),
   })
+}
+
+fn Hull.is_top_heavy(self, cargo: Weight) -> Bool {
+  claim if not result and @empty_kg * 1000 + cargo.grams >= 0 {
+    @has_metacentric_height(cargo, 150_000)
+  }
+
+  claim if result and cargo.grams >= 0 { not @has_metacentric_height(cargo, 150_001) }
+
+  weight = @empty_weight().plus(cargo)
+  least = weight.grams * min_metacentric_height_mm * microns_per_mm
+  @stiffness(@length_mm, weight) < least or @stiffness(@beam_mm, weight) < least
 }
 
 // That's more than the weight of the water that the whole hull would displace.
@@ -214,6 +230,13 @@ fn Hull.stiffness(self, span_mm: Span, weight: Weight) -> i128 {
         + 6000 * weight.grams * weight.grams * 1_000_000_000
   }
 
+  // Nor does it seem to have a micron less of metacentric height.
+  claim if weight.grams >= 1000 {
+    (result + weight.grams + weight.up) * 12_000 * per_micron
+      > per_micron * per_micron * span_mm * span_mm
+        + 6000 * weight.grams * weight.grams * 1_000_000_000
+  }
+
   waterplane = @nanograms_per_micron() * span_mm * span_mm / 12_000
   buoyancy = weight.grams * (@mean_draft(weight.grams) - 1) / 2
 
@@ -228,18 +251,12 @@ fn Hull.stiffness(self, span_mm: Span, weight: Weight) -> i128 {
   waterplane + buoyancy - weight.up
 }
 
-// How many microns a moment pushes one end of a span down, or none if the hull would roll over.
-fn dip(moment: i128, stiffness: i128, span_mm: Span) -> i128? {
-  claim (result is not none) == (stiffness > 0)
-  claim if result is some(microns) {
-    (microns > 0) == (moment > 0)
-      and (microns < 0) == (moment < 0)
-      and (microns.abs() - 1) * stiffness
-        < moment.abs() * span_mm * 500
-        <= microns.abs() * stiffness
-  }
+// How many microns a moment pushes one end of a span down.
+fn dip(moment: i128, stiffness: i128, span_mm: Span) -> i128 {
+  require stiffness > 0
+  claim (result > 0) == (moment > 0) and (result < 0) == (moment < 0)
+  claim (result.abs() - 1) * stiffness < moment.abs() * span_mm * 500 <= result.abs() * stiffness
 
-  if stiffness <= 0 { return none }
   divide_outward(moment * (span_mm * microns_per_mm / 2), stiffness)
 }
 
