@@ -2,12 +2,12 @@
 
 import random
 import /barge { Barge }
-import /src/input { Channel, Forecast, Limits, Load, Parcel, Shower, Stop, Tide }
+import /src/input { Channel, Forecast, Limits, Load, Parcel, Stop, Tide }
 import /src/limits { Breach }
 import /src/problem { Shortage }
 import ./samples {
-  downpour, empty_barge, flotation, heights, in_every_bay, middle, one_parcel, paper, plastic,
-  port_side, rubble, sample_bays, sample_limits, sludge, starboard_side,
+  channel_of, downpour, empty_barge, flotation, heights, in_every_bay, middle, one_parcel, paper,
+  plastic, port_side, rubble, sample_bays, sample_limits, sludge, starboard_side, steady_tide,
 }
 
 // Each parcel is a bay, a kind and its kilograms.
@@ -144,31 +144,57 @@ test "a number out of range comes first, then an unknown bay or kind, and then a
     and problem.message() == "kg of parcel 1 is out of range: -5"
 }
 
+fn barge_with_wet_paper(minutes_of_rain: Int) -> Barge {
+  var barge = barge_with(one_parcel(middle, paper, 5000))
+  barge.advance_to(minutes_of_rain, [downpour(0, minutes_of_rain)])
+  barge
+}
+
+test "dry paper that lands on wet paper and goes straight back takes no water with it" {
+  var barge = barge_with_wet_paper(180)
+  tides = steady_tide.map(tide => Tide { ..tide, minute: tide.minute + 180 })
+  forecast = Forecast { tides, showers: [] }
+  before = barge.crossing(channel_of(380), forecast, 180)
+  expect before is :too_shallow(short) and short.spare_mm == -11
+
+  dry = one_parcel(middle, paper, 13_000)
+  expect barge.load(dry) is none
+  expect barge.put_ashore(dry) is none
+  expect barge.crossing(channel_of(380), forecast, 180) == before
+  expect barge.heaps()[middle].water_g == 7_500_000
+}
+
+test "water stays aboard as far as what's left can absorb it" {
+  var barge = barge_with_wet_paper(60)
+  for (kg, water_g) in [(0, 3_600_000), (2000, 3_600_000), (1000, 3_000_000)] {
+    expect barge.put_ashore(one_parcel(middle, paper, kg)) is none
+    expect barge.heaps()[middle].water_g == water_g
+  }
+}
+
 // The paper can absorb 1,500 kg of rain, the sludge 500 and the plastic none.
-test "waste takes its share of the water ashore, by what it can absorb" {
+test "any kind that's left in a heap can keep its water" {
   var barge = empty_barge([sample_bays[middle]])
   expect barge.load(parcels([(0, paper, 1000), (0, sludge, 5000), (0, plastic, 100)])) is none
   barge.advance_to(10, [downpour(0, 10)])
   expect barge.heaps()[0].water_g == 600_000
 
   for (kind, kg, water_g) in [
-    (plastic, 100, 600_000),
-    (paper, 500, 375_000),
-    (sludge, 5000, 225_000),
-    (paper, 500, 0),
+    (plastic, 50, 600_000),
+    (paper, 500, 600_000),
+    (paper, 500, 500_000),
+    (sludge, 5000, 0),
   ] {
     expect barge.put_ashore(one_parcel(0, kind, kg)) is none
     expect barge.heaps()[0].water_g == water_g
   }
 }
 
-// Each kilogram holds 0.7 g, so two take 1.4 g.
-test "the water that leaves a bay is rounded down once, however its parcels are split" {
-  var barge = barge_with(one_parcel(middle, paper, 10))
-  barge.advance_to(1, [Shower { from: 0, until: 1, microns_per_hour: 7 }])
-  split = parcels([(middle, paper, 1), (middle, paper, 1)])
-  expect barge.put_ashore(each(one_parcel(middle, paper, 2), split)) is none
-  expect barge.heaps()[middle].water_g == 6
+test "the same water stays aboard, however a bay's parcels are split" {
+  var barge = barge_with_wet_paper(60)
+  split = parcels([(middle, paper, 1300), (middle, paper, 1301)])
+  expect barge.put_ashore(each(one_parcel(middle, paper, 2601), split)) is none
+  expect barge.heaps()[middle].water_g == 3_598_500
 }
 
 test "a barge that's outside its limits only gives up waste that puts it right" {
