@@ -1,7 +1,7 @@
 # Notes
 
 ## Open questions
-- **How much soaked-up rain goes ashore with waste?** The ticket doesn't say, and it can't all stay (rule 7). So waste takes its share of its heap's water, as when it slides: the part that it makes up of all that the heap can absorb, rounded down to a gram once for each bay in a call. Plastic picked out of wet paper takes none. A heap is evenly mixed, so dry paper that lands on wet paper and goes straight back takes some water with it.
+- **Should a load always be allowed straight back ashore?** Rain in the middle of a slump can leave a barge within its limits now, but due to break one as it slumps on. If a load puts that right, rules 14 and 16 clash over sending it back. Rule 14 is kept, so that's refused, and the load stays aboard.
 
 ## Rules that must always hold
 1. No waste appears or vanishes. Shifting heaps and rain leave each kind exactly as it was, to the kilogram.
@@ -19,6 +19,7 @@
 13. When waste is put ashore, each bay loses exactly the kilograms of each kind that were asked for, or else the barge stays exactly as it was.
 14. Waste never goes ashore if that would leave the barge outside a limit, at once or as it slumps.
 15. A barge with under 150 mm of metacentric height, across or along, is never within its limits.
+16. If a barge within its limits takes a load, and that load goes straight back ashore, the barge is exactly as it was, water included.
 
 ## Other rules
 - The deck-height limit is two limits, each with its own number in `Limits`: the deck's height above the water, and a heap's height above the deck.

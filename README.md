@@ -102,7 +102,7 @@ In the program above, after `collect`:
 
 - It's refused, with the `Breach`, if the barge that's left would break a limit at once or as its heaps slump. Nothing then changes. So a barge that's already outside its limits has to be put right in one call.
 - Asking for more of a kind than a bay holds now is the `Problem` `not_enough_waste`. It has the `bay` and `kind` of the first parcel that can't be met after those before it. A number out of range comes first, and then an unknown bay or kind, anywhere in the list.
-- Wet waste takes its share of its heap's water ashore, by how much it can absorb. So half of a heap of paper takes half of the water, and waste that absorbs nothing takes none.
+- A heap's water stays aboard, as far as what's left can absorb it, and only the rest leaves. **This can overstate the water aboard,** since a call can't say whether the waste that left was wet or dry.
 - Like `load`, it doesn't look at rain or channels. Lightening one side can sink the other, so ask again for any windows or route that you had planned.
 
 ## Planning a route
@@ -172,7 +172,8 @@ The rules share three gaps, which are only tested:
 
 **Putting waste ashore**
 - Each bay loses exactly the kilograms of each kind that its parcels add up to, or else the barge stays exactly as it was (13). No time passes.
-- Each heap's water stays the same part of what it can absorb, rounded up to a gram, so the barge never seems lighter for the rounding.
+- Each heap keeps all of its water, or as much as what's left can absorb.
+- A load that's taken and goes straight back leaves the barge exactly as it was, water included (16). It can always go back, unless the barge as it was would break a limit, at once or as it slumps.
 - Waste goes ashore exactly when the barge that's left is within its limits, as `load` judges them, at once and at every step of its slump, with no more rain (14). A refusal names a limit that would be broken.
 
 **Crossings**

@@ -14,7 +14,7 @@ part proofs/soundings
 
 import ./src/bay { Bay, are_laid_out }
 import ./src/channel { Channel, Clearance, Sounding, Window, are_in_order, covers }
-import ./src/deck { Deck, Load, kg_in, stays_still }
+import ./src/deck { Deck, Load, kg_in, stays_still, unloading_undoes_loading }
 import ./src/heap { Waste }
 import ./src/hull { Balance, Flotation, Hull, Weight }
 import ./src/input {

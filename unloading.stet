@@ -4,7 +4,7 @@ part of barge
 
 // Puts all of the parcels ashore and returns none, or refuses them and returns the limit that the
 // barge would break without them, at once or while it slumps. Their kilograms don't count rain, as
-// in a `HeapReport`, and the waste takes its share of its heap's water along.
+// in a `HeapReport`, and a heap's water stays aboard as far as what's left can absorb it.
 export fn Barge.put_ashore(edit self, load: input.Load) -> Breach? fails Problem {
   spec asked = load.checked(none)
 
@@ -24,6 +24,9 @@ export fn Barge.put_ashore(edit self, load: input.Load) -> Breach? fails Problem
 
   // It's only refused for a limit that the lighter barge would break.
   claim if succeeds and result is some(breach) { @without(asked).comes_to(breach) }
+  claim if succeeds {
+    (result is none) == (old self).without(asked).stays_within_limits()
+  }
 
   leaving = load.checked(none)
   @check_parcels(leaving)
@@ -46,7 +49,18 @@ fn Barge.after_sending_back(self, load: input.Load) -> Barge? fails Problem {
   }
 
   var next = self
-  if next.load(load) is none and next.put_ashore(load) is none { next } else { none }
+  if next.load(load) is not none { return none }
+
+  spec sent = load.checked(none)
+  prove next.deck.is_loaded_from(@deck, sent.parcels)
+  prove next.deck.holds(sent.parcels)
+  prove if next.without(sent) returns lighter { identical(lighter, self) } by {
+    if next.without(sent) returns back {
+      unloading_undoes_loading(@deck, next.deck, back.deck, sent.parcels)
+    }
+  }
+
+  if next.put_ashore(load) is none { next } else { none }
 }
 
 fn Barge.without(self, load: Load) -> Barge fails Problem {

@@ -83,24 +83,34 @@ pub spec fn Deck.holds(self, parcels: [Parcel]) -> Bool {
   }
 }
 
-// Each heap has lost just the parcels that name its bay, and their share of its water.
+// Each heap has lost just the parcels that name its bay, and only the water that it can't now hold.
 pub spec fn Deck.is_unloaded_from(self, before: Deck, parcels: [Parcel]) -> Bool {
   @has_layout_of(before) and every bay, heap in @heaps {
-    heap.is_as_wet_as(before.heaps[bay], @wastes) and every kind, kg in heap.kg {
-      kg == before.heaps[bay].kg_of(kind) - kg_for_bay(parcels, bay, kind)
-    }
+    heap.water_g == min(before.heaps[bay].water_g, absorbable_g(heap.kg, @wastes))
+      and every kind, kg in heap.kg {
+        kg == before.heaps[bay].kg_of(kind) - kg_for_bay(parcels, bay, kind)
+      }
   }
 }
 
-// Takes the parcels out, with their share of the water. Each heap gives up all of its parcels at
-// once, so the water's rounding doesn't depend on how they're split or ordered.
+// Takes the parcels out, with any water that what's left can't absorb.
 pub fn Deck.remove(edit self, parcels: [Parcel]) fails Problem {
   claim succeeds == (old self).holds(parcels)
   claim if succeeds { @is_unloaded_from(old self, parcels) }
 
   portions = @portions(parcels)
-  var jetty = Heap.empty(@wastes.size)
-  for bay, portion in portions { @heaps[bay].pour(edit jetty, portion, @wastes) }
+  for bay, portion in portions { @heaps[bay].remove(portion, @wastes) }
+}
+
+pub proof fn unloading_undoes_loading(before: Deck, loaded: Deck, after: Deck, parcels: [Parcel]) {
+  require loaded.is_loaded_from(before, parcels) and after.is_unloaded_from(loaded, parcels)
+  claim identical(after, before)
+
+  prove every bay, heap in after.heaps { identical(heap, before.heaps[bay]) } by {
+    prove every kind, kg in heap.kg { kg == before.heaps[bay].kg_of(kind) }
+    prove heap.kg == before.heaps[bay].kg
+    prove heap.water_g == before.heaps[bay].water_g
+  }
 }
 
 // The kilograms of each kind that the parcels ask of each bay.

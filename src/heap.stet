@@ -66,6 +66,17 @@ pub fn Heap.add(edit self, kind: Size, kg: Kilograms) {
   @kg[kind] += kg
 }
 
+// Takes out the given kilograms of each kind. Nobody can say how wet those were, so the water
+// stays, as far as the rest can absorb it.
+pub fn Heap.remove(edit self, portion: [Size], wastes: [Waste]) {
+  proved require @kg.size == portion.size
+  claim @kg.size == portion.size and every kind, kg in portion { @kg[kind] == (old @kg)[kind] - kg }
+  claim @water_g == min(old @water_g, absorbable_g(@kg, wastes))
+
+  for kind, kg in portion { @kg[kind] -= kg }
+  @water_g = min(@water_g, capacity_g(@kg, wastes))
+}
+
 // Moves the given kilograms of each kind to another heap, with their share of the water.
 pub fn Heap.pour(edit self, edit other: Heap, portion: [Size], wastes: [Waste]) {
   proved require @kg.size == portion.size and other.kg.size == portion.size
