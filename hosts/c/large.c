@@ -26,6 +26,25 @@ static void fill_forecast(void) {
   }
 }
 
+// A month's forecast with a row for every few minutes, which are all dry but for one shower. It lasts
+// until the next call.
+static barge_Forecast in_rows(barge_Shower shower, int minutes) {
+  static barge_Shower rows[MONTH];
+  size_t count = 0;
+  for (int from = 0; from < MONTH; from += minutes) {
+    bool is_wet = shower.from <= from && from < shower.until;
+    rows[count++] = (barge_Shower){.from = from, .until = from + minutes,
+                                   .microns_per_hour = is_wet ? shower.microns_per_hour : 0};
+  }
+
+  return (barge_Forecast){.tides = {tides, HOURS}, .showers = {rows, count}};
+}
+
+// A hash of the last job's answer.
+static uint64_t answer_hash;
+
+static void record(int64_t number) { answer_hash = answer_hash * 1000003 + (uint64_t)number + 1; }
+
 // Its rows of bays are amidships.
 static barge_Barge empty_barge(int rows) {
   barge_Hull hull = {.length_mm = 60000, .beam_mm = 15000, .side_mm = 3000,
@@ -67,6 +86,13 @@ static void busy_island(barge_Barge *barge, const barge_Forecast *forecast, int 
   assert(visit.kind == barge_VisitOrProblem_ok);
   assert(visit.ok.boarded.size > 0 && visit.ok.waiting.size > 0 && visit.ok.windows.size > 0);
   assert(visit.ok.boarded.size + visit.ok.waiting.size == LOADS);
+  for (size_t i = 0; i < visit.ok.boarded.size; i++) record(visit.ok.boarded.data[i]);
+  for (size_t i = 0; i < visit.ok.waiting.size; i++) record(visit.ok.waiting.data[i].reason.kind);
+  for (size_t i = 0; i < visit.ok.windows.size; i++) {
+    record(visit.ok.windows.data[i].first);
+    record(visit.ok.windows.data[i].last);
+  }
+
   barge_drop_Visit(&visit.ok);
 }
 
@@ -145,6 +171,9 @@ static void long_route(barge_Barge *barge, const barge_Forecast *forecast, int l
   for (int i = 0; i < STOPS; i++) {
     taken += plan.ok.outcome.sails.stays.data[i].landings.size;
     waiting += plan.ok.waiting.data[i].size;
+    const barge_Stay *stay = &plan.ok.outcome.sails.stays.data[i];
+    for (size_t turn = 0; turn < stay->landings.size; turn++) record(stay->landings.data[turn].load);
+    record(stay->departure.minute);
   }
 
   assert(taken > 0 && waiting > 0 && taken + waiting == ROUTE_LOADS);
@@ -154,6 +183,7 @@ static void long_route(barge_Barge *barge, const barge_Forecast *forecast, int l
 // Returns the seconds of CPU time. Only their ratios are checked, since machines differ.
 static double timed(const char *name, Job *job, barge_Barge *barge, const barge_Forecast *forecast,
                     int latest) {
+  answer_hash = 0;
   clock_t start = clock();
   job(barge, forecast, latest);
   double seconds = (double)(clock() - start) / CLOCKS_PER_SEC;
@@ -168,6 +198,19 @@ static bool spares_quiet_minutes(const char *call, Job *job, barge_Barge *barge)
   double busy = timed("  a month that's always wet", job, barge, &drizzly, MONTH);
   double quiet = timed("  a month that's wet for an hour a day", job, barge, &showery, MONTH);
   return quiet < busy / 2;
+}
+
+// A shower among a month of five-minute rows should give the same answer as by itself, about as soon.
+static bool ignores_dry_rows(const char *call, Job *job, int rows_of_bays, barge_Shower shower) {
+  puts(call);
+  barge_Forecast alone = {.tides = {tides, HOURS}, .showers = {&shower, 1}}, among = in_rows(shower, 5);
+  barge_Barge one = empty_barge(rows_of_bays), other = empty_barge(rows_of_bays);
+  double plain = timed("  one shower", job, &one, &alone, MONTH);
+  uint64_t expected = answer_hash;
+  double padded = timed("  the same among dry rows", job, &other, &among, MONTH);
+  barge_drop_Barge(&one);
+  barge_drop_Barge(&other);
+  return answer_hash == expected && padded < 2 * plain;
 }
 
 int main(void) {
@@ -191,4 +234,9 @@ int main(void) {
   double route = timed("10 stops of 10 loads on 20 bays", long_route, &barge, &six_wet_hours, 3 * DAY);
   assert(route < wet_day / 5);
   barge_drop_Barge(&barge);
+
+  barge_Shower noon = {.from = 720, .until = 780, .microns_per_hour = 5000};
+  barge_Shower third_night = {.from = 48 * 60, .until = 54 * 60, .microns_per_hour = 900};
+  assert(ignores_dry_rows("a busy island", busy_island, ROWS, noon));
+  assert(ignores_dry_rows("a long route", long_route, ROUTE_ROWS, third_night));
 }
