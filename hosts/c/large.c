@@ -3,6 +3,7 @@
 #include "barge.h"
 
 #include <assert.h>
+#include <math.h>
 #include <stdio.h>
 #include <time.h>
 
@@ -125,6 +126,11 @@ static void one_load(barge_Barge *barge, const barge_Forecast *forecast, int lat
   barge_drop_Visit(&visit.ok);
 }
 
+static void one_advance(barge_Barge *barge, const barge_Forecast *forecast, int latest) {
+  barge_NothingOrProblem answer = barge_Barge_advance_to(barge, latest, forecast->showers);
+  assert(answer.kind == barge_NothingOrProblem_ok);
+}
+
 // Empties the barge in one call, with a parcel for each kilogram.
 static void all_ashore(barge_Barge *barge) {
   static barge_Parcel parcels[LOADS * LOAD_KG];
@@ -181,12 +187,16 @@ static void long_route(barge_Barge *barge, const barge_Forecast *forecast, int l
 }
 
 // Returns the seconds of CPU time. Only their ratios are checked, since machines differ.
-static double timed(const char *name, Job *job, barge_Barge *barge, const barge_Forecast *forecast,
-                    int latest) {
+static double seconds_for(Job *job, barge_Barge *barge, const barge_Forecast *forecast, int latest) {
   answer_hash = 0;
   clock_t start = clock();
   job(barge, forecast, latest);
-  double seconds = (double)(clock() - start) / CLOCKS_PER_SEC;
+  return (double)(clock() - start) / CLOCKS_PER_SEC;
+}
+
+static double timed(const char *name, Job *job, barge_Barge *barge, const barge_Forecast *forecast,
+                    int latest) {
+  double seconds = seconds_for(job, barge, forecast, latest);
   printf("%s: %.2f s\n", name, seconds);
   fflush(stdout);
   return seconds;
@@ -200,17 +210,29 @@ static bool spares_quiet_minutes(const char *call, Job *job, barge_Barge *barge)
   return quiet < busy / 2;
 }
 
-// A shower among a month of five-minute rows should give the same answer as by itself, about as soon.
+// The least of three runs on an empty barge, since some jobs are too short to time just once.
+static double best_time(Job *job, int rows_of_bays, const barge_Forecast *forecast, int latest) {
+  double best = INFINITY;
+  for (int run = 0; run < 3; run++) {
+    barge_Barge barge = empty_barge(rows_of_bays);
+    best = fmin(best, seconds_for(job, &barge, forecast, latest));
+    barge_drop_Barge(&barge);
+  }
+
+  return best;
+}
+
+// A shower among a month of five-minute rows should give the same answer as by itself, and the rows
+// should cost little more than reading them.
 static bool ignores_dry_rows(const char *call, Job *job, int rows_of_bays, barge_Shower shower) {
-  puts(call);
   barge_Forecast alone = {.tides = {tides, HOURS}, .showers = {&shower, 1}}, among = in_rows(shower, 5);
-  barge_Barge one = empty_barge(rows_of_bays), other = empty_barge(rows_of_bays);
-  double plain = timed("  one shower", job, &one, &alone, MONTH);
+  double reading = best_time(one_advance, rows_of_bays, &among, 0);
+  double plain = best_time(job, rows_of_bays, &alone, MONTH);
   uint64_t expected = answer_hash;
-  double padded = timed("  the same among dry rows", job, &other, &among, MONTH);
-  barge_drop_Barge(&one);
-  barge_drop_Barge(&other);
-  return answer_hash == expected && padded < 2 * plain;
+  double padded = best_time(job, rows_of_bays, &among, MONTH);
+  printf("%s: %.4f s with one shower, and %.4f s among dry rows\n", call, plain, padded);
+  fflush(stdout);
+  return answer_hash == expected && padded < 2 * plain + 10 * reading;
 }
 
 int main(void) {
@@ -237,6 +259,9 @@ int main(void) {
 
   barge_Shower noon = {.from = 720, .until = 780, .microns_per_hour = 5000};
   barge_Shower third_night = {.from = 48 * 60, .until = 54 * 60, .microns_per_hour = 900};
-  assert(ignores_dry_rows("a busy island", busy_island, ROWS, noon));
-  assert(ignores_dry_rows("a long route", long_route, ROUTE_ROWS, third_night));
+  assert(ignores_dry_rows("advance_to", one_advance, ROWS, noon));
+  assert(ignores_dry_rows("crossing", one_crossing, ROWS, noon));
+  assert(ignores_dry_rows("windows", all_windows, ROWS, noon));
+  assert(ignores_dry_rows("collect", busy_island, ROWS, noon));
+  assert(ignores_dry_rows("plan_route", long_route, ROUTE_ROWS, third_night));
 }
