@@ -127,7 +127,7 @@ Ten stops of ten loads on 20 bays, over three days with six hours of rain, usual
 
 Each bay holds one level, evenly mixed heap. Waste slides to a touching bay when it tops the wall between them, and the drop from center to center is steeper than it can stand. Flow down a tilted deck isn't modeled. Instead it's a breach, `waste_would_run`, when the tilt is greater than the slope that some heap stands at, whatever its walls. Absorbent waste keeps the rain that falls on its bay until it's soaked through. The hull is balanced by the metacentric method, in whole numbers, with depths rounded up and tides rounded down. It's top-heavy, or `unstable`, when its metacentric height is under 150 mm, across or along, counting soaked-up rain. That figure is fixed, and `new` refuses a hull that's top-heavy when empty. Swell, wind, current and squat are left to each channel's `margin_mm`.
 
-`collect` looks ahead to the end of the trip and the latest crossing for every load that it tries, and most of its time goes on the minutes when it rains or waste slides. With 200 loads and 100 bays, a dry month takes about a second. Each whole day of rain takes 4 to 8 seconds, or twice that if refused loads have to be offered several times. `advance_to` runs every tick until the heaps are at rest and its last shower is over, and skips the rest.
+`collect` looks ahead to the end of the trip and the latest crossing for every load that it tries, and most of its time goes on the minutes when it rains or waste slides. With 200 loads and 100 bays, a dry month takes about a second. Each whole day of rain takes 4 to 8 seconds, or twice that if refused loads have to be offered several times. `advance_to` runs every tick until the heaps are at rest and its last shower is over, and skips the rest. In every call, a forecast's dry rows cost little more than reading them.
 
 ## What's proved
 

@@ -24,7 +24,7 @@ import ./src/input {
 import ./src/limits { Breach, Limits }
 import ./src/obstacle { Obstacle, RefusedLoad, TimedBreach }
 import ./src/problem { Field, Problem }
-import ./src/rain { Shower, all_run_forward, check_showers, rain_during }
+import ./src/rain { Rain, Shower, all_run_forward, check_showers }
 import ./src/route { Route, Stop }
 import ./src/tide { Tide, check_tides, is_hourly, is_table_for, tide_mm }
 import ./src/units { Minute, max_wait_minutes }
@@ -202,22 +202,22 @@ export fn Barge.advance_to(edit self, minute: Int, showers: [input.Shower]) fail
   }
 
   until = checked_minute(:minute, minute)
-  rain = checked_showers(showers)
+  rain = Rain(checked_showers(showers))
   if until < @now { fail :in_the_past }
-  check_showers(rain)
+  check_showers(rain.showers)
   if until - @now > max_wait_minutes { fail :too_far_ahead(:advance) }
 
   // The hull needs no step of its own, since its balance is always worked out from the deck.
   while @now < until {
     invariant @now >= old @now
-      and identical((old @deck).after(old @now, @now - old @now, rain), some(@deck))
+      and identical((old @deck).after(old @now, @now - old @now, rain.showers), some(@deck))
 
-    is_still = not @deck.tick(rain_during(rain, @now))
+    is_still = not @deck.tick(rain.during(@now))
     @now += 1
 
     // Nothing more can happen on deck, so the remaining ticks are skipped.
-    if is_still and rain.all(shower => shower.until <= @now) {
-      proof stays_still(old @deck, old @now, @now - old @now, until - old @now, rain)
+    if is_still and rain.is_over_by(@now) {
+      proof stays_still(old @deck, old @now, @now - old @now, until - old @now, rain.showers)
       @now = until
     }
   }

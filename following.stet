@@ -41,7 +41,7 @@ spec fn Barge.is_clear_at(self, departure: Int, channel: Channel, route: Route) 
   opaque
   every deep in departure..=departure + channel.minutes {
     every low in departure..=departure + channel.minutes {
-      @flotation_at(deep, route.showers) is some(flotation)
+      @flotation_at(deep, route.rain.showers) is some(flotation)
         and has_tide_of_at_least(
           route,
           low,
@@ -64,7 +64,7 @@ fn Barge.landed(self, load: Load) -> Barge? {
 spec fn Barge.after_landing(self, landing: Landing, stop: Stop, route: Route) -> Barge? {
   if landing.minute != @now or not @is_within_limits() { return none }
   loaded = try @landed((try stop.loads.get(landing.load)).load)
-  loaded.safely_advanced(@now + stop.minutes_per_load, route.showers)
+  loaded.safely_advanced(@now + stop.minutes_per_load, route.rain.showers)
 }
 
 spec fn Barge.after_landings(self, landings: [Landing], stop: Stop, route: Route) -> Barge? {
@@ -74,9 +74,9 @@ spec fn Barge.after_landings(self, landings: [Landing], stop: Stop, route: Route
 
 spec fn Barge.after_crossing(self, departure: Departure, stop: Stop, route: Route) -> Barge? {
   if @now <= departure.minute <= stop.latest
-      and @flotation_at(departure.minute, route.showers) == some(departure.flotation)
+      and @flotation_at(departure.minute, route.rain.showers) == some(departure.flotation)
       and @is_clear_at(departure.minute, stop.channel, route) {
-    @safely_advanced(departure.minute + stop.channel.minutes, route.showers)
+    @safely_advanced(departure.minute + stop.channel.minutes, route.rain.showers)
   } else {
     none
   }
@@ -86,7 +86,7 @@ spec fn Barge.after_stay(self, stay: Stay, stop: Stop, route: Route) -> Barge? {
   if stay.arrival != @now { return none }
   loaded = try @after_landings(stay.landings, stop, route)
   across = try loaded.after_crossing(stay.departure, stop, route)
-  across.safely_advanced(across.now + stop.minutes_at_sea, route.showers)
+  across.safely_advanced(across.now + stop.minutes_at_sea, route.rain.showers)
 }
 
 spec fn Barge.after_stays(self, stays: [Stay], route: Route) -> Barge? {
@@ -99,5 +99,5 @@ spec fn Barge.can_follow(self, timetable: Timetable, route: Route) -> Bool {
   timetable.stays.size == route.stops.size
     and @after_stays(timetable.stays, route) is some(arrived)
     and arrived.now == timetable.final_arrival
-    and arrived.safely_advanced(max(arrived.now, route.trip_end), route.showers) is not none
+    and arrived.safely_advanced(max(arrived.now, route.trip_end), route.rain.showers) is not none
 }

@@ -9,7 +9,7 @@ pub type Crossing = clear(Clearance) | too_shallow(Clearance) | unfit(Breach)
 type Plan {
   channel: Channel,
   tides: List<Tide>,
-  showers: List<Shower>,
+  rain: Rain,
   latest: Minute,
   // Only `collect` gives one. It adds nothing unless it's after the latest crossing ends.
   trip_end: Minute,
@@ -29,15 +29,15 @@ fn Plan.new(
       and result.latest == latest
       and result.trip_end == trip_end
       and result.tides.size == forecast.tides.size
-      and result.showers.size == forecast.showers.size
+      and result.rain.showers.size == forecast.showers.size
       and (every at, reading in forecast.tides { result.tides[at] == reading.checked(at) })
-      and (every at, shower in forecast.showers { result.showers[at] == shower.checked(at) })
+      and (every at, shower in forecast.showers { result.rain.showers[at] == shower.checked(at) })
   }
 
   Plan {
     channel: channel.checked(),
     tides: checked_tides(forecast.tides),
-    showers: checked_showers(forecast.showers),
+    rain: Rain(checked_showers(forecast.showers)),
     latest: checked_minute(name, latest),
     trip_end: checked_minute(:trip_end, trip_end),
   }
@@ -117,7 +117,7 @@ export fn Barge.windows(
 spec fn Barge.can_plan(self, plan: Plan) -> Bool {
   @now <= plan.latest <= @now + 31 * 24 * 60
     and plan.trip_end <= @now + 31 * 24 * 60
-    and all_run_forward(plan.showers)
+    and all_run_forward(plan.rain.showers)
     and is_table_for(plan.tides, @now, plan.latest + plan.channel.minutes)
     and is_hourly(plan.tides, @now, plan.latest + plan.channel.minutes)
 }
@@ -128,7 +128,7 @@ fn Barge.check_plan(self, plan: Plan) fails Problem {
   if plan.latest < @now { fail :in_the_past }
   if plan.latest - @now > max_wait_minutes { fail :too_far_ahead(:departure) }
   if plan.trip_end - @now > max_wait_minutes { fail :too_far_ahead(:trip_end) }
-  check_showers(plan.showers)
+  check_showers(plan.rain.showers)
   check_tides(plan.tides, @now, plan.crossing_end())
 }
 
@@ -139,23 +139,23 @@ fn Barge.outlook(self, plan: Plan) -> Outlook {
   require @now <= plan.latest
   claim result.soundings.size <= to_cross
   claim result.soundings.size == to_cross
-    or @depth_after(result.soundings.size, plan.showers) is none
+    or @depth_after(result.soundings.size, plan.rain.showers) is none
   claim every wait, sounding in result.soundings {
     sounding.tide_mm == tide_mm(plan.tides, @now + wait)
-      and @depth_after(wait, plan.showers) == some(sounding.deepest_mm)
+      and @depth_after(wait, plan.rain.showers) == some(sounding.deepest_mm)
   }
 
   // It has a breach just if one would really happen, and then it has the first.
   claim match result.breach {
-    none => @is_fit_for(aboard, plan.showers)
+    none => @is_fit_for(aboard, plan.rain.showers)
     some(breach) => any wait in 0..aboard {
-      @is_fit_for(wait, plan.showers)
-        and @after(wait, plan.showers) is some(future)
+      @is_fit_for(wait, plan.rain.showers)
+        and @after(wait, plan.rain.showers) is some(future)
         and future.breach() == some(breach)
     }
   }
 
-  voyage = @voyage(plan.showers, max(plan.crossing_end(), plan.trip_end))
+  voyage = @voyage(plan.rain, max(plan.crossing_end(), plan.trip_end))
   count = min(voyage.depths_mm.size, plan.crossing_end() - @now + 1)
   soundings = List.filled_by(count, wait => Sounding {
     deepest_mm: voyage.depths_mm[wait],
@@ -166,15 +166,15 @@ fn Barge.outlook(self, plan: Plan) -> Outlook {
 }
 
 // Runs a copy of the barge's deck forward, by the same ticks as `advance_to`.
-fn Barge.voyage(self, showers: [Shower], until: Int) -> Voyage {
+fn Barge.voyage(self, rain: Rain, until: Int) -> Voyage {
   require @now <= until
   claim result.depths_mm.size <= until - @now + 1
   claim (result.breach is none) == (result.depths_mm.size == until - @now + 1)
-  claim every wait, depth in result.depths_mm { @depth_after(wait, showers) == some(depth) }
+  claim every wait, depth in result.depths_mm { @depth_after(wait, rain.showers) == some(depth) }
 
   // It only stops early at a breach that would really happen.
   claim if result.breach is not none {
-    @after(result.depths_mm.size, showers) is some(future) and future.breach() == result.breach
+    @after(result.depths_mm.size, rain.showers) is some(future) and future.breach() == result.breach
   }
 
   var future = copy self, depths_mm = List<Int>(), deepest_mm = 0
@@ -183,7 +183,7 @@ fn Barge.voyage(self, showers: [Shower], until: Int) -> Voyage {
   // long wait, and for those minutes nothing has to be worked out.
   var is_still = false
   loop {
-    invariant identical(@after(depths_mm.size, showers), some(future))
+    invariant identical(@after(depths_mm.size, rain.showers), some(future))
     invariant if is_still {
       identical(future.deck.ticked(0), some(future.deck))
         and future.breach() is none
@@ -202,8 +202,8 @@ fn Barge.voyage(self, showers: [Shower], until: Int) -> Voyage {
     depths_mm.push(deepest_mm)
     if minute == until { return Voyage { depths_mm, breach: none } }
 
-    rain = rain_during(showers, minute)
-    if rain > 0 or not is_still { is_still = not future.deck.tick(rain) }
+    rate = rain.during(minute)
+    if rate > 0 or not is_still { is_still = not future.deck.tick(rate) }
   }
 }
 

@@ -120,7 +120,7 @@ fn Plan.for_stop(stop: Stop, route: Route) -> Plan {
   Plan {
     channel: stop.channel,
     tides: route.tides,
-    showers: route.showers,
+    rain: route.rain,
     latest: stop.latest,
     trip_end: route.trip_end,
   }

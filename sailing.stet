@@ -37,16 +37,16 @@ fn Watch.new(take barge: Barge) -> Watch fails Obstacle {
   Watch { flotation: barge.safe_flotation(), barge, is_still: false }
 }
 
-fn Watch.tick(edit self, showers: [Shower]) fails Obstacle {
+fn Watch.tick(edit self, rain: Rain) fails Obstacle {
   proved require @is_sound()
   claim if succeeds { @is_sound() }
   claim if fails obstacle { @barge.is_stopped_by(obstacle) }
   claim identical(@barge, Barge { ..old @barge, deck: @barge.deck, now: @barge.now })
   claim @barge.now == old @barge.now + 1
-  claim identical((old @barge.deck).ticked(rain_during(showers, old @barge.now)), some(@barge.deck))
+  claim identical((old @barge.deck).ticked(rain.during(old @barge.now)), some(@barge.deck))
 
-  rain = rain_during(showers, @barge.now)
-  if rain > 0 or not @is_still { @is_still = not @barge.deck.tick(rain) }
+  rate = rain.during(@barge.now)
+  if rate > 0 or not @is_still { @is_still = not @barge.deck.tick(rate) }
   @barge.now += 1
   if not @is_still { @flotation = @barge.safe_flotation() }
 }
@@ -70,25 +70,25 @@ fn Barge.safe_flotation(self) -> Flotation fails Obstacle {
 }
 
 // Advances to a minute, if no limit is broken from now through then.
-fn Barge.last_until(edit self, minute: Int, showers: [Shower]) fails Obstacle {
+fn Barge.last_until(edit self, minute: Int, rain: Rain) fails Obstacle {
   require @now <= minute
   claim if succeeds {
-    identical((old self).safely_advanced(minute, showers), some(self))
+    identical((old self).safely_advanced(minute, rain.showers), some(self))
   }
 
   claim if fails obstacle {
     obstacle is :over_limit(broken)
       and broken.minute <= minute
-      and (old self).first_breaks(broken, showers)
+      and (old self).first_breaks(broken, rain.showers)
   }
 
   var watch = Watch(self)
   while watch.barge.now < minute {
     invariant watch.is_sound() and @now <= watch.barge.now <= minute
-    invariant identical(@advanced(watch.barge.now, showers), some(watch.barge))
-    invariant every past in @now..=watch.barge.now { @flotation_at(past, showers) is not none }
+    invariant identical(@advanced(watch.barge.now, rain.showers), some(watch.barge))
+    invariant every past in @now..=watch.barge.now { @flotation_at(past, rain.showers) is not none }
 
-    watch.tick(showers)
+    watch.tick(rain)
   }
 
   self = watch.barge
@@ -98,7 +98,7 @@ fn Barge.last_until(edit self, minute: Int, showers: [Shower]) fails Obstacle {
 spec fn Barge.is_held_by(self, obstacle: Obstacle, stop: Stop, at: Size, route: Route) -> Bool {
   match obstacle {
     :refused(_) => false
-    :over_limit(broken) => @first_breaks(broken, route.showers)
+    :over_limit(broken) => @first_breaks(broken, route.rain.showers)
       and broken.minute <= max(@now, stop.latest + stop.channel.minutes)
       and @is_held_before(broken.minute - stop.channel.minutes, stop.channel, route)
     :no_departure(named) => named == at and @is_held_before(stop.latest + 1, stop.channel, route)
@@ -125,16 +125,16 @@ fn Barge.cross(edit self, route: Route, at: Size) -> Departure fails Obstacle {
   // each minute settles the crossing that would end then.
   for minute in @now..stop.latest + stop.channel.minutes + 1 {
     invariant watch.is_sound() and watch.barge.now == max(@now, minute - 1)
-    invariant identical(@advanced(watch.barge.now, route.showers), some(watch.barge))
+    invariant identical(@advanced(watch.barge.now, route.rain.showers), some(watch.barge))
     invariant flotations.size == minute - @now and soundings.size == minute - @now
     invariant every past in @now..minute {
-      @flotation_at(past, route.showers) == some(flotations[past - @now])
+      @flotation_at(past, route.rain.showers) == some(flotations[past - @now])
     }
 
     invariant every wait, sounding in soundings { @has_sounding(sounding, @now + wait, route) }
     invariant @is_held_before(minute - stop.channel.minutes, stop.channel, route)
 
-    if minute > @now { watch.tick(route.showers) }
+    if minute > @now { watch.tick(route.rain) }
     flotations.push(watch.flotation)
     soundings.push(Sounding {
       deepest_mm: watch.flotation.deepest_mm,
@@ -190,7 +190,7 @@ fn Berth.land(edit self, route: Route, at: Size, load: Size) fails Obstacle {
   }
 
   @landings.push(Landing { load, minute: @barge.now })
-  @barge.last_until(@barge.now + stop.minutes_per_load, route.showers)
+  @barge.last_until(@barge.now + stop.minutes_per_load, route.rain)
 }
 
 // Lands the rest of a stop's order. `start` is the barge as the route began.
@@ -236,20 +236,20 @@ fn Berth.leave(edit self, route: Route, at: Size) -> Stay fails Obstacle {
       and @landings.is_empty()
       and (old @barge).after_crossing(result.departure, route.stops[at], route) is some(across)
       and identical(
-        across.safely_advanced(across.now + route.stops[at].minutes_at_sea, route.showers),
+        across.safely_advanced(across.now + route.stops[at].minutes_at_sea, route.rain.showers),
         some(@barge),
       )
   }
 
   stay = Stay { arrival: @arrival, landings: @landings, departure: @barge.cross(route, at) }
-  @barge.last_until(@barge.now + route.stops[at].minutes_at_sea, route.showers)
+  @barge.last_until(@barge.now + route.stops[at].minutes_at_sea, route.rain)
   self = Berth(@barge)
   stay
 }
 
 // Waits at the unloading place, if the trip ends after the barge arrives.
 fn Berth.end_trip(edit self, route: Route) fails Obstacle {
-  @barge.last_until(max(@arrival, route.trip_end), route.showers)
+  @barge.last_until(max(@arrival, route.trip_end), route.rain)
 }
 
 // The stays from some stop on, and each one's berth as its loading ends.

@@ -3,7 +3,7 @@
 part of barge
 
 spec fn Barge.has_sounding(self, sounding: Sounding, minute: Int, route: Route) -> Bool {
-  @flotation_at(minute, route.showers) is some(flotation)
+  @flotation_at(minute, route.rain.showers) is some(flotation)
     and sounding.deepest_mm == flotation.deepest_mm
     and has_tide_of_at_least(route, minute, sounding.tide_mm)
     and not has_tide_of_at_least(route, minute, sounding.tide_mm + 1)

@@ -229,11 +229,11 @@ pub spec fn Deck.after(self, now: Int, ticks: Int, showers: [Shower]) -> Deck? {
   (try @after(now, ticks - 1, showers)).ticked(try Size.of(rate_at(showers, now + ticks - 1)))
 }
 
-// Once the deck is at rest and the last shower is over, no later tick changes it.
+// Once the deck is at rest, no tick changes it for as long as it stays dry.
 pub proof fn stays_still(deck: Deck, now: Int, ticks: Int, later: Int, showers: [Shower]) {
   require 0 <= ticks <= later
   require deck.after(now, ticks, showers) is some(still) and identical(still.ticked(0), some(still))
-  require every shower in showers { shower.until <= now + ticks }
+  require every minute in now + ticks..now + later { rate_at(showers, minute) == 0 }
   claim identical(deck.after(now, later, showers), deck.after(now, ticks, showers))
 
   if later > ticks { stays_still(deck, now, ticks, later - 1, showers) }

@@ -10,7 +10,7 @@ import ./heap { Absorbency, Bulk }
 import ./hull { HullWeight, Span }
 import ./limits
 import ./problem { Field, Place, Problem }
-import ./rain { RainRate }
+import ./rain { Rain, RainRate }
 import ./route { LoadingTime, Route, SeaTime }
 import ./tide
 import ./units { Distance, ForecastMinute, Kilograms, Length, Minute, Offset, Slope }
@@ -307,7 +307,7 @@ pub fn checked_route(stops: [Stop], forecast: Forecast, trip_end: Int) -> Route 
     result.stops.size == stops.size
       and (every at, stop in stops { result.stops[at] == stop.checked() })
       and result.tides == checked_tides(forecast.tides)
-      and result.showers == checked_showers(forecast.showers)
+      and result.rain.showers == checked_showers(forecast.showers)
       and result.trip_end == trip_end
   }
 
@@ -316,7 +316,7 @@ pub fn checked_route(stops: [Stop], forecast: Forecast, trip_end: Int) -> Route 
       fail problem.at_stop(index)
     }),
     tides: checked_tides(forecast.tides),
-    showers: checked_showers(forecast.showers),
+    rain: Rain(checked_showers(forecast.showers)),
     trip_end: checked_minute(:trip_end, trip_end),
   }
 }

@@ -36,15 +36,37 @@ pub spec fn fallen_g(microns_per_hour: Int, area_mm2: Int) -> Int {
   (microns_per_hour * area_mm2).ceil_div(60_000_000)
 }
 
-// The microns an hour that fall during a minute.
-pub fn rain_during(showers: [Shower], minute: Int) -> Size {
-  claim result == rate_at(showers, minute)
+// The caller's showers, made ready for asking about each minute of a month.
+pub type Rain {
+  // Dry rows are kept here, since they can have mistakes, and a `Problem` names a row's position.
+  pub readonly showers: List<Shower>,
+  wet: List<Shower>,
+  dry_from: Int,
+}
+  claim every minute: Int { rate_at(@wet, minute) == rate_at(@showers, minute) }
+  claim every shower in @wet { shower.until <= @dry_from }
 
-  showers.sum(shower => if shower.from <= minute < shower.until {
-    shower.microns_per_hour
-  } else {
-    0
-  })
+pub fn Rain.new(take showers: List<Shower>) -> Rain {
+  claim result.showers == showers
+
+  wet = showers.filter(shower => shower.microns_per_hour > 0)
+  Rain { dry_from: wet.max_by(shower => shower.until)?.until else 0, showers, wet }
+}
+
+// The microns an hour that fall during a minute.
+pub fn Rain.during(self, minute: Int) -> Size {
+  claim result == rate_at(@showers, minute)
+
+  if @is_over_by(minute) { return 0 }
+  @wet.sum(shower => if shower.from <= minute < shower.until { shower.microns_per_hour } else { 0 })
+}
+
+pub fn Rain.is_over_by(self, minute: Int) -> Bool {
+  claim if result {
+    every later: Int { later < minute or rate_at(@showers, later) == 0 }
+  }
+
+  minute >= @dry_from
 }
 
 // The grams that fall on an area in one minute, rounded up. A gram is a micron on a square meter.

@@ -2,7 +2,7 @@
 
 import ./channel { Channel }
 import ./deck { Load }
-import ./rain { Shower }
+import ./rain { Rain }
 import ./tide { Tide }
 import ./units { Minute }
 
@@ -21,4 +21,4 @@ pub data Stop {
   minutes_at_sea: SeaTime,
 }
 
-pub data Route { stops: List<Stop>, tides: List<Tide>, showers: List<Shower>, trip_end: Minute }
+pub data Route { stops: List<Stop>, tides: List<Tide>, rain: Rain, trip_end: Minute }

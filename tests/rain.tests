@@ -33,6 +33,15 @@ test "showers add up, in any order" {
   expect barge.advance_to(9, [downpour(0, 3), downpour(8, 7)]) fails :shower_backward(1)
 }
 
+test "a dry row is checked like any other, and counts toward the positions of the rest" {
+  var barge = empty_barge()
+  dry = Shower { from: 0, until: 5, microns_per_hour: 0 }
+  expect barge.advance_to(9, [
+    dry,
+    each(downpour(8, 7), Shower { ..dry, from: 6 }),
+  ]) fails :shower_backward(1)
+}
+
 // A micron an hour is exactly a gram a minute on 60 square meters.
 test "a minute's rain is rounded up to a whole gram" {
   (length_mm, grams) = each((1000, 1), (20_000, 1), (20_001, 2))
