@@ -56,6 +56,11 @@ pub fn one_parcel(bay: Size, kind: Size, kg: Kilograms) -> Load {
   Load { parcels: [Parcel { bay, kind, kg }] }
 }
 
+// Each parcel is a bay, a kind and its kilograms.
+pub fn parcels(listed: [(Int, Int, Int)]) -> Load {
+  Load { parcels: listed.map(((bay, kind, kg)) => Parcel { bay, kind, kg }) }
+}
+
 pub fn in_every_bay(kind: Size, kg: Kilograms) -> Load {
   Load { parcels: List.filled_by(3, bay => Parcel { bay, kind, kg }) }
 }

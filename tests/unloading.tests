@@ -7,12 +7,8 @@ import /src/limits { Breach }
 import /src/problem { Shortage }
 import ./samples {
   channel_of, downpour, empty_barge, flotation, heights, in_every_bay, middle, one_parcel, paper,
-  plastic, port_side, rubble, sample_bays, sample_limits, sludge, starboard_side, steady_tide,
-}
-
-// Each parcel is a bay, a kind and its kilograms.
-fn parcels(listed: [(Int, Int, Int)]) -> Load {
-  Load { parcels: listed.map(((bay, kind, kg)) => Parcel { bay, kind, kg }) }
+  parcels, plastic, port_side, rubble, sample_bays, sample_limits, sludge, starboard_side,
+  steady_tide,
 }
 
 fn barge_with(load: Load) -> Barge {
