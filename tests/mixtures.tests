@@ -1,7 +1,9 @@
 // A mixture stays mixed as it slides, though it moves in whole kilograms.
 
+import random
 import /barge { Barge }
-import /src/input { Bay, Load }
+import /src/deck { Deck, Parcel }
+import /src/input { Bay, Load, Waste, checked_bays, checked_wastes }
 import ./samples {
   empty_barge, flotation, middle, one_parcel, paper, parcels, plastic, rubble, sample_bays,
   sample_hull, sample_limits, sample_wastes, sludge, starboard_side,
@@ -44,4 +46,63 @@ test "a mixture is taken whichever of its kinds is listed first" {
   var barge = Barge(sample_hull, sample_limits, bays, wastes, 0)
   mixture = [(paper, 11_200), (sludge, 11_200), (plastic, 20)]
   expect barge.load(parcels(mixture.map(((kind, kg)) => (starboard_side, kind, kg)))) is none
+}
+
+// The sample's three bays, in up to three rows of some length.
+fn random_bays(edit rng: random.Rng) -> List<Bay> {
+  length_mm = 4000 + rng.below(16_000)
+  List.filled_by(3 * (1 + rng.below(3)), bay => Bay {
+    ..sample_bays[bay % 3],
+    from_stern_mm: bay / 3 * length_mm,
+    length_mm,
+  })
+}
+
+test "every heap that a mixture spreads into stands nearly as steeply as it did" {
+  for seed in 0..3000 {
+    var rng = random.new(seed)
+    var deck = Deck(checked_bays(random_bays(edit rng)), checked_wastes(sample_wastes))
+    bay = rng.below(deck.bays.size)
+    deck.add([Parcel { bay, kind: sludge, kg: 1000 + rng.below(40_000) }])
+    for _ in 0..=rng.below(2) {
+      deck.add([Parcel { bay, kind: rng.below(3), kg: 10 * deck.bays.size + rng.below(500) }])
+    }
+
+    mixture = deck.heaps[bay].repose_mm_per_m(deck.wastes) else panic("the heap isn't empty")
+    while deck.slump() {
+      slopes = deck.heaps.filter_map(heap => heap.repose_mm_per_m(deck.wastes))
+      expect (seed, slopes.filter(slope => slope < mixture * 4 / 5)) == (seed, [])
+    }
+  }
+}
+
+// Several kinds have the same kilograms, and some stand at the same slope, so that there are ties.
+test "the order of the kinds changes no heap, at any minute" {
+  wastes = checked_wastes(
+    sample_wastes + [
+      Waste { ..sample_wastes[paper], liters_per_tonne: 1000 },
+      Waste { ..sample_wastes[paper], absorbs_g_per_kg: 0 },
+    ]
+  )
+
+  for seed in 0..1000 {
+    var rng = random.new(seed), order = List.filled_by(wastes.size, kind => Size(kind))
+    rng.shuffle(edit order)
+    bays = checked_bays(random_bays(edit rng))
+    var deck = Deck(bays, wastes), shuffled = Deck(bays, order.map(kind => wastes[kind]))
+
+    (bay, plenty) = (rng.below(bays.size), rng.below(20_000))
+    for position, kind in order {
+      kg = [0, rng.below(30), plenty, plenty][rng.below(4)]
+      deck.add([Parcel { bay, kind, kg }])
+      shuffled.add([Parcel { bay, kind: position, kg }])
+    }
+
+    for _ in 0..20 {
+      _ = deck.tick(60_000)
+      _ = shuffled.tick(60_000)
+      expect (seed, deck.heaps.map(heap => (order.map(kind => heap.kg[kind]), heap.water_g)))
+        == (seed, shuffled.heaps.map(heap => (heap.kg, heap.water_g)))
+    }
+  }
 }
