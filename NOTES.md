@@ -43,7 +43,7 @@
 - Rain can take a barge past its limits. There's then no window for any crossing that ends at or after that minute, even if the barge would recover.
 - A crossing includes both its minute of departure and its minute of arrival.
 - Waste never dries out or slides overboard, and the deck's own tilt doesn't make it slide.
-- Waste moves in whole kilograms, so a heap can rest too steep by a few kilograms of its bulkiest kind. One stays put if it has no kind with a kilogram for each neighboring bay.
+- A heap stays put if it has no kind with a kilogram for each bay that it would slide into.
 - Waste that slides takes its share of its heap's water along. The order in which the bays are listed only changes how that's rounded, by a few grams a slide.
 - In each minute the heaps slump first, and then the rain falls. Each bay's rain is rounded up to a whole gram a minute.
 - Rain that isn't absorbed drains at once, even from a walled bay.

@@ -23,7 +23,10 @@ pub type Deck {
   // Waste holds no more rain than it can absorb.
   claim every heap in @heaps { heap.can_hold_its_water(@wastes) }
 
-// The kilograms of each kind that slide over one border in one tick.
+// The volume that goes over one border in one tick.
+type Spill { from: Size, border: Border, ml: Int }
+
+// A spill, as whole kilograms of each kind.
 type Slide { from: Size, to: Size, portion: List<Size> }
 
 pub fn Deck.new(bays: [Bay], wastes: [Waste]) -> Deck {
@@ -282,16 +285,25 @@ fn Deck.slides(self) -> List<Slide> {
   claim every slide in result { slide.portion.size == @wastes.size }
 
   heights = List.filled_by(@bays.size, bay => @height_mm(bay))
-  var slides = List<Slide>()
-  for from, heap in @heaps {
-    repose = heap.repose_mm_per_m(@wastes) else continue
-    for border in @borders[from] {
-      steepest_drop = (repose * border.run_microns).ceil_div(mm_per_meter * microns_per_mm)
-      excess_mm = heights[from] - heights[border.neighbor] - steepest_drop
-      if excess_mm <= 0 or heights[from] <= border.wall_mm { continue }
+  spills = @spills(heights)
+  if spills.is_empty() { return [] }
 
-      portion = heap.portion(@wastes, @sliding_ml(from, border, excess_mm), @borders[from].size)
-      if portion.any(kg => kg > 0) { slides.push(Slide { from, to: border.neighbor, portion }) }
+  var arrivals = List.filled(@bays.size, 0)
+  for spill in spills { arrivals[spill.border.neighbor] += 1 }
+
+  var slides = List<Slide>()
+  for leaving in spills.chunks_by(spill => spill.from) {
+    from = leaving[0].from
+    portions = @heaps[from].portions(@wastes, leaving.map(spill => spill.ml), (at, portion) => {
+      // The other slides into that bay may be just as runny.
+      to = leaving[at].border.neighbor
+      @heaps[to].is_thinned_by(portion, arrivals[to], @heaps[from], @wastes)
+    })
+
+    for at, portion in take portions {
+      if portion.any(kg => kg > 0) {
+        slides.push(Slide { from, to: leaving[at].border.neighbor, portion })
+      }
     }
   }
 
@@ -299,6 +311,24 @@ fn Deck.slides(self) -> List<Slide> {
   // above.
   slides.sort_by_int(slide => heights[slide.from])
   slides
+}
+
+// They're in the order of the bays that they leave.
+fn Deck.spills(self, heights: [Int]) -> List<Spill> {
+  var spills = List<Spill>()
+  for from, heap in @heaps {
+    repose = heap.repose_mm_per_m(@wastes) else continue
+    for border in @borders[from] {
+      steepest_drop = (repose * border.run_microns).ceil_div(mm_per_meter * microns_per_mm)
+      excess_mm = heights[from] - heights[border.neighbor] - steepest_drop
+      if excess_mm <= 0 or heights[from] <= border.wall_mm { continue }
+
+      ml = @sliding_ml(from, border, excess_mm)
+      if ml >= heap.least_slide_ml(@wastes) { spills.push(Spill { from, border, ml }) }
+    }
+  }
+
+  spills
 }
 
 // The volume that would take the excess out of a border's drop, or as much of it as tops the wall.

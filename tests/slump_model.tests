@@ -14,6 +14,11 @@ fn volume_mm3(kg: [Int]) -> Int {
 
 fn height_mm(bay: Bay, kg: [Int]) -> Int { volume_mm3(kg).ceil_div(area(bay)) }
 
+fn repose(kg: [Int]) -> Int {
+  volume_mm3(List.filled_by(4, kind => kg[kind] * sample_wastes[kind].repose_mm_per_m))
+    / volume_mm3(kg)
+}
+
 // Twice the distance from center to center, if the bays share some of a side.
 fn double_run_mm(one: Bay, other: Bay) -> Int? {
   shared_length = min(one.from_stern_mm + one.length_mm, other.from_stern_mm + other.length_mm)
@@ -36,10 +41,8 @@ fn sliding_ml(bays: [Bay], heaps: [List<Int>], from: Size, to: Size) -> Int {
   over_wall = volume_mm3(heaps[from]) - max(high.wall_mm, low.wall_mm) * area(high)
   if over_wall <= 0 { return 0 }
 
-  by_slope = List.filled_by(4, kind => heaps[from][kind] * sample_wastes[kind].repose_mm_per_m)
-  repose = volume_mm3(by_slope) / volume_mm3(heaps[from])
   drop = height_mm(high, heaps[from]) - height_mm(low, heaps[to])
-  excess = drop - (repose * double_run).ceil_div(2000)
+  excess = drop - (repose(heaps[from]) * double_run).ceil_div(2000)
   if excess <= 0 { return 0 }
 
   // A bay gives an equal part of its area to each neighbor. The volume that slides lowers one such
@@ -47,31 +50,61 @@ fn sliding_ml(bays: [Bay], heaps: [List<Int>], from: Size, to: Size) -> Int {
   (high_parts, low_parts) = (count_neighbors(bays, high), count_neighbors(bays, low))
   to_rest =
     i128(excess) * area(high) * area(low) / (high_parts * area(low) + low_parts * area(high))
-  min(Int(to_rest), over_wall / high_parts) / 1000
-}
+  milliliters = min(Int(to_rest), over_wall / high_parts) / 1000
 
-// Each kind slides in proportion, rounded down. If that's nothing, the first of the most plentiful
-// kinds gives one kilogram, provided that it fits and that each neighbor could have one.
-fn sliding_kg(heap: [Int], milliliters: Int, neighbors: Int) -> List<Int> {
-  moved = heap.map(kg => kg * milliliters * 1000 / volume_mm3(heap))
-  if moved.sum() > 0 { return moved }
-
-  var most = 0
-  for kind, kg in heap {
-    if kg > heap[most] { most = kind }
+  // It needs room for a kilogram of any kind that's in the heap.
+  for kind, kg in heaps[from] {
+    if kg > 0 and sample_wastes[kind].liters_per_tonne > milliliters { return 0 }
   }
 
-  one_kg = List.filled_by(4, kind => if kind == most { 1 } else { 0 })
-  if heap[most] >= neighbors and volume_mm3(one_kg) <= milliliters * 1000 { one_kg } else { moved }
+  milliliters
+}
+
+// The sample's kinds are listed from the steepest to the runniest, and go in that order until one
+// doesn't fit. Each is rounded up if there's a kilogram to spare for each slide off the heap.
+fn rounded_up(heap: [Int], milliliters: Int, all_leaving: [Int]) -> List<Int> {
+  var moved = List.filled(4, 0)
+  for kind, kg in heap {
+    spare = kg - all_leaving.sum(ml => rounded_down(heap, ml)[kind])
+    due = if spare >= all_leaving.size {
+      (kg * milliliters * 1000).ceil_div(volume_mm3(heap))
+    } else {
+      rounded_down(heap, milliliters)[kind]
+    }
+
+    fits = (milliliters - volume_mm3(moved) / 1000) / sample_wastes[kind].liters_per_tonne
+    moved[kind] = min(due, fits)
+    if fits < due { break }
+  }
+
+  moved
+}
+
+fn rounded_down(heap: [Int], milliliters: Int) -> List<Int> {
+  heap.map(kg => kg * milliliters * 1000 / volume_mm3(heap))
+}
+
+// Each kind slides in proportion, rounded down. It's rounded up if that's nothing, or if the lower
+// heap would end up runnier than both are now, were every slide into it the same.
+fn sliding_kg(heaps: [List<Int>], volumes: [List<Int>], from: Size, to: Size) -> List<Int> {
+  moved = rounded_down(heaps[from], volumes[from][to])
+  arrivals = volumes.count(row => row[to] > 0)
+  landed = List.filled_by(4, kind => heaps[to][kind] + arrivals * moved[kind])
+  if moved.sum() > 0
+      and [from, to].any(bay => heaps[bay].sum() > 0 and repose(heaps[bay]) <= repose(landed)) {
+    return moved
+  }
+
+  rounded_up(heaps[from], volumes[from][to], volumes[from].filter(ml => ml > 0))
 }
 
 fn slumped(bays: [Bay], heaps: [List<Int>]) -> List<List<Int>> {
+  volumes = List.filled_by(6, from => List.filled_by(6, to => sliding_ml(bays, heaps, from, to)))
   var next = copy heaps
-  for from, heap in heaps {
-    for to in 0..bays.size {
-      milliliters = sliding_ml(bays, heaps, from, to)
+  for from, row in volumes {
+    for to, milliliters in row {
       if milliliters == 0 { continue }
-      for kind, moved in sliding_kg(heap, milliliters, count_neighbors(bays, bays[from])) {
+      for kind, moved in sliding_kg(heaps, volumes, from, to) {
         next[from][kind] -= moved
         next[to][kind] += moved
       }
