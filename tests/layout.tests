@@ -1,10 +1,12 @@
 // The answers don't depend on bays that play no part, or on how a bay is cut up.
 
+import random
 import /barge { Barge }
-import /src/input { Bay, Forecast, Load }
+import /src/deck { Deck, Parcel }
+import /src/input { Bay, Forecast, Load, checked_bays, checked_wastes }
 import ./samples {
   channel_of, empty_barge, flotation, middle, one_parcel, paper, parcels, port_side, rubble,
-  sample_bays, starboard_side, steady_tide,
+  sample_bays, sample_wastes, starboard_side, steady_tide,
 }
 
 const dry = Forecast { tides: steady_tide, showers: [] }
@@ -81,4 +83,95 @@ test "cutting a bay into ten doesn't clear a channel that's too shallow" {
   whole.advance_to(1440, [])
   cut.advance_to(1440, [])
   expect greatest_difference(whole, cut) <= 2
+}
+
+// Four rows of four bays, of unlike sizes and with unlike walls.
+fn random_grid(edit rng: random.Rng) -> List<Bay> {
+  var along: List<Int> = [0], across: List<Int> = [0]
+  for at in 0..4 {
+    along.push(along[at] + 500 + rng.below(6000))
+    across.push(across[at] + 500 + rng.below(2000))
+  }
+
+  List.filled_by(16, bay => Bay {
+    from_stern_mm: along[bay / 4],
+    from_port_mm: across[bay % 4],
+    length_mm: along[bay / 4 + 1] - along[bay / 4],
+    width_mm: across[bay % 4 + 1] - across[bay % 4],
+    wall_mm: [0, 0, 400, 1200][rng.below(4)],
+  })
+}
+
+// The deck at each minute of a wet half hour, after some parcels land on it.
+fn history(bays: [Bay], landed: [Parcel]) -> List<Deck> {
+  var deck = Deck(checked_bays(bays), checked_wastes(sample_wastes)), decks = List<Deck>()
+  deck.add(landed)
+  for _ in 0..30 {
+    decks.push(deck)
+    _ = deck.tick(60_000)
+  }
+
+  decks
+}
+
+// It's an empty bay of the grid, and no heap beside it tops its wall.
+fn is_idle(deck: Deck, bay: Size) -> Bool {
+  for other in 0..16 {
+    is_beside = (bay / 4 - other / 4).abs() + (bay % 4 - other % 4).abs() == 1
+    if is_beside and deck.height_mm(other) > deck.bays[bay].wall_mm { return false }
+  }
+
+  deck.height_mm(bay) == 0
+}
+
+test "an empty bay whose walls no heap tops changes no other heap, at any minute" {
+  var left_out = 0
+  for seed in 0..1000 {
+    var rng = random.new(seed)
+    bays = random_grid(edit rng)
+    landed =
+      List.filled_by(3, _ => Parcel { bay: rng.below(16), kind: rng.below(4), kg: rng.below(5000) })
+    with_all = history(bays, landed)
+
+    kept = List
+      .filled_by(16, bay => Size(bay))
+      .filter(bay => not with_all.all(deck => is_idle(deck, bay)))
+    renumbered = landed.filter_map(parcel => Parcel { ..parcel, bay: try kept.find(parcel.bay) })
+    for minute, deck in history(kept.map(bay => bays[bay]), renumbered) {
+      expect (seed, deck.heaps) == (seed, kept.map(bay => with_all[minute].heaps[bay]))
+    }
+
+    left_out += 16 - kept.size
+  }
+
+  expect left_out > 3000
+}
+
+test "however a bay is cut into a row, any kind of waste that slides into it rests at the same depths" {
+  var compared = 0
+  for seed in 0..3000 {
+    var rng = random.new(seed), lengths = List<Int>()
+    longest = 500 + rng.below(8000)
+    while lengths.sum() < 20_000 {
+      lengths.push(min(200 + rng.below(longest), 20_000 - lengths.sum()))
+    }
+
+    wall_mm = [0, rng.below(2000)][rng.below(2)]
+    var whole = empty_barge(sample_bays.map(bay => Bay { ..bay, wall_mm }))
+    var cut = empty_barge(cut_up(lengths).map(bay => Bay { ..bay, wall_mm }))
+    kind = rng.below(4)
+    load = parcels([
+      (middle, kind, rng.below([380_000, 48_000, 12_000, 240_000][kind])),
+      (port_side, rubble, rng.below([2000, 25_000][rng.below(2)])),
+    ])
+
+    if whole.load(load) is none and cut.load(load) is none {
+      whole.advance_to(1440, [])
+      cut.advance_to(1440, [])
+      expect (seed, greatest_difference(whole, cut) <= 2) == (seed, true)
+      compared += 1
+    }
+  }
+
+  expect compared > 2000
 }
