@@ -2,6 +2,7 @@
 
 ## Open questions
 - **Should a load always be allowed straight back ashore?** Rain in the middle of a slump can leave a barge within its limits now, but due to break one as it slumps on. If a load puts that right, rules 14 and 16 clash over sending it back. Rule 14 is kept, so that's refused, and the load stays aboard.
+- **Is 3 mm acceptable when a mixture slides into a bay that's cut up?** The aim is 2 mm. But each short bay takes whole kilograms, and one of plastic has the room of 40 of rubble, so a few such mixtures rest 3 mm from where they do with the bay whole. Finer cuts can add more.
 
 ## Rules that must always hold
 1. No waste appears or vanishes. Shifting heaps and rain leave each kind exactly as it was, to the kilogram.
@@ -20,6 +21,7 @@
 14. Waste never goes ashore if that would leave the barge outside a limit, at once or as it slumps.
 15. A barge with under 150 mm of metacentric height, across or along, is never within its limits.
 16. If a barge within its limits takes a load, and that load goes straight back ashore, the barge is exactly as it was, water included.
+17. An empty bay whose walls no heap tops changes no answer, at any minute.
 
 ## Other rules
 - The deck-height limit is two limits, each with its own number in `Limits`: the deck's height above the water, and a heap's height above the deck.

@@ -14,7 +14,7 @@ The demo plans a day's round of three islands, first island by island. This is i
       take   fish waste
       leave  old seawall: with it, the channel is too shallow at every departure
       leave  boatyard scrap: with it, the barge tilts too far
-      depth  bow 729/715 mm, stern 753/739 mm
+      depth  bow 729/715 mm, stern 753/740 mm
       depart 19:38 to 22:00
 
 It then plans the whole round at once, at 10 minutes a load, with the fish waste urgent:
@@ -125,11 +125,12 @@ Ten stops of ten loads on 20 bays, over three days with six hours of rain, usual
 
 ## The model
 
-Each bay holds one level, evenly mixed heap. Waste slides to a touching bay when it tops the wall between them, and the drop from center to center is steeper than it can stand. Flow down a tilted deck isn't modeled. Instead it's a breach, `waste_would_run`, when the tilt is greater than the slope that some heap stands at, whatever its walls. Absorbent waste keeps the rain that falls on its bay until it's soaked through. The hull is balanced by the metacentric method, in whole numbers, with depths rounded up and tides rounded down. It's top-heavy, or `unstable`, when its metacentric height is under 150 mm, across or along, counting soaked-up rain. That figure is fixed, and `new` refuses a hull that's top-heavy when empty. Swell, wind, current and squat are left to each channel's `margin_mm`.
+Each bay holds one level, evenly mixed heap. Waste slides to a touching bay when it tops the wall between them, and the drop from center to center is steeper than it can stand. It spreads by the length of the sides that it's sliding over, so an empty bay whose walls no heap tops changes nothing, and a row of short bays fills as one long one does. Flow down a tilted deck isn't modeled. Instead it's a breach, `waste_would_run`, when the tilt is greater than the slope that some heap stands at, whatever its walls. Absorbent waste keeps the rain that falls on its bay until it's soaked through. The hull is balanced by the metacentric method, in whole numbers, with depths rounded up and tides rounded down. It's top-heavy, or `unstable`, when its metacentric height is under 150 mm, across or along, counting soaked-up rain. That figure is fixed, and `new` refuses a hull that's top-heavy when empty. Swell, wind, current and squat are left to each channel's `margin_mm`.
 
 A mixture slides in its own proportions, as nearly as whole kilograms allow. Where rounding would leave the lower heap runnier than either was, the steeper kinds are rounded up. Whole kilograms still leave these limits:
 - Nothing slides until there's room for a kilogram of the heap's bulkiest kind, so a heap can rest too steep by a few of those.
 - Each bay that a mixture spreads into can take a kilogram more than its share of the kind that holds it up. With ten kilograms of that kind for each bay, the heaps in the tests stand at four fifths of the mixture's slope or more. With too few to go round, some heap has none, and a safe load can be refused as `waste_would_run`.
+- Each bay in a row rounds its own share of a mixture. Cutting the bay beside a heap into ten moves the resting depths by 2 mm at most for one kind of waste, but has moved them by 3 for a few mixtures of very bulky and dense kinds.
 - The order of the kinds only matters between two that have all the same numbers, where it decides which gives an odd kilogram.
 
 `collect` looks ahead to the end of the trip and the latest crossing for every load that it tries, and most of its time goes on the minutes when it rains or waste slides. With 200 loads and 100 bays, a dry month takes about a second. Each whole day of rain takes 4 to 8 seconds, or twice that if refused loads have to be offered several times. `advance_to` runs every tick until the heaps are at rest and its last shower is over, and skips the rest. In every call, a forecast's dry rows cost little more than reading them.
@@ -199,8 +200,10 @@ The rules share three gaps, which are only tested:
 - How far the hull leans, when it counts as awash or as lifting a corner, and that `balance` floats it under the cargo's weight. Depths and tilts are compared with sums by hand, with the textbook's formulas on 18 hulls, and on one hull with a separate model that adds up buoyancy. The steps for stiffness, dip and tilt are each proved to round to the safe side.
 - Which bay and kind a `not_enough_waste` names, and which limit `put_ashore` names when several would be broken. Its answers are compared with loading what's left onto an empty barge, on 2,000 decks.
 - Which bays are neighbors, and how much waste and water slides between them. Each tick's kilograms are compared with a plain model, on staggered and walled bays.
+- That an empty bay whose walls no heap tops changes no answer (17), on 1,000 decks, and that cutting a bay into a row hardly moves the depths.
+- That a mixture still stands once it has spread, and slides alike in any order of its kinds.
 - That slumping comes to rest, whatever order the bays are listed in, and no steeper than any mixture can stand, but for a few kilograms. No call is proved to end.
-- That looking ahead spends little time on minutes when nothing happens on deck, and that a long route is planned quickly.
+- That looking ahead spends little time on minutes when nothing happens on deck, or on a forecast's dry rows, and that a long route is planned quickly.
 - That a number out of range comes back to C as a `Problem`, before any other, and that the header gives its true range. Every number of every call is tried at each end of its range, and beyond.
 - The words of each message, `minute`, and the C interface, which is run with checks for leaks and bad memory use.
 

@@ -38,6 +38,7 @@ fn Bay.across(self) -> Extent {
 }
 
 fn Extent.overlaps(self, other: Extent) -> Bool { @start < other.end and other.start < @end }
+fn Extent.shared_mm(self, other: Extent) -> Int { min(@end, other.end) - max(@start, other.start) }
 fn Extent.middle_microns(self) -> Int { (@start + @end) * microns_per_mm / 2 }
 
 pub fn Bay.area_mm2(self) -> Int { @length_mm * @width_mm }
@@ -62,6 +63,8 @@ pub data Border {
   neighbor: Size,
   // The distance between the two bays' centers, square to the border.
   run_microns: Int,
+  // How much of a side they share.
+  length_mm: Int,
   // The higher of their two walls.
   wall_mm: Distance,
 }
@@ -71,7 +74,8 @@ pub fn Bay.borders(self, bays: [Bay]) -> List<Border> {
   var borders = List<Border>()
   for neighbor, other in bays {
     run_microns = @run_to(other) else continue
-    borders.push(Border { neighbor, run_microns, wall_mm: max(@wall_mm, other.wall_mm) })
+    length_mm = max(@along().shared_mm(other.along()), @across().shared_mm(other.across()))
+    borders.push(Border { neighbor, run_microns, length_mm, wall_mm: max(@wall_mm, other.wall_mm) })
   }
 
   borders

@@ -23,8 +23,8 @@ pub type Deck {
   // Waste holds no more rain than it can absorb.
   claim every heap in @heaps { heap.can_hold_its_water(@wastes) }
 
-// The volume that goes over one border in one tick.
-type Spill { from: Size, border: Border, ml: Int }
+// A border whose drop is too steep by so much, and the volume that goes over it in one tick.
+type Spill { from: Size, border: Border, excess_mm: Int, ml: Int = 0 }
 
 // A spill, as whole kilograms of each kind.
 type Slide { from: Size, to: Size, portion: List<Size> }
@@ -315,31 +315,59 @@ fn Deck.slides(self) -> List<Slide> {
 
 // They're in the order of the bays that they leave.
 fn Deck.spills(self, heights: [Int]) -> List<Spill> {
+  // A border that's within a few kilograms of rest is left out, so that it doesn't slow the others.
+  moving = @shared_out(@steep_borders(heights), _ => 1)
+
+  // Going by length, a row of short bays fills as fast as one long one. That can leave every border
+  // too little to move a kilogram, and they then keep their equal shares.
+  by_length = @shared_out(moving, border => border.length_mm)
+  if by_length.is_empty() { moving } else { by_length }
+}
+
+// A spill with no volume yet for each border where a heap tops the wall, and is too steep.
+fn Deck.steep_borders(self, heights: [Int]) -> List<Spill> {
   var spills = List<Spill>()
   for from, heap in @heaps {
     repose = heap.repose_mm_per_m(@wastes) else continue
+    first = spills.size
     for border in @borders[from] {
       steepest_drop = (repose * border.run_microns).ceil_div(mm_per_meter * microns_per_mm)
       excess_mm = heights[from] - heights[border.neighbor] - steepest_drop
-      if excess_mm <= 0 or heights[from] <= border.wall_mm { continue }
-
-      ml = @sliding_ml(from, border, excess_mm)
-      if ml >= heap.least_slide_ml(@wastes) { spills.push(Spill { from, border, ml }) }
+      if excess_mm > 0 and heights[from] > border.wall_mm {
+        spills.push(Spill { from, border, excess_mm })
+      }
     }
+
+    // No neighbor is favored, so a heap stays put if it has no kind with a kilogram for each.
+    if heap.kg.all(kg => kg < spills.size - first) { spills.truncate(first) }
   }
 
   spills
 }
 
-// The volume that would take the excess out of a border's drop, or as much of it as tops the wall.
+// Gives each spill the volume that would take the excess out of its drop, or as much of that as
+// tops the wall. It leaves out those that are then too small to slide.
 //
-// Each border works with only its share of a bay's area, so that slides over all of them at once
-// can't overshoot. That makes every tick lower the waste as a whole, so slumping always ends.
-fn Deck.sliding_ml(self, from: Size, border: Border, excess_mm: Int) -> Int {
-  (area, shares) = (@bays[from].area_mm2(), @borders[from].size)
-  (other_area, other_shares) = (@bays[border.neighbor].area_mm2(), @borders[border.neighbor].size)
+// Each spill works with only its share of a bay's area, so that all of them at once can't
+// overshoot. That makes every tick lower the waste as a whole, so slumping always ends. A border
+// with no spill gets no share, or a bay that plays no part would change the answers.
+fn Deck.shared_out(self, spills: [Spill], shares_of: fn(Border) -> Int) -> List<Spill> {
+  if spills.is_empty() { return [] }
 
-  to_rest = i128(excess_mm) * area * other_area / (shares * other_area + other_shares * area)
-  over_wall = (@heaps[from].milliliters(@wastes) * mm3_per_ml - border.wall_mm * area) / shares
-  Int(min(to_rest, over_wall)) / mm3_per_ml
+  var all_shares = List.filled(@bays.size, 0)
+  for spill in spills {
+    all_shares[spill.from] += shares_of(spill.border)
+    all_shares[spill.border.neighbor] += shares_of(spill.border)
+  }
+
+  spills.filter_map(spill => {
+    (from, to, shares) = (spill.from, spill.border.neighbor, i128(shares_of(spill.border)))
+    (area, other_area) = (@bays[from].area_mm2(), @bays[to].area_mm2())
+    to_rest = shares * spill.excess_mm * area * other_area
+      / (all_shares[from] * other_area + all_shares[to] * area)
+    over_wall = @heaps[from].milliliters(@wastes) * mm3_per_ml - spill.border.wall_mm * area
+
+    ml = Int(min(to_rest, shares * over_wall / all_shares[from])) / mm3_per_ml
+    if ml < @heaps[from].least_slide_ml(@wastes) { none } else { Spill { ..spill, ml } }
+  })
 }

@@ -19,45 +19,85 @@ fn repose(kg: [Int]) -> Int {
     / volume_mm3(kg)
 }
 
-// Twice the distance from center to center, if the bays share some of a side.
-fn double_run_mm(one: Bay, other: Bay) -> Int? {
+// Twice the distance from center to center, and the length of side that the bays share, if any.
+fn border(one: Bay, other: Bay) -> (Int, Int)? {
   shared_length = min(one.from_stern_mm + one.length_mm, other.from_stern_mm + other.length_mm)
     - max(one.from_stern_mm, other.from_stern_mm)
   shared_width = min(one.from_port_mm + one.width_mm, other.from_port_mm + other.width_mm)
     - max(one.from_port_mm, other.from_port_mm)
-  if shared_length > 0 and shared_width == 0 { return one.width_mm + other.width_mm }
-  if shared_width > 0 and shared_length == 0 { return one.length_mm + other.length_mm }
+  if shared_length > 0 and shared_width == 0 {
+    return (one.width_mm + other.width_mm, shared_length)
+  }
+
+  if shared_width > 0 and shared_length == 0 {
+    return (one.length_mm + other.length_mm, shared_width)
+  }
+
   none
 }
 
-fn count_neighbors(bays: [Bay], bay: Bay) -> Int {
-  bays.count(other => double_run_mm(bay, other) is not none)
+// A number for each bay that waste could leave, and each that it could enter.
+type Pairs = List<List<Int>>
+
+fn for_pairs(number: fn(Size, Size) -> Int) -> Pairs {
+  List.filled_by(6, from => List.filled_by(6, to => number(from, to)))
 }
 
-// The whole milliliters that slide from one bay to another in a tick.
-fn sliding_ml(bays: [Bay], heaps: [List<Int>], from: Size, to: Size) -> Int {
+fn over_wall_mm3(high: Bay, low: Bay, heap: [Int]) -> Int {
+  volume_mm3(heap) - max(high.wall_mm, low.wall_mm) * area(high)
+}
+
+// How much too steep the drop is from one bay to another, or 0 if nothing would slide there.
+fn excess_mm(bays: [Bay], heaps: [List<Int>], from: Size, to: Size) -> Int {
   (high, low) = (bays[from], bays[to])
-  double_run = double_run_mm(high, low) else return 0
-  over_wall = volume_mm3(heaps[from]) - max(high.wall_mm, low.wall_mm) * area(high)
-  if over_wall <= 0 { return 0 }
+  (double_run, _) = border(high, low) else return 0
+  if over_wall_mm3(high, low, heaps[from]) <= 0 { return 0 }
 
   drop = height_mm(high, heaps[from]) - height_mm(low, heaps[to])
-  excess = drop - (repose(heaps[from]) * double_run).ceil_div(2000)
-  if excess <= 0 { return 0 }
+  max(drop - (repose(heaps[from]) * double_run).ceil_div(2000), 0)
+}
 
-  // A bay gives an equal part of its area to each neighbor. The volume that slides lowers one such
-  // part and raises the other, by the excess between them.
-  (high_parts, low_parts) = (count_neighbors(bays, high), count_neighbors(bays, low))
-  to_rest =
-    i128(excess) * area(high) * area(low) / (high_parts * area(low) + low_parts * area(high))
-  milliliters = min(Int(to_rest), over_wall / high_parts) / 1000
+// The whole milliliters that slide in a tick, if each pair has so many parts of both bays' areas.
+// That volume lowers one bay's parts and raises the other's, by the excess between them.
+fn volumes_by(parts: Pairs, bays: [Bay], heaps: [List<Int>]) -> Pairs {
+  for_pairs((from, to) => {
+    if parts[from][to] == 0 { return 0 }
 
-  // It needs room for a kilogram of any kind that's in the heap.
-  for kind, kg in heaps[from] {
-    if kg > 0 and sample_wastes[kind].liters_per_tonne > milliliters { return 0 }
-  }
+    (high, low) = (bays[from], bays[to])
+    high_parts = parts[from].sum() + parts.sum(row => row[from])
+    low_parts = parts[to].sum() + parts.sum(row => row[to])
+    to_rest = i128(excess_mm(bays, heaps, from, to)) * parts[from][to] * area(high) * area(low)
+      / (high_parts * area(low) + low_parts * area(high))
+    over_wall = over_wall_mm3(high, low, heaps[from]) * parts[from][to] / high_parts
+    milliliters = min(Int(to_rest), over_wall) / 1000
 
-  milliliters
+    // It needs room for a kilogram of any kind that's in the heap.
+    for kind, kg in heaps[from] {
+      if kg > 0 and sample_wastes[kind].liters_per_tonne > milliliters { return 0 }
+    }
+
+    milliliters
+  })
+}
+
+// The pairs that would move something on equal parts get parts by length, unless none then would.
+fn sliding_ml(bays: [Bay], heaps: [List<Int>]) -> Pairs {
+  steep = for_pairs((from, to) => excess_mm(bays, heaps, from, to).sign())
+  equal_parts = for_pairs((from, to) => {
+    if heaps[from].any(kg => kg >= steep[from].sum()) { steep[from][to] } else { 0 }
+  })
+
+  equal = volumes_by(equal_parts, bays, heaps)
+  lengths = for_pairs((from, to) => {
+    if equal[from][to] > 0 and border(bays[from], bays[to]) is some((_, length)) {
+      length
+    } else {
+      0
+    }
+  })
+
+  by_length = volumes_by(lengths, bays, heaps)
+  if by_length.any(row => row.sum() > 0) { by_length } else { equal }
 }
 
 // The sample's kinds are listed from the steepest to the runniest, and go in that order until one
@@ -86,7 +126,7 @@ fn rounded_down(heap: [Int], milliliters: Int) -> List<Int> {
 
 // Each kind slides in proportion, rounded down. It's rounded up if that's nothing, or if the lower
 // heap would end up runnier than both are now, were every slide into it the same.
-fn sliding_kg(heaps: [List<Int>], volumes: [List<Int>], from: Size, to: Size) -> List<Int> {
+fn sliding_kg(heaps: [List<Int>], volumes: Pairs, from: Size, to: Size) -> List<Int> {
   moved = rounded_down(heaps[from], volumes[from][to])
   arrivals = volumes.count(row => row[to] > 0)
   landed = List.filled_by(4, kind => heaps[to][kind] + arrivals * moved[kind])
@@ -99,7 +139,7 @@ fn sliding_kg(heaps: [List<Int>], volumes: [List<Int>], from: Size, to: Size) ->
 }
 
 fn slumped(bays: [Bay], heaps: [List<Int>]) -> List<List<Int>> {
-  volumes = List.filled_by(6, from => List.filled_by(6, to => sliding_ml(bays, heaps, from, to)))
+  volumes = sliding_ml(bays, heaps)
   var next = copy heaps
   for from, row in volumes {
     for to, milliliters in row {

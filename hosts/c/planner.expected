@@ -16,7 +16,7 @@
   take   fish waste
   leave  old seawall: with it, the channel is too shallow at every departure
   leave  boatyard scrap: with it, the barge tilts too far
-  depth  bow 729/715 mm, stern 753/739 mm
+  depth  bow 729/715 mm, stern 753/740 mm
   depart 19:38 to 22:00
 21:43 Thilafushi
 
@@ -25,7 +25,7 @@ The whole round, planned before sailing
   take   bottles at 06:00
   leave  harbor rubble: with it, load 0 of stop 0 is refused because the barge tilts too far
   leave  kitchen waste: with it, load 1 of stop 1 is refused because the barge tilts too far
-  depth  bow 301/280 mm, stern 353/332 mm
+  depth  bow 300/280 mm, stern 353/332 mm
   depart 06:10, with 415 mm to spare
 07:20 Maafushi
   take   cartons at 07:20
