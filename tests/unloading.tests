@@ -2,7 +2,7 @@
 
 import random
 import /barge { Barge }
-import /src/input { Channel, Forecast, Limits, Load, Parcel, Stop, Tide }
+import /src/input { Channel, Forecast, Limits, Load, Parcel, Shower, Stop, Tide }
 import /src/limits { Breach }
 import /src/problem { Shortage }
 import ./samples {
@@ -204,6 +204,20 @@ test "a barge that's outside its limits only gives up waste that puts it right" 
 
   expect barge.put_ashore(one_parcel(port_side, paper, 7500)) is none
   expect barge.breach() is none
+}
+
+test "a load can't go straight back if the barge would break a limit as it slumps without it" {
+  var barge = barge_with(parcels([
+    (port_side, plastic, 5000),
+    (middle, paper, 43_000),
+    (starboard_side, rubble, 23_000),
+  ]))
+  barge.advance_to(1, [Shower { from: 0, until: 1, microns_per_hour: 600_000 }])
+  expect barge.breach() is none
+
+  ballast = one_parcel(port_side, rubble, 5000)
+  expect barge.load(ballast) is none
+  expect barge.put_ashore(ballast) == :too_tilted
 }
 
 // The two ways to reach a dry barge have to agree: taking waste off one, and loading what would be
