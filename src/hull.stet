@@ -150,12 +150,11 @@ pub fn Hull.balance(self, cargo: Weight) -> Balance {
   // Depths are only given while the waterline is on the hull's sides.
   claim if result is :afloat(float) { float.corners.all().all(depth => 0 <= depth <= @side_mm) }
 
-  if @is_top_heavy(cargo) { return :upset(:unstable) }
-
+  (along, across) = @stability(cargo) else return :upset(:unstable)
   weight = @empty_weight().plus(cargo)
   draft = @mean_draft(weight.grams)
-  bow = dip(weight.forward, @stiffness(@length_mm, weight), @length_mm)
-  starboard = dip(weight.starboard, @stiffness(@beam_mm, weight), @beam_mm)
+  bow = dip(weight.forward, along, @length_mm)
+  starboard = dip(weight.starboard, across, @beam_mm)
 
   lean = bow.abs() + starboard.abs()
   if draft + lean > @side_mm * microns_per_mm { return :upset(:awash) }
@@ -182,16 +181,18 @@ pub fn Hull.balance(self, cargo: Weight) -> Balance {
   })
 }
 
-fn Hull.is_top_heavy(self, cargo: Weight) -> Bool {
-  claim if not result and @empty_kg * 1000 + cargo.grams >= 0 {
+// Its stiffness along and across, or none if it's top-heavy.
+fn Hull.stability(self, cargo: Weight) -> (i128, i128)? {
+  claim if result is not none and @empty_kg * 1000 + cargo.grams >= 0 {
     @has_metacentric_height(cargo, 150_000)
   }
 
-  claim if result and cargo.grams >= 0 { not @has_metacentric_height(cargo, 150_001) }
+  claim if result is none and cargo.grams >= 0 { not @has_metacentric_height(cargo, 150_001) }
 
   weight = @empty_weight().plus(cargo)
+  (along, across) = (@stiffness(@length_mm, weight), @stiffness(@beam_mm, weight))
   least = weight.grams * min_metacentric_height_mm * microns_per_mm
-  @stiffness(@length_mm, weight) < least or @stiffness(@beam_mm, weight) < least
+  if along < least or across < least { none } else { (along, across) }
 }
 
 // That's more than the weight of the water that the whole hull would displace.
