@@ -86,6 +86,8 @@ fn Barge.last_until(edit self, minute: Int, rain: Rain) fails Obstacle {
   while watch.barge.now < minute {
     invariant watch.is_sound() and @now <= watch.barge.now <= minute
     invariant identical(@advanced(watch.barge.now, rain.showers), some(watch.barge))
+
+    // No limit has been broken so far.
     invariant every past in @now..=watch.barge.now { @flotation_at(past, rain.showers) is not none }
 
     watch.tick(rain)

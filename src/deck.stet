@@ -109,11 +109,7 @@ pub proof fn unloading_undoes_loading(before: Deck, loaded: Deck, after: Deck, p
   require loaded.is_loaded_from(before, parcels) and after.is_unloaded_from(loaded, parcels)
   claim identical(after, before)
 
-  prove every bay, heap in after.heaps { identical(heap, before.heaps[bay]) } by {
-    prove every kind, kg in heap.kg { kg == before.heaps[bay].kg_of(kind) }
-    prove heap.kg == before.heaps[bay].kg
-    prove heap.water_g == before.heaps[bay].water_g
-  }
+  prove every bay, heap in after.heaps { identical(heap, before.heaps[bay]) }
 }
 
 // The kilograms of each kind that the parcels ask of each bay.
