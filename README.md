@@ -129,7 +129,7 @@ Each bay holds one level, evenly mixed heap. Waste slides to a touching bay when
 
 A mixture slides in its own proportions, as nearly as whole kilograms allow. Where rounding would leave the lower heap runnier than either was, the steeper kinds are rounded up. Whole kilograms still leave these limits:
 - Nothing slides until there's room for a kilogram of the heap's bulkiest kind, so a heap can rest too steep by a few of those.
-- Each bay that a mixture spreads into can take a kilogram more than its share of the kind that holds it up. With ten kilograms of that kind for each bay, the heaps in the tests stand at four fifths of the mixture's slope or more. With too few to go round, some heap has none, and a safe load can be refused as `waste_would_run`.
+- Each bay that a mixture spreads into can take a kilogram more than its share of the kind that holds it up. In the tests' mixtures, which have at least ten kilograms of it for each bay, every heap stands at four fifths of the mixture's slope or more. With too few to go round, some heap has none, and a safe load can be refused as `waste_would_run`.
 - Each bay in a row rounds its own share of a mixture. On the tests' barge, cutting a bay into a row along the heap beside it moves the resting depths by 2 mm at most for one kind of waste. A row of ten has moved them by 3 for a few mixtures of very bulky and dense kinds, and finer cuts can add more.
 - The order of the kinds only matters between two that have all the same numbers, where it decides which gives an odd kilogram.
 
