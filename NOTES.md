@@ -1,27 +1,20 @@
 # Notes
 
-## Open questions
-- **Should a load always be allowed straight back ashore?** Rain in the middle of a slump can leave a barge within its limits now, but due to break one as it slumps on. If a load puts that right, rules 14 and 16 clash over sending it back. Rule 14 is kept, so that's refused, and the load stays aboard.
-- **Is 3 mm acceptable when a mixture slides into a bay that's cut up?** The aim is 2 mm. But each short bay takes whole kilograms, and one of plastic has the room of 40 of rubble, so a few such mixtures rest 3 mm from where they do with the bay whole. Finer cuts can add more.
-
 ## Rules that must always hold
 1. No waste appears or vanishes. Shifting heaps and rain leave each kind exactly as it was, to the kilogram.
-2. A load comes aboard whole, or the barge stays exactly as it was.
-3. No load is taken that would break the tilt or deck-height limit, or set waste running, as it lands or as it slumps.
+2. A load comes aboard or goes ashore whole, with each bay gaining or losing exactly its parcels, or else the barge stays exactly as it was.
+3. No load is taken that would break the tilt or deck-height limit, or set waste running, as it lands or as it slumps. Nor does `collect` take one that would do so in the forecast's rain before the trip ends.
 4. We're never told to cross unless the deepest corner clears the reef at the lowest tide of the whole crossing.
 5. Every minute of a departure window is safe to leave at, and no safe minute is left out.
-6. Every load on the jetty either comes aboard or is listed as waiting, and none is taken that would strand us there.
+6. Every load at an island or on a route is either taken or listed as waiting. None is taken that would strand us, and none waits that could still be added.
 7. Waste holds no more rain than it can absorb.
 8. No crossing is judged on a tide guessed across more than an hour.
 9. No number that the operator types stops the tool, and a call that fails changes nothing.
-10. `collect` takes no load that would break a limit, or set waste running, before the trip ends.
-11. Following a route's plan with `advance_to`, `load` and `crossing`, in its forecast, gives just what it said: every load is taken, no limit is broken, and every crossing is clear.
-12. Every load on a route is either planned or waiting, and none waits that could still be added.
-13. When waste is put ashore, each bay loses exactly the kilograms of each kind that were asked for, or else the barge stays exactly as it was.
-14. Waste never goes ashore if that would leave the barge outside a limit, at once or as it slumps.
-15. A barge with under 150 mm of metacentric height, across or along, is never within its limits.
-16. If a barge within its limits takes a load, and that load goes straight back ashore, the barge is exactly as it was, water included.
-17. An empty bay whose walls no heap tops changes no answer, at any minute.
+10. Following a route's plan with `advance_to`, `load` and `crossing`, in its forecast, gives just what it said: every load is taken, no limit is broken, and every crossing is clear.
+11. Waste never goes ashore if that would leave the barge outside a limit, at once or as it slumps.
+12. If a barge within its limits takes a load, and that load goes straight back ashore, the barge is exactly as it was, water included. Rule 11 outranks this one, so a load can't always go straight back.
+13. A barge with under 150 mm of metacentric height, across or along, is never within its limits.
+14. An empty bay whose walls no heap tops changes no answer, at any minute.
 
 ## Other rules
 - The deck-height limit is two limits, each with its own number in `Limits`: the deck's height above the water, and a heap's height above the deck.

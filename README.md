@@ -130,7 +130,7 @@ Each bay holds one level, evenly mixed heap. Waste slides to a touching bay when
 A mixture slides in its own proportions, as nearly as whole kilograms allow. Where rounding would leave the lower heap runnier than either was, the steeper kinds are rounded up. Whole kilograms still leave these limits:
 - Nothing slides until there's room for a kilogram of the heap's bulkiest kind, so a heap can rest too steep by a few of those.
 - Each bay that a mixture spreads into can take a kilogram more than its share of the kind that holds it up. In the tests' mixtures, which have at least ten kilograms of it for each bay, every heap stands at four fifths of the mixture's slope or more. With too few to go round, some heap has none, and a safe load can be refused as `waste_would_run`.
-- Each bay in a row rounds its own share of a mixture. On the tests' barge, cutting a bay into a row along the heap beside it moves the resting depths by 2 mm at most for one kind of waste. A row of ten has moved them by 3 for a few mixtures of very bulky and dense kinds, and finer cuts can add more.
+- Each bay in a row rounds its own share of a mixture. On the tests' barge, cutting a bay into a row along the heap beside it moves the resting depths by 2 mm at most for one kind of waste. A row of ten has moved them by 4 for a few mixtures of very bulky and dense kinds, and finer cuts can add more.
 - The order of the kinds only matters between two that have all the same numbers, where it decides which gives an odd kilogram.
 
 `collect` looks ahead to the end of the trip and the latest crossing for every load that it tries, and most of its time goes on the minutes when it rains or waste slides. With 200 loads and 100 bays, a dry month takes under a second. Each whole day of rain takes about 3 seconds, or twice that if refused loads have to be offered several times. `advance_to` runs every tick until the heaps are at rest and its last shower is over, and skips the rest. In every call, a forecast's dry rows cost little more than reading them.
@@ -165,7 +165,7 @@ The rules share three gaps, which are only tested:
 **Floating**
 - The cargo's weight includes its water, and each heap's weight acts at the middle of its bay, halfway up the heap.
 - Under a given weight, the mean depth of two opposite corners is the depth at which the hull floats level, or under a millimeter more.
-- A barge is top-heavy if its metacentric height is under 150 mm, across or along (15), and isn't if both are a micron or more above that. Each heap counts at its height rounded up.
+- A barge is top-heavy if its metacentric height is under 150 mm, across or along (13), and isn't if both are a micron or more above that. Each heap counts at its height rounded up.
 - The hull never leans away from the weight, and the deepest depth is the greatest of the four corners.
 
 **Loads**
@@ -173,14 +173,14 @@ The rules share three gaps, which are only tested:
 - A barge is within its limits when its tilt, deck height and heap heights are all allowed, and the tilt is no more than any heap stands at. A heap stands at the mean of its kinds' slopes, by volume. A barge that's top-heavy, awash or has a corner out of the water is never within them.
 - `load` takes a load exactly when the barge stays within its limits as the load lands and at every step of its slump, with no more rain (3).
 - A refusal names a limit that would be broken, except that a load heavier than all that the hull can displace is always refused as awash.
-- `collect` lists each load once, as aboard or as waiting. If it takes any, the barge has a window, and stays within its limits in the forecast's rain until the trip and the latest crossing have both ended (6, 10). That also holds after each load, in the order given, if no time passes between them.
+- `collect` lists each load once, as aboard or as waiting. If it takes any, the barge has a window, and stays within its limits in the forecast's rain until the trip and the latest crossing have both ended (3, 6). That also holds after each load, in the order given, if no time passes between them.
 - No waiting load could be added by itself to the barge as `collect` leaves it, and the reason given for each is true of that barge. That earlier loads get the first chance is only tested.
 
 **Putting waste ashore**
-- Each bay loses exactly the kilograms of each kind that its parcels add up to, or else the barge stays exactly as it was (13). No time passes.
+- Each bay loses exactly the kilograms of each kind that its parcels add up to, or else the barge stays exactly as it was (2). No time passes.
 - Each heap keeps all of its water, or as much as what's left can absorb.
-- A load that's taken and goes straight back leaves the barge exactly as it was, water included (16). It can always go back, unless the barge as it was would break a limit, at once or as it slumps.
-- Waste goes ashore exactly when the barge that's left is within its limits, as `load` judges them, at once and at every step of its slump, with no more rain (14). A refusal names a limit that would be broken.
+- A load that's taken and goes straight back leaves the barge exactly as it was, water included (12). It can always go back, unless the barge as it was would break a limit, at once or as it slumps.
+- Waste goes ashore exactly when the barge that's left is within its limits, as `load` judges them, at once and at every step of its slump, with no more rain (11). A refusal names a limit that would be broken.
 
 **Crossings**
 - A crossing is `unfit` exactly when the barge would break a limit before it's across, and it names the first such breach. Otherwise it's `clear` if the deepest corner at every minute of the crossing leaves the margin at every minute's tide, and `too_shallow` if not (4).
@@ -189,9 +189,9 @@ The rules share three gaps, which are only tested:
 - The tide at a reading is that reading. Between two, it's on the straight line that joins them, rounded down.
 
 **Routes**
-- A timetable can be followed, in its forecast (11). Each load is taken at its minute, each crossing is clear and starts by the latest departure, the barge floats as it says on leaving, and each arrival is when it says. No limit is broken from now through the final arrival and the trip's end.
-- Each load is listed once, as planned or as waiting (12). A plan is only blocked if every load waits.
-- No load waits that could still be added (12), but only part of that is proved. If a waiting load is added last at its stop, the planner meets the obstacle that's given for it. A blocked plan's obstacle is the one that it meets with no loads. That those obstacles are real is only tested, so the proofs would allow a plan that's too cautious.
+- A timetable can be followed, in its forecast (10). Each load is taken at its minute, each crossing is clear and starts by the latest departure, the barge floats as it says on leaving, and each arrival is when it says. No limit is broken from now through the final arrival and the trip's end.
+- Each load is listed once, as planned or as waiting (6). A plan is only blocked if every load waits.
+- No load waits that could still be added (6), but only part of that is proved. If a waiting load is added last at its stop, the planner meets the obstacle that's given for it. A blocked plan's obstacle is the one that it meets with no loads. That those obstacles are real is only tested, so the proofs would allow a plan that's too cautious.
 
 ## What's only tested
 
@@ -200,7 +200,7 @@ The rules share three gaps, which are only tested:
 - How far the hull leans, when it counts as awash or as lifting a corner, and that `balance` floats it under the cargo's weight. Depths and tilts are compared with sums by hand, with the textbook's formulas on 18 hulls, and on one hull with a separate model that adds up buoyancy. The steps for stiffness, dip and tilt are each proved to round to the safe side.
 - Which bay and kind a `not_enough_waste` names, and which limit `put_ashore` names when several would be broken. Its answers are compared with loading what's left onto an empty barge, on 2,000 decks.
 - Which bays are neighbors, and how much waste and water slides between them. Each tick's kilograms are compared with a plain model, on staggered and walled bays.
-- That an empty bay whose walls no heap tops changes no answer (17), on 1,000 decks, and that cutting a bay into a row hardly moves the depths.
+- That an empty bay whose walls no heap tops changes no answer (14), on 1,000 decks, and that cutting a bay into a row hardly moves the depths.
 - That a mixture still stands once it has spread, and slides alike in any order of its kinds.
 - That slumping comes to rest, whatever order the bays are listed in, and no steeper than any mixture can stand, but for a few kilograms. No call is proved to end.
 - That looking ahead spends little time on minutes when nothing happens on deck, or on a forecast's dry rows, and that a long route is planned quickly.
