@@ -6,7 +6,7 @@ import /src/heap { Absorbency, Bulk }
 import /src/input { Bay, Channel, Forecast, Hull, Limits, Load, Parcel, Shower, Tide, Waste }
 import /src/rain { RainRate }
 import /src/units { Kilograms, Slope }
-import ./samples { heights, one_parcel, sample_bays, sample_limits, sample_wastes, sludge }
+import ./samples { dry, heights, one_parcel, sample_bays, sample_limits, sample_wastes, sludge }
 
 const largest_hull = Hull {
   length_mm: 200_000,
@@ -58,7 +58,7 @@ test "a crossing can end at the clock's last minute" {
     Tide { minute: last - 60, height_mm: -200_000 },
     Tide { minute: last, height_mm: 200_000 },
   ]
-  forecast = Forecast { tides, showers: [] }
+  forecast = dry(tides)
   channel = Channel { depth_mm: 200_000, margin_mm: 200_000, minutes: 1 }
   expect barge.windows(channel, forecast, last - 1) == [Window { first: last - 2, last: last - 1 }]
   expect barge.windows(channel, forecast, last) fails :no_tide_for(1_000_000_001)

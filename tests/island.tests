@@ -2,7 +2,7 @@ import /barge { Barge, Visit, Waiting }
 import /src/channel { Window }
 import /src/input { Channel, Forecast, Load, Shower }
 import ./samples {
-  BayIndex, Kind, downpour, empty_barge, heights, in_every_bay, middle, one_parcel, paper,
+  BayIndex, Kind, downpour, dry, empty_barge, heights, in_every_bay, middle, one_parcel, paper,
   port_side, rubble, sample_channel, sample_tides, starboard_side,
 }
 
@@ -61,13 +61,7 @@ test "an island with no loads still gets its windows" {
 test "a barge that can't cross anyway takes nothing" {
   var barge = empty_barge()
   reef = Channel { ..sample_channel, depth_mm: -700 }
-  visit = barge.collect(
-    [one_parcel(middle, paper, 1)],
-    reef,
-    Forecast { tides: sample_tides, showers: [] },
-    380,
-    0,
-  )
+  visit = barge.collect([one_parcel(middle, paper, 1)], reef, dry(sample_tides), 380, 0)
   expect visit.windows == [] and visit.waiting == [Waiting { load: 0, reason: :no_window }]
 }
 

@@ -3,13 +3,11 @@
 import random
 import /barge { Barge }
 import /src/deck { Deck, Parcel }
-import /src/input { Bay, Forecast, Load, checked_bays, checked_wastes }
+import /src/input { Bay, Load }
 import ./samples {
-  channel_of, empty_barge, flotation, middle, one_parcel, paper, parcels, port_side, rubble,
-  sample_bays, sample_wastes, starboard_side, steady_tide,
+  bare_deck, channel_of, depths, dry, empty_barge, flotation, middle, one_parcel, paper, parcels,
+  port_side, rubble, sample_bays, sample_wastes, starboard_side, steady_tide,
 }
-
-const dry = Forecast { tides: steady_tide, showers: [] }
 
 const bins: List<Bay> = List.filled_by(4, bin => Bay {
   from_stern_mm: 5000 + 2000 * bin,
@@ -32,15 +30,10 @@ fn paper_and_rubble(side: Int, kg: Int) -> Load {
   parcels([(middle, paper, 48_000), (side, rubble, kg)])
 }
 
-fn depths(barge: Barge) -> List<Int> {
-  corners = flotation(barge).corners
-  [corners.bow_port_mm, corners.bow_starboard_mm, corners.stern_port_mm, corners.stern_starboard_mm]
-}
-
 fn greatest_difference(one: Barge, other: Barge) -> Int {
   var greatest = 0
-  for corner, depth in depths(one) {
-    greatest = max(greatest, (depth - depths(other)[corner]).abs())
+  for corner, depth in depths(flotation(one)) {
+    greatest = max(greatest, (depth - depths(flotation(other))[corner]).abs())
   }
 
   greatest
@@ -51,7 +44,7 @@ test "empty bins don't clear a channel that's too shallow" {
   load = paper_and_rubble(starboard_side, 10_000)
   expect plain.load(load) is none
   expect binned.load(load) is none
-  expect binned.crossing(channel_of(585), dry, 60) is :too_shallow(short)
+  expect binned.crossing(channel_of(585), dry(steady_tide), 60) is :too_shallow(short)
     and 497 <= short.deepest_mm <= 502
 
   for minute in 0..=80 {
@@ -65,7 +58,7 @@ test "paper on the centerline rests level beside empty bins" {
   var barge = empty_barge(sample_bays + bins)
   expect barge.load(one_parcel(middle, paper, 48_000)) is none
   barge.advance_to(60, [])
-  expect depths(barge) == [407, 407, 407, 407]
+  expect depths(flotation(barge)) == [407, 407, 407, 407]
 }
 
 test "empty bins keep no load ashore" {
@@ -78,7 +71,7 @@ test "cutting a bay into ten doesn't clear a channel that's too shallow" {
   load = paper_and_rubble(port_side, 10_000)
   expect whole.load(load) is none
   expect cut.load(load) is none
-  expect cut.crossing(channel_of(585), dry, 60) is :too_shallow(_)
+  expect cut.crossing(channel_of(585), dry(steady_tide), 60) is :too_shallow(_)
 
   whole.advance_to(1440, [])
   cut.advance_to(1440, [])
@@ -104,7 +97,7 @@ fn random_grid(edit rng: random.Rng) -> List<Bay> {
 
 // The deck at each minute of a wet half hour, after some parcels land on it.
 fn history(bays: [Bay], landed: [Parcel]) -> List<Deck> {
-  var deck = Deck(checked_bays(bays), checked_wastes(sample_wastes)), decks = List<Deck>()
+  var deck = bare_deck(bays), decks = List<Deck>()
   deck.add(landed)
   for _ in 0..30 {
     decks.push(deck)

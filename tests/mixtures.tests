@@ -2,11 +2,11 @@
 
 import random
 import /barge { Barge }
-import /src/deck { Deck, Parcel }
-import /src/input { Bay, Load, Waste, checked_bays, checked_wastes }
+import /src/deck { Parcel }
+import /src/input { Bay, Load, Waste }
 import ./samples {
-  empty_barge, flotation, middle, one_parcel, paper, parcels, plastic, rubble, sample_bays,
-  sample_hull, sample_limits, sample_wastes, sludge, starboard_side,
+  bare_deck, empty_barge, flotation, middle, one_parcel, paper, parcels, plastic, rubble,
+  sample_bays, sample_hull, sample_limits, sample_wastes, sludge, starboard_side,
 }
 
 fn stiffened_sludge(bay: Int, sludge_kg: Int, plastic_kg: Int) -> Load {
@@ -61,7 +61,7 @@ fn random_bays(edit rng: random.Rng) -> List<Bay> {
 test "every heap that a mixture spreads into stands nearly as steeply as it did" {
   for seed in 0..3000 {
     var rng = random.new(seed)
-    var deck = Deck(checked_bays(random_bays(edit rng)), checked_wastes(sample_wastes))
+    var deck = bare_deck(random_bays(edit rng))
     bay = rng.below(deck.bays.size)
     deck.add([Parcel { bay, kind: sludge, kg: 1000 + rng.below(40_000) }])
     for _ in 0..=rng.below(2) {
@@ -78,18 +78,16 @@ test "every heap that a mixture spreads into stands nearly as steeply as it did"
 
 // Several kinds have the same kilograms, and some stand at the same slope, so that there are ties.
 test "the order of the kinds changes no heap, at any minute" {
-  wastes = checked_wastes(
-    sample_wastes + [
-      Waste { ..sample_wastes[paper], liters_per_tonne: 1000 },
-      Waste { ..sample_wastes[paper], absorbs_g_per_kg: 0 },
-    ]
-  )
+  wastes = sample_wastes + [
+    Waste { ..sample_wastes[paper], liters_per_tonne: 1000 },
+    Waste { ..sample_wastes[paper], absorbs_g_per_kg: 0 },
+  ]
 
   for seed in 0..1000 {
     var rng = random.new(seed), order = List.filled_by(wastes.size, kind => Size(kind))
     rng.shuffle(edit order)
-    bays = checked_bays(random_bays(edit rng))
-    var deck = Deck(bays, wastes), shuffled = Deck(bays, order.map(kind => wastes[kind]))
+    bays = random_bays(edit rng)
+    var deck = bare_deck(bays, wastes), shuffled = bare_deck(bays, order.map(kind => wastes[kind]))
 
     (bay, plenty) = (rng.below(bays.size), rng.below(20_000))
     for position, kind in order {

@@ -1,15 +1,14 @@
 // Numbers that an operator may type. hosts/c/ranges.c tries each field in turn, from C.
 
 import /src/channel { Window }
-import /src/input { Forecast, Load, Parcel, Tide }
+import /src/input { Load, Parcel, Tide }
 import /src/problem { BadNumber }
-import ./samples { downpour, empty_barge, heights, middle, one_parcel, paper, sample_channel }
+import ./samples { downpour, dry, empty_barge, heights, middle, one_parcel, paper, sample_channel }
 
 test "a tide reading or a shower may be from last night" {
   var barge = empty_barge()
   tides = [Tide { minute: -10, height_mm: 0 }, Tide { minute: 50, height_mm: 600 }]
-  expect barge.windows(sample_channel, Forecast { tides, showers: [] }, 30)
-    == [Window { first: 10, last: 30 }]
+  expect barge.windows(sample_channel, dry(tides), 30) == [Window { first: 10, last: 30 }]
   expect barge.load(one_parcel(middle, paper, 1000)) is none
   barge.advance_to(10, [downpour(-30, 5)])
   expect barge.heaps()[middle].water_g == 300_000

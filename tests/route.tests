@@ -2,25 +2,24 @@
 
 import /barge { Barge, RoutePlan, Timetable }
 import /src/channel { Clearance }
-import /src/input { Channel, Forecast, Load, Parcel, Shower, Stop, StopLoad, Tide }
+import /src/input { Forecast, Shower, Stop, StopLoad, Tide }
 import /src/obstacle { Obstacle, RefusedLoad, TimedBreach }
 import ./samples {
-  downpour, empty_barge, flotation, middle, one_parcel, paper, plastic, port_side, rubble,
-  sample_bays, sample_hull, sample_limits, sample_wastes, starboard_side,
+  barge_with, channel_of, depths, downpour, empty_barge, flotation, middle, one_parcel, paper,
+  plastic, port_side, rubble, sample_bays, sample_hull, sample_limits, sample_wastes,
+  starboard_side, steady_tide, storm,
 }
 
-const no_tide: List<Tide> = List.filled_by(11, hour => Tide { minute: hour * 60, height_mm: 0 })
-const rising_tide: List<Tide> = no_tide.map(tide => Tide { ..tide, height_mm: tide.minute })
-const storm: List<Shower> = [downpour(100, 280)]
+const rising_tide: List<Tide> = steady_tide.map(tide => Tide { ..tide, height_mm: tide.minute })
 
-// This is what the storm does to 20 tonnes of paper on one side.
+const paper_to_starboard = one_parcel(starboard_side, paper, 20_000)
+
+// This is what the storm does to that paper.
 const tilted_by_storm = Obstacle.over_limit(TimedBreach { breach: :too_tilted, minute: 253 })
 
 const block = load(middle, rubble, 30_660)
 
-fn load(bay: Int, kind: Int, kg: Int) -> StopLoad {
-  StopLoad { load: Load { parcels: [Parcel { bay, kind, kg }] } }
-}
+fn load(bay: Int, kind: Int, kg: Int) -> StopLoad { StopLoad { load: one_parcel(bay, kind, kg) } }
 
 fn urgent(offered: StopLoad) -> StopLoad { StopLoad { ..offered, is_urgent: true } }
 
@@ -31,14 +30,13 @@ fn stop(
   latest: Int = 500,
   minutes_at_sea: Int = 30,
 ) -> Stop {
-  channel = Channel { depth_mm, margin_mm: 100, minutes: 20 }
-  Stop { loads, minutes_per_load, channel, latest, minutes_at_sea }
+  Stop { loads, minutes_per_load, channel: channel_of(depth_mm), latest, minutes_at_sea }
 }
 
 fn plan(
   stops: [Stop],
   barge: Barge,
-  tides: [Tide] = no_tide,
+  tides: [Tide] = steady_tide,
   showers: [Shower] = [],
   trip_end: Int = 0,
 ) -> RoutePlan {
@@ -74,22 +72,12 @@ fn waiting(planned: RoutePlan) -> List<(Int, Int, Obstacle)> {
   all
 }
 
-// The depths to port and starboard as the barge leaves a stop.
-fn drafts(planned: RoutePlan, at: Size) -> (Int, Int) {
-  corners = timetable(planned).stays[at].departure.flotation.corners
-  bow = (corners.bow_port_mm, corners.bow_starboard_mm)
-  expect bow == (corners.stern_port_mm, corners.stern_starboard_mm)
-  bow
-}
-
-fn barge_with_paper() -> Barge {
-  var barge = empty_barge()
-  expect barge.load(one_parcel(starboard_side, paper, 20_000)) is none
-  barge
+fn depths_on_leaving(planned: RoutePlan, at: Size) -> List<Int> {
+  depths(timetable(planned).stays[at].departure.flotation)
 }
 
 fn mistake(stops: [Stop], showers: [Shower] = [], trip_end: Int = 0) -> Text {
-  _ = plan(stops, empty_barge(), no_tide, showers, trip_end) catch problem {
+  _ = plan(stops, empty_barge(), steady_tide, showers, trip_end) catch problem {
     return problem.message()
   }
 
@@ -113,7 +101,8 @@ test "a deeper barge waits longer for the tide, and planning leaves the barge al
   expect times.stays.map(stay => stay.arrival) == [0, 100] and times.final_arrival == 200
   expect landings(planned) == [(0, 0, 0), (1, 0, 100)] and waiting(planned) == []
   expect departures(planned) == [50, 150]
-  expect drafts(planned, 0) == (350, 350) and drafts(planned, 1) == (450, 450)
+  expect depths_on_leaving(planned, 0) == [350, 350, 350, 350]
+    and depths_on_leaving(planned, 1) == [450, 450, 450, 450]
   expect times.stays.map(stay => stay.departure.clearance) == [
     Clearance { deepest_mm: 350, lowest_tide_mm: 50, spare_mm: 0 },
     Clearance { deepest_mm: 450, lowest_tide_mm: 150, spare_mm: 0 },
@@ -148,7 +137,7 @@ test "heaps slump between loads" {
   loads = [load(middle, plastic, 10_000), load(middle, plastic, 4000)]
   slow = plan([stop(loads)], empty_barge())
   expect landings(slow) == [(0, 0, 0), (0, 1, 10)]
-  expect departures(slow) == [20] and drafts(slow, 0) == (296, 296)
+  expect departures(slow) == [20] and depths_on_leaving(slow, 0) == [296, 296, 296, 296]
   expect waiting(plan([stop(loads, minutes_per_load: 0)], empty_barge()))
     == [(0, 1, :refused(RefusedLoad { stop: 0, load: 1, breach: :heap_too_high }))]
 }
@@ -168,7 +157,7 @@ test "an urgent load that can't go alone is offered again once another balances 
   ]
   planned = plan(stops, empty_barge())
   expect landings(planned) == [(0, 0, 0), (1, 0, 60)] and waiting(planned) == []
-  expect departures(planned) == [10, 70] and drafts(planned, 1) == (572, 320)
+  expect departures(planned) == [10, 70] and depths_on_leaving(planned, 1) == [572, 320, 572, 320]
 }
 
 // The channel has room for the light load, and either the heavy one or the block.
@@ -188,7 +177,7 @@ test "the limits hold through the final arrival or the trip's end, whichever is 
   loads = [load(starboard_side, paper, 20_000)]
   short = stop(loads, minutes_at_sea: 222)
   taken = plan([short], empty_barge(), showers: storm, trip_end: each(0, 252))
-  expect departures(taken) == [10] and drafts(taken, 0) == (199, 433)
+  expect departures(taken) == [10] and depths_on_leaving(taken, 0) == [199, 433, 199, 433]
   expect timetable(taken).final_arrival == 252
 
   long = plan([stop(loads, minutes_at_sea: 223)], empty_barge(), showers: storm)
@@ -203,14 +192,14 @@ test "a blocked plan still lists every load" {
 }
 
 test "a load that levels the barge can open a route that's blocked without it" {
-  barge = barge_with_paper()
+  barge = barge_with(paper_to_starboard)
   expect plan([stop(), stop(depth_mm: 500)], barge).outcome == :blocked(:no_departure(1))
   expect landings(plan([stop(), stop([load(port_side, rubble, 20_000)], depth_mm: 500)], barge))
     == [(1, 0, 50)]
 }
 
 test "a barge that's outside its limits now is blocked, though a load would put it right" {
-  var barge = barge_with_paper()
+  var barge = barge_with(paper_to_starboard)
   barge.advance_to(253, storm)
   ballast = load(port_side, rubble, 20_000)
   planned = plan([stop([ballast])], barge)
@@ -239,7 +228,7 @@ test "a stop that's reached too late has no departure, even beyond the tide tabl
 }
 
 test "a breach by the end of the latest crossing is named in place of no departure" {
-  barge = barge_with_paper()
+  barge = barge_with(paper_to_starboard)
   expect plan([stop(depth_mm: 349, latest: 232)], barge, showers: storm).outcome
     == :blocked(:no_departure(0))
   expect plan([stop(depth_mm: 349, latest: 233)], barge, showers: storm).outcome
@@ -247,9 +236,9 @@ test "a breach by the end of the latest crossing is named in place of no departu
 }
 
 test "a departure has the depths of its own minute, and the clearance of its whole crossing" {
-  planned = plan([stop()], barge_with_paper(), showers: [downpour(0, 30)])
+  planned = plan([stop()], barge_with(paper_to_starboard), showers: [downpour(0, 30)])
   departure = timetable(planned).stays[0].departure
-  expect departure.minute == 0 and departure.flotation == flotation(barge_with_paper())
+  expect departure.minute == 0 and departure.flotation == flotation(barge_with(paper_to_starboard))
   expect departure.clearance.deepest_mm > departure.flotation.deepest_mm
 }
 
@@ -272,7 +261,7 @@ test "a route needs a stop, and each is checked though the barge would never get
   expect plan([reef, stop(latest: 44_641)], empty_barge()) fails :too_far_ahead(:departure)
   expect plan([reef], empty_barge(), trip_end: 44_641) fails :too_far_ahead(:trip_end)
   expect plan([reef], empty_barge(), showers: [downpour(8, 7)]) fails :shower_backward(0)
-  expect plan([reef], empty_barge(), [no_tide[0], no_tide[10]]) fails :tide_gap(1)
+  expect plan([reef], empty_barge(), [steady_tide[0], steady_tide[10]]) fails :tide_gap(1)
 
   var later = empty_barge()
   later.advance_to(5, [])

@@ -1,8 +1,12 @@
 // A barge with round numbers, for the other tests to share.
 
 import /barge { Barge }
+import /src/deck { Deck }
 import /src/hull { Flotation }
-import /src/input { Bay, Channel, Hull, Limits, Load, Parcel, Shower, Tide, Waste }
+import /src/input {
+  Bay, Channel, Forecast, Hull, Limits, Load, Parcel, Shower, Tide, Waste, checked_bays,
+  checked_wastes,
+}
 import /src/units { Kilograms }
 
 // It displaces 306.6 kg for each millimeter, so it draws 250 mm when it's empty.
@@ -52,9 +56,17 @@ pub fn empty_barge(bays: [Bay] = sample_bays, limits: Limits = sample_limits) ->
   Barge(sample_hull, limits, bays, sample_wastes, 0)
 }
 
-pub fn one_parcel(bay: Size, kind: Size, kg: Kilograms) -> Load {
-  Load { parcels: [Parcel { bay, kind, kg }] }
+pub fn barge_with(load: Load) -> Barge {
+  var barge = empty_barge()
+  expect barge.load(load) is none
+  barge
 }
+
+pub fn bare_deck(bays: [Bay], wastes: [Waste] = sample_wastes) -> Deck {
+  Deck(checked_bays(bays), checked_wastes(wastes))
+}
+
+pub fn one_parcel(bay: Int, kind: Int, kg: Int) -> Load { parcels([(bay, kind, kg)]) }
 
 // Each parcel is a bay, a kind and its kilograms.
 pub fn parcels(listed: [(Int, Int, Int)]) -> Load {
@@ -70,12 +82,21 @@ pub fn flotation(barge: Barge) -> Flotation {
   float
 }
 
+// The corners' depths: port and starboard at the bow, and then the same at the stern.
+pub fn depths(float: Flotation) -> List<Int> {
+  corners = float.corners
+  [corners.bow_port_mm, corners.bow_starboard_mm, corners.stern_port_mm, corners.stern_starboard_mm]
+}
+
 pub fn heights(barge: Barge) -> List<Int> { barge.heaps().map(heap => heap.height_mm) }
 
 // One millimeter a minute, which is 60 kg on each of the sample's bays.
 pub fn downpour(from: Int, until: Int) -> Shower {
   Shower { from, until, microns_per_hour: 60_000 }
 }
+
+// With 20 tonnes of paper on one side, it tilts the barge too far from minute 253.
+pub const storm: List<Shower> = [downpour(100, 280)]
 
 // It moves 10 mm a minute, from low water at 0, 200 and 400 to high water at 100 and 300.
 pub const sample_tides: List<Tide> =
@@ -89,8 +110,10 @@ pub const hour_of_high_water: List<Tide> = [
 // The empty barge needs 200 mm of tide to cross it.
 pub const sample_channel = Channel { depth_mm: 150, margin_mm: 100, minutes: 20 }
 
-// Two hours at chart datum.
+// Ten hours at chart datum.
 pub const steady_tide: List<Tide> =
-  List.filled_by(3, hour => Tide { minute: hour * 60, height_mm: 0 })
+  List.filled_by(11, hour => Tide { minute: hour * 60, height_mm: 0 })
+
+pub fn dry(tides: [Tide]) -> Forecast { Forecast { tides, showers: [] } }
 
 pub fn channel_of(depth_mm: Int) -> Channel { Channel { ..sample_channel, depth_mm } }

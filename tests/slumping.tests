@@ -3,7 +3,7 @@ import /src/deck { Deck, Parcel }
 import /src/heap { Waste }
 import /src/input { Bay, Hull, Limits, Load, checked_bays, checked_wastes }
 import ./samples {
-  Kind, empty_barge, flotation, heights, middle, one_parcel, paper, plastic, sample_bays,
+  Kind, bare_deck, empty_barge, flotation, heights, middle, one_parcel, paper, plastic, sample_bays,
   sample_hull, sample_limits, sample_wastes, sludge,
 }
 
@@ -102,10 +102,6 @@ fn grid() -> List<Bay> {
     length_mm: cuts[bay / 3 + 1] - cuts[bay / 3],
     width_mm: cuts[bay % 3 + 1] - cuts[bay % 3],
   })
-}
-
-fn bare_deck(bays: [Bay], wastes: [input.Waste] = sample_wastes) -> Deck {
-  Deck(checked_bays(bays), checked_wastes(wastes))
 }
 
 // Each heap's volume times its height, which falls as the waste settles.

@@ -1,14 +1,12 @@
 // A tide table with a hole in it says nothing about the water there.
 
 import /src/channel { Window }
-import /src/input { Forecast, Tide }
-import ./samples { empty_barge, heights, middle, one_parcel, rubble, sample_channel }
+import /src/input { Tide }
+import ./samples { dry, empty_barge, heights, middle, one_parcel, rubble, sample_channel }
 
 fn tides(readings: [(Int, Int)]) -> List<Tide> {
   readings.map(((minute, height_mm)) => Tide { minute, height_mm })
 }
-
-fn dry(readings: [Tide]) -> Forecast { Forecast { tides: readings, showers: [] } }
 
 test "two high waters don't clear a crossing at the low water between them" {
   highs = tides([(0, 1000), (745, 1000)])

@@ -5,15 +5,12 @@ import /src/channel { Window }
 import /src/input { Channel, Forecast, Shower }
 import ./samples {
   downpour, empty_barge, heights, hour_of_high_water, one_parcel, paper, sample_channel,
-  starboard_side,
+  starboard_side, storm,
 }
 
-const storm_at_sea: List<Shower> = [downpour(100, 280)]
 const left_for_rain = Waiting { load: 0, reason: :over_limit_when_wet(:too_tilted) }
 
-fn forecast() -> Forecast {
-  Forecast { tides: hour_of_high_water, showers: storm_at_sea }
-}
+fn forecast() -> Forecast { Forecast { tides: hour_of_high_water, showers: storm } }
 
 // With this load, the storm tilts the barge too far from minute 253.
 fn offer_paper(edit barge: Barge, trip_end: Int, channel: Channel = sample_channel) -> Visit {
@@ -24,7 +21,7 @@ test "a load isn't taken if forecast rain would tilt the barge too far at sea" {
   var barge = empty_barge()
   visit = offer_paper(edit barge, each(253, 44_640))
   expect visit.waiting == [left_for_rain] and visit.windows == [Window { first: 0, last: 10 }]
-  barge.advance_to(253, storm_at_sea)
+  barge.advance_to(253, storm)
   expect barge.breach() is none
 }
 

@@ -2,51 +2,36 @@
 
 import random
 import /barge { Barge }
-import /src/input { Channel, Forecast, Limits, Load, Parcel, Shower, Stop, Tide }
+import /src/input { Limits, Load, Parcel, Shower, Stop }
 import /src/limits { Breach }
 import /src/problem { Shortage }
 import ./samples {
-  channel_of, downpour, empty_barge, flotation, heights, in_every_bay, middle, one_parcel, paper,
-  parcels, plastic, port_side, rubble, sample_bays, sample_limits, sludge, starboard_side,
-  steady_tide,
-}
-
-fn barge_with(load: Load) -> Barge {
-  var barge = empty_barge()
-  expect barge.load(load) is none
-  barge
+  barge_with, channel_of, depths, downpour, dry, empty_barge, flotation, heights, in_every_bay,
+  middle, one_parcel, paper, parcels, plastic, port_side, rubble, sample_bays, sample_limits,
+  sludge, starboard_side, steady_tide,
 }
 
 fn kg_by_bay(barge: Barge, kind: Size) -> List<Int> { barge.heaps().map(heap => heap.kg[kind]) }
 
-// The depths to port and to starboard, of a barge with no trim.
-fn drafts(barge: Barge) -> (Int, Int) {
-  corners = flotation(barge).corners
-  expect corners.bow_port_mm == corners.stern_port_mm
-  expect corners.bow_starboard_mm == corners.stern_starboard_mm
-  (corners.bow_port_mm, corners.bow_starboard_mm)
-}
-
-const shallows = Channel { depth_mm: 450, margin_mm: 100, minutes: 20 }
-const no_tide: List<Tide> = [Tide { minute: 0, height_mm: 0 }, Tide { minute: 60, height_mm: 0 }]
+const shallows = channel_of(450)
 
 test "a barge that's too deep for a channel can be lightened for it" {
   var barge = barge_with(one_parcel(middle, rubble, 61_320))
-  forecast = Forecast { tides: no_tide, showers: [] }
+  forecast = dry(steady_tide[..2])
   expect barge.crossing(shallows, forecast, 0) is :too_shallow(short) and short.spare_mm == -100
 
   half = one_parcel(middle, rubble, 30_660)
   expect barge.put_ashore(half) is none
-  expect drafts(barge) == (350, 350) and barge.minute() == 0
+  expect depths(flotation(barge)) == [350, 350, 350, 350] and barge.minute() == 0
   expect barge.crossing(shallows, forecast, 0) is :clear(clearance) and clearance.spare_mm == 0
 
   expect barge.put_ashore(half) is none
-  expect heights(barge) == [0, 0, 0] and drafts(barge) == (250, 250)
+  expect heights(barge) == [0, 0, 0] and depths(flotation(barge)) == [250, 250, 250, 250]
 }
 
 test "a route's plan puts nothing ashore, but starts from a barge that has been lightened" {
   var barge = barge_with(one_parcel(middle, rubble, 61_320))
-  forecast = Forecast { tides: no_tide, showers: [] }
+  forecast = dry(steady_tide[..2])
   stop = Stop { loads: [], minutes_per_load: 0, channel: shallows, latest: 40, minutes_at_sea: 0 }
   expect barge.plan_route([stop], forecast, 0).outcome == :blocked(:no_departure(0))
   expect barge.put_ashore(one_parcel(middle, rubble, 30_660)) is none
@@ -58,7 +43,7 @@ test "one kind can be picked out of a mixed heap" {
   var barge = barge_with(parcels([(middle, rubble, 30_660), (middle, plastic, 1000)]))
   expect barge.put_ashore(one_parcel(middle, plastic, 400)) is none
   expect barge.heaps()[middle].kg == [30_660, 0, 600, 0]
-  expect heights(barge) == [0, 456, 0] and drafts(barge) == (352, 352)
+  expect heights(barge) == [0, 456, 0] and depths(flotation(barge)) == [352, 352, 352, 352]
 }
 
 const both_sides = parcels([(port_side, rubble, 40_000), (starboard_side, rubble, 40_000)])
@@ -66,9 +51,9 @@ const both_sides = parcels([(port_side, rubble, 40_000), (starboard_side, rubble
 test "one side can only be lightened as far as the tilt allows" {
   var barge = barge_with(both_sides)
   expect barge.put_ashore(one_parcel(port_side, rubble, 40_000)) == :too_tilted
-  expect drafts(barge) == (511, 511)
+  expect depths(flotation(barge)) == [511, 511, 511, 511]
   expect barge.put_ashore(one_parcel(port_side, rubble, 20_000)) is none
-  expect drafts(barge) == (320, 572)
+  expect depths(flotation(barge)) == [320, 572, 320, 572]
 }
 
 test "parcels from both sides leave together" {
@@ -148,8 +133,7 @@ fn barge_with_wet_paper(minutes_of_rain: Int) -> Barge {
 
 test "dry paper that lands on wet paper and goes straight back takes no water with it" {
   var barge = barge_with_wet_paper(180)
-  tides = steady_tide.map(tide => Tide { ..tide, minute: tide.minute + 180 })
-  forecast = Forecast { tides, showers: [] }
+  forecast = dry(steady_tide)
   before = barge.crossing(channel_of(380), forecast, 180)
   expect before is :too_shallow(short) and short.spare_mm == -11
 
