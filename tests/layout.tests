@@ -6,7 +6,7 @@ import /src/deck { Deck, Parcel }
 import /src/input { Bay, Load }
 import ./samples {
   bare_deck, channel_of, depths, dry, empty_barge, flotation, middle, one_parcel, paper, parcels,
-  port_side, rubble, sample_bays, sample_wastes, starboard_side, steady_tide,
+  plastic, port_side, rubble, sample_bays, sludge, starboard_side, steady_tide,
 }
 
 const bins: List<Bay> = List.filled_by(4, bin => Bay {
@@ -76,6 +76,18 @@ test "cutting a bay into ten doesn't clear a channel that's too shallow" {
   whole.advance_to(1440, [])
   cut.advance_to(1440, [])
   expect greatest_difference(whole, cut) <= 2
+}
+
+test "whole kilograms of a mixture can move a cut bay's depths by 4 mm" {
+  var whole = empty_barge(), cut = empty_barge(cut_up(List.filled(10, 2000)))
+  load = parcels([(port_side, sludge, 20_827), (port_side, plastic, 132)])
+  expect whole.load(load) is none
+  expect cut.load(load) is none
+
+  whole.advance_to(1440, [])
+  cut.advance_to(1440, [])
+  expect depths(flotation(whole)) == [402, 236, 402, 236]
+  expect depths(flotation(cut)) == [398, 240, 398, 240]
 }
 
 // Four rows of four bays, of unlike sizes and with unlike walls.

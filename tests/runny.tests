@@ -1,15 +1,11 @@
 // Waste that can't stand at the slope of the deck. Sludge stands at 10 mm/m.
 
-import /barge { Barge, Waiting }
+import /barge { Waiting }
 import /src/channel { Window }
-import /src/input { Bay, Forecast }
+import /src/input { Forecast }
 import ./samples {
   downpour, empty_barge, flotation, hour_of_high_water, in_every_bay, middle, one_parcel, paper,
-  plastic, rubble, sample_bays, sample_channel, sludge, starboard_side,
-}
-
-fn walled_barge() -> Barge {
-  empty_barge(sample_bays.map(bay => Bay { ..bay, wall_mm: 1000 }))
+  plastic, rubble, sample_channel, sludge, starboard_side, walled_barge,
 }
 
 test "a load is refused if it would tilt the deck more than sludge can stand" {

@@ -56,6 +56,10 @@ pub fn empty_barge(bays: [Bay] = sample_bays, limits: Limits = sample_limits) ->
   Barge(sample_hull, limits, bays, sample_wastes, 0)
 }
 
+pub fn walled_barge() -> Barge {
+  empty_barge(sample_bays.map(bay => Bay { ..bay, wall_mm: 1000 }))
+}
+
 pub fn barge_with(load: Load) -> Barge {
   var barge = empty_barge()
   expect barge.load(load) is none
