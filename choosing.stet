@@ -92,7 +92,7 @@ fn Choice.offer(edit self, barge: Barge, route: Route, at: Size, load: Size) -> 
       }
   }
 
-  orders = with_load(@orders, at, load)
+  orders = with_one_more(@orders, at, load)
   prove every earlier, berth in @berths {
     if earlier <= at { barge.passes(berth, route, earlier, orders) }
   } by {
@@ -112,7 +112,7 @@ fn Choice.offer(edit self, barge: Barge, route: Route, at: Size, load: Size) -> 
   true
 }
 
-fn with_load(take orders: List<List<Size>>, at: Size, load: Size) -> List<List<Size>> {
+fn with_one_more(take orders: List<List<Size>>, at: Size, load: Size) -> List<List<Size>> {
   claim has_one_more(result, old orders, at, load)
 
   orders[at].push(load)

@@ -56,23 +56,25 @@ spec fn Barge.is_held_before(self, until: Int, channel: Channel, route: Route) -
 }
 
 // The barge with a load aboard, if `load` takes it. A claim can't call a method that edits.
-fn Barge.landed(self, load: Load) -> Barge? {
+fn Barge.after_load_if_safe(self, load: Load) -> Barge? {
   var next = self
-  if next.land(load) is none { next } else { none }
+  if next.load_if_safe(load) is none { next } else { none }
 }
 
-spec fn Barge.after_landing(self, landing: Landing, stop: Stop, route: Route) -> Barge? {
+spec fn Barge.follow_landing(self, landing: Landing, stop: Stop, route: Route) -> Barge? {
   if landing.minute != @now or not @is_within_limits() { return none }
-  loaded = try @landed((try stop.loads.get(landing.load)).load)
+  loaded = try @after_load_if_safe((try stop.loads.get(landing.load)).load)
   loaded.safely_advanced(@now + stop.minutes_per_load, route.rain.showers)
 }
 
-spec fn Barge.after_landings(self, landings: [Landing], stop: Stop, route: Route) -> Barge? {
+spec fn Barge.follow_landings(self, landings: [Landing], stop: Stop, route: Route) -> Barge? {
   last = landings.last() else return self
-  (try @after_landings(landings[..landings.size - 1], stop, route)).after_landing(last, stop, route)
+  (try @follow_landings(landings[..landings.size - 1], stop, route)).follow_landing(
+    last, stop, route,
+  )
 }
 
-spec fn Barge.after_crossing(self, departure: Departure, stop: Stop, route: Route) -> Barge? {
+spec fn Barge.follow_departure(self, departure: Departure, stop: Stop, route: Route) -> Barge? {
   if @now <= departure.minute <= stop.latest
       and @flotation_at(departure.minute, route.rain.showers) == some(departure.flotation)
       and @is_clear_at(departure.minute, stop.channel, route) {
@@ -82,22 +84,22 @@ spec fn Barge.after_crossing(self, departure: Departure, stop: Stop, route: Rout
   }
 }
 
-spec fn Barge.after_stay(self, stay: Stay, stop: Stop, route: Route) -> Barge? {
+spec fn Barge.follow_stay(self, stay: Stay, stop: Stop, route: Route) -> Barge? {
   if stay.arrival != @now { return none }
-  loaded = try @after_landings(stay.landings, stop, route)
-  across = try loaded.after_crossing(stay.departure, stop, route)
+  loaded = try @follow_landings(stay.landings, stop, route)
+  across = try loaded.follow_departure(stay.departure, stop, route)
   across.safely_advanced(across.now + stop.minutes_at_sea, route.rain.showers)
 }
 
-spec fn Barge.after_stays(self, stays: [Stay], route: Route) -> Barge? {
+spec fn Barge.follow_stays(self, stays: [Stay], route: Route) -> Barge? {
   last = stays.last() else return self
-  arrived = try @after_stays(stays[..stays.size - 1], route)
-  arrived.after_stay(last, try route.stops.get(stays.size - 1), route)
+  arrived = try @follow_stays(stays[..stays.size - 1], route)
+  arrived.follow_stay(last, try route.stops.get(stays.size - 1), route)
 }
 
 spec fn Barge.can_follow(self, timetable: Timetable, route: Route) -> Bool {
   timetable.stays.size == route.stops.size
-    and @after_stays(timetable.stays, route) is some(arrived)
+    and @follow_stays(timetable.stays, route) is some(arrived)
     and arrived.now == timetable.final_arrival
     and arrived.safely_advanced(max(arrived.now, route.trip_end), route.rain.showers) is not none
 }

@@ -70,7 +70,7 @@ export fn Barge.collect(
 
   // The order can be followed: `offer` takes each load in turn, and ends with this very barge.
   claim if succeeds {
-    identical((old self).after_taking(jetty, result.boarded, asked), some(self))
+    identical((old self).after_offers(jetty, result.boarded, asked), some(self))
   }
 
   // No load waits that could still be taken: `offer` would refuse each, for the reason given.
@@ -97,7 +97,7 @@ export fn Barge.collect(
   // offered again, until a whole round takes none.
   loop {
     invariant boarded.is_empty() or loaded.can_leave(plan)
-    invariant identical(@after_taking(offered, boarded, plan), some(loaded))
+    invariant identical(@after_offers(offered, boarded, plan), some(loaded))
 
     var waiting = List<Waiting>()
     for turn, load in ashore {
@@ -109,7 +109,7 @@ export fn Barge.collect(
       }
 
       invariant boarded.is_empty() or loaded.can_leave(plan)
-      invariant identical(@after_taking(offered, boarded, plan), some(loaded))
+      invariant identical(@after_offers(offered, boarded, plan), some(loaded))
       invariant waiting.size <= turn
       invariant waiting.size < turn or every left in waiting {
         left.load < offered.size
@@ -144,7 +144,7 @@ spec fn Barge.can_leave(self, plan: Plan) -> Bool {
 
 spec fn Barge.can_take(self, load: Load, plan: Plan) -> Bool {
   opaque
-  @can_carry(load) and @carrying(load).can_leave(plan)
+  @can_carry(load) and @with_load(load).can_leave(plan)
 }
 
 spec fn Barge.is_reason(self, reason: Refusal, load: Load, plan: Plan) -> Bool {
@@ -152,29 +152,25 @@ spec fn Barge.is_reason(self, reason: Refusal, load: Load, plan: Plan) -> Bool {
   match reason {
     :over_limit(breach) => @would_break(breach, load)
     :over_limit_when_wet(breach) =>
-      @can_carry(load) and @carrying(load).outlook(plan).breach == some(breach)
+      @can_carry(load) and @with_load(load).outlook(plan).breach == some(breach)
     :no_window => @can_carry(load)
-      and @carrying(load).outlook(plan).breach is none
-      and not @carrying(load).can_leave(plan)
+      and @with_load(load).outlook(plan).breach is none
+      and not @with_load(load).can_leave(plan)
   }
 }
 
-// Takes the load aboard and returns none, or returns why it has to wait.
-fn Barge.offer(edit self, load: Load, plan: Plan) -> Refusal? fails Problem {
-  claim succeeds == (old self).knows(load)
+// Takes the load aboard and returns none, or returns why it has to wait. Its parcels have been
+// checked.
+fn Barge.offer(edit self, load: Load, plan: Plan) -> Refusal? {
   claim @is_same_vessel(old self) and @now == old @now
-  claim if succeeds { (result is none) == (old self).can_take(load, plan) }
-
-  claim if succeeds and result is none {
-    identical(self, (old self).carrying(load))
-  } else {
-    identical(self, old self)
+  claim (result is none) == (old self).can_take(load, plan)
+  claim match result {
+    none => identical(self, (old self).with_load(load))
+    some(reason) => identical(self, old self) and @is_reason(reason, load, plan)
   }
 
-  claim if succeeds and result is some(reason) { @is_reason(reason, load, plan) }
-
   var loaded = self
-  if loaded.board(load) is some(breach) { return :over_limit(breach) }
+  if loaded.load_if_safe(load) is some(breach) { return :over_limit(breach) }
 
   outlook = loaded.outlook(plan)
   if outlook.breach is some(breach) { return :over_limit_when_wet(breach) }
@@ -187,20 +183,19 @@ fn Barge.offer(edit self, load: Load, plan: Plan) -> Refusal? fails Problem {
 // This is only for the claims of `collect`, since a claim can't call a method that edits.
 fn Barge.refusal_of(self, load: Load, plan: Plan) -> Refusal? {
   var next = copy self
-  next.offer(load, plan) catch _ { none }
+  next.offer(load, plan)
 }
 
 // So is this. It's the barge with the load aboard, if `offer` takes it.
-fn Barge.taking(self, load: Load, plan: Plan) -> Barge? {
+fn Barge.after_offer(self, load: Load, plan: Plan) -> Barge? {
   var next = self
-  refusal = next.offer(load, plan) catch _ { return none }
-  if refusal is none { next } else { none }
+  if next.offer(load, plan) is none { next } else { none }
 }
 
-spec fn Barge.after_taking(self, loads: [Load], order: [Size], plan: Plan) -> Barge? {
+spec fn Barge.after_offers(self, loads: [Load], order: [Size], plan: Plan) -> Barge? {
   last = order.last() else return self
-  before = try @after_taking(loads, order[..order.size - 1], plan)
-  before.taking(try loads.get(last), plan)
+  before = try @after_offers(loads, order[..order.size - 1], plan)
+  before.after_offer(try loads.get(last), plan)
 }
 
 // The refusal in words, for the operator.

@@ -22,23 +22,20 @@ export fn Barge.load(edit self, load: input.Load) -> Breach? fails Problem {
   // It's taken exactly when the barge would stay within them for as long as it slumps.
   claim if succeeds { (result is none) == (old self).can_carry(offered) }
   claim if succeeds and result is none { @stays_within_limits() }
-  claim if succeeds and result is none { identical(self, (old self).carrying(offered)) }
+  claim if succeeds and result is none { identical(self, (old self).with_load(offered)) }
   claim if succeeds and result is some(breach) { @would_break(breach, offered) }
 
-  @board(load.checked(none))
-}
-
-fn Barge.board(edit self, load: Load) -> Breach? fails Problem {
-  @check_parcels(load)
-  @land(load)
+  arriving = load.checked(none)
+  @check_parcels(arriving)
+  @load_if_safe(arriving)
 }
 
 // The same, for a load whose parcels have been checked.
-fn Barge.land(edit self, load: Load) -> Breach? {
+fn Barge.load_if_safe(edit self, load: Load) -> Breach? {
   // This comes first so that no number of parcels can overflow a heap's measurements.
   if load.parcels.sum(parcel => parcel.kg) > @hull.max_displacement_kg() { return :upset(:awash) }
 
-  loaded = @carrying(load)
+  loaded = @with_load(load)
   if loaded.breach_before_rest() is some(breach) { return breach }
   self = loaded
   none
@@ -49,14 +46,14 @@ spec fn Barge.is_sunk_by(self, load: Load) -> Bool {
 }
 
 spec fn Barge.can_carry(self, load: Load) -> Bool {
-  not @is_sunk_by(load) and @carrying(load).stays_within_limits()
+  not @is_sunk_by(load) and @with_load(load).stays_within_limits()
 }
 
 spec fn Barge.would_break(self, breach: Breach, load: Load) -> Bool {
-  if @is_sunk_by(load) { breach == :upset(:awash) } else { @carrying(load).comes_to(breach) }
+  if @is_sunk_by(load) { breach == :upset(:awash) } else { @with_load(load).comes_to(breach) }
 }
 
-fn Barge.carrying(self, load: Load) -> Barge {
+fn Barge.with_load(self, load: Load) -> Barge {
   claim result.deck.is_loaded_from(@deck, load.parcels)
 
   var loaded = self
@@ -113,7 +110,7 @@ fn Barge.breach_before_rest(self) -> Breach? {
 }
 
 // This is only for `after_slumps`, since a claim can't call a method that edits.
-fn Barge.slumped(self) -> Barge? {
+fn Barge.after_slump(self) -> Barge? {
   var next = self
   _ = next.deck.slump()
   next
@@ -121,7 +118,7 @@ fn Barge.slumped(self) -> Barge? {
 
 spec fn Barge.after_slumps(self, slumps: Int) -> Barge? {
   if slumps <= 0 { return self }
-  (try @after_slumps(slumps - 1)).slumped()
+  (try @after_slumps(slumps - 1)).after_slump()
 }
 
 spec fn Barge.is_fit_after_slumps(self, slumps: Int) -> Bool {
@@ -144,7 +141,7 @@ spec fn Barge.comes_to(self, breach: Breach) -> Bool {
 
 proof fn stays_at_rest(barge: Barge, slumps: Int, later: Int) {
   require barge.after_slumps(slumps) is some(resting)
-    and identical(resting.slumped(), some(resting))
+    and identical(resting.after_slump(), some(resting))
   claim if 0 <= slumps <= later {
     identical(barge.after_slumps(later), barge.after_slumps(slumps))
   }

@@ -185,7 +185,7 @@ fn Barge.voyage(self, rain: Rain, until: Int) -> Voyage {
   loop {
     invariant identical(@after(depths_mm.size, rain.showers), some(future))
     invariant if is_still {
-      identical(future.deck.ticked(0), some(future.deck))
+      identical(future.deck.after_tick(0), some(future.deck))
         and future.breach() is none
         and future.balance() is :afloat(float)
         and float.deepest_mm == deepest_mm

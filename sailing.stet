@@ -30,7 +30,7 @@ type Watch {
 spec fn Watch.is_sound(self) -> Bool {
   @barge.is_within_limits()
     and @barge.balance() == :afloat(@flotation)
-    and (not @is_still or identical(@barge.deck.ticked(0), some(@barge.deck)))
+    and (not @is_still or identical(@barge.deck.after_tick(0), some(@barge.deck)))
 }
 
 fn Watch.new(take barge: Barge) -> Watch fails Obstacle {
@@ -43,7 +43,7 @@ fn Watch.tick(edit self, rain: Rain) fails Obstacle {
   claim if fails obstacle { @barge.is_stopped_by(obstacle) }
   claim identical(@barge, Barge { ..old @barge, deck: @barge.deck, now: @barge.now })
   claim @barge.now == old @barge.now + 1
-  claim identical((old @barge.deck).ticked(rain.during(old @barge.now)), some(@barge.deck))
+  claim identical((old @barge.deck).after_tick(rain.during(old @barge.now)), some(@barge.deck))
 
   rate = rain.during(@barge.now)
   if rate > 0 or not @is_still { @is_still = not @barge.deck.tick(rate) }
@@ -110,7 +110,7 @@ spec fn Barge.is_held_by(self, obstacle: Obstacle, stop: Stop, at: Size, route: 
 // Leaves a stop at the first chance, and advances to the far end of its channel.
 fn Barge.cross(edit self, route: Route, at: Size) -> Departure fails Obstacle {
   claim if succeeds {
-    identical((old self).after_crossing(result, route.stops[at], route), some(self))
+    identical((old self).follow_departure(result, route.stops[at], route), some(self))
   }
 
   // No chance to leave is passed over.
@@ -168,13 +168,13 @@ type Berth { barge: Barge, arrival: Int, landings: List<Landing> }
 fn Berth.new(take barge: Barge) -> Berth { Berth { arrival: barge.now, landings: [], barge } }
 
 // Lands one more load, and lets its minutes pass.
-fn Berth.land(edit self, route: Route, at: Size, load: Size) fails Obstacle {
+fn Berth.add_landing(edit self, route: Route, at: Size, load: Size) fails Obstacle {
   spec landing = Landing { load, minute: old @barge.now }
 
   claim @arrival == old @arrival
   claim if succeeds {
     @landings == old @landings + [landing]
-      and identical((old @barge).after_landing(landing, route.stops[at], route), some(@barge))
+      and identical((old @barge).follow_landing(landing, route.stops[at], route), some(@barge))
   }
 
   claim if fails :refused(refused) {
@@ -187,7 +187,7 @@ fn Berth.land(edit self, route: Route, at: Size, load: Size) fails Obstacle {
 
   // A breach counts even if the load would put it right.
   _ = @barge.safe_flotation()
-  if @barge.land(stop.loads[load].load) is some(breach) {
+  if @barge.load_if_safe(stop.loads[load].load) is some(breach) {
     fail :refused(RefusedLoad { stop: at, load, breach })
   }
 
@@ -196,15 +196,20 @@ fn Berth.land(edit self, route: Route, at: Size, load: Size) fails Obstacle {
 }
 
 // Lands the rest of a stop's order. `start` is the barge as the route began.
-fn Berth.load_up(edit self, route: Route, at: Size, orders: [List<Size>], start: ProofOnly<Barge>)
-    fails Obstacle {
+fn Berth.finish_loading(
+  edit self,
+  route: Route,
+  at: Size,
+  orders: [List<Size>],
+  start: ProofOnly<Barge>,
+) fails Obstacle {
   proved require at < route.stops.size
     and at < orders.size
     and start.passes(self, route, at, orders)
   proved require are_first_of(@landings, orders[at])
   claim @arrival == old @arrival
   claim if succeeds and (old @landings).is_empty() {
-    identical((old @barge).after_landings(@landings, route.stops[at], route), some(@barge))
+    identical((old @barge).follow_landings(@landings, route.stops[at], route), some(@barge))
   }
 
   claim if succeeds {
@@ -221,11 +226,11 @@ fn Berth.load_up(edit self, route: Route, at: Size, orders: [List<Size>], start:
 
     // The landings so far can be followed.
     invariant if (old @landings).is_empty() {
-      identical((old @barge).after_landings(@landings, route.stops[at], route), some(@barge))
+      identical((old @barge).follow_landings(@landings, route.stops[at], route), some(@barge))
     }
 
     proof meets_next(start, self, route, at, orders)
-    @land(route, at, orders[at][turn])
+    @add_landing(route, at, orders[at][turn])
   }
 }
 
@@ -236,7 +241,7 @@ fn Berth.leave(edit self, route: Route, at: Size) -> Stay fails Obstacle {
       and result.landings == old @landings
       and @arrival == @barge.now
       and @landings.is_empty()
-      and (old @barge).after_crossing(result.departure, route.stops[at], route) is some(across)
+      and (old @barge).follow_departure(result.departure, route.stops[at], route) is some(across)
       and identical(
         across.safely_advanced(across.now + route.stops[at].minutes_at_sea, route.rain.showers),
         some(@barge),
@@ -294,10 +299,10 @@ fn Barge.sail(self, route: Route, orders: [List<Size>], known: [Berth]) -> Saili
         and takes(stays, orders)
         and berth.landings.is_empty()
         and berth.arrival == berth.barge.now
-        and identical(@after_stays(stays, route), some(berth.barge))
+        and identical(@follow_stays(stays, route), some(berth.barge))
     }
 
-    berth.load_up(route, at, orders, proof_only(self))
+    berth.finish_loading(route, at, orders, proof_only(self))
     berths.push(berth)
     proof meets_next(self, berth, route, at, orders)
     stays.push(berth.leave(route, at))

@@ -6,19 +6,19 @@ part of barge
 type Progress = moored(Berth) | stopped(Obstacle)
 
 // These three are only here because a claim can't call a method that edits.
-fn Berth.landing(self, route: Route, at: Size, load: Size) -> Progress? {
+fn Berth.after_add_landing(self, route: Route, at: Size, load: Size) -> Progress? {
   var next = self
-  next.land(route, at, load) catch obstacle { return :stopped(obstacle) }
+  next.add_landing(route, at, load) catch obstacle { return :stopped(obstacle) }
   :moored(next)
 }
 
-fn Berth.leaving(self, route: Route, at: Size) -> Progress? {
+fn Berth.after_leave(self, route: Route, at: Size) -> Progress? {
   var next = self
   _ = next.leave(route, at) catch obstacle { return :stopped(obstacle) }
   :moored(next)
 }
 
-fn Berth.ending(self, route: Route) -> Progress? {
+fn Berth.after_end_trip(self, route: Route) -> Progress? {
   var next = self
   next.end_trip(route) catch obstacle { return :stopped(obstacle) }
   :moored(next)
@@ -29,7 +29,7 @@ spec fn Berth.after_turns(self, route: Route, at: Size, order: [Size], turns: In
   if turns <= 0 { return :moored(self) }
   before = try @after_turns(route, at, order, turns - 1)
   :moored(berth) = before else return before
-  berth.landing(route, at, try order.get(turns - 1))
+  berth.after_add_landing(route, at, try order.get(turns - 1))
 }
 
 // It loads at the first few stops, and leaves each.
@@ -46,13 +46,13 @@ spec fn Barge.after_stops(self, route: Route, orders: [List<Size>], stops: Int) 
   order = try orders.get(at)
   loading = try arrived.after_turns(route, at, order, order.size)
   :moored(loaded) = loading else return loading
-  loaded.leaving(route, at)
+  loaded.after_leave(route, at)
 }
 
 spec fn Barge.after_trip(self, route: Route, orders: [List<Size>]) -> Progress? {
   before = try @after_stops(route, orders, route.stops.size)
   :moored(arrived) = before else return before
-  arrived.ending(route)
+  arrived.after_end_trip(route)
 }
 
 spec fn Barge.meets(self, obstacle: Obstacle, route: Route, orders: [List<Size>]) -> Bool {

@@ -23,15 +23,15 @@ export fn Barge.put_ashore(edit self, load: input.Load) -> Breach? fails Problem
   claim if succeeds and result is none { @is_within_limits() and @stays_within_limits() }
 
   // It's only refused for a limit that the lighter barge would break.
-  claim if succeeds and result is some(breach) { @without(asked).comes_to(breach) }
+  claim if succeeds and result is some(breach) { @without_load(asked).comes_to(breach) }
   claim if succeeds {
-    (result is none) == (old self).without(asked).stays_within_limits()
+    (result is none) == (old self).without_load(asked).stays_within_limits()
   }
 
   leaving = load.checked(none)
   @check_parcels(leaving)
 
-  lighter = @without(leaving)
+  lighter = @without_load(leaving)
   if lighter.breach_before_rest() is some(breach) { return breach }
   self = lighter
   none
@@ -54,8 +54,8 @@ fn Barge.after_sending_back(self, load: input.Load) -> Barge? fails Problem {
   spec sent = load.checked(none)
   prove next.deck.is_loaded_from(@deck, sent.parcels)
   prove next.deck.holds(sent.parcels)
-  prove if next.without(sent) returns lighter { identical(lighter, self) } by {
-    if next.without(sent) returns back {
+  prove if next.without_load(sent) returns lighter { identical(lighter, self) } by {
+    if next.without_load(sent) returns back {
       unloading_undoes_loading(@deck, next.deck, back.deck, sent.parcels)
     }
   }
@@ -63,7 +63,7 @@ fn Barge.after_sending_back(self, load: input.Load) -> Barge? fails Problem {
   if next.put_ashore(load) is none { next } else { none }
 }
 
-fn Barge.without(self, load: Load) -> Barge fails Problem {
+fn Barge.without_load(self, load: Load) -> Barge fails Problem {
   claim succeeds == @deck.holds(load.parcels)
   claim if succeeds {
     result.is_same_vessel(self) and result.deck.is_unloaded_from(@deck, load.parcels)

@@ -43,11 +43,11 @@ proof fn meets_next(barge: Barge, berth: Berth, route: Route, at: Size, orders: 
   require at < route.stops.size and at < orders.size and barge.passes(berth, route, at, orders)
 
   claim if turn < orders[at].size
-      and berth.landing(route, at, orders[at][turn]) is some(:stopped(obstacle)) {
+      and berth.after_add_landing(route, at, orders[at][turn]) is some(:stopped(obstacle)) {
     barge.meets(obstacle, route, orders)
   }
 
-  claim if turn == orders[at].size and berth.leaving(route, at) is some(:stopped(obstacle)) {
+  claim if turn == orders[at].size and berth.after_leave(route, at) is some(:stopped(obstacle)) {
     barge.meets(obstacle, route, orders)
   }
 

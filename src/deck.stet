@@ -200,7 +200,7 @@ pub fn Deck.weight(self, hull: Hull) -> Weight {
 // Lives through one minute. Returns false if nothing slid and no rain fell.
 pub fn Deck.tick(edit self, microns_per_hour: Size) -> Bool {
   // The heaps slump first, so the minute's rain falls on the waste where it has slid to.
-  claim (old self).slumped() is some(slumped) and @is_soaked_from(slumped, microns_per_hour)
+  claim (old self).after_slump() is some(slumped) and @is_soaked_from(slumped, microns_per_hour)
   claim result or (microns_per_hour == 0 and identical(self, old self))
 
   has_slid = @slump()
@@ -209,14 +209,14 @@ pub fn Deck.tick(edit self, microns_per_hour: Size) -> Bool {
 }
 
 // This is only for claims, since they can't call a method that edits.
-fn Deck.slumped(self) -> Deck? {
+fn Deck.after_slump(self) -> Deck? {
   var next = self
   _ = next.slump()
   next
 }
 
 // So is this.
-pub fn Deck.ticked(self, microns_per_hour: Size) -> Deck? {
+pub fn Deck.after_tick(self, microns_per_hour: Size) -> Deck? {
   var next = self
   _ = next.tick(microns_per_hour)
   next
@@ -225,13 +225,14 @@ pub fn Deck.ticked(self, microns_per_hour: Size) -> Deck? {
 // The deck as it will be after some ticks, the first of which is at the given minute.
 pub spec fn Deck.after(self, now: Int, ticks: Int, showers: [Shower]) -> Deck? {
   if ticks <= 0 { return self }
-  (try @after(now, ticks - 1, showers)).ticked(try Size.of(rate_at(showers, now + ticks - 1)))
+  (try @after(now, ticks - 1, showers)).after_tick(try Size.of(rate_at(showers, now + ticks - 1)))
 }
 
 // Once the deck is at rest, no tick changes it for as long as it stays dry.
 pub proof fn stays_still(deck: Deck, now: Int, ticks: Int, later: Int, showers: [Shower]) {
   require 0 <= ticks <= later
-  require deck.after(now, ticks, showers) is some(still) and identical(still.ticked(0), some(still))
+  require deck.after(now, ticks, showers) is some(still)
+    and identical(still.after_tick(0), some(still))
   require every minute in now + ticks..now + later { rate_at(showers, minute) == 0 }
   claim identical(deck.after(now, later, showers), deck.after(now, ticks, showers))
 
