@@ -35,12 +35,12 @@ export fn Barge.collect(
   trip_end: Int,
 ) -> Visit fails Problem {
   spec jetty = checked_loads(loads)
-  spec asked = Plan(channel, forecast, :latest, latest, trip_end)
+  spec asked = Query(channel, forecast, :latest, latest, trip_end)
 
   claim succeeds
     == (checked_loads(loads) succeeds
-      and Plan(channel, forecast, :latest, latest, trip_end) succeeds
-      and @can_plan(asked)
+      and Query(channel, forecast, :latest, latest, trip_end) succeeds
+      and @can_answer(asked)
       and every load in jetty { @knows(load) })
   claim @is_same_vessel(old self) and @now == old @now
   claim if fails or result.boarded.is_empty() { identical(self, old self) }
@@ -85,8 +85,8 @@ export fn Barge.collect(
   }
 
   offered = checked_loads(loads)
-  plan = Plan(channel, forecast, :latest, latest, trip_end)
-  @check_plan(plan)
+  query = Query(channel, forecast, :latest, latest, trip_end)
+  @check_query(query)
   for load in offered { @check_parcels(load) }
 
   var loaded = self
@@ -96,8 +96,8 @@ export fn Barge.collect(
   // A load that tilts the barge may fit once another balances it, so those that are refused are
   // offered again, until a whole round takes none.
   loop {
-    invariant boarded.is_empty() or loaded.can_leave(plan)
-    invariant identical(@after_offers(offered, boarded, plan), some(loaded))
+    invariant boarded.is_empty() or loaded.can_leave(query)
+    invariant identical(@after_offers(offered, boarded, query), some(loaded))
 
     var waiting = List<Waiting>()
     for turn, load in ashore {
@@ -108,15 +108,15 @@ export fn Barge.collect(
           == 1
       }
 
-      invariant boarded.is_empty() or loaded.can_leave(plan)
-      invariant identical(@after_offers(offered, boarded, plan), some(loaded))
+      invariant boarded.is_empty() or loaded.can_leave(query)
+      invariant identical(@after_offers(offered, boarded, query), some(loaded))
       invariant waiting.size <= turn
       invariant waiting.size < turn or every left in waiting {
         left.load < offered.size
-          and loaded.refusal_of(offered[left.load], plan) == some(left.reason)
+          and loaded.refusal_of(offered[left.load], query) == some(left.reason)
       }
 
-      match loaded.offer(offered[load], plan) {
+      match loaded.offer(offered[load], query) {
         some(reason) => waiting.push(Waiting { load, reason })
         none => boarded.push(load)
       }
@@ -137,65 +137,65 @@ spec fn kg_boarded(loads: [Load], boarded: [Size], kind: Int) -> Int {
 }
 
 // It has a window, and stays within its limits until the trip and the latest crossing are over.
-spec fn Barge.can_leave(self, plan: Plan) -> Bool {
-  outlook = @outlook(plan)
-  outlook.breach is none and not plan.channel.windows(outlook.soundings, @now).is_empty()
+spec fn Barge.can_leave(self, query: Query) -> Bool {
+  outlook = @outlook(query)
+  outlook.breach is none and not query.channel.windows(outlook.soundings, @now).is_empty()
 }
 
-spec fn Barge.can_take(self, load: Load, plan: Plan) -> Bool {
+spec fn Barge.can_take(self, load: Load, query: Query) -> Bool {
   opaque
-  @can_carry(load) and @with_load(load).can_leave(plan)
+  @can_carry(load) and @with_load(load).can_leave(query)
 }
 
-spec fn Barge.is_reason(self, reason: Refusal, load: Load, plan: Plan) -> Bool {
+spec fn Barge.is_reason(self, reason: Refusal, load: Load, query: Query) -> Bool {
   opaque
   match reason {
     :over_limit(breach) => @would_break(breach, load)
     :over_limit_when_wet(breach) =>
-      @can_carry(load) and @with_load(load).outlook(plan).breach == some(breach)
+      @can_carry(load) and @with_load(load).outlook(query).breach == some(breach)
     :no_window => @can_carry(load)
-      and @with_load(load).outlook(plan).breach is none
-      and not @with_load(load).can_leave(plan)
+      and @with_load(load).outlook(query).breach is none
+      and not @with_load(load).can_leave(query)
   }
 }
 
 // Takes the load aboard and returns none, or returns why it has to wait. Its parcels have been
 // checked.
-fn Barge.offer(edit self, load: Load, plan: Plan) -> Refusal? {
+fn Barge.offer(edit self, load: Load, query: Query) -> Refusal? {
   claim @is_same_vessel(old self) and @now == old @now
-  claim (result is none) == (old self).can_take(load, plan)
+  claim (result is none) == (old self).can_take(load, query)
   claim match result {
     none => identical(self, (old self).with_load(load))
-    some(reason) => identical(self, old self) and @is_reason(reason, load, plan)
+    some(reason) => identical(self, old self) and @is_reason(reason, load, query)
   }
 
   var loaded = self
   if loaded.load_if_safe(load) is some(breach) { return :over_limit(breach) }
 
-  outlook = loaded.outlook(plan)
+  outlook = loaded.outlook(query)
   if outlook.breach is some(breach) { return :over_limit_when_wet(breach) }
-  if plan.channel.windows(outlook.soundings, loaded.now).is_empty() { return :no_window }
+  if query.channel.windows(outlook.soundings, loaded.now).is_empty() { return :no_window }
 
   self = loaded
   none
 }
 
 // This is only for the claims of `collect`, since a claim can't call a method that edits.
-fn Barge.refusal_of(self, load: Load, plan: Plan) -> Refusal? {
+fn Barge.refusal_of(self, load: Load, query: Query) -> Refusal? {
   var next = copy self
-  next.offer(load, plan)
+  next.offer(load, query)
 }
 
 // So is this. It's the barge with the load aboard, if `offer` takes it.
-fn Barge.after_offer(self, load: Load, plan: Plan) -> Barge? {
+fn Barge.after_offer(self, load: Load, query: Query) -> Barge? {
   var next = self
-  if next.offer(load, plan) is none { next } else { none }
+  if next.offer(load, query) is none { next } else { none }
 }
 
-spec fn Barge.after_offers(self, loads: [Load], order: [Size], plan: Plan) -> Barge? {
+spec fn Barge.after_offers(self, loads: [Load], order: [Size], query: Query) -> Barge? {
   last = order.last() else return self
-  before = try @after_offers(loads, order[..order.size - 1], plan)
-  before.after_offer(try loads.get(last), plan)
+  before = try @after_offers(loads, order[..order.size - 1], query)
+  before.after_offer(try loads.get(last), query)
 }
 
 // The refusal in words, for the operator.

@@ -6,7 +6,7 @@ part of barge
 pub type Crossing = clear(Clearance) | too_shallow(Clearance) | unfit(Breach)
 
 // What a call that looks ahead asks about: crossing a channel, at any minute up to the latest.
-type Plan {
+type Query {
   channel: Channel,
   tides: List<Tide>,
   rain: Rain,
@@ -16,14 +16,14 @@ type Plan {
 }
 
 // `name` is what the caller knows `latest` as.
-fn Plan.new(
+fn Query.new(
   channel: input.Channel,
   forecast: input.Forecast,
   name: Field,
   latest: Int,
   trip_end: Int = 0,
-) -> Plan fails Problem {
-  // The exports' claims are about the plan, so it has to be just what the caller gave.
+) -> Query fails Problem {
+  // The exports' claims are about the query, so it has to be just what the caller gave.
   claim if succeeds {
     result.channel == channel.checked()
       and result.latest == latest
@@ -34,7 +34,7 @@ fn Plan.new(
       and (every at, shower in forecast.showers { result.rain.showers[at] == shower.checked(at) })
   }
 
-  Plan {
+  Query {
     channel: channel.checked(),
     tides: checked_tides(forecast.tides),
     rain: Rain(checked_showers(forecast.showers)),
@@ -43,7 +43,7 @@ fn Plan.new(
   }
 }
 
-fn Plan.crossing_end(self) -> Int { @latest + @channel.minutes }
+fn Query.crossing_end(self) -> Int { @latest + @channel.minutes }
 
 // The deepest corner at each minute to come. The depths stop early at a breach.
 type Voyage { depths_mm: List<Int>, breach: Breach? }
@@ -60,9 +60,10 @@ export fn Barge.crossing(
   forecast: input.Forecast,
   departure: Int,
 ) -> Crossing fails Problem {
-  spec asked = Plan(channel, forecast, :departure, departure)
+  spec asked = Query(channel, forecast, :departure, departure)
 
-  claim succeeds == (Plan(channel, forecast, :departure, departure) succeeds and @can_plan(asked))
+  claim succeeds
+    == (Query(channel, forecast, :departure, departure) succeeds and @can_answer(asked))
   claim if succeeds {
     (result is :clear(_)) == asked.channel.is_safe(@outlook(asked).soundings, departure - @now)
   }
@@ -78,12 +79,12 @@ export fn Barge.crossing(
     }
   }
 
-  plan = Plan(channel, forecast, :departure, departure)
-  @check_plan(plan)
-  outlook = @outlook(plan)
+  query = Query(channel, forecast, :departure, departure)
+  @check_query(query)
+  outlook = @outlook(query)
   if outlook.breach is some(breach) { return :unfit(breach) }
 
-  clearance = plan.channel.clearance(outlook.soundings, departure - @now)
+  clearance = query.channel.clearance(outlook.soundings, departure - @now)
     else panic("an outlook with no breach is complete")
   if clearance.is_enough() { :clear(clearance) } else { :too_shallow(clearance) }
 }
@@ -96,9 +97,9 @@ export fn Barge.windows(
   forecast: input.Forecast,
   latest: Int,
 ) -> List<Window> fails Problem {
-  spec asked = Plan(channel, forecast, :latest, latest)
+  spec asked = Query(channel, forecast, :latest, latest)
 
-  claim succeeds == (Plan(channel, forecast, :latest, latest) succeeds and @can_plan(asked))
+  claim succeeds == (Query(channel, forecast, :latest, latest) succeeds and @can_answer(asked))
   claim if succeeds { are_in_order(result) }
 
   // The windows have every safe minute, and no other.
@@ -108,58 +109,58 @@ export fn Barge.windows(
     }
   }
 
-  plan = Plan(channel, forecast, :latest, latest)
-  @check_plan(plan)
-  plan.channel.windows(@outlook(plan).soundings, @now)
+  query = Query(channel, forecast, :latest, latest)
+  @check_query(query)
+  query.channel.windows(@outlook(query).soundings, @now)
 }
 
-// The plan is for the coming month, and the forecast is sound until its last crossing ends.
-spec fn Barge.can_plan(self, plan: Plan) -> Bool {
-  @now <= plan.latest <= @now + 31 * 24 * 60
-    and plan.trip_end <= @now + 31 * 24 * 60
-    and all_run_forward(plan.rain.showers)
-    and is_table_for(plan.tides, @now, plan.latest + plan.channel.minutes)
-    and is_hourly(plan.tides, @now, plan.latest + plan.channel.minutes)
+// The query is for the coming month, and the forecast is sound until its last crossing ends.
+spec fn Barge.can_answer(self, query: Query) -> Bool {
+  @now <= query.latest <= @now + 31 * 24 * 60
+    and query.trip_end <= @now + 31 * 24 * 60
+    and all_run_forward(query.rain.showers)
+    and is_table_for(query.tides, @now, query.latest + query.channel.minutes)
+    and is_hourly(query.tides, @now, query.latest + query.channel.minutes)
 }
 
-fn Barge.check_plan(self, plan: Plan) fails Problem {
-  claim succeeds == @can_plan(plan)
+fn Barge.check_query(self, query: Query) fails Problem {
+  claim succeeds == @can_answer(query)
 
-  if plan.latest < @now { fail :in_the_past }
-  if plan.latest - @now > max_wait_minutes { fail :too_far_ahead(:departure) }
-  if plan.trip_end - @now > max_wait_minutes { fail :too_far_ahead(:trip_end) }
-  check_showers(plan.rain.showers)
-  check_tides(plan.tides, @now, plan.crossing_end())
+  if query.latest < @now { fail :in_the_past }
+  if query.latest - @now > max_wait_minutes { fail :too_far_ahead(:departure) }
+  if query.trip_end - @now > max_wait_minutes { fail :too_far_ahead(:trip_end) }
+  check_showers(query.rain.showers)
+  check_tides(query.tides, @now, query.crossing_end())
 }
 
-fn Barge.outlook(self, plan: Plan) -> Outlook {
-  spec to_cross = plan.latest + plan.channel.minutes - @now + 1
-  spec aboard = max(to_cross, plan.trip_end - @now + 1)
+fn Barge.outlook(self, query: Query) -> Outlook {
+  spec to_cross = query.latest + query.channel.minutes - @now + 1
+  spec aboard = max(to_cross, query.trip_end - @now + 1)
 
-  require @now <= plan.latest
+  require @now <= query.latest
   claim result.soundings.size <= to_cross
   claim result.soundings.size == to_cross
-    or @depth_after(result.soundings.size, plan.rain.showers) is none
+    or @depth_after(result.soundings.size, query.rain.showers) is none
   claim every wait, sounding in result.soundings {
-    sounding.tide_mm == tide_mm(plan.tides, @now + wait)
-      and @depth_after(wait, plan.rain.showers) == some(sounding.deepest_mm)
+    sounding.tide_mm == tide_mm(query.tides, @now + wait)
+      and @depth_after(wait, query.rain.showers) == some(sounding.deepest_mm)
   }
 
   // It has a breach just if one would really happen, and then it has the first.
   claim match result.breach {
-    none => @is_fit_for(aboard, plan.rain.showers)
+    none => @is_fit_for(aboard, query.rain.showers)
     some(breach) => any wait in 0..aboard {
-      @is_fit_for(wait, plan.rain.showers)
-        and @after(wait, plan.rain.showers) is some(future)
+      @is_fit_for(wait, query.rain.showers)
+        and @after(wait, query.rain.showers) is some(future)
         and future.breach() == some(breach)
     }
   }
 
-  voyage = @voyage(plan.rain, max(plan.crossing_end(), plan.trip_end))
-  count = min(voyage.depths_mm.size, plan.crossing_end() - @now + 1)
+  voyage = @voyage(query.rain, max(query.crossing_end(), query.trip_end))
+  count = min(voyage.depths_mm.size, query.crossing_end() - @now + 1)
   soundings = List.filled_by(count, wait => Sounding {
     deepest_mm: voyage.depths_mm[wait],
-    tide_mm: tide_mm(plan.tides, @now + wait),
+    tide_mm: tide_mm(query.tides, @now + wait),
   })
 
   Outlook { soundings, breach: voyage.breach }

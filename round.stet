@@ -101,7 +101,8 @@ fn left_ashore(obstacles: [Obstacle?]) -> List<LeftAshore> {
 
 spec fn Barge.can_plan_route(self, route: Route) -> Bool {
   route.stops.size > 0 and every stop in route.stops {
-    @can_plan(Plan.for_stop(stop, route)) and every offered in stop.loads { @knows(offered.load) }
+    @can_answer(Query.for_stop(stop, route))
+      and every offered in stop.loads { @knows(offered.load) }
   }
 }
 
@@ -111,13 +112,13 @@ fn Barge.check_route(self, route: Route) fails Problem {
 
   if route.stops.is_empty() { fail :no_stops }
   for stop in route.stops {
-    @check_plan(Plan.for_stop(stop, route))
+    @check_query(Query.for_stop(stop, route))
     for offered in stop.loads { @check_parcels(offered.load) }
   }
 }
 
-fn Plan.for_stop(stop: Stop, route: Route) -> Plan {
-  Plan {
+fn Query.for_stop(stop: Stop, route: Route) -> Query {
+  Query {
     channel: stop.channel,
     tides: route.tides,
     rain: route.rain,
