@@ -1,11 +1,13 @@
 // The bays, and the heap that's in each.
 
+part sliding
+
 import ./bay { Bay, Border }
 import ./heap { Heap, Waste, absorbable_g }
 import ./hull { Hull, Weight }
 import ./problem { Problem, Shortage }
 import ./rain { Shower, fallen_g, grams_per_minute, rate_at }
-import ./units { Kilograms, microns_per_mm, mm3_per_ml, mm_per_meter }
+import ./units { Kilograms, divide_outward, microns_per_mm, mm3_per_ml, mm_per_meter }
 
 // An `input.Parcel` whose numbers are in range.
 pub data Parcel { bay: Size, kind: Size, kg: Kilograms }
@@ -23,17 +25,11 @@ pub type Deck {
   // Waste holds no more rain than it can absorb.
   claim every heap in @heaps { heap.can_hold_its_water(@wastes) }
 
-// A border whose drop is too steep by so much, and the volume that goes over it in one tick.
-type Spill { from: Size, border: Border, excess_mm: Int, ml: Int = 0 }
-
-// A spill, as whole kilograms of each kind.
-type Slide { from: Size, to: Size, portion: List<Size> }
-
 pub fn Deck.new(bays: [Bay], wastes: [Waste]) -> Deck {
   Deck {
     wastes,
     bays,
-    heaps: List.filled(bays.size, Heap.empty(wastes.size)),
+    heaps: List.filled(bays.size, Heap.dry(List.filled(wastes.size, 0))),
     borders: bays.map(bay => bay.borders(bays)),
   }
 }
@@ -101,7 +97,7 @@ pub fn Deck.remove(edit self, parcels: [Parcel]) fails Problem {
   claim succeeds == (old self).holds(parcels)
   claim if succeeds { @is_unloaded_from(old self, parcels) }
 
-  portions = @portions(parcels)
+  portions = @tally(parcels)
   for bay, portion in portions { @heaps[bay].remove(portion, @wastes) }
 }
 
@@ -113,7 +109,7 @@ pub proof fn unloading_undoes_loading(before: Deck, loaded: Deck, after: Deck, p
 }
 
 // The kilograms of each kind that the parcels ask of each bay.
-fn Deck.portions(self, parcels: [Parcel]) -> List<List<Size>> fails Problem {
+fn Deck.tally(self, parcels: [Parcel]) -> List<List<Size>> fails Problem {
   claim succeeds == @holds(parcels)
   claim if succeeds { @is_tally(result, parcels) }
 
@@ -260,111 +256,4 @@ pub fn Deck.soak(edit self, microns_per_hour: Size) {
   for index, bay in @bays {
     @heaps[index].soak(grams_per_minute(microns_per_hour, bay.area_mm2()), @wastes)
   }
-}
-
-// Lets the heaps that are too steep slide for one tick. Returns false if they're all at rest.
-pub fn Deck.slump(edit self) -> Bool {
-  claim every kind: Size { @kg_of(kind) == (old self).kg_of(kind) }
-  claim @water_g() == (old self).water_g()
-  claim result or identical(self, old self)
-
-  // All the slides are worked out before any is made. Otherwise the neighbor that's listed first
-  // would get the most, and a heap on the centerline would give the barge a list.
-  slides = @slides()
-  for slide in slides {
-    @heaps.edit_two(slide.from, slide.to, (from, to) => from.pour(edit to, slide.portion, @wastes))
-  }
-
-  not slides.is_empty()
-}
-
-fn Deck.slides(self) -> List<Slide> {
-  claim every slide in result { slide.portion.size == @wastes.size }
-
-  heights = List.filled_by(@bays.size, bay => @height_mm(bay))
-  spills = @spills(heights)
-  if spills.is_empty() { return [] }
-
-  var arrivals = List.filled(@bays.size, 0)
-  for spill in spills { arrivals[spill.border.neighbor] += 1 }
-
-  var slides = List<Slide>()
-  for leaving in spills.chunks_by(spill => spill.from) {
-    from = leaving[0].from
-    portions = @heaps[from].portions(@wastes, leaving.map(spill => spill.ml), (at, portion) => {
-      // The other slides into that bay may be just as runny.
-      to = leaving[at].border.neighbor
-      @heaps[to].is_thinned_by(portion, arrivals[to], @heaps[from], @wastes)
-    })
-
-    for at, portion in take portions {
-      if portion.any(kg => kg > 0) {
-        slides.push(Slide { from, to: leaving[at].border.neighbor, portion })
-      }
-    }
-  }
-
-  // The lowest heaps go first, so that each has given up its own water before any arrives from
-  // above.
-  slides.sort_by_int(slide => heights[slide.from])
-  slides
-}
-
-// They're in the order of the bays that they leave.
-fn Deck.spills(self, heights: [Int]) -> List<Spill> {
-  // A border that's within a few kilograms of rest is left out, so that it doesn't slow the others.
-  moving = @shared_out(@steep_borders(heights), _ => 1)
-
-  // Going by length, a row of short bays fills as fast as one long one. That can leave every border
-  // too little to move a kilogram, and they then keep their equal shares.
-  by_length = @shared_out(moving, border => border.length_mm)
-  if by_length.is_empty() { moving } else { by_length }
-}
-
-// A spill with no volume yet for each border where a heap tops the wall, and is too steep.
-fn Deck.steep_borders(self, heights: [Int]) -> List<Spill> {
-  var spills = List<Spill>()
-  for from, heap in @heaps {
-    repose = heap.repose_mm_per_m(@wastes) else continue
-    first = spills.size
-    for border in @borders[from] {
-      steepest_drop = (repose * border.run_microns).ceil_div(mm_per_meter * microns_per_mm)
-      excess_mm = heights[from] - heights[border.neighbor] - steepest_drop
-      if excess_mm > 0 and heights[from] > border.wall_mm {
-        spills.push(Spill { from, border, excess_mm })
-      }
-    }
-
-    // No neighbor is favored, so a heap stays put if it has no kind with a kilogram for each.
-    if heap.kg.all(kg => kg < spills.size - first) { spills.truncate(first) }
-  }
-
-  spills
-}
-
-// Gives each spill the volume that would take the excess out of its drop, or as much of that as
-// tops the wall. It leaves out those that are then too small to slide.
-//
-// Each spill works with only its share of a bay's area, so that all of them at once can't
-// overshoot. That makes every tick lower the waste as a whole, so slumping always ends. A border
-// with no spill gets no share, or a bay that plays no part would change the answers.
-fn Deck.shared_out(self, spills: [Spill], shares_of: fn(Border) -> Int) -> List<Spill> {
-  if spills.is_empty() { return [] }
-
-  var all_shares = List.filled(@bays.size, 0)
-  for spill in spills {
-    all_shares[spill.from] += shares_of(spill.border)
-    all_shares[spill.border.neighbor] += shares_of(spill.border)
-  }
-
-  spills.filter_map(spill => {
-    (from, to, shares) = (spill.from, spill.border.neighbor, i128(shares_of(spill.border)))
-    (area, other_area) = (@bays[from].area_mm2(), @bays[to].area_mm2())
-    to_rest = shares * spill.excess_mm * area * other_area
-      / (all_shares[from] * other_area + all_shares[to] * area)
-    over_wall = @heaps[from].milliliters(@wastes) * mm3_per_ml - spill.border.wall_mm * area
-
-    ml = Int(min(to_rest, shares * over_wall / all_shares[from])) / mm3_per_ml
-    if ml < @heaps[from].least_slide_ml(@wastes) { none } else { Spill { ..spill, ml } }
-  })
 }

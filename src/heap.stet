@@ -1,6 +1,6 @@
 // The waste in one bay. It's evenly mixed, and its top is level.
 
-import ./units { Kilograms, Slope, divide_outward, grams_per_kg }
+import ./units { Kilograms, Slope, grams_per_kg }
 
 pub type Bulk = Int where 1 <= it <= 100_000
 pub type Absorbency = Int where 0 <= it <= 10_000
@@ -12,7 +12,7 @@ pub data Waste { liters_per_tonne: Bulk, repose_mm_per_m: Slope, absorbs_g_per_k
 // has soaked up is counted apart from those.
 pub type Heap { pub readonly kg: List<Size>, pub readonly water_g: Size = 0 }
 
-pub fn Heap.empty(kinds: Size) -> Heap { Heap { kg: List.filled(kinds, 0) } }
+pub fn Heap.dry(take kg: List<Size>) -> Heap { Heap { kg } }
 
 pub spec fn Heap.kg_of(self, kind: Int) -> Int {
   if 0 <= kind < @kg.size { @kg[kind] } else { 0 }
@@ -109,84 +109,6 @@ pub fn Heap.pour(edit self, edit other: Heap, portion: [Size], wastes: [Waste]) 
 // Takes up as much of the rain as there's room for. The rest drains overboard.
 pub fn Heap.soak(edit self, rain_g: Size, wastes: [Waste]) {
   @water_g = min(@water_g + rain_g, capacity_g(@kg, wastes))
-}
-
-// The least volume that slides off it, which is a kilogram of its bulkiest kind. Anything less
-// could only take the finer kinds, and would sift them out of the mixture.
-pub fn Heap.least_slide_ml(self, wastes: [Waste]) -> Int {
-  var bulkiest = 1
-  for kind, kg in @kg {
-    if kg > 0 { bulkiest = max(bulkiest, wastes[kind].liters_per_tonne) }
-  }
-
-  bulkiest
-}
-
-// The whole kilograms of each kind in some volumes that all leave the heap at once.
-//
-// Each kind's share is rounded down. But that can leave nothing to slide, or leave out the scarce
-// kind that holds the mixture up, which `is_too_runny` judges. Such a portion is rounded up
-// instead. Doing so every time would strip the heap itself of that kind.
-pub fn Heap.portions(
-  self,
-  wastes: [Waste],
-  volumes_ml: [Int],
-  is_too_runny: fn(Size, [Size]) -> Bool,
-) -> List<List<Size>> {
-  claim result.size == volumes_ml.size and every portion in result { portion.size == @kg.size }
-
-  whole = @milliliters(wastes)
-  var portions = volumes_ml.map(ml => @kg.map(kg => Size(i128(kg) * ml / whole)))
-  can_round_up =
-    List.filled_by(@kg.size, kind => { portions.sum(portion => portion[kind] + 1) <= @kg[kind] })
-
-  for at, ml in volumes_ml {
-    if portions[at].all(kg => kg == 0) or is_too_runny(at, portions[at]) {
-      portions[at] = @firm_portion(wastes, ml, can_round_up)
-    }
-  }
-
-  portions
-}
-
-// Fills a volume with each kind's share rounded up, from the steepest kind to the runniest, until
-// one doesn't fit. So if every kind can be rounded up, the portion stands at least as steeply as
-// the heap.
-fn Heap.firm_portion(self, wastes: [Waste], milliliters: Int, can_round_up: [Bool]) -> List<Size> {
-  claim result.size == @kg.size
-
-  // Ties go by what the kinds are like, so that their order in the list doesn't matter.
-  var kinds = List.filled_by(@kg.size, kind => Size(kind))
-  kinds.sort_by(kind => {
-    waste = wastes[kind]
-    (-waste.repose_mm_per_m, -@kg[kind], waste.liters_per_tonne, waste.absorbs_g_per_kg)
-  })
-
-  whole = @milliliters(wastes)
-  var portion = List.filled(@kg.size, Size(0)), room_ml = milliliters
-  for kind in kinds {
-    share = i128(@kg[kind]) * milliliters
-    due = Size(if can_round_up[kind] { divide_outward(share, whole) } else { share / whole })
-    portion[kind] = min(due, room_ml / wastes[kind].liters_per_tonne)
-    if portion[kind] < due { break }
-    room_ml -= due * wastes[kind].liters_per_tonne
-  }
-
-  portion
-}
-
-// With that many of the portion on it, it would stand less steeply than it does now, and than the
-// heap that the portion comes from.
-pub fn Heap.is_thinned_by(
-  self,
-  portion: [Size],
-  count: Int,
-  source: Heap,
-  wastes: [Waste],
-) -> Bool {
-  mixed = Heap { kg: List.filled_by(@kg.size, kind => Size(@kg[kind] + count * portion[kind])) }
-  repose = mixed.repose_mm_per_m(wastes) else return false
-  not @runs_at(repose + 1, wastes) and not source.runs_at(repose + 1, wastes)
 }
 
 // The steepest slope of the mixture, which is the mean of its kinds' by volume. An empty heap has
