@@ -7,14 +7,17 @@ part loading
 part passage
 part round
 part sailing
+part ticking
 part trying
 part unloading
+part specs/ticking
 part proofs/resuming
+part proofs/skipping
 part proofs/soundings
 
 import ./src/bay { Bay, are_laid_out }
 import ./src/channel { Channel, Clearance, Sounding, Window, are_in_order, covers }
-import ./src/deck { Deck, Load, kg_in, stays_still, unloading_undoes_loading }
+import ./src/deck { Deck, Load, kg_in, unloading_undoes_loading }
 import ./src/heap { Waste }
 import ./src/hull { Balance, Flotation, Hull, Weight }
 import ./src/input {
@@ -24,7 +27,7 @@ import ./src/input {
 import ./src/limits { Breach, Limits }
 import ./src/obstacle { Obstacle, RefusedLoad, TimedBreach }
 import ./src/problem { Field, Problem }
-import ./src/rain { Rain, Shower, all_run_forward, check_showers }
+import ./src/rain { Rain, Shower, all_run_forward, check_showers, is_dry }
 import ./src/route { Route, Stop }
 import ./src/tide { Tide, check_tides, is_hourly, is_table_for, tide_mm }
 import ./src/units { Minute, max_wait_minutes }
@@ -198,7 +201,7 @@ export fn Barge.advance_to(edit self, minute: Int, showers: [input.Shower]) fail
 
   // It lives through just the ticks that looking ahead foresees.
   claim if succeeds {
-    identical((old @deck).after(old @now, minute - old @now, checked_showers(showers)), some(@deck))
+    identical((old self).advanced(minute, checked_showers(showers)), some(self))
   }
 
   until = checked_minute(:minute, minute)
@@ -207,18 +210,13 @@ export fn Barge.advance_to(edit self, minute: Int, showers: [input.Shower]) fail
   check_showers(rain.showers)
   if until - @now > max_wait_minutes { fail :too_far_ahead(:advance) }
 
-  // The hull needs no step of its own, since its balance is always worked out from the deck.
+  var is_still = false
   while @now < until {
-    invariant @now >= old @now
-      and identical((old @deck).after(old @now, @now - old @now, rain.showers), some(@deck))
+    invariant old @now <= @now <= until and (not is_still or @deck.is_still())
+    invariant identical((old self).advanced(@now, rain.showers), some(self))
 
-    is_still = not @deck.tick(rain.during(@now))
-    @now += 1
-
-    // Nothing more can happen on deck, so the remaining ticks are skipped.
-    if is_still and rain.is_over_by(@now) {
-      proof stays_still(old @deck, old @now, @now - old @now, until - old @now, rain.showers)
-      @now = until
-    }
+    spec before = self
+    is_still = @step(until, rain, is_still)
+    proof steps_as_foreseen(old self, before, self, rain.showers)
   }
 }

@@ -3,34 +3,6 @@
 
 part of barge
 
-// The barge as `advance_to` would leave it.
-spec fn Barge.advanced(self, minute: Int, showers: [Shower]) -> Barge? {
-  Barge { ..self, deck: try @deck.after(@now, minute - @now, showers), now: try Size.of(minute) }
-}
-
-// How it floats at a minute to come, or none if it then breaks a limit.
-spec fn Barge.flotation_at(self, minute: Int, showers: [Shower]) -> Flotation? {
-  later = try @advanced(minute, showers)
-  if later.is_within_limits() and later.balance() is :afloat(flotation) { flotation } else { none }
-}
-
-// It's only advanced if no limit is broken from now through that minute.
-spec fn Barge.safely_advanced(self, until: Int, showers: [Shower]) -> Barge? {
-  if @now <= until and every minute in @now..=until { @flotation_at(minute, showers) is not none } {
-    @advanced(until, showers)
-  } else {
-    none
-  }
-}
-
-// The barge would break that limit at that minute, and none before.
-spec fn Barge.first_breaks(self, broken: TimedBreach, showers: [Shower]) -> Bool {
-  @now <= broken.minute
-    and (every minute in @now..broken.minute { @flotation_at(minute, showers) is not none })
-    and @advanced(broken.minute, showers) is some(later)
-    and later.is_in_breach(broken.breach)
-}
-
 spec fn has_tide_of_at_least(route: Route, minute: Int, height_mm: Int) -> Bool {
   at = Size.of(minute) else return false
   tide_mm(route.tides, at) returns _ and tide_mm(route.tides, at) >= height_mm

@@ -65,7 +65,7 @@ export fn Barge.collect(
 
   // A barge that took a load is within its limits at every minute until the trip's end.
   claim if succeeds and not result.boarded.is_empty() {
-    @is_fit_for(trip_end - @now + 1, asked.rain.showers)
+    @is_fit_through(trip_end, asked.rain.showers)
   }
 
   // The order can be followed: `offer` takes each load in turn, and ends with this very barge.

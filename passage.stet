@@ -135,25 +135,21 @@ fn Barge.check_query(self, query: Query) fails Problem {
 
 fn Barge.outlook(self, query: Query) -> Outlook {
   spec to_cross = query.latest + query.channel.minutes - @now + 1
-  spec aboard = max(to_cross, query.trip_end - @now + 1)
+  spec end = max(query.latest + query.channel.minutes, query.trip_end)
 
   require @now <= query.latest
   claim result.soundings.size <= to_cross
   claim result.soundings.size == to_cross
-    or @depth_after(result.soundings.size, query.rain.showers) is none
+    or @flotation_at(@now + result.soundings.size, query.rain.showers) is none
   claim every wait, sounding in result.soundings {
     sounding.tide_mm == tide_mm(query.tides, @now + wait)
-      and @depth_after(wait, query.rain.showers) == some(sounding.deepest_mm)
+      and @flotation_at(@now + wait, query.rain.showers)?.deepest_mm == some(sounding.deepest_mm)
   }
 
   // It has a breach just if one would really happen, and then it has the first.
   claim match result.breach {
-    none => @is_fit_for(aboard, query.rain.showers)
-    some(breach) => any wait in 0..aboard {
-      @is_fit_for(wait, query.rain.showers)
-        and @after(wait, query.rain.showers) is some(future)
-        and future.breach() == some(breach)
-    }
+    none => @is_fit_through(end, query.rain.showers)
+    some(breach) => any minute in @now..=end { @first_breaks(breach, minute, query.rain.showers) }
   }
 
   voyage = @voyage(query.rain, max(query.crossing_end(), query.trip_end))
@@ -166,64 +162,37 @@ fn Barge.outlook(self, query: Query) -> Outlook {
   Outlook { soundings, breach: voyage.breach }
 }
 
-// Runs a copy of the barge's deck forward, by the same ticks as `advance_to`.
+// Watches a copy of the barge from now through the given minute.
 fn Barge.voyage(self, rain: Rain, until: Int) -> Voyage {
   require @now <= until
   claim result.depths_mm.size <= until - @now + 1
   claim (result.breach is none) == (result.depths_mm.size == until - @now + 1)
-  claim every wait, depth in result.depths_mm { @depth_after(wait, rain.showers) == some(depth) }
+  claim every wait, depth in result.depths_mm {
+    @flotation_at(@now + wait, rain.showers)?.deepest_mm == some(depth)
+  }
 
   // It only stops early at a breach that would really happen.
-  claim if result.breach is not none {
-    @after(result.depths_mm.size, rain.showers) is some(future) and future.breach() == result.breach
+  claim match result.breach {
+    none => @is_fit_through(until, rain.showers)
+    some(breach) => @first_breaks(breach, @now + result.depths_mm.size, rain.showers)
   }
 
-  var future = copy self, depths_mm = List<Int>(), deepest_mm = 0
-
-  // Once a tick has left the deck alone, it stays as it is until the next rain. That's most of a
-  // long wait, and for those minutes nothing has to be worked out.
-  var is_still = false
+  var watch = Watch(self), depths_mm = List<Int>()
   loop {
-    invariant identical(@after(depths_mm.size, rain.showers), some(future))
-    invariant if is_still {
-      identical(future.deck.after_tick(0), some(future.deck))
-        and future.breach() is none
-        and future.balance() is :afloat(float)
-        and float.deepest_mm == deepest_mm
+    invariant watch.is_sound(rain.showers) and identical(watch.start, self)
+    invariant watch.barge.now == @now + depths_mm.size and watch.barge.now <= until
+    invariant @is_fit_through(watch.barge.now - 1, rain.showers)
+
+    deepest_mm = match watch.fitness {
+      :fit(flotation) => flotation.deepest_mm
+      :unfit(breach) => return Voyage { depths_mm, breach }
     }
 
-    if not is_still {
-      balance = future.balance()
-      if future.breach_with(balance) is some(breach) { return Voyage { depths_mm, breach } }
-      :afloat(float) = balance else panic("a barge with no breach is afloat")
-      deepest_mm = float.deepest_mm
-    }
-
-    minute = @now + depths_mm.size
     depths_mm.push(deepest_mm)
-    if minute == until { return Voyage { depths_mm, breach: none } }
+    if watch.barge.now == until { return Voyage { depths_mm, breach: none } }
 
-    rate = rain.during(minute)
-    if rate > 0 or not is_still { is_still = not future.deck.tick(rate) }
+    // Any minutes that the step skips have the same depth.
+    watch.step(until, rain)
+    depths_mm.grow_to(watch.barge.now - @now, deepest_mm)
   }
-}
-
-// The barge, with its deck as it will be after some ticks.
-spec fn Barge.after(self, ticks: Int, showers: [Shower]) -> Barge? {
-  Barge { ..self, deck: try @deck.after(@now, ticks, showers) }
-}
-
-// Its deepest corner after some ticks, or none if it then breaks a limit.
-spec fn Barge.depth_after(self, ticks: Int, showers: [Shower]) -> Int? {
-  future = try @after(ticks, showers)
-  if future.breach() is none and future.balance() is :afloat(float) {
-    float.deepest_mm
-  } else {
-    none
-  }
-}
-
-// It's within its limits at each of that many minutes, starting with the present.
-spec fn Barge.is_fit_for(self, minutes: Int, showers: [Shower]) -> Bool {
-  every wait in 0..minutes { @depth_after(wait, showers) is not none }
 }

@@ -19,54 +19,12 @@ pub data Stay { arrival: Int, landings: List<Landing>, departure: Departure }
 // It has a stay for each stop.
 pub data Timetable { stays: List<Stay>, final_arrival: Int }
 
-// Checks a barge's limits at each minute as time passes.
-type Watch {
-  barge: Barge,
-  flotation: Flotation,
-  // The last tick left the deck alone, so nothing has to be worked out until it rains.
-  is_still: Bool,
-}
-
-spec fn Watch.is_sound(self) -> Bool {
-  @barge.is_within_limits()
-    and @barge.balance() == :afloat(@flotation)
-    and (not @is_still or identical(@barge.deck.after_tick(0), some(@barge.deck)))
-}
-
-fn Watch.new(take barge: Barge) -> Watch fails Obstacle {
-  Watch { flotation: barge.safe_flotation(), barge, is_still: false }
-}
-
-fn Watch.tick(edit self, rain: Rain) fails Obstacle {
-  proved require @is_sound()
-  claim if succeeds { @is_sound() }
-  claim if fails obstacle { @barge.is_stopped_by(obstacle) }
-  claim identical(@barge, Barge { ..old @barge, deck: @barge.deck, now: @barge.now })
-  claim @barge.now == old @barge.now + 1
-  claim identical((old @barge.deck).after_tick(rain.during(old @barge.now)), some(@barge.deck))
-
-  rate = rain.during(@barge.now)
-  if rate > 0 or not @is_still { @is_still = not @barge.deck.tick(rate) }
-  @barge.now += 1
-  if not @is_still { @flotation = @barge.safe_flotation() }
-}
-
-spec fn Barge.is_stopped_by(self, obstacle: Obstacle) -> Bool {
-  obstacle is :over_limit(broken) and broken.minute == @now and @is_in_breach(broken.breach)
-}
-
-fn Barge.safe_flotation(self) -> Flotation fails Obstacle {
-  claim succeeds == @is_within_limits()
-  claim if succeeds { @balance() == :afloat(result) }
-  claim if fails obstacle { @is_stopped_by(obstacle) }
-
-  balance = @balance()
-  if @breach_with(balance) is some(breach) {
-    fail :over_limit(TimedBreach { breach, minute: @now })
+// On a route, a breach at any minute is an obstacle.
+fn Fitness.or_obstacle(self, minute: Int) -> Flotation fails Obstacle {
+  match self {
+    :fit(flotation) => flotation
+    :unfit(breach) => fail :over_limit(TimedBreach { breach, minute })
   }
-
-  :afloat(flotation) = balance else panic("a barge with no breach is afloat")
-  flotation
 }
 
 // Advances to a minute, if no limit is broken from now through then.
@@ -79,20 +37,21 @@ fn Barge.last_until(edit self, minute: Int, rain: Rain) fails Obstacle {
   claim if fails obstacle {
     obstacle is :over_limit(broken)
       and broken.minute <= minute
-      and (old self).first_breaks(broken, rain.showers)
+      and (old self).first_breaks(broken.breach, broken.minute, rain.showers)
   }
 
   var watch = Watch(self)
-  while watch.barge.now < minute {
-    invariant watch.is_sound() and @now <= watch.barge.now <= minute
-    invariant identical(@advanced(watch.barge.now, rain.showers), some(watch.barge))
+  while watch.barge.now < minute and watch.fitness is :fit(_) {
+    invariant watch.is_sound(rain.showers) and identical(watch.start, self)
+    invariant watch.barge.now <= minute
 
-    // No limit has been broken so far.
-    invariant every past in @now..=watch.barge.now { @flotation_at(past, rain.showers) is not none }
+    // No limit was broken before this minute.
+    invariant @is_fit_through(watch.barge.now - 1, rain.showers)
 
-    watch.tick(rain)
+    watch.step(minute, rain)
   }
 
+  _ = watch.fitness.or_obstacle(watch.barge.now)
   self = watch.barge
 }
 
@@ -100,7 +59,7 @@ fn Barge.last_until(edit self, minute: Int, rain: Rain) fails Obstacle {
 spec fn Barge.is_held_by(self, obstacle: Obstacle, stop: Stop, at: Size, route: Route) -> Bool {
   match obstacle {
     :refused(_) => false
-    :over_limit(broken) => @first_breaks(broken, route.rain.showers)
+    :over_limit(broken) => @first_breaks(broken.breach, broken.minute, route.rain.showers)
       and broken.minute <= max(@now, stop.latest + stop.channel.minutes)
       and @is_held_before(broken.minute - stop.channel.minutes, stop.channel, route)
     :no_departure(named) => named == at and @is_held_before(stop.latest + 1, stop.channel, route)
@@ -126,8 +85,8 @@ fn Barge.cross(edit self, route: Route, at: Size) -> Departure fails Obstacle {
   // The deck changes alike at the jetty and under way. So time only has to run forward once, and
   // each minute settles the crossing that would end then.
   for minute in @now..stop.latest + stop.channel.minutes + 1 {
-    invariant watch.is_sound() and watch.barge.now == max(@now, minute - 1)
-    invariant identical(@advanced(watch.barge.now, route.rain.showers), some(watch.barge))
+    invariant watch.is_sound(route.rain.showers) and identical(watch.start, self)
+    invariant watch.barge.now == max(@now, minute - 1)
     invariant flotations.size == minute - @now and soundings.size == minute - @now
     invariant every past in @now..minute {
       @flotation_at(past, route.rain.showers) == some(flotations[past - @now])
@@ -136,10 +95,11 @@ fn Barge.cross(edit self, route: Route, at: Size) -> Departure fails Obstacle {
     invariant every wait, sounding in soundings { @has_sounding(sounding, @now + wait, route) }
     invariant @is_held_before(minute - stop.channel.minutes, stop.channel, route)
 
-    if minute > @now { watch.tick(route.rain) }
-    flotations.push(watch.flotation)
+    if minute > @now { watch.step(minute, route.rain) }
+    flotation = watch.fitness.or_obstacle(minute)
+    flotations.push(flotation)
     soundings.push(Sounding {
-      deepest_mm: watch.flotation.deepest_mm,
+      deepest_mm: flotation.deepest_mm,
       tide_mm: tide_mm(route.tides, minute),
     })
 
@@ -186,7 +146,7 @@ fn Berth.add_landing(edit self, route: Route, at: Size, load: Size) fails Obstac
   stop = route.stops[at]
 
   // A breach counts even if the load would put it right.
-  _ = @barge.safe_flotation()
+  _ = @barge.fitness().or_obstacle(@barge.now)
   if @barge.load_if_safe(stop.loads[load].load) is some(breach) {
     fail :refused(RefusedLoad { stop: at, load, breach })
   }

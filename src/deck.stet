@@ -218,21 +218,15 @@ pub fn Deck.after_tick(self, microns_per_hour: Size) -> Deck? {
   next
 }
 
-// The deck as it will be after some ticks, the first of which is at the given minute.
-pub spec fn Deck.after(self, now: Int, ticks: Int, showers: [Shower]) -> Deck? {
-  if ticks <= 0 { return self }
-  (try @after(now, ticks - 1, showers)).after_tick(try Size.of(rate_at(showers, now + ticks - 1)))
-}
+// A dry tick would leave it alone.
+pub spec fn Deck.is_still(self) -> Bool { identical(@after_tick(0), some(self)) }
 
-// Once the deck is at rest, no tick changes it for as long as it stays dry.
-pub proof fn stays_still(deck: Deck, now: Int, ticks: Int, later: Int, showers: [Shower]) {
-  require 0 <= ticks <= later
-  require deck.after(now, ticks, showers) is some(still)
-    and identical(still.after_tick(0), some(still))
-  require every minute in now + ticks..now + later { rate_at(showers, minute) == 0 }
-  claim identical(deck.after(now, later, showers), deck.after(now, ticks, showers))
+// The deck as it will be at a minute to come.
+pub spec fn Deck.advanced(self, now: Int, minute: Int, showers: [Shower]) -> Deck? {
+  decreases minute - now
 
-  if later > ticks { stays_still(deck, now, ticks, later - 1, showers) }
+  if minute <= now { return self }
+  (try @advanced(now, minute - 1, showers)).after_tick(try Size.of(rate_at(showers, minute - 1)))
 }
 
 // Each heap has the waste that it had before, and has kept as much of a minute's rain on its bay as

@@ -57,16 +57,25 @@ pub fn Rain.new(take showers: List<Shower>) -> Rain {
 pub fn Rain.during(self, minute: Int) -> Size {
   claim result == rate_at(@showers, minute)
 
-  if @is_over_by(minute) { return 0 }
+  if minute >= @dry_from { return 0 }
   @wet.sum(shower => if shower.from <= minute < shower.until { shower.microns_per_hour } else { 0 })
 }
 
-pub fn Rain.is_over_by(self, minute: Int) -> Bool {
-  claim if result {
-    every later: Int { later < minute or rate_at(@showers, later) == 0 }
+// The first minute from `now` on when rain may fall, or `limit` if that's sooner.
+pub fn Rain.dry_until(self, now: Size, limit: Size) -> Size {
+  claim result <= limit and is_dry(@showers, now, result)
+
+  if now >= @dry_from { return limit }
+  var until = limit
+  for shower in @wet {
+    if shower.from < until and now < shower.until { until = max(now, shower.from) }
   }
 
-  minute >= @dry_from
+  until
+}
+
+pub spec fn is_dry(showers: [Shower], from: Int, until: Int) -> Bool {
+  every minute in from..until { rate_at(showers, minute) == 0 }
 }
 
 // The grams that fall on an area in one minute, rounded up. A gram is a micron on a square meter.

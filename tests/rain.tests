@@ -33,6 +33,13 @@ test "showers add up, in any order" {
   expect barge.advance_to(9, [downpour(0, 3), downpour(8, 7)]) fails :shower_backward(1)
 }
 
+test "skipping the quiet minutes between showers misses none of their rain" {
+  var barge = empty_barge()
+  expect barge.load(one_parcel(middle, paper, 1000)) is none
+  barge.advance_to(91, [downpour(90, 99), downpour(40, 41), downpour(20, 20), downpour(43, 44)])
+  expect barge.minute() == 91 and water_g(barge) == [0, 180_000, 0]
+}
+
 test "a dry row is checked like any other, and counts toward the positions of the rest" {
   var barge = empty_barge()
   dry = Shower { from: 0, until: 5, microns_per_hour: 0 }
