@@ -1,17 +1,26 @@
 // Tracks a waste barge's tilt and depth, for a planning tool that's written in C.
 
 part choosing
-part following
 part island
 part loading
 part passage
 part round
 part sailing
 part ticking
-part trying
 part unloading
+
+// These are only for claims.
+part specs/choosing
+part specs/following
+part specs/island
+part specs/limits
+part specs/loading
+part specs/queries
 part specs/ticking
+part specs/trying
+part proofs/resting
 part proofs/resuming
+part proofs/sending_back
 part proofs/skipping
 part proofs/soundings
 
@@ -101,11 +110,6 @@ fn Barge.empty(hull: Hull, limits: Limits, bays: [Bay], wastes: [Waste], now: Mi
   barge
 }
 
-// They were made alike, and differ at most in their heaps and their clocks.
-spec fn Barge.is_same_vessel(self, other: Barge) -> Bool {
-  @hull == other.hull and @limits == other.limits and @deck.has_layout_of(other.deck)
-}
-
 // How the barge floats now: its corner depths, deck height and tilt.
 export fn Barge.balance(self) -> Balance { @hull.balance(@deck.weight(@hull)) }
 
@@ -122,36 +126,6 @@ export fn Barge.heaps(self) -> List<HeapReport> {
     kg: @deck.heaps[bay].kg,
     water_g: @deck.heaps[bay].water_g,
   })
-}
-
-spec fn Barge.is_within_limits(self) -> Bool {
-  opaque
-  @keeps_operators_limits() and @holds_its_waste()
-}
-
-spec fn Barge.keeps_operators_limits(self) -> Bool {
-  @balance() is :afloat(float)
-    and float.tilt_mm_per_m <= @limits.max_tilt_mm_per_m
-    and float.corners.all().all(depth => @hull.side_mm - depth >= @limits.min_deck_height_mm)
-    and every bay in 0..@deck.bays.size { @deck.level_mm(bay) <= @limits.max_heap_height_mm }
-}
-
-spec fn Barge.holds_its_waste(self) -> Bool {
-  @balance() is :afloat(float)
-    and every heap in @deck.heaps { heap.stands_at(float.tilt_mm_per_m, @deck.wastes) }
-}
-
-spec fn Barge.is_in_breach(self, breach: Breach) -> Bool {
-  match breach {
-    :upset(upset) => @balance() == :upset(upset)
-    :too_tilted => @balance() is :afloat(float) and float.tilt_mm_per_m > @limits.max_tilt_mm_per_m
-    :deck_too_low =>
-      @balance() is :afloat(float) and @hull.side_mm - float.deepest_mm < @limits.min_deck_height_mm
-    :heap_too_high => any bay in 0..@deck.bays.size {
-      @deck.level_mm(bay) > @limits.max_heap_height_mm
-    }
-    :waste_would_run => @keeps_operators_limits() and not @holds_its_waste()
-  }
 }
 
 // The first limit that the barge breaks now, if there is one.

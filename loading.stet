@@ -41,31 +41,12 @@ fn Barge.load_if_safe(edit self, load: Load) -> Breach? {
   none
 }
 
-spec fn Barge.is_sunk_by(self, load: Load) -> Bool {
-  @hull.is_sunk_by(load.parcels.sum(parcel => parcel.kg))
-}
-
-spec fn Barge.can_carry(self, load: Load) -> Bool {
-  not @is_sunk_by(load) and @with_load(load).stays_within_limits()
-}
-
-spec fn Barge.would_break(self, breach: Breach, load: Load) -> Bool {
-  if @is_sunk_by(load) { breach == :upset(:awash) } else { @with_load(load).comes_to(breach) }
-}
-
 fn Barge.with_load(self, load: Load) -> Barge {
   claim result.deck.is_loaded_from(@deck, load.parcels)
 
   var loaded = self
   loaded.deck.add(load.parcels)
   loaded
-}
-
-// Each parcel names a bay and a kind of waste that the barge was made with.
-spec fn Barge.knows(self, load: Load) -> Bool {
-  every parcel in load.parcels {
-    parcel.bay < @deck.bays.size and parcel.kind < @deck.wastes.size
-  }
 }
 
 fn Barge.check_parcels(self, load: Load) fails Problem {
@@ -107,44 +88,4 @@ fn Barge.breach_before_rest(self) -> Breach? {
 
     spec slumps += 1
   }
-}
-
-// This is only for `after_slumps`, since a claim can't call a method that edits.
-fn Barge.after_slump(self) -> Barge? {
-  var next = self
-  _ = next.deck.slump()
-  next
-}
-
-spec fn Barge.after_slumps(self, slumps: Int) -> Barge? {
-  if slumps <= 0 { return self }
-  (try @after_slumps(slumps - 1)).after_slump()
-}
-
-spec fn Barge.is_fit_after_slumps(self, slumps: Int) -> Bool {
-  @after_slumps(slumps) is some(future) and future.breach() is none
-}
-
-// A number of slumps, with no upper limit.
-spec data Slumps { count: Int }
-
-spec fn Barge.stays_within_limits(self) -> Bool {
-  every slumps: Slumps { slumps.count < 0 or @is_fit_after_slumps(slumps.count) }
-}
-
-// That's its breach at some step of its slump.
-spec fn Barge.comes_to(self, breach: Breach) -> Bool {
-  any slumps: Slumps {
-    @after_slumps(slumps.count) is some(future) and future.breach() == some(breach)
-  }
-}
-
-proof fn stays_at_rest(barge: Barge, slumps: Int, later: Int) {
-  require barge.after_slumps(slumps) is some(resting)
-    and identical(resting.after_slump(), some(resting))
-  claim if 0 <= slumps <= later {
-    identical(barge.after_slumps(later), barge.after_slumps(slumps))
-  }
-
-  if 0 <= slumps < later { stays_at_rest(barge, slumps, later - 1) }
 }

@@ -114,15 +114,6 @@ export fn Barge.windows(
   query.channel.windows(@outlook(query).soundings, @now)
 }
 
-// The query is for the coming month, and the forecast is sound until its last crossing ends.
-spec fn Barge.can_answer(self, query: Query) -> Bool {
-  @now <= query.latest <= @now + 31 * 24 * 60
-    and query.trip_end <= @now + 31 * 24 * 60
-    and all_run_forward(query.rain.showers)
-    and is_table_for(query.tides, @now, query.latest + query.channel.minutes)
-    and is_hourly(query.tides, @now, query.latest + query.channel.minutes)
-}
-
 fn Barge.check_query(self, query: Query) fails Problem {
   claim succeeds == @can_answer(query)
 

@@ -79,15 +79,6 @@ fn Barge.outcome(self, route: Route, orders: [List<Size>]) -> Outcome {
   :sails(sailing.timetable)
 }
 
-spec fn lists_once(waiting: [LeftAshore], obstacles: [Obstacle?]) -> Bool {
-  (every left in waiting {
-    left.load < obstacles.size and obstacles[left.load] == some(left.obstacle)
-  })
-    and every load, met in obstacles {
-      waiting.count(left => left.load == load) == if met is none { 0 } else { 1 }
-    }
-}
-
 fn left_ashore(obstacles: [Obstacle?]) -> List<LeftAshore> {
   claim lists_once(result, obstacles)
 
@@ -97,13 +88,6 @@ fn left_ashore(obstacles: [Obstacle?]) -> List<LeftAshore> {
   }
 
   waiting
-}
-
-spec fn Barge.can_plan_route(self, route: Route) -> Bool {
-  route.stops.size > 0 and every stop in route.stops {
-    @can_answer(Query.for_stop(stop, route))
-      and every offered in stop.loads { @knows(offered.load) }
-  }
 }
 
 // Each stop is checked as for a visit made now, whether or not the barge would get there.

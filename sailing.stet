@@ -55,17 +55,6 @@ fn Barge.last_until(edit self, minute: Int, rain: Rain) fails Obstacle {
   self = watch.barge
 }
 
-// No crossing is clear up to the latest departure, or before a limit is broken.
-spec fn Barge.is_held_by(self, obstacle: Obstacle, stop: Stop, at: Size, route: Route) -> Bool {
-  match obstacle {
-    :refused(_) => false
-    :over_limit(broken) => @first_breaks(broken.breach, broken.minute, route.rain.showers)
-      and broken.minute <= max(@now, stop.latest + stop.channel.minutes)
-      and @is_held_before(broken.minute - stop.channel.minutes, stop.channel, route)
-    :no_departure(named) => named == at and @is_held_before(stop.latest + 1, stop.channel, route)
-  }
-}
-
 // Leaves a stop at the first chance, and advances to the far end of its channel.
 fn Barge.cross(edit self, route: Route, at: Size) -> Departure fails Obstacle {
   claim if succeeds {

@@ -27,10 +27,15 @@ spec fn Barge.is_held_before(self, until: Int, channel: Channel, route: Route) -
   every departure in @now..until { not @is_clear_at(departure, channel, route) }
 }
 
-// The barge with a load aboard, if `load` takes it. A claim can't call a method that edits.
-fn Barge.after_load_if_safe(self, load: Load) -> Barge? {
-  var next = self
-  if next.load_if_safe(load) is none { next } else { none }
+// No crossing is clear up to the latest departure, or before a limit is broken.
+spec fn Barge.is_held_by(self, obstacle: Obstacle, stop: Stop, at: Size, route: Route) -> Bool {
+  match obstacle {
+    :refused(_) => false
+    :over_limit(broken) => @first_breaks(broken.breach, broken.minute, route.rain.showers)
+      and broken.minute <= max(@now, stop.latest + stop.channel.minutes)
+      and @is_held_before(broken.minute - stop.channel.minutes, stop.channel, route)
+    :no_departure(named) => named == at and @is_held_before(stop.latest + 1, stop.channel, route)
+  }
 }
 
 spec fn Barge.follow_landing(self, landing: Landing, stop: Stop, route: Route) -> Barge? {
