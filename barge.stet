@@ -133,6 +133,8 @@ export fn Barge.breach(self) -> Breach? {
   claim (result is none) == @is_within_limits()
   claim if result is some(breach) { @is_in_breach(breach) }
   claim if result is none { @hull.has_metacentric_height(@deck.weight(@hull), 150_000) }
+
+  // Stepping stone, for `Barge.new`.
   claim if @deck.is_bare() {
     result == @limits.hull_breach(@hull.balance(Weight.at(0, 0, 0, 0)))
   }

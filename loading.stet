@@ -10,19 +10,19 @@ export fn Barge.load(edit self, load: input.Load) -> Breach? fails Problem {
   claim succeeds == (load.checked(none) succeeds and @knows(offered))
   claim @is_same_vessel(old self) and @now == old @now
 
-  // A load comes aboard whole and within the limits, or nothing changes.
+  // A load comes aboard whole, or nothing changes.
   claim if succeeds and result is none {
-    @is_within_limits() and every kind: Size {
+    identical(self, (old self).with_load(offered)) and every kind: Size {
       @deck.kg_of(kind) == (old @deck).kg_of(kind) + kg_in(offered.parcels, kind)
     }
   } else {
     identical(self, old self)
   }
 
-  // It's taken exactly when the barge would stay within them for as long as it slumps.
+  // It's taken exactly when the barge would stay within its limits for as long as it slumps.
   claim if succeeds { (result is none) == (old self).can_carry(offered) }
-  claim if succeeds and result is none { @stays_within_limits() }
-  claim if succeeds and result is none { identical(self, (old self).with_load(offered)) }
+
+  // A refusal names a limit that it would break.
   claim if succeeds and result is some(breach) { @would_break(breach, offered) }
 
   arriving = load.checked(none)
@@ -60,7 +60,6 @@ fn Barge.check_parcels(self, load: Load) fails Problem {
 
 // The first limit that the barge breaks between now and when its heaps stop sliding.
 fn Barge.breach_before_rest(self) -> Breach? {
-  claim if result is none { @is_within_limits() }
   claim (result is none) == @stays_within_limits()
   claim if result is some(breach) { @comes_to(breach) }
 
@@ -69,9 +68,6 @@ fn Barge.breach_before_rest(self) -> Breach? {
   loop {
     invariant slumps >= 0 and identical(@after_slumps(slumps), some(future))
     invariant every earlier in 0..slumps { @is_fit_after_slumps(earlier) }
-
-    // The first pass judged the barge itself.
-    invariant slumps == 0 or @is_within_limits()
 
     if future.breach() is some(breach) { return breach }
 

@@ -14,19 +14,20 @@ export fn Barge.put_ashore(edit self, load: input.Load) -> Breach? fails Problem
 
   // Each bay loses just what was asked for, or nothing changes.
   claim if succeeds and result is none {
-    @deck.is_unloaded_from(old @deck, asked.parcels)
+    identical(self, (old self).without_load(asked))
+      and @deck.is_unloaded_from(old @deck, asked.parcels)
   } else {
     identical(self, old self)
   }
 
-  // No barge is left outside its limits by it, at once or as it slumps.
-  claim if succeeds and result is none { @is_within_limits() and @stays_within_limits() }
-
-  // It's only refused for a limit that the lighter barge would break.
-  claim if succeeds and result is some(breach) { @without_load(asked).comes_to(breach) }
+  // It goes ashore exactly when the lighter barge would stay within its limits for as long as it
+  // slumps.
   claim if succeeds {
     (result is none) == (old self).without_load(asked).stays_within_limits()
   }
+
+  // A refusal names a limit that it would break.
+  claim if succeeds and result is some(breach) { @without_load(asked).comes_to(breach) }
 
   leaving = load.checked(none)
   @check_parcels(leaving)

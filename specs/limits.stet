@@ -55,7 +55,10 @@ spec fn Barge.is_fit_after_slumps(self, slumps: Int) -> Bool {
 // A number of slumps, with no upper limit.
 spec data Slumps { count: Int }
 
+// It's within its limits now, and at every step of its slump.
 spec fn Barge.stays_within_limits(self) -> Bool {
+  claim if result { @is_within_limits() }
+
   every slumps: Slumps { slumps.count < 0 or @is_fit_after_slumps(slumps.count) }
 }
 

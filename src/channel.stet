@@ -1,5 +1,7 @@
 // Decides whether a reef channel can be crossed, from the depths and tides that are expected.
 
+part specs/channel
+
 import ./units { Distance, Offset }
 
 pub type CrossingTime = Int where 1 <= it <= 1440
@@ -17,33 +19,6 @@ pub data Clearance {
 
 // The barge's deepest corner, and the tide, at one minute. A list of these starts at the present.
 pub data Sounding { deepest_mm: Int, tide_mm: Int }
-
-// No depth in the crossing is too much for any tide in it.
-pub spec fn Channel.is_safe(self, soundings: [Sounding], wait: Int) -> Bool {
-  0 <= wait and wait + @minutes < soundings.size and every deep in wait..=wait + @minutes {
-    every low in wait..=wait + @minutes {
-      soundings[deep].deepest_mm + @margin_mm <= @depth_mm + soundings[low].tide_mm
-    }
-  }
-}
-
-// The clearance has the crossing's greatest depth, its least tide, and the water that those leave.
-pub spec fn Channel.is_worst_of(
-  self,
-  clearance: Clearance,
-  soundings: [Sounding],
-  wait: Int,
-) -> Bool {
-  arrival = wait + @minutes
-  0 <= wait
-    and arrival < soundings.size
-    and (every at in wait..=arrival { soundings[at].deepest_mm <= clearance.deepest_mm })
-    and (any at in wait..=arrival { soundings[at].deepest_mm == clearance.deepest_mm })
-    and (every at in wait..=arrival { soundings[at].tide_mm >= clearance.lowest_tide_mm })
-    and (any at in wait..=arrival { soundings[at].tide_mm == clearance.lowest_tide_mm })
-    and clearance.deepest_mm + @margin_mm + clearance.spare_mm
-      == @depth_mm + clearance.lowest_tide_mm
-}
 
 pub fn Clearance.is_enough(self) -> Bool { @spare_mm >= 0 }
 
@@ -79,16 +54,6 @@ pub fn Channel.clearance(self, soundings: [Sounding], wait: Size) -> Clearance? 
 
 // The first and last of a run of minutes that are all safe to leave at.
 pub data Window { first: Int, last: Int }
-
-pub spec fn covers(windows: [Window], minute: Int) -> Bool {
-  any window in windows { window.first <= minute <= window.last }
-}
-
-// No window is empty, and there's at least a minute between each and the next.
-pub spec fn are_in_order(windows: [Window]) -> Bool {
-  (every window in windows { window.first <= window.last })
-    and every at in 1..windows.size { windows[at - 1].last + 1 < windows[at].first }
-}
 
 // The safe departures, for soundings that start at `now`.
 pub fn Channel.windows(self, soundings: [Sounding], now: Size) -> List<Window> {

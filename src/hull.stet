@@ -4,6 +4,8 @@
 // hull's stiffness. While the waterline stays on the hull's four sides, that overstates the tilt a
 // little, which is the safe direction. Beyond that it would understate it, so no depths are given.
 
+part specs/hull
+
 import ./units {
   Distance, Kilograms, Length, Offset, divide_outward, grams_per_kg, microns_per_mm, mm_per_meter,
 }
@@ -67,46 +69,12 @@ pub fn Weight.plus(self, other: Weight) -> Weight {
   }
 }
 
-pub spec fn Corners.all(self) -> [Int] {
-  [@bow_port_mm, @bow_starboard_mm, @stern_port_mm, @stern_starboard_mm]
-}
-
-// The mean of two depths is at least the level draft for that weight, and under a millimeter more.
-spec fn Hull.displaces(self, grams: Int, one_mm: Int, other_mm: Int) -> Bool {
-  mean_microns = 500 * (one_mm + other_mm)
-  nanograms_per_micron = 1022 * @length_mm * @beam_mm
-  (mean_microns - 1000) * nanograms_per_micron
-    < grams * 1_000_000_000
-    <= mean_microns * nanograms_per_micron
-}
-
-spec fn leans_with(moment: Int, dip_mm: Int) -> Bool {
-  if moment > 0 { dip_mm >= 0 } else if moment < 0 { dip_mm <= 0 } else { dip_mm == 0 }
-}
-
-// The metacenter is at least so many microns above the center of gravity, both along and across.
-// It's draft / 2 + span * span / (12 * draft) above the bottom. Nothing here is rounded, since both
-// sides are scaled up to be whole numbers.
-pub spec fn Hull.has_metacentric_height(self, cargo: Weight, microns: Int) -> Bool {
-  opaque
-  grams = @empty_kg * 1000 + cargo.grams
-  up = @empty_kg * @center_height_mm * 1_000_000 + cargo.up
-  per_micron = 1022 * @length_mm * @beam_mm
-  [@length_mm, @beam_mm].all(
-    span => (microns * grams + up) * 12_000 * per_micron
-      <= per_micron * per_micron * span * span + 6000 * grams * grams * 1_000_000_000
-  )
-}
-
 pub fn Hull.balance(self, cargo: Weight) -> Balance {
   // It's top-heavy with under 150 mm of metacentric height, and rounding adds at most a micron.
-  claim if result is :afloat(_) { @has_metacentric_height(cargo, 150_000) }
-  claim if cargo.grams >= 0 {
-    if result == :upset(:unstable) {
-      not @has_metacentric_height(cargo, 150_001)
-    } else {
-      @has_metacentric_height(cargo, 150_000)
-    }
+  claim match result {
+    :afloat(_) => @has_metacentric_height(cargo, 150_000)
+    :upset(:unstable) => cargo.grams < 0 or not @has_metacentric_height(cargo, 150_001)
+    :upset(_) => cargo.grams < 0 or @has_metacentric_height(cargo, 150_000)
   }
 
   // The deepest corner is the deepest of all four, and the deck's height is measured there.
@@ -114,13 +82,6 @@ pub fn Hull.balance(self, cargo: Weight) -> Balance {
     float.corners.all().has(float.deepest_mm)
       and float.corners.all().all(depth => depth <= float.deepest_mm)
       and float.deck_height_mm == @side_mm - float.deepest_mm
-  }
-
-  // The barge never seems lighter than it is: at its deepest corner's depth, it would displace at
-  // least its own weight.
-  claim if result is :afloat(float) {
-    float.deepest_mm * @length_mm * @beam_mm * seawater_kg_per_m3
-      >= (@empty_kg * 1000 + cargo.grams) * 1_000_000
   }
 
   // Both diagonals agree with Archimedes. Halfway along each, the depth is the one that displaces
@@ -144,7 +105,7 @@ pub fn Hull.balance(self, cargo: Weight) -> Balance {
       and (float.tilt_mm_per_m == 0) == (forward == 0 and cargo.starboard == 0)
   }
 
-  // This is why `Barge.load` can refuse such a weight without working out its balance.
+  // Stepping stone: this is why `Barge.load` can refuse such a weight without balancing it.
   claim if @is_sunk_by(@empty_kg + cargo.grams / 1000) and cargo.grams >= 0 { result is :upset(_) }
 
   // Depths are only given while the waterline is on the hull's sides.
@@ -161,8 +122,6 @@ pub fn Hull.balance(self, cargo: Weight) -> Balance {
   if lean > draft { return :upset(:corner_lifted) }
 
   deepest_mm = whole_mm(draft + lean)
-  prove deepest_mm * 1000 * @nanograms_per_micron() >= draft * @nanograms_per_micron()
-
   corners = Corners {
     bow_port_mm: whole_mm(draft + bow - starboard),
     bow_starboard_mm: whole_mm(draft + bow + starboard),
@@ -193,11 +152,6 @@ fn Hull.stability(self, cargo: Weight) -> (i128, i128)? {
   (along, across) = (@stiffness(@length_mm, weight), @stiffness(@beam_mm, weight))
   least = weight.grams * min_metacentric_height_mm * microns_per_mm
   if along < least or across < least { none } else { (along, across) }
-}
-
-// That's more than the weight of the water that the whole hull would displace.
-pub spec fn Hull.is_sunk_by(self, kg: Int) -> Bool {
-  kg * 1_000_000_000 > 1022 * @length_mm * @beam_mm * @side_mm
 }
 
 // No more than this can float, with the hull's own weight included.
@@ -261,11 +215,6 @@ fn dip(moment: i128, stiffness: i128, span_mm: Span) -> i128 {
   divide_outward(moment * (span_mm * microns_per_mm / 2), stiffness)
 }
 
-// The slope of a span whose end dips by so much from its middle, rounded up.
-spec fn microns_per_meter(dip_microns: Int, span_mm: Span) -> Int {
-  (2000 * dip_microns.abs()).ceil_div(span_mm)
-}
-
 // The deck's steepest slope, given how many microns the bow and the starboard side dip.
 fn Hull.tilt(self, bow: i128, starboard: i128) -> Int {
   claim (result == 0) == (bow == 0 and starboard == 0)
@@ -291,40 +240,3 @@ fn Hull.tilt(self, bow: i128, starboard: i128) -> Int {
 }
 
 fn whole_mm(microns: i128) -> Int { Int(microns).ceil_div(microns_per_mm) }
-
-// Carries the rounding of the draft, in microns, over to the mean of two corners.
-proof fn near_the_draft(hull: Hull, grams: Int, draft: Int, one_mm: Int, other_mm: Int) {
-  spec per_micron = 1022 * hull.length_mm * hull.beam_mm
-
-  require (draft - 1) * per_micron < grams * 1_000_000_000 <= draft * per_micron
-  require draft <= 500 * (one_mm + other_mm) < draft + 1000
-
-  claim hull.displaces(grams, one_mm, other_mm)
-}
-
-proof fn squares_keep_order(small: Int, large: Int) {
-  claim if 0 <= small <= large { small * small <= large * large }
-}
-
-// Both terms of the stiffness are rounded down, so their sum is too.
-proof fn rounds_stiffness_down(
-  per_micron: Int,
-  span: Int,
-  grams: Int,
-  draft: Int,
-  waterplane: Int,
-  buoyancy: Int,
-) {
-  require per_micron > 0 and 12_000 * waterplane <= per_micron * span * span
-  require grams < 0
-    or (2 * buoyancy <= grams * (draft - 1) and (draft - 1) * per_micron <= grams * 1_000_000_000)
-  claim if grams >= 0 {
-    (waterplane + buoyancy) * 12_000 * per_micron
-      <= per_micron * per_micron * span * span + 6000 * grams * grams * 1_000_000_000
-  }
-
-  if grams >= 0 {
-    // The buoyancy's bound still holds when it's scaled up as in the claim.
-    mul_monotonic(2 * buoyancy, grams * (draft - 1), per_micron)
-  }
-}

@@ -1,5 +1,7 @@
 // The rain that the caller expects, or has seen.
 
+part specs/rain
+
 import ./problem { Problem }
 import ./units { ForecastMinute, divide_outward }
 
@@ -9,10 +11,6 @@ pub type RainRate = Int where 0 <= it <= 10_000_000
 // An `input.Shower` whose numbers are in range.
 pub data Shower { from: ForecastMinute, until: ForecastMinute, microns_per_hour: RainRate }
 
-pub spec fn all_run_forward(showers: [Shower]) -> Bool {
-  every shower in showers { shower.from <= shower.until }
-}
-
 // A shower with its times swapped would never fall, and would make the barge seem too light.
 pub fn check_showers(showers: [Shower]) fails Problem {
   claim succeeds == all_run_forward(showers)
@@ -20,20 +18,6 @@ pub fn check_showers(showers: [Shower]) fails Problem {
   if showers.find_where(shower => shower.until < shower.from) is some(index) {
     fail :shower_backward(index)
   }
-}
-
-pub spec fn rate_at(showers: [Shower], minute: Int) -> Int {
-  showers
-    .filter(shower => shower.from <= minute and minute + 1 <= shower.until)
-    .sum(shower => shower.microns_per_hour)
-}
-
-// A minute's rain in whole grams. It's never less than really falls, or the barge would seem too
-// light.
-pub spec fn fallen_g(microns_per_hour: Int, area_mm2: Int) -> Int {
-  claim (result - 1) * 60_000_000 < microns_per_hour * area_mm2 <= result * 60_000_000
-
-  (microns_per_hour * area_mm2).ceil_div(60_000_000)
 }
 
 // The caller's showers, made ready for asking about each minute of a month.
@@ -72,10 +56,6 @@ pub fn Rain.dry_until(self, now: Size, limit: Size) -> Size {
   }
 
   until
-}
-
-pub spec fn is_dry(showers: [Shower], from: Int, until: Int) -> Bool {
-  every minute in from..until { rate_at(showers, minute) == 0 }
 }
 
 // The grams that fall on an area in one minute, rounded up. A gram is a micron on a square meter.

@@ -1,30 +1,12 @@
 // The height of the tide at any minute, from the caller's table.
 
+part specs/tide
+
 import ./problem { Problem }
 import ./units { ForecastMinute, Offset, max_tide_gap_minutes }
 
 // An `input.Tide` whose numbers are in range.
 pub data Tide { minute: ForecastMinute, height_mm: Offset }
-
-// The readings are in order, and run from one minute to the other, or further.
-pub spec fn is_table_for(tides: [Tide], from: Int, until: Int) -> Bool {
-  tides.size > 0
-    and tides[0].minute <= from
-    and until <= tides[tides.size - 1].minute
-    and every index in 1..tides.size { tides[index - 1].minute < tides[index].minute }
-}
-
-// The minute lies between two neighboring readings that are more than an hour apart.
-spec fn is_guessed(tides: [Tide], minute: Int) -> Bool {
-  any at in 1..tides.size {
-    tides[at - 1].minute < minute < tides[at].minute
-      and tides[at].minute - tides[at - 1].minute > 60
-  }
-}
-
-pub spec fn is_hourly(tides: [Tide], from: Int, until: Int) -> Bool {
-  every minute in from..=until { not is_guessed(tides, minute) }
-}
 
 // The table has to cover every minute that's asked about, with no gap that could hide a low water.
 pub fn check_tides(tides: [Tide], from: Int, until: Int) fails Problem {
@@ -45,15 +27,6 @@ pub fn check_tides(tides: [Tide], from: Int, until: Int) fails Problem {
       fail :tide_gap(index)
     }
   }
-}
-
-// The height never promises more water than the straight line between two readings has, and is less
-// than a millimeter short.
-spec fn is_on_line(before: Tide, after: Tide, minute: Int, height_mm: Int) -> Bool {
-  line = before.height_mm * (after.minute - minute) + after.height_mm * (minute - before.minute)
-  height_mm * (after.minute - before.minute)
-    <= line
-    < (height_mm + 1) * (after.minute - before.minute)
 }
 
 pub fn tide_mm(tides: [Tide], minute: Int) -> Int {
