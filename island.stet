@@ -96,6 +96,12 @@ export fn Barge.collect(
   // A load that tilts the barge may fit once another balances it, so those that are refused are
   // offered again, until a whole round takes none.
   loop {
+    invariant every each in 0..offered.size { boarded.count_of(each) + ashore.count_of(each) == 1 }
+    invariant loaded.is_same_vessel(self) and loaded.now == @now
+    invariant every kind: Size {
+      loaded.deck.kg_of(kind) == @deck.kg_of(kind) + kg_boarded(offered, boarded, kind)
+    }
+
     invariant boarded.is_empty() or loaded.can_leave(query)
     invariant identical(@after_offers(offered, boarded, query), some(loaded))
 
@@ -106,6 +112,11 @@ export fn Barge.collect(
             + waiting.count(left => left.load == each)
             + ashore[turn..].count_of(each)
           == 1
+      }
+
+      invariant loaded.is_same_vessel(self) and loaded.now == @now
+      invariant every kind: Size {
+        loaded.deck.kg_of(kind) == @deck.kg_of(kind) + kg_boarded(offered, boarded, kind)
       }
 
       invariant boarded.is_empty() or loaded.can_leave(query)
@@ -123,6 +134,7 @@ export fn Barge.collect(
     }
 
     if waiting.size == ashore.size {
+      prove boarded.is_empty() or loaded.is_fit_through(trip_end, query.rain.showers)
       windows = loaded.windows(channel, forecast, latest)
       self = loaded
       return Visit { boarded, waiting, balance: @balance(), windows }
@@ -137,10 +149,14 @@ export fn Barge.collect(
 fn Barge.offer(edit self, load: Load, query: Query) -> Refusal? {
   claim @is_same_vessel(old self) and @now == old @now
   claim (result is none) == (old self).can_take(load, query)
-  claim match result {
-    none => identical(self, (old self).with_load(load))
-    some(reason) => identical(self, old self) and @is_reason(reason, load, query)
+
+  claim if result is none {
+    identical(self, (old self).with_load(load))
+  } else {
+    identical(self, old self)
   }
+
+  claim if result is some(reason) { @is_reason(reason, load, query) }
 
   var loaded = self
   if loaded.load_if_safe(load) is some(breach) { return :over_limit(breach) }

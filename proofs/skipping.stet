@@ -7,6 +7,7 @@ proof fn stays_still(deck: Deck, now: Int, from: Int, until: Int, showers: [Show
   require now <= from <= until and is_dry(showers, from, until)
   require deck.advanced(now, from, showers) is some(later) and later.is_still()
   claim identical(deck.advanced(now, until, showers), deck.advanced(now, from, showers))
+  decreases until - from
 
   if until > from { stays_still(deck, now, from, until - 1, showers) }
 }

@@ -49,7 +49,7 @@ spec fn Barge.after_slumps(self, slumps: Int) -> Barge? {
 }
 
 spec fn Barge.is_fit_after_slumps(self, slumps: Int) -> Bool {
-  @after_slumps(slumps) is some(future) and future.breach() is none
+  @after_slumps(slumps) is some(future) and future.is_within_limits()
 }
 
 // A number of slumps, with no upper limit.

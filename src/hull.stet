@@ -121,6 +121,8 @@ pub fn Hull.balance(self, cargo: Weight) -> Balance {
   if draft + lean > @side_mm * microns_per_mm { return :upset(:awash) }
   if lean > draft { return :upset(:corner_lifted) }
 
+  prove draft * @nanograms_per_micron() <= @side_mm * 1000 * @nanograms_per_micron()
+
   deepest_mm = whole_mm(draft + lean)
   corners = Corners {
     bow_port_mm: whole_mm(draft + bow - starboard),

@@ -47,11 +47,14 @@ pub fn Rain.during(self, minute: Int) -> Size {
 
 // The first minute from `now` on when rain may fall, or `limit` if that's sooner.
 pub fn Rain.dry_until(self, now: Size, limit: Size) -> Size {
+  proved require now <= limit
   claim result <= limit and is_dry(@showers, now, result)
 
   if now >= @dry_from { return limit }
   var until = limit
-  for shower in @wet {
+  for at, shower in @wet {
+    invariant until <= limit and is_dry(@wet[..at], now, until)
+
     if shower.from < until and now < shower.until { until = max(now, shower.from) }
   }
 
