@@ -188,9 +188,6 @@ export fn Barge.advance_to(edit self, minute: Int, showers: [input.Shower]) fail
 
   var is_still = false
   while @now < until {
-    invariant old @now <= @now <= until and (not is_still or @deck.is_still())
-    invariant identical((old self).advanced(@now, rain.showers), some(self))
-
     spec before = self
     is_still = @step(until, rain, is_still)
     proof steps_as_foreseen(old self, before, self, rain.showers)

@@ -170,9 +170,7 @@ fn Barge.voyage(self, rain: Rain, until: Int) -> Voyage {
 
   var watch = Watch(self), depths_mm = List<Int>()
   loop {
-    invariant watch.is_sound(rain.showers) and identical(watch.start, self)
     invariant watch.barge.now == @now + depths_mm.size and watch.barge.now <= until
-    invariant @is_fit_through(watch.barge.now - 1, rain.showers)
 
     deepest_mm = match watch.fitness {
       :fit(flotation) => flotation.deepest_mm

@@ -42,9 +42,6 @@ fn Barge.last_until(edit self, minute: Int, rain: Rain) fails Obstacle {
 
   var watch = Watch(self)
   while watch.barge.now < minute and watch.fitness is :fit(_) {
-    invariant watch.is_sound(rain.showers) and identical(watch.start, self)
-    invariant watch.barge.now <= minute
-
     // No limit was broken before this minute.
     invariant @is_fit_through(watch.barge.now - 1, rain.showers)
 

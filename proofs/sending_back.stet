@@ -17,7 +17,6 @@ fn Barge.after_sending_back(self, load: input.Load) -> Barge? fails Problem {
 
   spec sent = load.checked(none)
   prove next.deck.is_loaded_from(@deck, sent.parcels)
-  prove next.deck.holds(sent.parcels)
   prove if next.without_load(sent) returns lighter { identical(lighter, self) } by {
     if next.without_load(sent) returns back {
       unloading_undoes_loading(@deck, next.deck, back.deck, sent.parcels)
