@@ -169,6 +169,7 @@ fn Barge.voyage(self, rain: Rain, until: Int) -> Voyage {
   }
 
   var watch = Watch(self), depths_mm = List<Int>()
+  depths_mm.reserve(until - @now + 1)
   loop {
     invariant watch.barge.now == @now + depths_mm.size and watch.barge.now <= until
 
