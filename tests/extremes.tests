@@ -3,7 +3,7 @@
 import /barge { Barge }
 import /src/channel { Window }
 import /src/heap { Absorbency, Bulk }
-import /src/input { Bay, Channel, Forecast, Hull, Limits, Load, Parcel, Shower, Tide, Waste }
+import /src/input { Bay, Channel, Hull, Limits, Load, Parcel, Shower, Tide, Waste }
 import /src/rain { RainRate }
 import /src/units { Kilograms, Slope }
 import ./samples { dry, heights, one_parcel, sample_bays, sample_limits, sample_wastes, sludge }

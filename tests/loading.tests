@@ -1,4 +1,3 @@
-import /barge { Barge }
 import /src/input { Bay, Limits, Load, Parcel }
 import /src/limits { Breach }
 import ./samples {

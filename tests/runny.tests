@@ -4,8 +4,8 @@ import /barge { Waiting }
 import /src/channel { Window }
 import /src/input { Forecast }
 import ./samples {
-  downpour, empty_barge, flotation, hour_of_high_water, in_every_bay, middle, one_parcel, paper,
-  plastic, rubble, sample_channel, sludge, starboard_side, walled_barge,
+  downpour, flotation, hour_of_high_water, in_every_bay, middle, one_parcel, paper, plastic, rubble,
+  sample_channel, sludge, starboard_side, walled_barge,
 }
 
 test "a load is refused if it would tilt the deck more than sludge can stand" {

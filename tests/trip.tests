@@ -2,10 +2,10 @@
 
 import /barge { Barge, Visit, Waiting }
 import /src/channel { Window }
-import /src/input { Channel, Forecast, Shower }
+import /src/input { Channel, Forecast }
 import ./samples {
-  downpour, empty_barge, heights, hour_of_high_water, one_parcel, paper, sample_channel,
-  starboard_side, storm,
+  empty_barge, heights, hour_of_high_water, one_parcel, paper, sample_channel, starboard_side,
+  storm,
 }
 
 const left_for_rain = Waiting { load: 0, reason: :over_limit_when_wet(:too_tilted) }
