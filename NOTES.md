@@ -17,29 +17,44 @@
 14. An empty bay whose walls no heap tops changes no answer, at any minute.
 
 ## Other rules
-- The deck-height limit is two limits, each with its own number in `Limits`: the deck's height above the water, and a heap's height above the deck.
+
+### Limits
 - Tilt is the deck's steepest slope, with heel and trim together. A value that's exactly at a limit is allowed, and so is a crossing with exactly the margin.
-- A barge that's top-heavy, has its deck awash or lifts a bottom corner out of the water breaks its limits whatever they are, and has no depths to report. So a load that lifts a corner is refused, even at an allowed tilt.
-- Waste would run, which breaks a limit, when the reported tilt is greater than the slope that some heap's mixture stands at. Empty bays don't count, and walls make no difference.
+- A barge that's top-heavy, awash or has a corner out of the water has no depths to report.
 - If several limits are broken at once, the tilt is named first, then the deck's height, then a heap's, and then running waste. Of breaches at different minutes, the earliest is named.
-- A heap's height is judged as it lands too, so a load is refused even if it would slump to an allowed height.
-- On a barge that's outside its limits, `put_ashore` is refused unless that one call puts it right. So is a call that takes nothing out, as an empty load is.
-- `collect` gives earlier loads the first chance, and offers refused ones again after it takes others. It doesn't try loads in pairs, look for the heaviest combination or move a load to another bay. Two loads that only balance together have to be offered as one.
-- `collect` judges only the next channel, so a load that it takes can leave the barge too deep for a later one. `plan_route` judges them all.
+- On a barge that's outside its limits, `load` and `put_ashore` are refused unless that one call puts it right, even if it moves nothing.
+
+### Islands and crossings
+- `collect` gives earlier loads the first chance, and offers refused ones again after it takes others.
 - A load that would both break a limit in the rain and leave no window waits as `over_limit_when_wet`.
-- The trip's end has the range of the barge's clock. So it may be in the past, but a negative one is `out_of_range`.
-- On a route, the barge has to be within its limits just before each load lands, as well as after. So one that's outside them now is blocked, even if a load would put it right.
-- At a stop that's reached too late to leave, the chosen loads still land. A refusal or a broken limit while loading is named ahead of the missing departure.
-- An obstacle names a refused load by its position in its stop's list, and not in the order of landing.
-- Of a route's numbers that are out of range, those in its stops are named first, then the forecast's, and then the trip's end. They all come before a route with no stops. Other mistakes are found stop by stop, and don't name their stop.
-- A route's final arrival may be over 31 days ahead, or after minute 1,000,000,000, though the barge can't be advanced past that minute.
-- `advance_to` goes at most 44,640 minutes in one call. Any other mistake in the call is named first.
 - A visit's depths are those as the loads land. Its windows allow for the slumping and the rain that follow.
-- Rain can take a barge past its limits. There's then no window for any crossing that ends at or after that minute, even if the barge would recover.
-- A crossing includes both its minute of departure and its minute of arrival.
-- Waste never dries out or slides overboard, and the deck's own tilt doesn't make it slide.
-- A heap stays put if it has no kind with a kilogram for each bay that it would slide into.
-- Waste that slides takes its share of its heap's water along. The order in which the bays are listed only changes how that's rounded, by a few grams a slide.
-- In each minute the heaps slump first, and then the rain falls. Each bay's rain is rounded up to a whole gram a minute.
-- Rain that isn't absorbed drains at once, even from a walled bay.
+- A crossing includes both its minute of departure and its minute of arrival. It's `unfit` if a limit is broken at any minute from now through its end, even if the barge would recover.
+- `put_ashore` takes no time, counts kilograms without their rain, and can pick any kind out of a mixed heap. Parcels for the same bay and kind add up, and an empty list or a parcel of 0 kg is allowed.
+
+### Routes
+- The barge starts at the first stop, now, with whatever it holds, and puts nothing ashore. At each stop the first load lands on arrival, the loading minutes pass after each one, and it leaves at the first clear minute.
+- An offered load goes last in its stop's order, and is kept for good if the whole route then sails. The urgent loads are offered by stop and then by position, in rounds until one keeps none. All the remaining loads are then offered likewise, the urgent ones first in each round.
+- A plan is only blocked if no load was kept, and the barge can't sail the route as it is. It still lists every load as waiting.
+- The barge has to be within its limits just before each load lands, as well as after. So one that's outside them now is blocked, even if a load would put it right.
+- Only the first obstacle on the way is named. A refused load may be a later one than was offered, and is named by its position in its stop's list.
+- At a stop that's reached too late to leave, the chosen loads still land. A refusal, or a limit that's broken while loading or by the end of the latest crossing, is named ahead of the missing departure.
+- The final arrival may be over 31 days ahead, or after minute 1,000,000,000, though the barge can't be advanced past that minute.
+
+### Mistakes
+- A call fails for a number out of range, an unknown bay or kind, bays that overlap or overhang, limits that the empty barge breaks, more waste to put ashore than a bay holds, or a route with no stops.
+- It also fails for a departure or an advance in the past, a time that's too far ahead, a shower with its times swapped, or a tide table that's out of order, too short or has a gap of over an hour at a minute that's asked about.
+- A number out of range is named before any other mistake. Positions count from 0, and a `tide_gap` names the reading after the gap.
+- The minutes of tide readings and showers may be negative. The trip's end may be in the past, but not negative.
+- `advance_to` names any other mistake before a minute that's too far ahead.
+- `put_ashore` names an unknown bay or kind anywhere in its list before `not_enough_waste`, which names the first parcel that can't be met after those before it.
+- Of a route's numbers that are out of range, those in its stops are named first, with their stop, then the forecast's, and then the trip's end. Other mistakes don't name their stop. They're found stop by stop, as `collect` would find them now.
+
+### Waste and water
+- A drop is measured from one bay's center to the other's, and the deck's own tilt doesn't make waste slide. Waste never dries out.
+- Waste spreads by the length of the sides that it's sliding over, so a row of short bays fills as one long one does. For a single kind on the tests' barge, the resting depths differ by 2 mm at most. A mixture's may differ by more.
+- A mixture slides in its own proportions, as nearly as whole kilograms allow. Where rounding would leave the lower heap runnier than either was, the steeper kinds are rounded up.
+- A heap stays put if it has no kind with a kilogram for each bay that it would slide into. Nothing slides until there's room for a kilogram of its bulkiest kind, so it can rest too steep by a few of those.
+- The order of the kinds only matters between two that have all the same numbers, where it decides which gives an odd kilogram.
+- Waste that slides takes its share of its heap's water along. The order of the bays only changes how that's rounded, by a few grams a slide.
+- Each bay's rain is rounded up to a whole gram a minute, and a heap's height to a whole millimeter. A heap's weight, with its water, acts at the middle of its bay and halfway up.
 - Seawater weighs 1,022 kg a cubic meter, as in a warm lagoon.
